@@ -1,0 +1,64 @@
+// Handles one connection. A write is confirmed only once it's on disk.
+import error
+import net
+import server/listener
+import server/rules
+import ./protocol { Request }
+import ./rejection { Rejection }
+import ./state { database }
+
+const max_line_size = 1_024
+
+pub const options: listener.Options = listener.Options {
+  files_per_connection: 0,
+  request_read_timeout: 60s,
+  shutdown_timeout: 4s,
+}
+
+pub fn handle_connection(edit connection: listener.Connection) {
+  loop {
+    connection.mark_idle()
+    line = connection.read_line(max_line_size)
+    reply = run(protocol.parse(line)) catch e {
+      match e {
+        // The client may be speaking another protocol, so its later lines mustn't run.
+        Rejection(:unknown_command) => return connection.send(Rejection.unknown_command.line())
+        Rejection(reason) => reason.line()
+        error.Error(failure) => failure_line(failure)
+      }
+    }
+
+    connection.send(reply)
+  }
+}
+
+fn run(request: Request) -> Text {
+  match request {
+    :status(name) => if database.state().is_open(name) { "OK open\n" } else { "OK closed\n" }
+    :publish(name, update) => {
+      database.change(rules.no_caller(), (state, _) => state.publish(name, update))
+      "OK\n"
+    }
+  }
+}
+
+fn failure_line(failure: error.Error) -> Text {
+  Log.line("can't save a change: {failure}")
+  if failure.had_no_effect() {
+    "ERR not_saved nothing was changed, so send it again\n"
+  } else {
+    "ERR unsure it may not have been saved, so send it again\n"
+  }
+}
+
+pub fn send_goodbye(socket: net.Conn, reason: listener.EndReason) {
+  why = match reason {
+    :full => "full"
+    :idle => "idle"
+    :too_long => "too_long"
+    :draining => "shutdown"
+    :stopped(_) | :closed | :aborted => return
+  }
+
+  _ = Net.write(socket, "BYE {why}\n")
+}
