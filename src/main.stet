@@ -10,19 +10,20 @@ import server/listener
 import server/saved_state
 import ./state { database }
 import ./talk
+import ./users { Users }
 
 data Options is cli.Cli {
   listen: net.Address,  // where guides and operators connect
   data: cli.File?,      // the folder for what they send (data by default)
 }
 
-fn serve(address: net.Address) {
+fn serve(address: net.Address, users: Users) {
   has_listened = listener.serve(
     address.host,
     address.port,
     talk.options,
     port => Console.line("listening on {address.line_with_port(port)}"),
-    connection => talk.handle_connection(edit connection),
+    connection => talk.handle_connection(edit connection, users),
     talk.send_goodbye,
   )
   if not has_listened { tasks.quit(1) }
@@ -33,8 +34,9 @@ fn serve(address: net.Address) {
 fn main() {
   system.private_file_modes()  // so that this machine's other users can't read what it saves
   options = cli.read<Options>("last-lift-home")
+  users = Users.from_env()
   folder: Path = options.data?.path() else "data"
   with saved_state.Store = database.open_in(folder) {
-    database.upkeep().run(() => serve(options.listen))
+    database.upkeep().run(() => serve(options.listen, users))
   }
 }

@@ -1,10 +1,30 @@
 // These tests run the real main on a simulated network, disk and clock.
-import server/scenarios { checkpoint, power_loss, send_sigterm, start, write_bytes }
+import server/scenarios { checkpoint, close, power_loss, send_sigterm, start, write_bytes }
 
 with scenarios
 
+const settings: [Str] = [
+  "--listen",
+  "127.0.0.1:8090",
+  "GUIDES=anna:the-token-of-anna,beat:the-token-of-beat",
+  "OPERATORS=olga:the-token-of-olga,otto:the-token-of-otto",
+]
+
+// Runs a scene in which the guides anna and beat and the operator olga have signed in, each on a
+// connection of that name.
 fn with_server(scene: fn()) {
-  scenarios.run(main, settings: ["--listen", "127.0.0.1:8090"], scene)
+  scenarios.run(main, settings: settings, () => {
+    for guide in ["anna", "beat"] { expect sign_in(guide, "guide") == "OK {guide}" }
+    expect sign_in("olga", "operator") == "OK olga"
+    scene()
+  })
+}
+
+fn sign_in(user: Str, role: Str) -> Text { send(user, "LOGIN {role} the-token-of-{user}") }
+
+fn reconnect(user: Str, role: Str) -> Text {
+  close(user)
+  sign_in(user, role)
 }
 
 // Sends a line on the named connection, which stays open, and returns the lines that come back.
@@ -19,12 +39,13 @@ fn receive(connection: Str) -> Text {
 
 test "a closure outlasts a power failure" {
   with_server(() => {
-    expect send("before", "CLOSE east-chair") == "OK"
+    expect send("olga", "CLOSE east-chair") == "OK"
     power_loss()
     start([])
-    expect send("after", "STATUS east-chair") == "OK closed"
-    expect send("after", "OPEN east-chair") == "OK"
-    expect send("after", "STATUS east-chair") == "OK open"
+    expect reconnect("olga", "operator") == "OK olga"
+    expect send("olga", "STATUS east-chair") == "OK closed"
+    expect send("olga", "OPEN east-chair") == "OK"
+    expect send("olga", "STATUS east-chair") == "OK open"
   })
 }
 
@@ -33,6 +54,7 @@ test "a line that isn't a command closes the connection, and later lines aren't 
     reply = write_bytes("olga", "HELLO\nCLOSE east-chair\n", 1s)
     expect reply.bytes() == "ERR unknown_command that isn't a command\n"
     expect reply.is_closed()
+    expect send("anna", "STATUS east-chair") == "OK open"
   })
 }
 
@@ -43,5 +65,29 @@ test "a shutdown says goodbye, and doesn't wait for an idle client" {
     send_sigterm()
     expect since.exit_codes() == [0] and checkpoint().at - since.at < 1000
     expect receive("olga") == "BYE shutdown"
+  })
+}
+
+test "nothing is run for a client who hasn't signed in" {
+  (line, word) = each(
+    ("CLOSE east-chair", "login_first"),
+    ("LOGIN chief the-token-of-olga", "login_first"),
+    ("LOGIN operator a-guess", "bad_token"),
+    ("LOGIN operator the-token-of-anna", "bad_token"),
+  )
+  with_server(() => {
+    reply = write_bytes("stranger", "{line}\nCLOSE east-chair\n", 1s)
+    expect reply.bytes().starts_with("ERR {word} ") and reply.is_closed()
+    expect send("anna", "STATUS east-chair") == "OK open"
+  })
+}
+
+test "a guide can't publish" {
+  with_server(() => {
+    for line in ["OPEN east-chair", "CLOSE east-chair"] {
+      expect send("anna", line) == "ERR not_allowed your role can't do that"
+    }
+
+    expect send("anna", "STATUS east-chair") == "OK open"
   })
 }

@@ -2,8 +2,23 @@
 import ./rejection { Rejection }
 import ./resort { Name }
 import ./state { Update }
+import ./users { Role }
 
 pub type Request = status(name: Name) | publish(name: Name, update: Update)
+
+pub fn Request.is_allowed_for(self, role: Role) -> Bool {
+  match self {
+    :status(_) => true
+    :publish(_, _) => role is :operator
+  }
+}
+
+// Reads a connection's first line, and returns the role and the token that it gives.
+pub fn parse_login(line: [u8]) -> (Role, Text) {
+  text = line.utf8() else fail Rejection.login_first
+  ["LOGIN", role, token] = text.words().list() else fail Rejection.login_first
+  (Role.from_name(role) else fail Rejection.login_first, token)
+}
 
 pub fn parse(line: [u8]) -> Request {
   text = line.utf8() else fail Rejection.unknown_command

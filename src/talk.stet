@@ -6,6 +6,7 @@ import server/rules
 import ./protocol { Request }
 import ./rejection { Rejection }
 import ./state { database }
+import ./users { User, Users }
 
 const max_line_size = 1_024
 
@@ -15,11 +16,18 @@ pub const options: listener.Options = listener.Options {
   shutdown_timeout: 4s,
 }
 
-pub fn handle_connection(edit connection: listener.Connection) {
+pub fn handle_connection(edit connection: listener.Connection, users: Users) {
+  connection.mark_idle()
+  first_line = connection.read_line(max_line_size)
+  user = sign_in(users, connection.socket, first_line) catch reason {
+    return connection.send(reason.line())
+  }
+
+  connection.send("OK {user.name}\n")
   loop {
     connection.mark_idle()
     line = connection.read_line(max_line_size)
-    reply = run(protocol.parse(line)) catch e {
+    reply = run(user, protocol.parse(line)) catch e {
       match e {
         // The client may be speaking another protocol, so its later lines mustn't run.
         Rejection(:unknown_command) => return connection.send(Rejection.unknown_command.line())
@@ -32,7 +40,13 @@ pub fn handle_connection(edit connection: listener.Connection) {
   }
 }
 
-fn run(request: Request) -> Text {
+fn sign_in(users: Users, socket: net.Conn, line: [u8]) -> User {
+  (role, token) = protocol.parse_login(line)
+  users.sign_in(socket, role, token)
+}
+
+fn run(user: User, request: Request) -> Text {
+  if not request.is_allowed_for(user.role) { fail Rejection.not_allowed }
   match request {
     :status(name) => if database.state().is_open(name) { "OK open\n" } else { "OK closed\n" }
     :publish(name, update) => {
