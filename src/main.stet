@@ -1,29 +1,38 @@
-// last-lift-home --listen HOST:PORT [--data DIR]
+// last-lift-home --listen HOST:PORT --map FILE [--data DIR]
 //
 // Tells ski guides when to leave for home, and by which way. README.md has the protocol.
 
 import cli
+import io
 import net
 import system
 import tasks
+import server/config
 import server/listener
 import server/saved_state
+import ./map_file
+import ./resort { Resort }
 import ./state { database }
 import ./talk
 import ./users { Users }
 
 data Options is cli.Cli {
   listen: net.Address,  // where guides and operators connect
-  data: cli.File?,      // the folder for what they send (data by default)
+  map: cli.File,        // the resort's places, lifts and slopes
+  data: cli.File?,      // the folder for what clients send (data by default)
 }
 
-fn serve(address: net.Address, users: Users) {
+fn read_map(file: cli.File) -> Resort {
+  map_file.parse(io.read_text(file.path())) catch e { fail config.exit_error(2, "{e}") }
+}
+
+fn serve(address: net.Address, users: Users, map: Resort) {
   has_listened = listener.serve(
     address.host,
     address.port,
     talk.options,
     port => Console.line("listening on {address.line_with_port(port)}"),
-    connection => talk.handle_connection(edit connection, users),
+    connection => talk.handle_connection(edit connection, users, map),
     talk.send_goodbye,
   )
   if not has_listened { tasks.quit(1) }
@@ -35,8 +44,9 @@ fn main() {
   system.private_file_modes()  // so that this machine's other users can't read what it saves
   options = cli.read<Options>("last-lift-home")
   users = Users.from_env()
+  map = read_map(options.map)
   folder: Path = options.data?.path() else "data"
   with saved_state.Store = database.open_in(folder) {
-    database.upkeep().run(() => serve(options.listen, users))
+    database.upkeep().run(() => serve(options.listen, users, map))
   }
 }

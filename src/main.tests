@@ -3,9 +3,13 @@ import server/scenarios { checkpoint, close, power_loss, send_sigterm, start, wr
 
 with scenarios
 
+const example_map: [u8] = embed "../example.map"
+
 const settings: [Str] = [
   "--listen",
   "127.0.0.1:8090",
+  "--map",
+  "example.map",
   "GUIDES=anna:the-token-of-anna,beat:the-token-of-beat",
   "OPERATORS=olga:the-token-of-olga,otto:the-token-of-otto",
 ]
@@ -13,7 +17,7 @@ const settings: [Str] = [
 // Runs a scene in which the guides anna and beat and the operator olga have signed in, each on a
 // connection of that name.
 fn with_server(scene: fn()) {
-  scenarios.run(main, settings: settings, () => {
+  scenarios.run(main, settings: settings, files: [("example.map", example_map)], () => {
     for guide in ["anna", "beat"] { expect sign_in(guide, "guide") == "OK {guide}" }
     expect sign_in("olga", "operator") == "OK olga"
     scene()
@@ -37,15 +41,51 @@ fn receive(connection: Str) -> Text {
   write_bytes(connection, "", 200ms).bytes().utf8_lossy().trim_end()
 }
 
+fn east_chair(status: Str) -> Text {
+  "LEG east-chair eastdorf saddle {status} wait 0 last 16:00\nOK"
+}
+
+test "closing a lift closes both of its directions" {
+  with_server(() => {
+    expect send("olga", "CLOSE gondola") == "OK"
+    expect send("anna", "STATUS gondola") == """
+      LEG gondola eastdorf westdorf closed wait 0 last 14:00
+      LEG gondola westdorf eastdorf closed wait 0 last 14:30
+      OK
+      """
+  })
+}
+
+test "a misspelled closure isn't confirmed" {
+  with_server(() => {
+    expect send("olga", "CLOSE gondla").starts_with("ERR no_such_lift_or_slope ")
+    expect send("olga", "STATUS gondla").starts_with("ERR no_such_lift_or_slope ")
+  })
+}
+
+test "a bad map stops the server from starting" {
+  scenarios.run(
+    main,
+    autostart: false,
+    settings: settings,
+    files: [("example.map", "lift")],
+    () => {
+      since = checkpoint()
+      start([])
+      expect since.exit_codes() == [2] and since.was_logged("line 1 of the map is wrong")
+    },
+  )
+}
+
 test "a closure outlasts a power failure" {
   with_server(() => {
     expect send("olga", "CLOSE east-chair") == "OK"
     power_loss()
     start([])
     expect reconnect("olga", "operator") == "OK olga"
-    expect send("olga", "STATUS east-chair") == "OK closed"
+    expect send("olga", "STATUS east-chair") == east_chair("closed")
     expect send("olga", "OPEN east-chair") == "OK"
-    expect send("olga", "STATUS east-chair") == "OK open"
+    expect send("olga", "STATUS east-chair") == east_chair("open")
   })
 }
 
@@ -54,7 +94,7 @@ test "a line that isn't a command closes the connection, and later lines aren't 
     reply = write_bytes("olga", "HELLO\nCLOSE east-chair\n", 1s)
     expect reply.bytes() == "ERR unknown_command that isn't a command\n"
     expect reply.is_closed()
-    expect send("anna", "STATUS east-chair") == "OK open"
+    expect send("anna", "STATUS east-chair") == east_chair("open")
   })
 }
 
@@ -78,7 +118,7 @@ test "nothing is run for a client who hasn't signed in" {
   with_server(() => {
     reply = write_bytes("stranger", "{line}\nCLOSE east-chair\n", 1s)
     expect reply.bytes().starts_with("ERR {word} ") and reply.is_closed()
-    expect send("anna", "STATUS east-chair") == "OK open"
+    expect send("anna", "STATUS east-chair") == east_chair("open")
   })
 }
 
@@ -88,6 +128,6 @@ test "a guide can't publish" {
       expect send("anna", line) == "ERR not_allowed your role can't do that"
     }
 
-    expect send("anna", "STATUS east-chair") == "OK open"
+    expect send("anna", "STATUS east-chair") == east_chair("open")
   })
 }

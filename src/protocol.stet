@@ -1,6 +1,7 @@
-// Reads a client's line as a request.
+// Reads a client's line as a request, and words the server's lines.
+import ./minutes { format_time }
 import ./rejection { Rejection }
-import ./resort { Name }
+import ./resort { Leg, Name, Resort }
 import ./state { Update }
 import ./users { Role }
 
@@ -32,3 +33,9 @@ pub fn parse(line: [u8]) -> Request {
 }
 
 fn parse_name(word: Str) -> Name { Name.of(word) else fail Rejection.bad_name }
+
+pub fn leg_line(map: Resort, leg: Leg) -> Text {
+  ends = "{map.places[leg.from].name} {map.places[leg.to].name}"
+  status = if leg.is_open { "open" } else { "closed" }
+  "LEG {leg.name} {ends} {status} wait {leg.wait} last {format_time(leg.last)}\n"
+}

@@ -1,12 +1,13 @@
 // Why a request was refused. The client is sent `ERR`, the case's name and its explanation.
-pub table Rejection | explanation: Str {
-  login_first       | "begin with LOGIN guide TOKEN or LOGIN operator TOKEN"
-  bad_token         | "nobody in that role has that token"
-  try_later         | "too many wrong tokens have come from your address"
-  not_allowed       | "your role can't do that"
-  unknown_command   | "that isn't a command"
-  bad_arguments     | "that command takes a different number of words"
-  bad_name          | "a name is one printable word of up to 64 bytes"
+pub table Rejection     | explanation: Str {
+  login_first           | "begin with LOGIN guide TOKEN or LOGIN operator TOKEN"
+  bad_token             | "nobody in that role has that token"
+  try_later             | "too many wrong tokens have come from your address"
+  not_allowed           | "your role can't do that"
+  unknown_command       | "that isn't a command"
+  bad_arguments         | "that command takes a different number of words"
+  bad_name              | "a name is one printable word of up to 64 bytes"
+  no_such_lift_or_slope | "the map has no lift or slope of that name"
 }
 
 pub fn Rejection.line(self) -> Text { "ERR {@name} {@explanation}\n" }

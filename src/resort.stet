@@ -1,4 +1,6 @@
-// The terms in which a resort is described.
+// A resort's map: its places, and the lifts and slopes between them.
+import zone { Zone }
+import ./minutes { Minute, Travel, Wait }
 
 const max_name_size = 64
 
@@ -6,6 +8,35 @@ const max_name_size = 64
 pub type Name = Text
   where 1 <= it.size <= max_name_size
     and it.chars.all(c => not c.is_space() and not c.is_unsafe_to_print())
+
+pub type PlaceId = Size  // a position in Resort.places
+pub type LegId = Size    // a position in Resort.legs
+
+pub table Level | rank: Int {
+  green         | 1
+  blue          | 2
+  red           | 3
+  black         | 4
+}
+
+pub type Kind = lift | slope(Level)
+
+pub data Place { name: Name, is_village: Bool }
+
+// One direction of a lift, or one section of a slope. The legs of one lift or slope share its name.
+pub data Leg {
+  name: Name,
+  kind: Kind,
+  from: PlaceId,
+  to: PlaceId,
+  travel: Travel,
+  last: Minute,  // the last minute in which anyone can board, or set off
+  wait: Wait = 0,
+  is_open: Bool = true,
+}
+
+// The legs here are as the map gives them, before anything is published.
+pub data Resort { zone: Zone, places: List<Place>, place_ids: Map<Name, PlaceId>, legs: List<Leg> }
 
 expect Name.of("Méribel") is not none
 expect Name.of(each("", "two words", "bell\u{7}", "x".repeat(65))) is none

@@ -5,6 +5,7 @@ import server/listener
 import server/rules
 import ./protocol { Request }
 import ./rejection { Rejection }
+import ./resort { Name, Resort }
 import ./state { database }
 import ./users { User, Users }
 
@@ -16,7 +17,7 @@ pub const options: listener.Options = listener.Options {
   shutdown_timeout: 4s,
 }
 
-pub fn handle_connection(edit connection: listener.Connection, users: Users) {
+pub fn handle_connection(edit connection: listener.Connection, users: Users, map: Resort) {
   connection.mark_idle()
   first_line = connection.read_line(max_line_size)
   user = sign_in(users, connection.socket, first_line) catch reason {
@@ -27,7 +28,7 @@ pub fn handle_connection(edit connection: listener.Connection, users: Users) {
   loop {
     connection.mark_idle()
     line = connection.read_line(max_line_size)
-    reply = run(user, protocol.parse(line)) catch e {
+    reply = run(map, user, protocol.parse(line)) catch e {
       match e {
         // The client may be speaking another protocol, so its later lines mustn't run.
         Rejection(:unknown_command) => return connection.send(Rejection.unknown_command.line())
@@ -45,15 +46,21 @@ fn sign_in(users: Users, socket: net.Conn, line: [u8]) -> User {
   users.sign_in(socket, role, token)
 }
 
-fn run(user: User, request: Request) -> Text {
+fn run(map: Resort, user: User, request: Request) -> Text {
   if not request.is_allowed_for(user.role) { fail Rejection.not_allowed }
   match request {
-    :status(name) => if database.state().is_open(name) { "OK open\n" } else { "OK closed\n" }
+    :status(name) => status(map, name)
     :publish(name, update) => {
-      database.change(rules.no_caller(), (state, _) => state.publish(name, update))
+      database.change(rules.no_caller(), (state, _) => state.publish(map, name, update))
       "OK\n"
     }
   }
+}
+
+fn status(map: Resort, name: Name) -> Text {
+  legs = database.state().current_legs(map).filter(leg => leg.name == name)
+  if legs.is_empty() { fail Rejection.no_such_lift_or_slope }
+  legs.map(leg => protocol.leg_line(map, leg)).join("") + "OK\n"
 }
 
 fn failure_line(failure: error.Error) -> Text {
