@@ -131,3 +131,28 @@ test "a guide can't publish" {
     expect send("anna", "STATUS east-chair") == east_chair("open")
   })
 }
+
+test "a wait or a last departure applies to every leg, or to the one that's named" {
+  with_server(() => {
+    for line in ["WAIT gondola 5", "LAST gondola 15:10 westdorf", "WAIT gondola 20 eastdorf"] {
+      expect send("olga", line) == "OK"
+    }
+
+    expect send("olga", "WAIT gondola 1 saddle").starts_with("ERR no_such_leg ")
+    expect send("olga", "STATUS gondola") == """
+      LEG gondola eastdorf westdorf open wait 20 last 14:00
+      LEG gondola westdorf eastdorf open wait 5 last 15:10
+      OK
+      """
+  })
+}
+
+test "publishing times doesn't reopen a lift" {
+  with_server(() => {
+    for line in ["CLOSE east-chair", "WAIT east-chair 0", "LAST east-chair 16:00"] {
+      expect send("olga", line) == "OK"
+    }
+
+    expect send("olga", "STATUS east-chair") == east_chair("closed")
+  })
+}

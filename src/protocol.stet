@@ -1,5 +1,5 @@
 // Reads a client's line as a request, and words the server's lines.
-import ./minutes { format_time }
+import ./minutes { format_time, Minute, Wait }
 import ./rejection { Rejection }
 import ./resort { Leg, Name, Resort }
 import ./state { Update }
@@ -27,12 +27,25 @@ pub fn parse(line: [u8]) -> Request {
     ["STATUS", name] => :status(parse_name(name))
     ["CLOSE", name] => :publish(parse_name(name), :close)
     ["OPEN", name] => :publish(parse_name(name), :open)
-    ["STATUS" | "CLOSE" | "OPEN", ..] => fail Rejection.bad_arguments
+    ["WAIT", name, wait] => :publish(parse_name(name), :wait(parse_wait(wait), none))
+    ["WAIT", name, wait, from] =>
+      :publish(parse_name(name), :wait(parse_wait(wait), parse_name(from)))
+    ["LAST", name, last] => :publish(parse_name(name), :last(parse_time(last), none))
+    ["LAST", name, last, from] =>
+      :publish(parse_name(name), :last(parse_time(last), parse_name(from)))
+    ["STATUS" | "CLOSE" | "OPEN" | "WAIT" | "LAST", ..] => fail Rejection.bad_arguments
     else => fail Rejection.unknown_command
   }
 }
 
 fn parse_name(word: Str) -> Name { Name.of(word) else fail Rejection.bad_name }
+
+fn parse_time(word: Str) -> Minute { minutes.parse_time(word) else fail Rejection.bad_time }
+
+fn parse_wait(word: Str) -> Wait {
+  number = word.parse_digits(10) else fail Rejection.bad_minutes
+  Wait.of(number) else fail Rejection.bad_minutes
+}
 
 pub fn leg_line(map: Resort, leg: Leg) -> Text {
   ends = "{map.places[leg.from].name} {map.places[leg.to].name}"

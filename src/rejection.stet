@@ -8,6 +8,9 @@ pub table Rejection     | explanation: Str {
   bad_arguments         | "that command takes a different number of words"
   bad_name              | "a name is one printable word of up to 64 bytes"
   no_such_lift_or_slope | "the map has no lift or slope of that name"
+  no_such_leg           | "that lift or slope doesn't leave from there"
+  bad_minutes           | "a wait is 0 to 1439 minutes"
+  bad_time              | "a time is 00:00 to 23:59"
 }
 
 pub fn Rejection.line(self) -> Text { "ERR {@name} {@explanation}\n" }
