@@ -9,6 +9,7 @@ import system
 import tasks
 import server/config
 import server/listener
+import server/rules
 import server/saved_state
 import ./map_file
 import ./resort { Resort }
@@ -47,6 +48,9 @@ fn main() {
   map = read_map(options.map)
   folder: Path = options.data?.path() else "data"
   with saved_state.Store = database.open_in(folder) {
-    database.upkeep().run(() => serve(options.listen, users, map))
+    database.upkeep().run(() => {
+      database.change(rules.no_caller(), (state, _) => state.replan(map))
+      serve(options.listen, users, map)
+    })
   }
 }

@@ -156,3 +156,59 @@ test "publishing times doesn't reopen a lift" {
     expect send("olga", "STATUS east-chair") == east_chair("closed")
   })
 }
+
+// ## Guides
+
+const by_chair = "ROUTE reds 16:00 east-chair saddle home-run westdorf"
+const by_gondola = "ROUTE reds 14:00 gondola westdorf"
+
+// Puts anna's group in the wrong valley.
+fn subscribe_reds() {
+  expect send("anna", "GROUP reds eastdorf westdorf red") == "{by_chair}\nOK"
+}
+
+test "a group's advice depends on its position, its home and its level" {
+  with_server(() => {
+    for (group, advice) in [
+      ("peak westdorf black", "ROUTE g 16:40 couloir westdorf"),
+      ("peak westdorf red", "ROUTE g 16:30 ridge saddle home-run westdorf"),
+      ("peak eastdorf red", "ROUTE g 16:30 ridge saddle east-road eastdorf"),
+      ("peak westdorf blue", "CUTOFF g"),
+      ("peak westdorf green", "CUTOFF g"),
+      ("saddle westdorf green", "ROUTE g 13:35 east-road eastdorf gondola westdorf"),
+      ("westdorf westdorf green", "HOME g"),
+    ] {
+      expect send("anna", "GROUP g {group}") == "{advice}\nOK"
+    }
+  })
+}
+
+test "a refused report leaves the group as it was" {
+  with_server(() => {
+    subscribe_reds()
+    expect send("anna", "GROUP reds moon westdorf red").starts_with("ERR no_such_place ")
+    expect send("anna", "GROUP reds peak saddle red").starts_with("ERR no_such_village ")
+    expect send("anna", "GROUP reds peak westdorf pink").starts_with("ERR bad_level ")
+    expect reconnect("anna", "guide") == "{by_chair}\nOK anna"
+  })
+}
+
+test "a guide can't move or end another guide's group" {
+  with_server(() => {
+    subscribe_reds()
+    expect send("beat", "DONE reds").starts_with("ERR no_such_group ")
+    expect send("beat", "GROUP reds westdorf westdorf red") == "HOME reds\nOK"
+    expect send("beat", "DONE reds") == "GONE reds\nOK"
+    expect reconnect("anna", "guide") == "{by_chair}\nOK anna"
+  })
+}
+
+test "after a restart, a group's route still avoids what was closed" {
+  with_server(() => {
+    subscribe_reds()
+    expect send("olga", "CLOSE east-chair") == "OK"
+    power_loss()
+    start([])
+    expect reconnect("anna", "guide") == "{by_gondola}\nOK anna"
+  })
+}

@@ -1,10 +1,19 @@
 // Times on the resort's clocks, to the minute.
+import time
+import zone { Zone }
 
 pub const minutes_per_day = 24 * 60
 
 pub type Minute = Int where 0 <= it < minutes_per_day  // a time of day, counted from midnight
 pub type Wait = Int where 0 <= it < minutes_per_day    // how long a queue takes
 pub type Travel = Int where 1 <= it < minutes_per_day  // how long a ride or a descent takes
+
+pub data LocalMinute { day: time.Date, minute: Minute }
+
+pub fn local_minute(resort_zone: Zone, moment: Moment) -> LocalMinute {
+  local = resort_zone.to_local(moment)
+  LocalMinute { day: local.date, minute: local.time.hour * 60 + local.time.minute }
+}
 
 // Reads a time such as 09:30. Both digits of the hour are needed, since 4:30 may mean 16:30.
 pub fn parse_time(text: Str) -> Minute? {

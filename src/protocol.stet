@@ -1,16 +1,22 @@
 // Reads a client's line as a request, and words the server's lines.
+import ./groups { Group }
 import ./minutes { format_time, Minute, Wait }
 import ./rejection { Rejection }
-import ./resort { Leg, Name, Resort }
+import ./resort { Leg, Level, Name, Resort }
 import ./state { Update }
 import ./users { Role }
 
-pub type Request = status(name: Name) | publish(name: Name, update: Update)
+pub type Request =
+  | status(name: Name)
+  | publish(name: Name, update: Update)
+  | report(name: Name, group: Group)
+  | done(name: Name)
 
 pub fn Request.is_allowed_for(self, role: Role) -> Bool {
   match self {
     :status(_) => true
     :publish(_, _) => role is :operator
+    :report(_, _) | :done(_) => role is :guide
   }
 }
 
@@ -33,7 +39,14 @@ pub fn parse(line: [u8]) -> Request {
     ["LAST", name, last] => :publish(parse_name(name), :last(parse_time(last), none))
     ["LAST", name, last, from] =>
       :publish(parse_name(name), :last(parse_time(last), parse_name(from)))
-    ["STATUS" | "CLOSE" | "OPEN" | "WAIT" | "LAST", ..] => fail Rejection.bad_arguments
+    ["GROUP", name, position, home, level] => :report(parse_name(name), Group {
+      position: parse_name(position),
+      home: parse_name(home),
+      level: Level.from_name(level) else fail Rejection.bad_level,
+    })
+    ["DONE", name] => :done(parse_name(name))
+    ["STATUS" | "CLOSE" | "OPEN" | "WAIT" | "LAST" | "GROUP" | "DONE", ..] =>
+      fail Rejection.bad_arguments
     else => fail Rejection.unknown_command
   }
 }

@@ -11,6 +11,11 @@ pub table Rejection     | explanation: Str {
   no_such_leg           | "that lift or slope doesn't leave from there"
   bad_minutes           | "a wait is 0 to 1439 minutes"
   bad_time              | "a time is 00:00 to 23:59"
+  bad_level             | "a level is green, blue, red or black"
+  no_such_place         | "the map has no place of that name"
+  no_such_village       | "the map has no village of that name"
+  no_such_group         | "that group isn't subscribed"
+  too_many_groups       | "there's no room for another group"
 }
 
 pub fn Rejection.line(self) -> Text { "ERR {@name} {@explanation}\n" }

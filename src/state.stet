@@ -1,19 +1,33 @@
 // What the broker has been told. A change that fails leaves it as it was.
+import time
 import server/saved_state
 import server/store
+import ./groups { DatedPlan, Group, GroupKey }
 import ./minutes { Minute, Wait }
+import ./planner { Plan, Planner }
 import ./rejection { Rejection }
 import ./resort { Leg, Name, Resort }
+
+const max_groups = 10_000
+const max_groups_per_guide = 100
 
 data Closure {}
 
 // What has been published about one leg. Without a `last`, the map's applies.
 data Times { wait: Wait = 0, last: Minute? = none }
 
+// A guide's latest word on a group.
+data Report { group: Group, day: time.Date }
+
 // Saved rows use names and not positions, since the map may be edited between runs.
 pub type State {
   closures: store.Table<Name, Closure> = store.Table(),
   times: store.Table<(Name, Name), Times> = store.Table(),  // by a leg's name and its start
+  reports: store.Table<GroupKey, Report> = store.Table(),
+
+  // Each group has a plan, which is updated in the same change as whatever affects it. Plans hold
+  // positions in the map, so they aren't saved, and each run begins with `replan`.
+  plans: store.Table<GroupKey, DatedPlan, store.Unsaved> = store.Table(),
 }
 
 pub State is store.Tables
@@ -23,6 +37,8 @@ pub State is saved_state.Stored {
 }
 
 pub const database = saved_state.Database<State>.new()
+
+// ## Lifts and slopes
 
 // What an operator can publish about a lift or a slope. It applies to all of its legs, or to the
 // one that leaves `from` a place.
@@ -45,6 +61,8 @@ pub fn State.publish(edit self, map: Resort, name: Name, update: Update) {
       @times.put((name, start), Times { ..@times_of(name, start), last })
     }
   }
+
+  @replan(map)
 }
 
 fn chosen_starts(starts: [Name], from: Name?) -> List<Name> {
@@ -63,3 +81,42 @@ pub fn State.current_legs(self, map: Resort) -> List<Leg> {
     Leg { ..leg, wait, last: last else leg.last, is_open: not @closures.has(leg.name) }
   })
 }
+
+// ## Groups
+
+// Subscribes a group, or replaces what was known about it.
+pub fn State.report(edit self, map: Resort, key: GroupKey, group: Group, today: time.Date) {
+  trip = group.trip(map)
+  is_full = @reports.size() >= max_groups or @reports.count_under(key.0) >= max_groups_per_guide
+  if is_full and not @reports.has(key) { fail Rejection.too_many_groups }
+
+  var routes = @planner(map)
+  @reports.put(key, Report { group, day: today })
+  @plans.put(key, DatedPlan { day: today, plan: routes.plan(trip) })
+}
+
+pub fn State.remove_group(edit self, key: GroupKey) {
+  if not @reports.has(key) { fail Rejection.no_such_group }
+  @reports.remove(key)
+  @plans.remove(key)
+}
+
+pub fn State.plans_of(self, guide: Name) -> List<(GroupKey, DatedPlan)> {
+  @plans.all().under(guide).to_list()
+}
+
+// Only the plans that change are written, so other groups' connections aren't woken.
+pub fn State.replan(edit self, map: Resort) {
+  var routes = @planner(map)
+  for row in @reports.all() {
+    key = row.key()
+    Report { group, day } = row.value()
+    told = @plans.get(key)?.plan
+
+    // No way is known for a group whose position or village has been taken off the map.
+    plan = routes.plan(group.trip(map), told) catch Rejection(_) { Plan.no_route }
+    if told != plan { @plans.put(key, DatedPlan { day, plan }) }
+  }
+}
+
+fn State.planner(self, map: Resort) -> Planner { Planner(map.places.size, @current_legs(map)) }

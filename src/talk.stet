@@ -3,6 +3,8 @@ import error
 import net
 import server/listener
 import server/rules
+import ./minutes { local_minute }
+import ./notices { Subscriber }
 import ./protocol { Request }
 import ./rejection { Rejection }
 import ./resort { Name, Resort }
@@ -24,11 +26,14 @@ pub fn handle_connection(edit connection: listener.Connection, users: Users, map
     return connection.send(reason.line())
   }
 
-  connection.send("OK {user.name}\n")
+  var subscriber = Subscriber(user), reply = "OK {user.name}\n"
   loop {
+    // Notices go first, so a client that has its reply is up to date.
+    now = local_minute(map.zone, Clock.now())
+    connection.send(subscriber.take_news(map, database.state(), now) + reply)
     connection.mark_idle()
     line = connection.read_line(max_line_size)
-    reply = run(map, user, protocol.parse(line)) catch e {
+    reply = run(map, edit subscriber, protocol.parse(line)) catch e {
       match e {
         // The client may be speaking another protocol, so its later lines mustn't run.
         Rejection(:unknown_command) => return connection.send(Rejection.unknown_command.line())
@@ -36,8 +41,6 @@ pub fn handle_connection(edit connection: listener.Connection, users: Users, map
         error.Error(failure) => failure_line(failure)
       }
     }
-
-    connection.send(reply)
   }
 }
 
@@ -46,15 +49,30 @@ fn sign_in(users: Users, socket: net.Conn, line: [u8]) -> User {
   users.sign_in(socket, role, token)
 }
 
-fn run(map: Resort, user: User, request: Request) -> Text {
+fn run(map: Resort, edit subscriber: Subscriber, request: Request) -> Text {
+  user = subscriber.user
   if not request.is_allowed_for(user.role) { fail Rejection.not_allowed }
   match request {
-    :status(name) => status(map, name)
-    :publish(name, update) => {
-      database.change(rules.no_caller(), (state, _) => state.publish(map, name, update))
-      "OK\n"
+    :status(name) => return status(map, name)
+    :publish(name, update) => database.change(rules.no_caller(), (state, tx) => {
+      tx.allow_when_full()
+      state.publish(map, name, update)
+    })
+    :report(name, group) => {
+      database.change(rules.no_caller(), (state, tx) => {
+        state.report(map, (user.name, name), group, local_minute(map.zone, tx.now).day)
+      })
+
+      subscriber.repeat((user.name, name))
     }
+    :done(name) => remove_group(user.name, name)
   }
+
+  "OK\n"
+}
+
+fn remove_group(guide: Name, name: Name) {
+  database.change(rules.no_caller(), (state, _) => state.remove_group((guide, name)))
 }
 
 fn status(map: Resort, name: Name) -> Text {

@@ -1,0 +1,52 @@
+// Decides what a connection has to be told. Nothing is queued: a connection remembers its last
+// notice about each group, and is sent those that now differ. So a slow client skips stale routes.
+import ./groups { GroupKey }
+import ./minutes { format_time, LocalMinute }
+import ./planner { Plan }
+import ./resort { Name, Resort }
+import ./state { State }
+import ./users { User }
+
+pub type Subscriber { pub readonly user: User, told: Map<GroupKey, Text> = Map() }
+
+pub fn Subscriber.new(take user: User) -> Subscriber { Subscriber { user } }
+
+// Returns the lines that are due, and counts them as sent.
+pub fn Subscriber.take_news(edit self, map: Resort, state: State, now: LocalMinute) -> Text {
+  current = current_notices(map, state, @user, now)
+  var news = ""
+  for key, _ in @told {
+    if not current.has(key) { news.add("GONE {key.1}\n") }
+  }
+
+  for key, notice in current {
+    if @told.get(key) != notice { news.add(notice) }
+  }
+
+  @told = current
+  news
+}
+
+// Has a group's notice sent again, even if it hasn't changed.
+pub fn Subscriber.repeat(edit self, key: GroupKey) { @told.swap_remove(key) }
+
+fn current_notices(map: Resort, state: State, user: User, now: LocalMinute) -> Map<GroupKey, Text> {
+  match user.role {
+    :guide => Map.of(
+      state.plans_of(user.name),
+      ((key, plan)) => (key, advice_line(map, key.1, plan.advice(now))),
+    )
+    :operator => Map()
+  }
+}
+
+fn advice_line(map: Resort, group: Name, advice: Plan) -> Text {
+  match advice {
+    :at_home => "HOME {group}\n"
+    :no_route => "CUTOFF {group}\n"
+    :route(leave_by, legs) => {
+      steps = legs.map(id => "{map.legs[id].name} {map.places[map.legs[id].to].name}")
+      "ROUTE {group} {format_time(leave_by)} {steps.join(" ")}\n"
+    }
+  }
+}
