@@ -1,5 +1,7 @@
 // These tests run the real main on a simulated network, disk and clock.
-import server/scenarios { checkpoint, close, power_loss, send_sigterm, start, write_bytes }
+import server/scenarios {
+  checkpoint, close, move_clock, power_loss, send_sigterm, set_disk_fault, start, wait, write_bytes,
+}
 
 with scenarios
 
@@ -210,5 +212,84 @@ test "after a restart, a group's route still avoids what was closed" {
     power_loss()
     start([])
     expect reconnect("anna", "guide") == "{by_gondola}\nOK anna"
+  })
+}
+
+// ## Notices
+
+// A scene begins at 10:00 in the resort, which is 09:00 in UTC.
+fn wait_until(minutes_past_ten: Int, seconds: Int) {
+  ms_past_ten = checkpoint().at % 3_600_000
+  wait(Duration.from_ms((minutes_past_ten * 60 + seconds) * 1000 - ms_past_ten))
+}
+
+test "a guide hears of each change to the route or the deadline, and of nothing else" {
+  with_server(() => {
+    subscribe_reds()
+    expect send("beat", "GROUP pros peak westdorf black") == "ROUTE pros 16:40 couloir westdorf\nOK"
+    for (line, notice) in [
+      ("CLOSE bowl-tbar", ""),
+      ("LAST home-run 16:12", ""),
+      ("LAST home-run 16:11", "ROUTE reds 15:59 east-chair saddle home-run westdorf"),
+      ("WAIT east-chair 20", "ROUTE reds 15:39 east-chair saddle home-run westdorf"),
+      ("CLOSE east-chair", by_gondola),
+      ("CLOSE east-chair", ""),
+      ("CLOSE gondola", "CUTOFF reds"),
+      ("WAIT east-chair 0", ""),
+      ("OPEN gondola", by_gondola),
+    ] {
+      expect send("olga", line) == "OK"
+      expect receive("anna") == notice and receive("beat") == ""
+    }
+  })
+}
+
+test "a group is cut off as its last minute ends, even with the disk full" {
+  with_server(() => {
+    expect send("olga", "LAST couloir 10:02") == "OK"
+    for slope in ["ridge", "powder"] { expect send("olga", "CLOSE {slope}") == "OK" }
+    expect send("beat", "GROUP pros peak westdorf black") == "ROUTE pros 10:02 couloir westdorf\nOK"
+    set_disk_fault(:full)
+    wait_until(2, 59)
+    expect receive("beat") == ""
+    wait_until(3, 0)
+    expect receive("beat") == "CUTOFF pros"
+  })
+}
+
+test "a stranded group stays cut off the next day, until it's reported again" {
+  with_server(() => {
+    subscribe_reds()
+    move_clock(10h)
+    expect send("anna", "PING") == "CUTOFF reds\nOK"
+    move_clock(12h)
+    expect send("anna", "PING") == "OK"
+    subscribe_reds()
+  })
+}
+
+test "half a line doesn't hold up a notice" {
+  with_server(() => {
+    subscribe_reds()
+    _ = write_bytes("anna", "PI", 1s)
+    expect send("olga", "CLOSE east-chair") == "OK"
+    expect receive("anna") == by_gondola
+    expect send("anna", "NG") == "OK"
+  })
+}
+
+test "an endless line ends the connection" {
+  with_server(() => {
+    expect write_bytes("anna", "x".repeat(2_000), 1s).bytes() == "BYE too_long\n"
+  })
+}
+
+test "each of a guide's connections is told" {
+  with_server(() => {
+    expect send("radio", "LOGIN guide the-token-of-anna") == "OK anna"
+    subscribe_reds()
+    expect receive("radio") == by_chair
+    expect send("radio", "DONE reds") == "GONE reds\nOK"
+    expect receive("anna") == "GONE reds"
   })
 }

@@ -15,6 +15,10 @@ pub fn local_minute(resort_zone: Zone, moment: Moment) -> LocalMinute {
   LocalMinute { day: local.date, minute: local.time.hour * 60 + local.time.minute }
 }
 
+pub fn start_of_next_minute(moment: Moment) -> Moment {
+  Moment.from_seconds((moment.seconds().floor_div(60) + 1) * 60)
+}
+
 // Reads a time such as 09:30. Both digits of the hour are needed, since 4:30 may mean 16:30.
 pub fn parse_time(text: Str) -> Minute? {
   (hours, rest) = text.cut(':')

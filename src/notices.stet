@@ -11,6 +11,10 @@ pub type Subscriber { pub readonly user: User, told: Map<GroupKey, Text> = Map()
 
 pub fn Subscriber.new(take user: User) -> Subscriber { Subscriber { user } }
 
+pub fn Subscriber.has_news(self, map: Resort, state: State, now: LocalMinute) -> Bool {
+  current_notices(map, state, @user, now) != @told
+}
+
 // Returns the lines that are due, and counts them as sent.
 pub fn Subscriber.take_news(edit self, map: Resort, state: State, now: LocalMinute) -> Text {
   current = current_notices(map, state, @user, now)

@@ -7,6 +7,7 @@ import ./state { Update }
 import ./users { Role }
 
 pub type Request =
+  | ping
   | status(name: Name)
   | publish(name: Name, update: Update)
   | report(name: Name, group: Group)
@@ -14,7 +15,7 @@ pub type Request =
 
 pub fn Request.is_allowed_for(self, role: Role) -> Bool {
   match self {
-    :status(_) => true
+    :ping | :status(_) => true
     :publish(_, _) => role is :operator
     :report(_, _) | :done(_) => role is :guide
   }
@@ -30,6 +31,7 @@ pub fn parse_login(line: [u8]) -> (Role, Text) {
 pub fn parse(line: [u8]) -> Request {
   text = line.utf8() else fail Rejection.unknown_command
   match text.words().list() {
+    ["PING"] => :ping
     ["STATUS", name] => :status(parse_name(name))
     ["CLOSE", name] => :publish(parse_name(name), :close)
     ["OPEN", name] => :publish(parse_name(name), :open)
@@ -45,7 +47,7 @@ pub fn parse(line: [u8]) -> Request {
       level: Level.from_name(level) else fail Rejection.bad_level,
     })
     ["DONE", name] => :done(parse_name(name))
-    ["STATUS" | "CLOSE" | "OPEN" | "WAIT" | "LAST" | "GROUP" | "DONE", ..] =>
+    ["PING" | "STATUS" | "CLOSE" | "OPEN" | "WAIT" | "LAST" | "GROUP" | "DONE", ..] =>
       fail Rejection.bad_arguments
     else => fail Rejection.unknown_command
   }

@@ -3,7 +3,7 @@ import error
 import net
 import server/listener
 import server/rules
-import ./minutes { local_minute }
+import ./minutes { local_minute, start_of_next_minute }
 import ./notices { Subscriber }
 import ./protocol { Request }
 import ./rejection { Rejection }
@@ -26,13 +26,16 @@ pub fn handle_connection(edit connection: listener.Connection, users: Users, map
     return connection.send(reason.line())
   }
 
+  // A client may only listen. TCP keepalive drops a dead one.
+  connection.idle_timeout = forever
   var subscriber = Subscriber(user), reply = "OK {user.name}\n"
   loop {
     // Notices go first, so a client that has its reply is up to date.
-    now = local_minute(map.zone, Clock.now())
-    connection.send(subscriber.take_news(map, database.state(), now) + reply)
-    connection.mark_idle()
-    line = connection.read_line(max_line_size)
+    now = Clock.now()
+    news = subscriber.take_news(map, database.state(), local_minute(map.zone, now))
+    connection.send(news + replace(edit reply, ""))
+
+    line = read_line_or_news(edit connection, map, subscriber, now) else continue
     reply = run(map, edit subscriber, protocol.parse(line)) catch e {
       match e {
         // The client may be speaking another protocol, so its later lines mustn't run.
@@ -44,6 +47,29 @@ pub fn handle_connection(edit connection: listener.Connection, users: Users, map
   }
 }
 
+// Returns none if the subscriber may have news before a whole line arrives, either from a change or
+// because the minute of `told_at` has ended, and perhaps a deadline with it.
+fn read_line_or_news(
+  edit connection: listener.Connection,
+  map: Resort,
+  subscriber: Subscriber,
+  told_at: Moment,
+) -> List<u8>? {
+  minute = local_minute(map.zone, told_at)
+  news = database.watch(state => subscriber.has_news(map, state, minute)) catch failure {
+    Log.line("can't watch for news: {failure}")
+    fail listener.EndReason.aborted
+  }
+
+  connection.mark_idle()
+  time_left = min(start_of_next_minute(told_at) - Clock.now(), 1m)  // The clock may be set back.
+  event = connection.wait_for_more_input_or(news.key, time_left, () => news.is_due())
+
+  // read_line refuses a line that's too long without waiting for its end. The extra byte is a CR.
+  can_read = connection.buffered().has('\n') or connection.buffered_size() > max_line_size + 1
+  if event is :input and can_read { connection.read_line(max_line_size) } else { none }
+}
+
 fn sign_in(users: Users, socket: net.Conn, line: [u8]) -> User {
   (role, token) = protocol.parse_login(line)
   users.sign_in(socket, role, token)
@@ -53,6 +79,7 @@ fn run(map: Resort, edit subscriber: Subscriber, request: Request) -> Text {
   user = subscriber.user
   if not request.is_allowed_for(user.role) { fail Rejection.not_allowed }
   match request {
+    :ping => {}
     :status(name) => return status(map, name)
     :publish(name, update) => database.change(rules.no_caller(), (state, tx) => {
       tx.allow_when_full()
