@@ -22,11 +22,18 @@ pub fn Group.trip(self, map: Resort) -> Trip {
 // seem to be safe again at midnight.
 pub data DatedPlan { day: time.Date, plan: Plan }
 
+const long_ago = LocalMinute { day: time.Date { year: 0, month: 1, day: 1 }, minute: 0 }
+
+// The last minute before the group is cut off. One that's at home has none.
+pub fn DatedPlan.deadline(self) -> LocalMinute? {
+  match @plan {
+    :at_home => none
+    :route(leave_by, _) => LocalMinute { day: @day, minute: leave_by }
+    :no_route => long_ago
+  }
+}
+
 // Returns the plan, or :no_route once it's too late to follow it.
 pub fn DatedPlan.advice(self, now: LocalMinute) -> Plan {
-  if @plan is :route(leave_by, _) and (@day, leave_by) < (now.day, now.minute) {
-    :no_route
-  } else {
-    @plan
-  }
+  if @deadline() is some(deadline) and deadline < now { :no_route } else { @plan }
 }

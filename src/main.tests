@@ -126,7 +126,7 @@ test "nothing is run for a client who hasn't signed in" {
 
 test "a guide can't publish" {
   with_server(() => {
-    for line in ["OPEN east-chair", "CLOSE east-chair"] {
+    for line in ["OPEN east-chair", "CLOSE east-chair", "WAIT east-chair 5", "DISMISS beat g"] {
       expect send("anna", line) == "ERR not_allowed your role can't do that"
     }
 
@@ -163,6 +163,7 @@ test "publishing times doesn't reopen a lift" {
 
 const by_chair = "ROUTE reds 16:00 east-chair saddle home-run westdorf"
 const by_gondola = "ROUTE reds 14:00 gondola westdorf"
+const reds_cut_off = "CUTOFF anna reds eastdorf westdorf red"
 
 // Puts anna's group in the wrong valley.
 fn subscribe_reds() {
@@ -227,18 +228,18 @@ test "a guide hears of each change to the route or the deadline, and of nothing 
   with_server(() => {
     subscribe_reds()
     expect send("beat", "GROUP pros peak westdorf black") == "ROUTE pros 16:40 couloir westdorf\nOK"
-    for (line, notice) in [
-      ("CLOSE bowl-tbar", ""),
-      ("LAST home-run 16:12", ""),
-      ("LAST home-run 16:11", "ROUTE reds 15:59 east-chair saddle home-run westdorf"),
-      ("WAIT east-chair 20", "ROUTE reds 15:39 east-chair saddle home-run westdorf"),
-      ("CLOSE east-chair", by_gondola),
-      ("CLOSE east-chair", ""),
-      ("CLOSE gondola", "CUTOFF reds"),
-      ("WAIT east-chair 0", ""),
-      ("OPEN gondola", by_gondola),
+    for (line, notice, reply) in [
+      ("CLOSE bowl-tbar", "", "OK"),
+      ("LAST home-run 16:12", "", "OK"),
+      ("LAST home-run 16:11", "ROUTE reds 15:59 east-chair saddle home-run westdorf", "OK"),
+      ("WAIT east-chair 20", "ROUTE reds 15:39 east-chair saddle home-run westdorf", "OK"),
+      ("CLOSE east-chair", by_gondola, "OK"),
+      ("CLOSE east-chair", "", "OK"),
+      ("CLOSE gondola", "CUTOFF reds", "{reds_cut_off}\nOK"),
+      ("WAIT east-chair 0", "", "OK"),
+      ("OPEN gondola", by_gondola, "CLEAR anna reds\nOK"),
     ] {
-      expect send("olga", line) == "OK"
+      expect send("olga", line) == reply
       expect receive("anna") == notice and receive("beat") == ""
     }
   })
@@ -251,9 +252,10 @@ test "a group is cut off as its last minute ends, even with the disk full" {
     expect send("beat", "GROUP pros peak westdorf black") == "ROUTE pros 10:02 couloir westdorf\nOK"
     set_disk_fault(:full)
     wait_until(2, 59)
-    expect receive("beat") == ""
+    expect receive("beat") == "" and receive("olga") == ""
     wait_until(3, 0)
     expect receive("beat") == "CUTOFF pros"
+    expect receive("olga") == "CUTOFF beat pros peak westdorf black"
   })
 }
 
@@ -291,5 +293,42 @@ test "each of a guide's connections is told" {
     expect receive("radio") == by_chair
     expect send("radio", "DONE reds") == "GONE reds\nOK"
     expect receive("anna") == "GONE reds"
+  })
+}
+
+// ## Operators
+
+test "every operator hears who is cut off, even if the guide has lost the connection" {
+  with_server(() => {
+    expect sign_in("otto", "operator") == "OK otto"
+    subscribe_reds()
+    close("anna")
+    expect send("olga", "CLOSE gondola") == "OK" and receive("otto") == ""
+    expect send("olga", "CLOSE east-chair") == "{reds_cut_off}\nOK"
+    expect receive("otto") == reds_cut_off
+    expect reconnect("otto", "operator") == "{reds_cut_off}\nOK otto"
+    expect sign_in("anna", "guide") == "CUTOFF reds\nOK anna"
+  })
+}
+
+test "a last departure that has already passed cuts a group off" {
+  with_server(() => {
+    subscribe_reds()
+    expect send("olga", "CLOSE gondola") == "OK"
+    expect send("olga", "LAST east-chair 09:59") == "{reds_cut_off}\nOK"
+    expect receive("anna") == "CUTOFF reds"
+  })
+}
+
+test "operators follow a stranded group until it's dismissed" {
+  with_server(() => {
+    for place in ["peak", "bowl"] {
+      expect send("anna", "GROUP kids {place} westdorf green") == "CUTOFF kids\nOK"
+      expect receive("olga") == "CUTOFF anna kids {place} westdorf green"
+    }
+
+    expect send("olga", "DONE kids").starts_with("ERR not_allowed ")
+    expect send("olga", "DISMISS anna kids") == "GONE anna kids\nOK"
+    expect receive("anna") == "GONE kids" and receive("beat") == ""
   })
 }

@@ -10,6 +10,8 @@ pub type Travel = Int where 1 <= it < minutes_per_day  // how long a ride or a d
 
 pub data LocalMinute { day: time.Date, minute: Minute }
 
+pub LocalMinute is Ordered
+
 pub fn local_minute(resort_zone: Zone, moment: Moment) -> LocalMinute {
   local = resort_zone.to_local(moment)
   LocalMinute { day: local.date, minute: local.time.hour * 60 + local.time.minute }

@@ -1,11 +1,11 @@
 // Decides what a connection has to be told. Nothing is queued: a connection remembers its last
 // notice about each group, and is sent those that now differ. So a slow client skips stale routes.
-import ./groups { GroupKey }
+import ./groups { Group, GroupKey }
 import ./minutes { format_time, LocalMinute }
 import ./planner { Plan }
 import ./resort { Name, Resort }
 import ./state { State }
-import ./users { User }
+import ./users { Role, User }
 
 pub type Subscriber { pub readonly user: User, told: Map<GroupKey, Text> = Map() }
 
@@ -20,7 +20,7 @@ pub fn Subscriber.take_news(edit self, map: Resort, state: State, now: LocalMinu
   current = current_notices(map, state, @user, now)
   var news = ""
   for key, _ in @told {
-    if not current.has(key) { news.add("GONE {key.1}\n") }
+    if not current.has(key) { news.add(ending_line(state, @user.role, key)) }
   }
 
   for key, notice in current {
@@ -40,8 +40,24 @@ fn current_notices(map: Resort, state: State, user: User, now: LocalMinute) -> M
       state.plans_of(user.name),
       ((key, plan)) => (key, advice_line(map, key.1, plan.advice(now))),
     )
-    :operator => Map()
+    :operator =>
+      Map.of(state.cut_off(now), ((key, group)) => (key, "CUTOFF {describe(key, group)}\n"))
   }
+}
+
+// The notice for a group that no longer has a current one.
+fn ending_line(state: State, role: Role, key: GroupKey) -> Text {
+  (guide, name) = key
+  match role {
+    :guide => "GONE {name}\n"
+    :operator if state.has_group(key) => "CLEAR {guide} {name}\n"
+    :operator => "GONE {guide} {name}\n"
+  }
+}
+
+fn describe(key: GroupKey, group: Group) -> Text {
+  (guide, name) = key
+  "{guide} {name} {group.position} {group.home} {group.level.name}"
 }
 
 fn advice_line(map: Resort, group: Name, advice: Plan) -> Text {

@@ -6,17 +6,22 @@ import ./resort { Leg, Level, Name, Resort }
 import ./state { Update }
 import ./users { Role }
 
+const commands: [Str] = [
+  "PING", "STATUS", "CLOSE", "OPEN", "WAIT", "LAST", "GROUP", "DONE", "DISMISS",
+]
+
 pub type Request =
   | ping
   | status(name: Name)
   | publish(name: Name, update: Update)
   | report(name: Name, group: Group)
   | done(name: Name)
+  | dismiss(guide: Name, name: Name)
 
 pub fn Request.is_allowed_for(self, role: Role) -> Bool {
   match self {
     :ping | :status(_) => true
-    :publish(_, _) => role is :operator
+    :publish(_, _) | :dismiss(_, _) => role is :operator
     :report(_, _) | :done(_) => role is :guide
   }
 }
@@ -47,8 +52,8 @@ pub fn parse(line: [u8]) -> Request {
       level: Level.from_name(level) else fail Rejection.bad_level,
     })
     ["DONE", name] => :done(parse_name(name))
-    ["PING" | "STATUS" | "CLOSE" | "OPEN" | "WAIT" | "LAST" | "GROUP" | "DONE", ..] =>
-      fail Rejection.bad_arguments
+    ["DISMISS", guide, name] => :dismiss(parse_name(guide), parse_name(name))
+    [command, ..] if commands.has(command) => fail Rejection.bad_arguments
     else => fail Rejection.unknown_command
   }
 }

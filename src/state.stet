@@ -3,7 +3,7 @@ import time
 import server/saved_state
 import server/store
 import ./groups { DatedPlan, Group, GroupKey }
-import ./minutes { Minute, Wait }
+import ./minutes { LocalMinute, Minute, Wait }
 import ./planner { Plan, Planner }
 import ./rejection { Rejection }
 import ./resort { Leg, Name, Resort }
@@ -19,6 +19,14 @@ data Times { wait: Wait = 0, last: Minute? = none }
 // A guide's latest word on a group.
 data Report { group: Group, day: time.Date }
 
+data PlanIndexes { deadline: store.Index<LocalMinute> }
+
+PlanIndexes is store.Indexes<GroupKey, DatedPlan> {
+  fn add_keys(edit self, _key: GroupKey, plan: DatedPlan) {
+    if plan.deadline() is some(deadline) { @deadline.add(deadline) }
+  }
+}
+
 // Saved rows use names and not positions, since the map may be edited between runs.
 pub type State {
   closures: store.Table<Name, Closure> = store.Table(),
@@ -27,7 +35,7 @@ pub type State {
 
   // Each group has a plan, which is updated in the same change as whatever affects it. Plans hold
   // positions in the map, so they aren't saved, and each run begins with `replan`.
-  plans: store.Table<GroupKey, DatedPlan, store.Unsaved> = store.Table(),
+  plans: store.Table<GroupKey, DatedPlan, store.Unsaved, PlanIndexes> = store.Table(),
 }
 
 pub State is store.Tables
@@ -103,6 +111,14 @@ pub fn State.remove_group(edit self, key: GroupKey) {
 
 pub fn State.plans_of(self, guide: Name) -> List<(GroupKey, DatedPlan)> {
   @plans.all().under(guide).to_list()
+}
+
+pub fn State.has_group(self, key: GroupKey) -> Bool { @reports.has(key) }
+
+// Returns the groups that have no way home any more, in the order of their keys.
+pub fn State.cut_off(self, now: LocalMinute) -> List<(GroupKey, Group)> {
+  keys = @plans.all_by(it => it.deadline).before(now).keys().sorted()
+  keys.map(key => (key, @reports.get(key)?.group else panic("each plan has a report")))
 }
 
 // Only the plans that change are written, so other groups' connections aren't woken.

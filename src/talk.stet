@@ -93,6 +93,7 @@ fn run(map: Resort, edit subscriber: Subscriber, request: Request) -> Text {
       subscriber.repeat((user.name, name))
     }
     :done(name) => remove_group(user.name, name)
+    :dismiss(guide, name) => remove_group(guide, name)
   }
 
   "OK\n"
