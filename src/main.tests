@@ -332,3 +332,21 @@ test "operators follow a stranded group until it's dismissed" {
     expect receive("anna") == "GONE kids" and receive("beat") == ""
   })
 }
+
+test "an operator can ask who would be cut off, and nothing changes" {
+  with_server(() => {
+    subscribe_reds()
+    expect send("beat", "GROUP kids peak westdorf green") == "CUTOFF kids\nOK"
+    expect receive("olga") == "CUTOFF beat kids peak westdorf green"
+
+    expect send("olga", "WHATIF CLOSE east-chair") == "OK"
+    expect send("olga", "CLOSE gondola") == "OK"
+    for update in ["CLOSE east-chair", "WAIT east-chair 361", "LAST home-run 10:11"] {
+      expect send("olga", "WHATIF {update}") == "WOULD_{reds_cut_off}\nOK"
+    }
+
+    expect send("olga", "WHATIF WAIT east-chair 360") == "OK"
+    expect send("anna", "STATUS east-chair") == east_chair("open")
+    expect send("beat", "WHATIF CLOSE east-chair").starts_with("ERR not_allowed ")
+  })
+}

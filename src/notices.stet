@@ -55,7 +55,7 @@ fn ending_line(state: State, role: Role, key: GroupKey) -> Text {
   }
 }
 
-fn describe(key: GroupKey, group: Group) -> Text {
+pub fn describe(key: GroupKey, group: Group) -> Text {
   (guide, name) = key
   "{guide} {name} {group.position} {group.home} {group.level.name}"
 }

@@ -6,14 +6,11 @@ import ./resort { Leg, Level, Name, Resort }
 import ./state { Update }
 import ./users { Role }
 
-const commands: [Str] = [
-  "PING", "STATUS", "CLOSE", "OPEN", "WAIT", "LAST", "GROUP", "DONE", "DISMISS",
-]
-
 pub type Request =
   | ping
   | status(name: Name)
   | publish(name: Name, update: Update)
+  | what_if(name: Name, update: Update)
   | report(name: Name, group: Group)
   | done(name: Name)
   | dismiss(guide: Name, name: Name)
@@ -21,7 +18,7 @@ pub type Request =
 pub fn Request.is_allowed_for(self, role: Role) -> Bool {
   match self {
     :ping | :status(_) => true
-    :publish(_, _) | :dismiss(_, _) => role is :operator
+    :publish(_, _) | :what_if(_, _) | :dismiss(_, _) => role is :operator
     :report(_, _) | :done(_) => role is :guide
   }
 }
@@ -35,17 +32,21 @@ pub fn parse_login(line: [u8]) -> (Role, Text) {
 
 pub fn parse(line: [u8]) -> Request {
   text = line.utf8() else fail Rejection.unknown_command
-  match text.words().list() {
+  parse_words(text.words().list())
+}
+
+fn parse_words(words: [Str]) -> Request {
+  match words {
     ["PING"] => :ping
     ["STATUS", name] => :status(parse_name(name))
-    ["CLOSE", name] => :publish(parse_name(name), :close)
-    ["OPEN", name] => :publish(parse_name(name), :open)
-    ["WAIT", name, wait] => :publish(parse_name(name), :wait(parse_wait(wait), none))
-    ["WAIT", name, wait, from] =>
-      :publish(parse_name(name), :wait(parse_wait(wait), parse_name(from)))
-    ["LAST", name, last] => :publish(parse_name(name), :last(parse_time(last), none))
-    ["LAST", name, last, from] =>
-      :publish(parse_name(name), :last(parse_time(last), parse_name(from)))
+    ["CLOSE" | "OPEN" | "WAIT" | "LAST", ..] => {
+      (name, update) = parse_update(words)
+      :publish(name, update)
+    }
+    ["WHATIF", ..] => {
+      (name, update) = parse_update(words[1..])
+      :what_if(name, update)
+    }
     ["GROUP", name, position, home, level] => :report(parse_name(name), Group {
       position: parse_name(position),
       home: parse_name(home),
@@ -53,9 +54,23 @@ pub fn parse(line: [u8]) -> Request {
     })
     ["DONE", name] => :done(parse_name(name))
     ["DISMISS", guide, name] => :dismiss(parse_name(guide), parse_name(name))
-    [command, ..] if commands.has(command) => fail Rejection.bad_arguments
+    ["PING" | "STATUS" | "GROUP" | "DONE" | "DISMISS", ..] => fail Rejection.bad_arguments
     else => fail Rejection.unknown_command
   }
+}
+
+fn parse_update(words: [Str]) -> (Name, Update) {
+  update: Update = match words {
+    ["CLOSE", _] => :close
+    ["OPEN", _] => :open
+    ["WAIT", _, wait] => :wait(parse_wait(wait), none)
+    ["WAIT", _, wait, from] => :wait(parse_wait(wait), parse_name(from))
+    ["LAST", _, last] => :last(parse_time(last), none)
+    ["LAST", _, last, from] => :last(parse_time(last), parse_name(from))
+    else => fail Rejection.bad_arguments
+  }
+
+  (parse_name(words[1]), update)
 }
 
 fn parse_name(word: Str) -> Name { Name.of(word) else fail Rejection.bad_name }

@@ -6,3 +6,5 @@ expect parse(each("CLOSE", "CLOSE a b", "WAIT a", "LAST a 12:00 b c")) fails :ba
 expect parse("CLOSE a\u{1b}[2J") fails :bad_name
 expect parse(each("", "close a", "GET / HTTP/1.1")) fails :unknown_command
 expect parse([0xff]) fails :unknown_command
+expect parse("WHATIF CLOSE chair") == :what_if("chair", :close)
+expect parse(each("WHATIF", "WHATIF PING", "WHATIF WHATIF CLOSE a")) fails :bad_arguments

@@ -121,6 +121,20 @@ pub fn State.cut_off(self, now: LocalMinute) -> List<(GroupKey, Group)> {
   keys.map(key => (key, @reports.get(key)?.group else panic("each plan has a report")))
 }
 
+// Returns the groups that have a way home now, and wouldn't if the update were published.
+pub fn State.would_cut_off(
+  self,
+  map: Resort,
+  name: Name,
+  update: Update,
+  now: LocalMinute,
+) -> List<(GroupKey, Group)> {
+  already = Set.of(@cut_off(now).map(((key, _)) => key))
+  var draft = copy self
+  draft.publish(map, name, update)
+  draft.cut_off(now).filter(((key, _)) => not already.has(key))
+}
+
 // Only the plans that change are written, so other groups' connections aren't woken.
 pub fn State.replan(edit self, map: Resort) {
   var routes = @planner(map)

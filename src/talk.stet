@@ -8,7 +8,7 @@ import ./notices { Subscriber }
 import ./protocol { Request }
 import ./rejection { Rejection }
 import ./resort { Name, Resort }
-import ./state { database }
+import ./state { database, Update }
 import ./users { User, Users }
 
 const max_line_size = 1_024
@@ -81,6 +81,7 @@ fn run(map: Resort, edit subscriber: Subscriber, request: Request) -> Text {
   match request {
     :ping => {}
     :status(name) => return status(map, name)
+    :what_if(name, update) => return what_if(map, name, update)
     :publish(name, update) => database.change(rules.no_caller(), (state, tx) => {
       tx.allow_when_full()
       state.publish(map, name, update)
@@ -107,6 +108,11 @@ fn status(map: Resort, name: Name) -> Text {
   legs = database.state().current_legs(map).filter(leg => leg.name == name)
   if legs.is_empty() { fail Rejection.no_such_lift_or_slope }
   legs.map(leg => protocol.leg_line(map, leg)).join("") + "OK\n"
+}
+
+fn what_if(map: Resort, name: Name, update: Update) -> Text {
+  stranded = database.state().would_cut_off(map, name, update, local_minute(map.zone, Clock.now()))
+  stranded.map(((key, group)) => "WOULD_CUTOFF {notices.describe(key, group)}\n").join("") + "OK\n"
 }
 
 fn failure_line(failure: error.Error) -> Text {
