@@ -350,3 +350,64 @@ test "an operator can ask who would be cut off, and nothing changes" {
     expect send("beat", "WHATIF CLOSE east-chair").starts_with("ERR not_allowed ")
   })
 }
+
+// ## Races and failures
+
+test "when a report races with two closures, everyone ends up knowing that the group is cut off" {
+  with_server(() => {
+    expect sign_in("otto", "operator") == "OK otto"
+    requests = [
+      ("anna", "GROUP reds eastdorf westdorf red"),
+      ("olga", "CLOSE east-chair"),
+      ("otto", "CLOSE gondola"),
+    ]
+    replies = simulate(only: [], () => tasks.map(requests, ((user, line)) => send(user, line)))
+    for i, (user, _) in requests {
+      heard = "{replies[i]}\n{receive(user)}"
+      notices = heard.lines().filter(line => line != "OK")
+      if user == "anna" {
+        expect notices.last() == "CUTOFF reds"
+      } else {
+        expect notices == [reds_cut_off]
+      }
+    }
+  })
+}
+
+test "whatever fails, a confirmed closure is kept, and the route agrees with the lift" {
+  with_server(() => {
+    subscribe_reds()
+    reply = simulate(() => send("olga", "CLOSE east-chair"))
+
+    advice = send("later", "LOGIN guide the-token-of-anna")
+    status = send("later", "STATUS east-chair")
+    was_saved = status == east_chair("closed") and advice == "{by_gondola}\nOK anna"
+    was_dropped = status == east_chair("open") and advice == "{by_chair}\nOK anna"
+    expect was_saved or (was_dropped and reply != "OK")
+  })
+}
+
+test "an operator is told when a closure couldn't be saved" {
+  with_server(() => {
+    subscribe_reds()
+    set_disk_fault(:full)
+    expect send("olga", "CLOSE east-chair").starts_with("ERR not_saved ")
+    set_disk_fault(:ok)
+    expect send("olga", "CLOSE east-chair") == "OK"
+    expect receive("anna") == by_gondola
+  })
+}
+
+test "a guide who stops reading holds nobody up" {
+  with_server(() => {
+    long = "x".repeat(60)
+    for i in 0..100 { _ = send("beat", "GROUP {long}{i} eastdorf westdorf red") }
+
+    // This is some 200 KB of notices, where the simulated network holds 64 KB.
+    for queue in reverse 0..20 { expect send("olga", "WAIT east-chair {queue}") == "OK" }
+    subscribe_reds()
+    expect send("olga", "CLOSE east-chair") == "OK"
+    expect receive("anna") == by_gondola
+    expect send("beat", "PING").ends_with("ROUTE {long}99 14:00 gondola westdorf\nOK")
+  })
+}
