@@ -131,6 +131,8 @@ pub fn State.would_cut_off(
 ) -> List<(GroupKey, Group)> {
   already = Set.of(@cut_off(now).map(((key, _)) => key))
   var draft = copy self
+
+  // allow(lost-edit): this is a dry run.
   draft.publish(map, name, update)
   draft.cut_off(now).filter(((key, _)) => not already.has(key))
 }
