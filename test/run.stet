@@ -1,0 +1,119 @@
+// Runs the built server with as many groups as it allows, on a map of 1,000 places and 3,000 legs,
+// and prints how long each stage takes. It starts in an empty folder, with the server's path in
+// PROGRAM and a free port in PORT.
+import exec
+import io
+import net
+import settings
+import tasks
+import time
+
+const valley_count = 20
+const valley_height = 50  // places in each valley, from its village up
+const guide_count = 100
+const groups_per_guide = 100
+
+fn place(valley: Int, height: Int) -> Text { "p{valley % valley_count}-{height % valley_height}" }
+
+// The valleys form a ring, and every leg between two of them belongs to the lift named crossing.
+fn large_map() -> Text {
+  // It's about 06:00 in this zone, so that no deadline passes during the run.
+  hours_behind = (time.time_of_day(Clock.now()).hour + 6) % 24 - 12
+  var text = "zone Etc/GMT{if hours_behind < 0 { "-" } else { "+" }}{hours_behind.abs()}\n"
+  var legs = ""
+  for valley in 0..valley_count {
+    for height in 0..valley_height {
+      here = place(valley, height)
+      last = "16:{((valley * 7 + height * 13) % 60).zero_pad(2)}"
+      text.add("{if height == 0 { "village" } else { "place" }} {here}\n")
+      legs.add("lift up-{here} {here} {place(valley, height + 7)} 6 {last}\n")
+      legs.add(
+        "slope down-{here} {here} {place(valley, height + valley_height - 1)} 2 {last} red\n"
+      )
+      legs.add("lift crossing {here} {place(valley + 1, height)} 9 {last}\n")
+    }
+  }
+
+  text + legs
+}
+
+// Sends a line, and returns the lines that come before its OK.
+fn ask(client: net.Conn, line: Str) -> List<Text> {
+  client.add("{line}\n".bytes)
+  var received = ""
+  loop {
+    received.add((client.next() else panic("the server hung up")).utf8_lossy())
+    if not received.ends_with("\n") { continue }
+    lines = received.lines()
+    reply = lines[lines.size - 1]
+    if reply.starts_with("ERR") { panic("a request was refused") }
+    if reply.starts_with("OK") { return lines[..lines.size - 1].map(notice => copy notice) }
+  }
+}
+
+fn token(name: Str) -> Text { "the-test-token-of-{name}" }
+
+fn sign_in(port: net.Port, role: Str, name: Str) -> net.Conn {
+  client = net.connect("127.0.0.1", port)
+  _ = ask(client, "LOGIN {role} {token(name)}")
+  client
+}
+
+fn lap(edit since: MonotonicTime, stage: Str) {
+  Console.print("{stage}: {Clock.monotonic() - since}")
+  since = Clock.monotonic()
+}
+
+// One group in 20 is in its home valley.
+fn subscribe_groups(client: net.Conn, guide: Int) {
+  for group in 0..groups_per_guide {
+    position = place(guide, 1 + (guide + group) % (valley_height - 1))
+    level = ["green", "blue", "red", "black"][group / valley_count % 4]
+    notices = ask(client, "GROUP g{group} {position} {place(group, 0)} {level}")
+    if notices.size != 1 or not notices[0].starts_with("ROUTE") { panic("a group got no route") }
+  }
+}
+
+fn expect_notices(notices: [Text], word: Str, count: Int) {
+  if notices.size != count or not notices.all(notice => notice.starts_with(word)) {
+    panic("the wrong notices were sent")
+  }
+}
+
+fn main() {
+  program = Env.get("PROGRAM") else panic("PROGRAM isn't set")
+  port = settings.port("PORT") else panic("PORT isn't set")
+  io.save("large.map", large_map())
+  names = List.filled_by(guide_count, i => "guide-{i}")
+  command = exec.any_program("env", [
+    "GUIDES={names.map(name => "{name}:{token(name)}").join(",")}",
+    "OPERATORS=olga:{token("olga")}",
+    "{program}",
+    "--listen=127.0.0.1:{port}",
+    "--map=large.map",
+  ])
+  :started(server) = exec.start(command, exec.Start { output: :pipe, error: :inherit })
+    else panic("the server didn't start")
+  if Exec.stream(server, :output)?.next() is none { panic("the server didn't start") }
+
+  var since = Clock.monotonic()
+  operator = sign_in(port, "operator", "olga")
+  guides = names.map(name => sign_in(port, "guide", name))
+  _ = tasks.map_index(guide_count, i => subscribe_groups(guides[i], i))
+  lap(edit since, "subscribing 10,000 groups")
+
+  expect_notices(ask(operator, "WAIT up-p3-0 0"), "", 0)
+  lap(edit since, "an update that changes no plan")
+  expect_notices(ask(operator, "WHATIF CLOSE crossing"), "WOULD_CUTOFF", 9_500)
+  lap(edit since, "asking who would be cut off")
+
+  expect_notices(ask(operator, "CLOSE crossing"), "CUTOFF", 9_500)
+  for guide in guides { expect_notices(ask(guide, "PING"), "CUTOFF", 95) }
+  lap(edit since, "cutting off 9,500 groups")
+
+  expect_notices(ask(operator, "OPEN crossing"), "CLEAR", 9_500)
+  for guide in guides { expect_notices(ask(guide, "PING"), "ROUTE", 95) }
+  lap(edit since, "routing them all again")
+
+  if exec.stop(server, :term, 10s) is not :exited(0) { panic("the server didn't stop cleanly") }
+}
