@@ -35,5 +35,12 @@ pub fn DatedPlan.deadline(self) -> LocalMinute? {
 
 // Returns the plan, or :no_route once it's too late to follow it.
 pub fn DatedPlan.advice(self, now: LocalMinute) -> Plan {
+  // A route is offered up to and including its last minute, and never after it.
+  claim match @plan {
+    :route(leave_by, _) if now.day > @day or (now.day == @day and now.minute > leave_by) =>
+      result is :no_route
+    else => result == @plan
+  }
+
   if @deadline() is some(deadline) and deadline < now { :no_route } else { @plan }
 }

@@ -2,8 +2,13 @@
 // way home from that start.
 import ./minutes { Minute, minutes_per_day }
 import ./resort { Leg, LegId, Level, PlaceId }
+import ./skiing { earlier_works_too, every_leg_is_usable, gets_home, may_use }
 
 pub data Trip { from: PlaceId, home: PlaceId, level: Level }
+
+pub spec fn works(legs: [Leg], trip: Trip, route: [LegId], start: Int) -> Bool {
+  gets_home(legs, route, trip.from, trip.home, trip.level, start)
+}
 
 // A plan doesn't depend on the time of day, so its `leave_by` may have passed.
 pub type Plan = at_home | route(leave_by: Minute, legs: List<LegId>) | no_route
@@ -22,6 +27,7 @@ pub type Planner {
   exits: List<List<LegId>>,  // the legs that leave each place
   searches: Map<(PlaceId, Level), List<Deadline>> = Map(),
 }
+  claim every key, deadlines in @searches { is_settled(@legs, deadlines, key.0, key.1) }
 
 pub fn Planner.new(place_count: Size, take legs: List<Leg>) -> Planner {
   var exits = List.filled(place_count, List<LegId>())
@@ -31,6 +37,31 @@ pub fn Planner.new(place_count: Size, take legs: List<Leg>) -> Planner {
 
 // A group keeps the route that it was `told` for as long as no other lets it leave later.
 pub fn Planner.plan(edit self, trip: Trip, told: Plan? = none) -> Plan {
+  claim @legs == old @legs
+  claim (result is :at_home) == (trip.from == trip.home)
+
+  // A route never uses anything that's closed or too hard.
+  claim if result is :route(_, route) {
+    every id in route { id < @legs.size and may_use(@legs[id], trip.level) }
+  }
+
+  // Leaving at the stated minute catches every lift, and ends at home.
+  claim if result is :route(leave_by, route) { works(@legs, trip, route, leave_by) }
+
+  // If there's any way home, the group gets a route, and isn't sent off sooner than it has to be.
+  claim every way: List<LegId> {
+    every start: Minute {
+      if trip.from != trip.home and works(@legs, trip, way, start) {
+        result is :route(leave_by, _) and leave_by >= start
+      }
+    }
+  }
+
+  // A route isn't changed without need.
+  claim if told is some(:route(_, before)) and result is :route(leave_by, route) {
+    route == before or not works(@legs, trip, before, leave_by)
+  }
+
   if trip.from == trip.home { return :at_home }
   key = (trip.home, trip.level)
   if not @searches.has(key) {
@@ -39,13 +70,27 @@ pub fn Planner.plan(edit self, trip: Trip, told: Plan? = none) -> Plan {
 
   deadlines = @searches.get(key) else panic("it was just added")
   leave_by = deadlines[trip.from]
-  if leave_by == hopeless { return :no_route }
-  if told is some(:route(_, route)) and still_works(@legs, trip, route, leave_by) {
-    return :route(leave_by, route)
+  prove every way: List<LegId> {
+    every start: Minute {
+      if works(@legs, trip, way, start) { start <= leave_by }
+    }
+  } by {
+    none_is_later(@legs, deadlines, way, trip.from, trip.home, trip.level, start)
   }
 
-  :route(leave_by, quickest_route(@legs, @exits, deadlines, trip, leave_by))
+  if leave_by == hopeless { return :no_route }
+
+  route = if told is some(:route(_, before)) and still_works(@legs, trip, before, leave_by) {
+    before
+  } else {
+    quickest_route(@legs, @exits, deadlines, trip, leave_by)
+  }
+
+  proof every_leg_is_usable(@legs, route, trip.from, trip.home, trip.level, leave_by)
+  :route(leave_by, route)
 }
+
+// ## Backward from closing times
 
 // Returns the last minute in which a group can join a leg's queue and be at its end by `deadline`.
 // It's negative if there's none.
@@ -55,13 +100,29 @@ fn latest_entry(leg: Leg, level: Level, deadline: Deadline) -> Int {
   min(leg.last, deadline - leg.travel) - leg.wait
 }
 
+// No leg offers a later deadline than its start already has.
+spec fn is_settled(legs: [Leg], deadlines: [Deadline], home: PlaceId, level: Level) -> Bool {
+  deadlines.get(home) == any_time and every leg in legs {
+    leg.from < deadlines.size
+      and leg.to < deadlines.size
+      and latest_entry(leg, level, deadlines[leg.to]) <= deadlines[leg.from]
+  }
+}
+
 // Returns each place's deadline, by raising them until no leg offers a later one (Bellman-Ford).
 fn work_backward(place_count: Size, legs: [Leg], home: PlaceId, level: Level) -> List<Deadline> {
+  claim is_settled(legs, result, home, level)
+
   var deadlines: List<Deadline> = List.filled(place_count, hopeless)
   deadlines[home] = any_time
   loop {
+    invariant deadlines.get(home) == any_time
+
     var has_changed = false
-    for leg in legs {
+    for id, leg in legs {
+      invariant deadlines.get(home) == any_time
+      invariant has_changed or is_settled(legs[..id], deadlines, home, level)
+
       entry = latest_entry(leg, level, deadlines[leg.to])
       if entry > deadlines[leg.from] {
         deadlines[leg.from] = entry
@@ -73,21 +134,61 @@ fn work_backward(place_count: Size, legs: [Leg], home: PlaceId, level: Level) ->
   }
 }
 
-fn still_works(legs: [Leg], trip: Trip, route: [LegId], start: Minute) -> Bool {
-  var place = trip.home, deadline: Deadline = any_time
-  for id in reverse route {
-    leg = legs[id]
-    entry = latest_entry(leg, trip.level, deadline)
-    if leg.to != place or entry < start { return false }
-    place = leg.from
-    deadline = entry
+// Once the deadlines are settled, no way home starts after its place's deadline.
+proof fn none_is_later(
+  legs: [Leg],
+  deadlines: [Deadline],
+  way: [LegId],
+  from: PlaceId,
+  home: PlaceId,
+  level: Level,
+  now: Int,
+) {
+  require is_settled(legs, deadlines, home, level), now <= any_time
+  claim if gets_home(legs, way, from, home, level, now) {
+    from < deadlines.size and now <= deadlines[from]
   }
 
-  place == trip.from
+  if way.first() is some(id) and legs.get(id) is some(leg) and now + leg.wait <= leg.last {
+    none_is_later(legs, deadlines, way[1..], leg.to, home, level, now + leg.wait + leg.travel)
+  }
+}
+
+// ## Forward from the start
+
+fn still_works(legs: [Leg], trip: Trip, route: [LegId], start: Minute) -> Bool {
+  claim result == works(legs, trip, route, start)
+
+  var place = trip.from, now: Int = start
+  for step, id in route {
+    invariant now >= 0
+    invariant works(legs, trip, route, start)
+      == gets_home(legs, route[step..], place, trip.home, trip.level, now)
+
+    leg = legs[id]
+    if leg.from != place or now > latest_entry(leg, trip.level, any_time) { return false }
+    place = leg.to
+    now += leg.wait + leg.travel
+  }
+
+  place == trip.home
 }
 
 // The soonest that a group is known to reach a place, and the leg that takes it there.
-data Arrival { minute: Deadline = any_time, leg: LegId? = none }
+data Arrival { minute: Int = any_time, leg: LegId? = none } where 0 <= minute <= any_time
+
+// A group that reaches a leg's start as `arrivals` says can take it, and is at its end on time.
+spec fn are_connected(legs: [Leg], arrivals: [Arrival], level: Level) -> Bool {
+  every place, arrival in arrivals {
+    if arrival.leg is some(id) {
+      legs.get(id) is some(leg)
+        and leg.to == place
+        and may_use(leg, level)
+        and leg.from < arrivals.size
+        and arrivals[leg.from].minute + leg.wait <= min(leg.last, arrival.minute - leg.travel)
+    }
+  }
+}
 
 fn quickest_route(
   legs: [Leg],
@@ -96,12 +197,21 @@ fn quickest_route(
   trip: Trip,
   start: Minute,
 ) -> List<LegId> {
+  require trip.home < deadlines.size
+  claim works(legs, trip, result, start)
+
   arrivals = work_forward(legs, exits, deadlines, trip, start)
   var route = List<LegId>(), place = trip.home
   while place != trip.from {
+    invariant place < arrivals.size
+    invariant gets_home(legs, route, place, trip.home, trip.level, arrivals[place].minute)
+
     id = arrivals[place].leg else panic("a group that leaves by its deadline gets home")
+    leg = legs[id]
+    spec end = arrivals[leg.from].minute + leg.wait + leg.travel
+    proof earlier_works_too(legs, route, place, trip.home, trip.level, arrivals[place].minute, end)
     route.insert(0, id)
-    place = legs[id].from
+    place = leg.from
   }
 
   route
@@ -115,12 +225,21 @@ fn work_forward(
   trip: Trip,
   start: Minute,
 ) -> List<Arrival> {
+  claim result.size == deadlines.size and result.get(trip.from)?.minute == start
+  claim are_connected(legs, result, trip.level)
+
   var arrivals = List.filled(deadlines.size, Arrival {}), frontier = Heap<(Int, PlaceId)>()
   arrivals[trip.from] = Arrival { minute: start }
   frontier.push((start, trip.from), is_sooner)
   while frontier.pop(is_sooner) is some((minute, place)) and place != trip.home {
+    invariant arrivals.size == deadlines.size and arrivals.get(trip.from)?.minute == start
+    invariant are_connected(legs, arrivals, trip.level)
+
     if minute != arrivals[place].minute { continue }  // A quicker way here was found since.
     for id in exits[place] {
+      invariant arrivals.size == deadlines.size and arrivals.get(trip.from)?.minute == start
+      invariant are_connected(legs, arrivals, trip.level)
+
       leg = legs[id]
       entry = arrivals[leg.from].minute
       end = entry + leg.wait + leg.travel

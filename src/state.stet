@@ -84,6 +84,10 @@ fn State.times_of(self, name: Name, start: Name) -> Times {
 
 // Returns the map's legs, in its order, with what has been published about them.
 pub fn State.current_legs(self, map: Resort) -> List<Leg> {
+  // A closure covers every leg of that name.
+  claim result.size == map.legs.size
+  claim every id, leg in map.legs { result[id].is_open == not @closures.has(leg.name) }
+
   map.legs.map(leg => {
     Times { wait, last } = @times_of(leg.name, map.places[leg.from].name)
     Leg { ..leg, wait, last: last else leg.last, is_open: not @closures.has(leg.name) }

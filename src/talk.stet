@@ -8,7 +8,7 @@ import ./notices { Subscriber }
 import ./protocol { Request }
 import ./rejection { Rejection }
 import ./resort { Name, Resort }
-import ./state { database, Update }
+import ./state { State, database, Update }
 import ./users { User, Users }
 
 const max_line_size = 1_024
@@ -76,6 +76,9 @@ fn sign_in(users: Users, socket: net.Conn, line: [u8]) -> User {
 }
 
 fn run(map: Resort, edit subscriber: Subscriber, request: Request) -> Text {
+  // Only an operator can publish.
+  claim before State.publish(_, _, _, _) { old subscriber.user.role is :operator }
+
   user = subscriber.user
   if not request.is_allowed_for(user.role) { fail Rejection.not_allowed }
   match request {
