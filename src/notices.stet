@@ -5,22 +5,22 @@ import ./minutes { format_time, LocalMinute }
 import ./planner { Plan }
 import ./resort { Name, Resort }
 import ./state { State }
-import ./users { Role, User }
+import ./users { Role }
 
-pub type Subscriber { pub readonly user: User, told: Map<GroupKey, Text> = Map() }
+pub type Subscriber { name: Name, role: Role, told: Map<GroupKey, Text> = Map() }
 
-pub fn Subscriber.new(take user: User) -> Subscriber { Subscriber { user } }
+pub fn Subscriber.new(name: Name, role: Role) -> Subscriber { Subscriber { name, role } }
 
 pub fn Subscriber.has_news(self, map: Resort, state: State, now: LocalMinute) -> Bool {
-  current_notices(map, state, @user, now) != @told
+  @current_notices(map, state, now) != @told
 }
 
 // Returns the lines that are due, and counts them as sent.
 pub fn Subscriber.take_news(edit self, map: Resort, state: State, now: LocalMinute) -> Text {
-  current = current_notices(map, state, @user, now)
+  current = @current_notices(map, state, now)
   var news = ""
   for key, _ in @told {
-    if not current.has(key) { news.add(ending_line(state, @user.role, key)) }
+    if not current.has(key) { news.add(ending_line(state, @role, key)) }
   }
 
   for key, notice in current {
@@ -34,10 +34,15 @@ pub fn Subscriber.take_news(edit self, map: Resort, state: State, now: LocalMinu
 // Has a group's notice sent again, even if it hasn't changed.
 pub fn Subscriber.repeat(edit self, key: GroupKey) { @told.swap_remove(key) }
 
-fn current_notices(map: Resort, state: State, user: User, now: LocalMinute) -> Map<GroupKey, Text> {
-  match user.role {
+fn Subscriber.current_notices(
+  self,
+  map: Resort,
+  state: State,
+  now: LocalMinute,
+) -> Map<GroupKey, Text> {
+  match @role {
     :guide => Map.of(
-      state.plans_of(user.name),
+      state.plans_of(@name),
       ((key, plan)) => (key, advice_line(map, key.1, plan.advice(now))),
     )
     :operator =>

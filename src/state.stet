@@ -46,6 +46,8 @@ pub State is saved_state.Stored {
 
 pub const database = saved_state.Database<State>.new()
 
+pub fn State.new() -> State { State {} }
+
 // ## Lifts and slopes
 
 // What an operator can publish about a lift or a slope. It applies to all of its legs, or to the

@@ -28,7 +28,7 @@ pub fn handle_connection(edit connection: listener.Connection, users: Users, map
 
   // A client may only listen. TCP keepalive drops a dead one.
   connection.idle_timeout = forever
-  var subscriber = Subscriber(user), reply = "OK {user.name}\n"
+  var subscriber = Subscriber(user.name, user.role), reply = "OK {user.name}\n"
   loop {
     // Notices go first, so a client that has its reply is up to date.
     now = Clock.now()
@@ -36,7 +36,7 @@ pub fn handle_connection(edit connection: listener.Connection, users: Users, map
     connection.send(news + replace(edit reply, ""))
 
     line = read_line_or_news(edit connection, map, subscriber, now) else continue
-    reply = run(map, edit subscriber, protocol.parse(line)) catch e {
+    reply = run(map, user, edit subscriber, protocol.parse(line)) catch e {
       match e {
         // The client may be speaking another protocol, so its later lines mustn't run.
         Rejection(:unknown_command) => return connection.send(Rejection.unknown_command.line())
@@ -75,11 +75,10 @@ fn sign_in(users: Users, socket: net.Conn, line: [u8]) -> User {
   users.sign_in(socket, role, token)
 }
 
-fn run(map: Resort, edit subscriber: Subscriber, request: Request) -> Text {
+fn run(map: Resort, user: User, edit subscriber: Subscriber, request: Request) -> Text {
   // Only an operator can publish.
-  claim before State.publish(_, _, _, _) { old subscriber.user.role is :operator }
+  claim before State.publish(_, _, _, _) { user.role is :operator }
 
-  user = subscriber.user
   if not request.is_allowed_for(user.role) { fail Rejection.not_allowed }
   match request {
     :ping => {}
