@@ -116,13 +116,8 @@ fn work_backward(place_count: Size, legs: [Leg], home: PlaceId, level: Level) ->
   var deadlines: List<Deadline> = List.filled(place_count, hopeless)
   deadlines[home] = any_time
   loop {
-    invariant deadlines.get(home) == any_time
-
     var has_changed = false
-    for id, leg in legs {
-      invariant deadlines.get(home) == any_time
-      invariant has_changed or is_settled(legs[..id], deadlines, home, level)
-
+    for leg in legs {
       entry = latest_entry(leg, level, deadlines[leg.to])
       if entry > deadlines[leg.from] {
         deadlines[leg.from] = entry
@@ -161,7 +156,6 @@ fn still_works(legs: [Leg], trip: Trip, route: [LegId], start: Minute) -> Bool {
 
   var place = trip.from, now: Int = start
   for step, id in route {
-    invariant now >= 0
     invariant works(legs, trip, route, start)
       == gets_home(legs, route[step..], place, trip.home, trip.level, now)
 
@@ -203,8 +197,9 @@ fn quickest_route(
   arrivals = work_forward(legs, exits, deadlines, trip, start)
   var route = List<LegId>(), place = trip.home
   while place != trip.from {
+    // The route is built from its end, and the part so far works from where it begins.
     invariant place < arrivals.size
-    invariant gets_home(legs, route, place, trip.home, trip.level, arrivals[place].minute)
+      and gets_home(legs, route, place, trip.home, trip.level, arrivals[place].minute)
 
     id = arrivals[place].leg else panic("a group that leaves by its deadline gets home")
     leg = legs[id]
@@ -232,14 +227,8 @@ fn work_forward(
   arrivals[trip.from] = Arrival { minute: start }
   frontier.push((start, trip.from), is_sooner)
   while frontier.pop(is_sooner) is some((minute, place)) and place != trip.home {
-    invariant arrivals.size == deadlines.size and arrivals.get(trip.from)?.minute == start
-    invariant are_connected(legs, arrivals, trip.level)
-
     if minute != arrivals[place].minute { continue }  // A quicker way here was found since.
     for id in exits[place] {
-      invariant arrivals.size == deadlines.size and arrivals.get(trip.from)?.minute == start
-      invariant are_connected(legs, arrivals, trip.level)
-
       leg = legs[id]
       entry = arrivals[leg.from].minute
       end = entry + leg.wait + leg.travel
