@@ -280,6 +280,10 @@ test "half a line doesn't hold up a notice" {
   })
 }
 
+test "a blank line doesn't cost a guide the connection" {
+  with_server(() => { expect send("anna", "\r\n \nPING\r") == "OK" })
+}
+
 test "an endless line ends the connection" {
   with_server(() => {
     expect write_bytes("anna", "x".repeat(2_000), 1s).bytes() == "BYE too_long\n"

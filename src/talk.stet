@@ -8,7 +8,7 @@ import ./notices { Subscriber }
 import ./protocol { Request }
 import ./rejection { Rejection }
 import ./resort { Name, Resort }
-import ./state { State, database, Update }
+import ./state { database, State, Update }
 import ./users { User, Users }
 
 const max_line_size = 1_024
@@ -36,6 +36,7 @@ pub fn handle_connection(edit connection: listener.Connection, users: Users, map
     connection.send(news + replace(edit reply, ""))
 
     line = read_line_or_news(edit connection, map, subscriber, now) else continue
+    if line.trim().is_empty() { continue }
     reply = run(map, user, edit subscriber, protocol.parse(line)) catch e {
       match e {
         // The client may be speaking another protocol, so its later lines mustn't run.
