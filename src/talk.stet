@@ -15,6 +15,7 @@ const max_line_size = 1_024
 
 pub const options: listener.Options = listener.Options {
   files_per_connection: 0,
+  memory_per_connection: 256 << 10,  // the notices for all of a guide's groups
   request_read_timeout: 60s,
   shutdown_timeout: 4s,
 }
