@@ -30,6 +30,8 @@ pub type Planner {
   claim every key, deadlines in @searches { is_settled(@legs, deadlines, key.0, key.1) }
 
 pub fn Planner.new(place_count: Size, take legs: List<Leg>) -> Planner {
+  claim result.legs == old legs
+
   var exits = List.filled(place_count, List<LegId>())
   for id, leg in legs { exits[leg.from].push(id) }
   Planner { place_count, legs, exits }
