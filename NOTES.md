@@ -1,5 +1,16 @@
 # Notes
 
+## Open questions
+- **Is a group that's still queuing at the last departure let on?** We assume not, so it has to be
+  through the published wait by then. Boarding in the last minute itself counts.
+- **Does "would be cut off" mean before a closure or after it?** We do both: `WHATIF` before, and a
+  `CUTOFF` notice after.
+- **Should what's published lapse overnight?** It stands until an operator changes it, so a late
+  last departure for one evening has to be set back.
+- **Do lifts have opening times?** The spec gives none, so a lift that isn't running yet has to be
+  published as closed.
+- **Does an operator own particular lifts?** We let any operator publish about any lift or slope.
+
 ## Rules that must always hold
 1. My route never uses a closed lift or slope, or a slope that's too hard for my group.
 2. If we leave at the stated minute, we catch every lift, queues included, by the published times.
@@ -7,3 +18,21 @@
 4. If we have no way home, I'm told at once, and so are the operators.
 5. I only get a notice when my own group's route or deadline has changed.
 6. Only an operator can close or open anything, and a confirmed closure isn't forgotten in a crash.
+
+## Other rules
+- Slopes have a last departure and may have a wait, as lifts do. Any group may ride any lift.
+- A new route is the quickest of those with the latest start. The group keeps it while it works
+  from the latest start, even if a quicker one opens. `GROUP` always plans afresh.
+- A group is taken to be where it was last reported. It's cut off when its last minute ends, so a
+  guide should report along the way, and on getting home.
+- A route is for the day of the group's last report. Midnight doesn't clear a stranded group, but
+  a report on the new day gets that day's route.
+- A subscription outlasts its connection and a restart. Only `DONE` and `DISMISS` end it.
+- A restart plans afresh, on the map as it then is. A group whose position or village is no longer
+  on the map is cut off. What was published goes by name, so publish it again for a renamed lift
+  or slope, and publish a leg's times again if its start is renamed.
+- A change takes effect once it's saved. If the disk fails, the operator gets an error, and guides
+  aren't told of that closure.
+- A client that reads slowly skips to each group's latest notice.
+- A name is one word of up to 64 bytes, and is compared exactly. Each guide names their own groups.
+- A guide may have 100 groups, and the server 10,000.
