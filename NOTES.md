@@ -17,7 +17,8 @@
 3. The stated minute is the latest that works, and we're only called cut off if no way home is left.
 4. If we have no way home, I'm told at once, and so are the operators.
 5. I only get a notice when my own group's route or deadline has changed.
-6. Only an operator can close or open anything, and a confirmed closure isn't forgotten in a crash.
+6. Only an operator can close or open anything, and a confirmed closure, wait, last departure or
+   position isn't forgotten in a crash.
 
 ## Other rules
 - Slopes have a last departure and may have a wait, as lifts do. Any group may ride any lift.
@@ -32,7 +33,7 @@
   on the map is cut off. What was published goes by name, so publish it again for a renamed lift
   or slope, and publish a leg's times again if its start is renamed.
 - A change takes effect once it's saved. If the disk fails, the operator gets an error, and guides
-  aren't told of that closure.
+  aren't told of that closure. The server doesn't start on a full disk.
 - A client that reads slowly skips to each group's latest notice.
 - A name is one word of up to 64 bytes, and is compared exactly. Each guide names their own groups.
 - A guide may have 100 groups, and the server 10,000.

@@ -91,6 +91,23 @@ test "a closure outlasts a power failure" {
   })
 }
 
+test "waits and last departures outlast a power failure, for each leg" {
+  with_server(() => {
+    for line in ["WAIT gondola 5", "LAST gondola 15:10 westdorf", "WAIT gondola 20 eastdorf"] {
+      expect send("olga", line) == "OK"
+    }
+
+    power_loss()
+    start([])
+    expect reconnect("olga", "operator") == "OK olga"
+    expect send("olga", "STATUS gondola") == """
+      LEG gondola eastdorf westdorf open wait 20 last 14:00
+      LEG gondola westdorf eastdorf open wait 5 last 15:10
+      OK
+      """
+  })
+}
+
 test "a line that isn't a command closes the connection, and later lines aren't run" {
   with_server(() => {
     reply = write_bytes("olga", "HELLO\nCLOSE east-chair\n", 1s)
@@ -388,6 +405,57 @@ test "whatever fails, a confirmed closure is kept, and the route agrees with the
     was_saved = status == east_chair("closed") and advice == "{by_gondola}\nOK anna"
     was_dropped = status == east_chair("open") and advice == "{by_chair}\nOK anna"
     expect was_saved or (was_dropped and reply != "OK")
+  })
+}
+
+test "whatever fails, a confirmed time is kept, and the deadline agrees with it" {
+  (line, times, leave_by) = each(
+    ("WAIT east-chair 20", "wait 20 last 16:00", "15:40"),
+    ("LAST east-chair 15:00 eastdorf", "wait 0 last 15:00", "15:00"),
+  )
+  with_server(() => {
+    subscribe_reds()
+    reply = simulate(() => send("olga", line))
+    power_loss()
+    start([])
+
+    advice = send("later", "LOGIN guide the-token-of-anna")
+    status = send("later", "STATUS east-chair")
+    was_saved = status == "LEG east-chair eastdorf saddle open {times}\nOK"
+      and advice == "{by_chair.replace("16:00", leave_by)}\nOK anna"
+    was_dropped = status == east_chair("open") and advice == "{by_chair}\nOK anna"
+    expect was_saved or (was_dropped and reply != "OK")
+  })
+}
+
+test "whatever fails, a confirmed position is kept" {
+  with_server(() => {
+    subscribe_reds()
+    reply = simulate(() => send("anna", "GROUP reds saddle westdorf red"))
+    power_loss()
+    start([])
+
+    advice = send("later", "LOGIN guide the-token-of-anna")
+    was_saved = advice == "ROUTE reds 16:45 home-run westdorf\nOK anna"
+    was_dropped = advice == "{by_chair}\nOK anna"
+    expect was_saved or (was_dropped and not reply.lines().has("OK"))
+  })
+}
+
+// Without its plans, it would tell operators that nobody is cut off.
+test "on a full disk the server doesn't start, and nothing is lost" {
+  with_server(() => {
+    subscribe_reds()
+    expect send("olga", "LAST east-chair 13:00") == "OK"
+    set_disk_fault(:full)
+    power_loss()
+    since = checkpoint()
+    start([])
+    expect since.exit_codes() == [1]
+
+    set_disk_fault(:ok)
+    start([])
+    expect reconnect("anna", "guide") == "{by_gondola}\nOK anna"
   })
 }
 
