@@ -395,6 +395,36 @@ test "when a report races with two closures, everyone ends up knowing that the g
   })
 }
 
+test "when a report races with a dismissal, the guide ends up knowing which won" {
+  with_server(() => {
+    subscribe_reds()
+    requests = [("anna", "GROUP reds saddle westdorf red"), ("olga", "DISMISS anna reds")]
+    replies = simulate(only: [], () => tasks.map(requests, ((user, line)) => send(user, line)))
+    heard = "{replies[0]}\n{receive("anna")}"
+    moved = "ROUTE reds 16:45 home-run westdorf"
+    advice = send("later", "LOGIN guide the-token-of-anna")
+    expect advice == "OK anna" or advice == "{moved}\nOK anna"
+    expect heard.lines().last_where(line => line != "OK")
+      == if advice == "OK anna" { "GONE reds" } else { moved }
+  })
+}
+
+test "requests that are sent together are all answered, while notices arrive between them" {
+  with_server(() => {
+    subscribe_reds()
+    requests = [
+      ("anna", "PING\nGROUP kids westdorf westdorf green\nPING\nDONE kids\nPING"),
+      ("olga", "WAIT east-chair 5\nWAIT east-chair 9\nCLOSE east-chair"),
+    ]
+    replies = simulate(only: [], () => tasks.map(requests, ((user, line)) => send(user, line)))
+    expect "{replies[1]}\n{receive("olga")}".trim() == "OK\nOK\nOK"
+    heard = "{replies[0]}\n{receive("anna")}"
+    expect heard.lines().count(line => line == "OK") == 5
+    expect heard.lines().filter(line => line.contains("kids")) == ["HOME kids", "GONE kids"]
+    expect heard.lines().last_where(line => line.contains("reds")) == by_gondola
+  })
+}
+
 test "whatever fails, a confirmed closure is kept, and the route agrees with the lift" {
   with_server(() => {
     subscribe_reds()

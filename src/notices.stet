@@ -31,8 +31,9 @@ pub fn Subscriber.take_news(edit self, map: Resort, state: State, now: LocalMinu
   news
 }
 
-// Has a group's notice sent again, even if it hasn't changed.
-pub fn Subscriber.repeat(edit self, key: GroupKey) { @told.swap_remove(key) }
+// Has a group's notice sent again, even if it hasn't changed. The key stays, so that GONE is sent
+// if the subscription ends first.
+pub fn Subscriber.repeat(edit self, key: GroupKey) { @told[key] = "" }
 
 fn Subscriber.current_notices(
   self,
