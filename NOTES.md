@@ -9,6 +9,8 @@
   last departure for one evening has to be set back.
 - **Do lifts have opening times?** The spec gives none, so a lift that isn't running yet has to be
   published as closed.
+- **What does a last departure mean in an hour that the clocks repeat or skip?** We take the earlier
+  reading: the first time that the clocks show it, or the minute before they skip it.
 - **Does an operator own particular lifts?** We let any operator publish about any lift or slope.
 
 ## Rules that must always hold
@@ -28,6 +30,8 @@
   guide should report along the way, and on getting home.
 - A route is for the day of the group's last report. Midnight doesn't clear a stranded group, but
   a report on the new day gets that day's route.
+- Rides and queues take real minutes, even across a change of the clocks. In an hour that's repeated,
+  a deadline doesn't say which of the two it's in, and leaving in the first is always safe.
 - A subscription outlasts its connection and a restart. Only `DONE` and `DISMISS` end it.
 - A restart plans afresh, on the map as it then is. A group whose position or village is no longer
   on the map is cut off. What was published goes by name, so publish it again for a renamed lift

@@ -1,9 +1,10 @@
 // A guide's group, and what it's advised to do.
 import time
-import ./minutes { LocalMinute }
+import ./minutes { ClockChange, LocalMinute }
 import ./planner { Plan, Trip }
 import ./rejection { Rejection }
 import ./resort { Level, Name, Resort }
+import ./skiing { Goal }
 
 // Each guide names their own groups, so a key is the guide's name and then the group's.
 pub type GroupKey = (Name, Name)
@@ -11,16 +12,16 @@ pub type GroupKey = (Name, Name)
 // What a guide reports about a group.
 pub data Group { position: Name, home: Name, level: Level }
 
-pub fn Group.trip(self, map: Resort) -> Trip {
+pub fn Group.trip(self, map: Resort, clocks: ClockChange) -> Trip {
   from = map.place_ids.get(@position) else fail Rejection.no_such_place
   home = map.place_ids.get(@home) else fail Rejection.no_such_village
   if not map.places[home].is_village { fail Rejection.no_such_village }
-  Trip { from, home, level: @level }
+  Trip { from, goal: Goal { home, level: @level, clocks } }
 }
 
 // A plan is for the day on which its group was last reported. Otherwise a stranded group would
 // seem to be safe again at midnight.
-pub data DatedPlan { day: time.Date, plan: Plan }
+pub data DatedPlan { day: time.Date, clocks: ClockChange, plan: Plan }
 
 const long_ago = LocalMinute { day: time.Date { year: 0, month: 1, day: 1 }, minute: 0 }
 

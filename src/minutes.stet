@@ -4,17 +4,43 @@ import zone { Zone }
 
 pub const minutes_per_day = 24 * 60
 
-pub type Minute = Int where 0 <= it < minutes_per_day  // a time of day, counted from midnight
+pub type Minute = Int where 0 <= it < minutes_per_day  // a time of day, as the clocks show it
 pub type Wait = Int where 0 <= it < minutes_per_day    // how long a queue takes
 pub type Travel = Int where 1 <= it < minutes_per_day  // how long a ride or a descent takes
 
-pub data LocalMinute { day: time.Date, minute: Minute }
+// The minutes that have passed since a day began. It's what the clocks show until they change.
+pub type Elapsed = Int where 0 <= it < 2 * minutes_per_day
+
+// On one day, the clocks jump by `shift` minutes once `at` have passed. Most days have no shift.
+pub data ClockChange { at: Elapsed = 0, shift: Int = 0 } where shift.abs() < minutes_per_day
+
+pub fn clock_change(resort_zone: Zone, day: time.Date) -> ClockChange {
+  start = resort_zone.start_of_day(day)
+  end = resort_zone.start_of_day(day.plus_days(1) else panic("the calendar has ended"))
+  shift = minutes_per_day - (end - start).seconds() / 60
+  if shift == 0 { return ClockChange {} }
+
+  // A jump at midnight is the day's first moment.
+  jump = resort_zone.next_change(start - 1s) else panic("only a jump changes a day's length")
+  ClockChange { at: (jump - start).seconds() / 60, shift }
+}
+
+pub fn ClockChange.time_shown(self, minute: Elapsed) -> Minute {
+  if minute < @at { minute } else { minute + @shift }
+}
+
+// Returns the minute in which the clocks first show that time, or the one before they skip it.
+pub fn ClockChange.minute_of(self, shown: Minute) -> Int {
+  if shown < @at { shown } else { max(shown - @shift, @at - 1) }
+}
+
+pub data LocalMinute { day: time.Date, minute: Elapsed }
 
 pub LocalMinute is Ordered
 
 pub fn local_minute(resort_zone: Zone, moment: Moment) -> LocalMinute {
-  local = resort_zone.to_local(moment)
-  LocalMinute { day: local.date, minute: local.time.hour * 60 + local.time.minute }
+  day = resort_zone.to_local(moment).date
+  LocalMinute { day, minute: (moment - resort_zone.start_of_day(day)).seconds() / 60 }
 }
 
 pub fn start_of_next_minute(moment: Moment) -> Moment {

@@ -1,7 +1,7 @@
 // Decides what a connection has to be told. Nothing is queued: a connection remembers its last
 // notice about each group, and is sent those that now differ. So a slow client skips stale routes.
 import ./groups { Group, GroupKey }
-import ./minutes { format_time, LocalMinute }
+import ./minutes { ClockChange, format_time, LocalMinute }
 import ./planner { Plan }
 import ./resort { Name, Resort }
 import ./state { State }
@@ -44,7 +44,7 @@ fn Subscriber.current_notices(
   match @role {
     :guide => Map.of(
       state.plans_of(@name),
-      ((key, plan)) => (key, advice_line(map, key.1, plan.advice(now))),
+      ((key, plan)) => (key, advice_line(map, key.1, plan.advice(now), plan.clocks)),
     )
     :operator =>
       Map.of(state.cut_off(now), ((key, group)) => (key, "CUTOFF {describe(key, group)}\n"))
@@ -66,13 +66,13 @@ pub fn describe(key: GroupKey, group: Group) -> Text {
   "{guide} {name} {group.position} {group.home} {group.level.name}"
 }
 
-fn advice_line(map: Resort, group: Name, advice: Plan) -> Text {
+fn advice_line(map: Resort, group: Name, advice: Plan, clocks: ClockChange) -> Text {
   match advice {
     :at_home => "HOME {group}\n"
     :no_route => "CUTOFF {group}\n"
     :route(leave_by, legs) => {
       steps = legs.map(id => "{map.legs[id].name} {map.places[map.legs[id].to].name}")
-      "ROUTE {group} {format_time(leave_by)} {steps.join(" ")}\n"
+      "ROUTE {group} {format_time(clocks.time_shown(leave_by))} {steps.join(" ")}\n"
     }
   }
 }

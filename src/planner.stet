@@ -1,33 +1,33 @@
 // Finds a group's latest safe start, by working backward from closing times, and then the quickest
 // way home from that start.
-import ./minutes { Minute, minutes_per_day }
-import ./resort { Leg, LegId, Level, PlaceId }
-import ./skiing { earlier_works_too, every_leg_is_usable, gets_home, may_use }
+import ./minutes { Elapsed, minutes_per_day }
+import ./resort { Leg, LegId, PlaceId }
+import ./skiing { earlier_works_too, every_leg_is_usable, gets_home, Goal, is_in_time, may_use }
 
-pub data Trip { from: PlaceId, home: PlaceId, level: Level }
+pub data Trip { from: PlaceId, goal: Goal }
 
 pub spec fn works(legs: [Leg], trip: Trip, route: [LegId], start: Int) -> Bool {
-  gets_home(legs, route, trip.from, trip.home, trip.level, start)
+  gets_home(legs, route, trip.from, trip.goal, start)
 }
 
 // A plan doesn't depend on the time of day, so its `leave_by` may have passed.
-pub type Plan = at_home | route(leave_by: Minute, legs: List<LegId>) | no_route
+pub type Plan = at_home | route(leave_by: Elapsed, legs: List<LegId>) | no_route
 
 // The last minute in which a group can be at a place and still get home.
 type Deadline = Int where hopeless <= it <= any_time
 
 const hopeless = -1
-const any_time = 2 * minutes_per_day  // later than any leg can end
+const any_time = 3 * minutes_per_day  // later than any leg can end
 
-// Plans trips for one state of the lifts and slopes. Those with the same home and level share one
-// backward search.
+// Plans trips for one state of the lifts and slopes. Those with the same goal share one backward
+// search.
 pub type Planner {
   place_count: Size,
   pub readonly legs: List<Leg>,
   exits: List<List<LegId>>,  // the legs that leave each place
-  searches: Map<(PlaceId, Level), List<Deadline>> = Map(),
+  searches: Map<Goal, List<Deadline>> = Map(),
 }
-  claim every key, deadlines in @searches { is_settled(@legs, deadlines, key.0, key.1) }
+  claim every goal, deadlines in @searches { is_settled(@legs, deadlines, goal) }
 
 pub fn Planner.new(place_count: Size, take legs: List<Leg>) -> Planner {
   claim result.legs == old legs
@@ -40,11 +40,11 @@ pub fn Planner.new(place_count: Size, take legs: List<Leg>) -> Planner {
 // A group keeps the route that it was `told` for as long as no other lets it leave later.
 pub fn Planner.plan(edit self, trip: Trip, told: Plan? = none) -> Plan {
   claim @legs == old @legs
-  claim (result is :at_home) == (trip.from == trip.home)
+  claim (result is :at_home) == (trip.from == trip.goal.home)
 
   // A route never uses anything that's closed or too hard.
   claim if result is :route(_, route) {
-    every id in route { id < @legs.size and may_use(@legs[id], trip.level) }
+    every id in route { id < @legs.size and may_use(@legs[id], trip.goal.level) }
   }
 
   // Leaving at the stated minute catches every lift, and ends at home.
@@ -52,8 +52,8 @@ pub fn Planner.plan(edit self, trip: Trip, told: Plan? = none) -> Plan {
 
   // If there's any way home, the group gets a route, and isn't sent off sooner than it has to be.
   claim every way: List<LegId> {
-    every start: Minute {
-      if trip.from != trip.home and works(@legs, trip, way, start) {
+    every start: Elapsed {
+      if trip.from != trip.goal.home and works(@legs, trip, way, start) {
         result is :route(leave_by, _) and leave_by >= start
       }
     }
@@ -64,20 +64,19 @@ pub fn Planner.plan(edit self, trip: Trip, told: Plan? = none) -> Plan {
     route == before or not works(@legs, trip, before, leave_by)
   }
 
-  if trip.from == trip.home { return :at_home }
-  key = (trip.home, trip.level)
-  if not @searches.has(key) {
-    @searches[key] = work_backward(@place_count, @legs, trip.home, trip.level)
+  if trip.from == trip.goal.home { return :at_home }
+  if not @searches.has(trip.goal) {
+    @searches[trip.goal] = work_backward(@place_count, @legs, trip.goal)
   }
 
-  deadlines = @searches.get(key) else panic("it was just added")
+  deadlines = @searches.get(trip.goal) else panic("it was just added")
   leave_by = deadlines[trip.from]
   prove every way: List<LegId> {
-    every start: Minute {
+    every start: Elapsed {
       if works(@legs, trip, way, start) { start <= leave_by }
     }
   } by {
-    none_is_later(@legs, deadlines, way, trip.from, trip.home, trip.level, start)
+    none_is_later(@legs, deadlines, way, trip.from, trip.goal, start)
   }
 
   if leave_by == hopeless { return :no_route }
@@ -88,7 +87,7 @@ pub fn Planner.plan(edit self, trip: Trip, told: Plan? = none) -> Plan {
     quickest_route(@legs, @exits, deadlines, trip, leave_by)
   }
 
-  proof every_leg_is_usable(@legs, route, trip.from, trip.home, trip.level, leave_by)
+  proof every_leg_is_usable(@legs, route, trip.from, trip.goal, leave_by)
   :route(leave_by, route)
 }
 
@@ -96,31 +95,31 @@ pub fn Planner.plan(edit self, trip: Trip, told: Plan? = none) -> Plan {
 
 // Returns the last minute in which a group can join a leg's queue and be at its end by `deadline`.
 // It's negative if there's none.
-fn latest_entry(leg: Leg, level: Level, deadline: Deadline) -> Int {
-  is_too_hard = leg.kind is :slope(grade) and grade.rank > level.rank
+fn latest_entry(leg: Leg, goal: Goal, deadline: Deadline) -> Int {
+  is_too_hard = leg.kind is :slope(grade) and grade.rank > goal.level.rank
   if is_too_hard or not leg.is_open { return hopeless }
-  min(leg.last, deadline - leg.travel) - leg.wait
+  min(goal.clocks.minute_of(leg.last), deadline - leg.travel) - leg.wait
 }
 
 // No leg offers a later deadline than its start already has.
-spec fn is_settled(legs: [Leg], deadlines: [Deadline], home: PlaceId, level: Level) -> Bool {
-  deadlines.get(home) == any_time and every leg in legs {
+spec fn is_settled(legs: [Leg], deadlines: [Deadline], goal: Goal) -> Bool {
+  deadlines.get(goal.home) == any_time and every leg in legs {
     leg.from < deadlines.size
       and leg.to < deadlines.size
-      and latest_entry(leg, level, deadlines[leg.to]) <= deadlines[leg.from]
+      and latest_entry(leg, goal, deadlines[leg.to]) <= deadlines[leg.from]
   }
 }
 
 // Returns each place's deadline, by raising them until no leg offers a later one (Bellman-Ford).
-fn work_backward(place_count: Size, legs: [Leg], home: PlaceId, level: Level) -> List<Deadline> {
-  claim is_settled(legs, result, home, level)
+fn work_backward(place_count: Size, legs: [Leg], goal: Goal) -> List<Deadline> {
+  claim is_settled(legs, result, goal)
 
   var deadlines: List<Deadline> = List.filled(place_count, hopeless)
-  deadlines[home] = any_time
+  deadlines[goal.home] = any_time
   loop {
     var has_changed = false
     for leg in legs {
-      entry = latest_entry(leg, level, deadlines[leg.to])
+      entry = latest_entry(leg, goal, deadlines[leg.to])
       if entry > deadlines[leg.from] {
         deadlines[leg.from] = entry
         has_changed = true
@@ -137,51 +136,53 @@ proof fn none_is_later(
   deadlines: [Deadline],
   way: [LegId],
   from: PlaceId,
-  home: PlaceId,
-  level: Level,
+  goal: Goal,
   now: Int,
 ) {
-  require is_settled(legs, deadlines, home, level), now <= any_time
-  claim if gets_home(legs, way, from, home, level, now) {
+  require is_settled(legs, deadlines, goal), now <= any_time
+  claim if gets_home(legs, way, from, goal, now) {
     from < deadlines.size and now <= deadlines[from]
   }
 
-  if way.first() is some(id) and legs.get(id) is some(leg) and now + leg.wait <= leg.last {
-    none_is_later(legs, deadlines, way[1..], leg.to, home, level, now + leg.wait + leg.travel)
+  if way.first() is some(id)
+      and legs.get(id) is some(leg)
+      and is_in_time(goal.clocks, now + leg.wait, leg.last) {
+    none_is_later(legs, deadlines, way[1..], leg.to, goal, now + leg.wait + leg.travel)
   }
 }
 
 // ## Forward from the start
 
-fn still_works(legs: [Leg], trip: Trip, route: [LegId], start: Minute) -> Bool {
+fn still_works(legs: [Leg], trip: Trip, route: [LegId], start: Elapsed) -> Bool {
   claim result == works(legs, trip, route, start)
 
   var place = trip.from, now: Int = start
   for step, id in route {
     invariant works(legs, trip, route, start)
-      == gets_home(legs, route[step..], place, trip.home, trip.level, now)
+      == gets_home(legs, route[step..], place, trip.goal, now)
 
     leg = legs[id]
-    if leg.from != place or now > latest_entry(leg, trip.level, any_time) { return false }
+    if leg.from != place or now > latest_entry(leg, trip.goal, any_time) { return false }
     place = leg.to
     now += leg.wait + leg.travel
   }
 
-  place == trip.home
+  place == trip.goal.home
 }
 
 // The soonest that a group is known to reach a place, and the leg that takes it there.
 data Arrival { minute: Int = any_time, leg: LegId? = none } where 0 <= minute <= any_time
 
 // A group that reaches a leg's start as `arrivals` says can take it, and is at its end on time.
-spec fn are_connected(legs: [Leg], arrivals: [Arrival], level: Level) -> Bool {
+spec fn are_connected(legs: [Leg], arrivals: [Arrival], goal: Goal) -> Bool {
   every place, arrival in arrivals {
     if arrival.leg is some(id) {
       legs.get(id) is some(leg)
         and leg.to == place
-        and may_use(leg, level)
+        and may_use(leg, goal.level)
         and leg.from < arrivals.size
-        and arrivals[leg.from].minute + leg.wait <= min(leg.last, arrival.minute - leg.travel)
+        and is_in_time(goal.clocks, arrivals[leg.from].minute + leg.wait, leg.last)
+        and arrivals[leg.from].minute + leg.wait + leg.travel <= arrival.minute
     }
   }
 }
@@ -191,22 +192,22 @@ fn quickest_route(
   exits: [List<LegId>],
   deadlines: [Deadline],
   trip: Trip,
-  start: Minute,
+  start: Elapsed,
 ) -> List<LegId> {
-  require trip.home < deadlines.size
+  require trip.goal.home < deadlines.size
   claim works(legs, trip, result, start)
 
   arrivals = work_forward(legs, exits, deadlines, trip, start)
-  var route = List<LegId>(), place = trip.home
+  var route = List<LegId>(), place = trip.goal.home
   while place != trip.from {
     // The route is built from its end, and the part so far works from where it begins.
     invariant place < arrivals.size
-      and gets_home(legs, route, place, trip.home, trip.level, arrivals[place].minute)
+      and gets_home(legs, route, place, trip.goal, arrivals[place].minute)
 
     id = arrivals[place].leg else panic("a group that leaves by its deadline gets home")
     leg = legs[id]
     spec end = arrivals[leg.from].minute + leg.wait + leg.travel
-    proof earlier_works_too(legs, route, place, trip.home, trip.level, arrivals[place].minute, end)
+    proof earlier_works_too(legs, route, place, trip.goal, arrivals[place].minute, end)
     route.insert(0, id)
     place = leg.from
   }
@@ -220,21 +221,21 @@ fn work_forward(
   exits: [List<LegId>],
   deadlines: [Deadline],
   trip: Trip,
-  start: Minute,
+  start: Elapsed,
 ) -> List<Arrival> {
   claim result.size == deadlines.size and result.get(trip.from)?.minute == start
-  claim are_connected(legs, result, trip.level)
+  claim are_connected(legs, result, trip.goal)
 
   var arrivals = List.filled(deadlines.size, Arrival {}), frontier = Heap<(Int, PlaceId)>()
   arrivals[trip.from] = Arrival { minute: start }
   frontier.push((start, trip.from), is_sooner)
-  while frontier.pop(is_sooner) is some((minute, place)) and place != trip.home {
+  while frontier.pop(is_sooner) is some((minute, place)) and place != trip.goal.home {
     if minute != arrivals[place].minute { continue }  // A quicker way here was found since.
     for id in exits[place] {
       leg = legs[id]
       entry = arrivals[leg.from].minute
       end = entry + leg.wait + leg.travel
-      if entry <= latest_entry(leg, trip.level, deadlines[leg.to])
+      if entry <= latest_entry(leg, trip.goal, deadlines[leg.to])
           and end < arrivals[leg.to].minute {
         arrivals[leg.to] = Arrival { minute: end, leg: id }
         frontier.push((end, leg.to), is_sooner)

@@ -1,6 +1,6 @@
 import random
-import ./minutes { Travel, Wait }
-import ./resort { Kind }
+import ./minutes { ClockChange, Minute, Travel, Wait }
+import ./resort { Kind, Level }
 
 fn lift(from: PlaceId, to: PlaceId, travel: Travel, last: Minute, wait: Wait = 0) -> Leg {
   Leg { name: "leg", kind: :lift, from, to, travel, last, wait }
@@ -9,7 +9,7 @@ fn lift(from: PlaceId, to: PlaceId, travel: Travel, last: Minute, wait: Wait = 0
 // Plans a trip from place 0 to place 1.
 fn plan_on(legs: [Leg], level: Level = :black, told: Plan? = none) -> Plan {
   var planner = Planner(4, legs)
-  planner.plan(Trip { from: 0, home: 1, level }, told)
+  planner.plan(Trip { from: 0, goal: Goal { home: 1, level } }, told)
 }
 
 test "the start allows for every ride and queue before the lift that closes first" {
@@ -51,7 +51,7 @@ expect plan_on([lift(0, 0, 1, 900), lift(0, 2, 1, 900), lift(2, 0, 1, 900)]) == 
 // A slow model, which skis forward and tries every way of at most `max_legs` legs. It returns the
 // soonest that the group can be home.
 fn soonest_home(legs: [Leg], trip: Trip, now: Int, max_legs: Int) -> Int? {
-  if trip.from == trip.home { return now }
+  if trip.from == trip.goal.home { return now }
   if max_legs == 0 { return none }
   legs
     .filter_map(leg => {
@@ -62,13 +62,26 @@ fn soonest_home(legs: [Leg], trip: Trip, now: Int, max_legs: Int) -> Int? {
 }
 
 fn ski(leg: Leg, trip: Trip, now: Int) -> Int? {
-  if leg.from != trip.from or not leg.is_open or now + leg.wait > leg.last { return none }
-  if leg.kind is :slope(grade) and Int(grade) > Int(trip.level) { return none }
+  if leg.from != trip.from or not leg.is_open { return none }
+  if has_gone(leg.last, trip.goal.clocks, now + leg.wait) { return none }
+  if leg.kind is :slope(grade) and Int(grade) > Int(trip.goal.level) { return none }
   now + leg.wait + leg.travel
 }
 
+// Watches the clocks, a minute at a time, for that time to come and go.
+fn has_gone(last: Minute, clocks: ClockChange, now: Int) -> Bool {
+  var shown = 0
+  for minute in 0..=now {
+    if minute == clocks.at { shown += clocks.shift }
+    if shown > last or (shown == last and minute < now) { return true }
+    shown += 1
+  }
+
+  false
+}
+
 fn ski_route(legs: [Leg], trip: Trip, route: [LegId], now: Int) -> Int? {
-  id = route.first() else return if trip.from == trip.home { now } else { none }
+  id = route.first() else return if trip.from == trip.goal.home { now } else { none }
   ski_route(legs, Trip { ..trip, from: legs[id].to }, route[1..], try ski(legs[id], trip, now))
 }
 
@@ -92,15 +105,19 @@ test "plans match a model that tries every way forward" (seed: u32) {
   var rng = random.new(seed), legs = List<Leg>()
   for _ in 0..16 { legs.push(random_leg(edit rng)) }
   var planner = Planner(place_count, legs)
-  for _ in 0..30 {
-    trip = Trip {
-      from: rng.below(place_count),
+  at = rng.below(20)
+  days = [ClockChange {}, ClockChange { at, shift: 4 }, ClockChange { at, shift: -min(at, 4) }]
+  for i in 0..90 {
+    goal = Goal {
       home: rng.below(place_count),
       level: Level.all[rng.below(4)],
+      clocks: days[i % 3],
     }
 
+    trip = Trip { from: rng.below(place_count), goal }
+
     match planner.plan(trip) {
-      :at_home => expect trip.from == trip.home
+      :at_home => expect trip.from == trip.goal.home
       :no_route => expect soonest_home(legs, trip, 0, place_count) is none
       :route(leave_by, route) => {
         expect ski_route(legs, trip, route, leave_by) is some(end)

@@ -3,7 +3,7 @@ import time
 import server/saved_state
 import server/store
 import ./groups { DatedPlan, Group, GroupKey }
-import ./minutes { LocalMinute, Minute, Wait }
+import ./minutes { clock_change, LocalMinute, Minute, Wait }
 import ./planner { Plan, Planner }
 import ./rejection { Rejection }
 import ./resort { Leg, Name, Resort }
@@ -100,13 +100,14 @@ pub fn State.current_legs(self, map: Resort) -> List<Leg> {
 
 // Subscribes a group, or replaces what was known about it.
 pub fn State.report(edit self, map: Resort, key: GroupKey, group: Group, today: time.Date) {
-  trip = group.trip(map)
+  clocks = clock_change(map.zone, today)
+  trip = group.trip(map, clocks)
   is_full = @reports.size() >= max_groups or @reports.count_under(key.0) >= max_groups_per_guide
   if is_full and not @reports.has(key) { fail Rejection.too_many_groups }
 
   var routes = @planner(map)
   @reports.put(key, Report { group, day: today })
-  @plans.put(key, DatedPlan { day: today, plan: routes.plan(trip) })
+  @plans.put(key, DatedPlan { day: today, clocks, plan: routes.plan(trip) })
 }
 
 pub fn State.remove_group(edit self, key: GroupKey) {
@@ -149,11 +150,12 @@ pub fn State.replan(edit self, map: Resort) {
   for row in @reports.all() {
     key = row.key()
     Report { group, day } = row.value()
+    clocks = clock_change(map.zone, day)
     told = @plans.get(key)?.plan
 
     // No way is known for a group whose position or village has been taken off the map.
-    plan = routes.plan(group.trip(map), told) catch Rejection(_) { Plan.no_route }
-    if told != plan { @plans.put(key, DatedPlan { day, plan }) }
+    plan = routes.plan(group.trip(map, clocks), told) catch Rejection(_) { Plan.no_route }
+    if told != plan { @plans.put(key, DatedPlan { day, clocks, plan }) }
   }
 }
 
