@@ -3,6 +3,7 @@ import time
 import server/scenarios {
   checkpoint, close, move_clock, power_loss, send_sigterm, set_disk_fault, start, wait, write_bytes,
 }
+import ./scene_steps { move_clock_to, receive, reconnect, send, sign_in }
 
 with scenarios
 
@@ -25,23 +26,6 @@ fn with_server(scene: fn()) {
     expect sign_in("olga", "operator") == "OK olga"
     scene()
   })
-}
-
-fn sign_in(user: Str, role: Str) -> Text { send(user, "LOGIN {role} the-token-of-{user}") }
-
-fn reconnect(user: Str, role: Str) -> Text {
-  close(user)
-  sign_in(user, role)
-}
-
-// Sends a line on the named connection, which stays open, and returns the lines that come back.
-fn send(connection: Str, line: Str) -> Text {
-  write_bytes(connection, "{line}\n", 10s).bytes().utf8_lossy().trim_end()
-}
-
-// Returns what arrives unasked within a fifth of a second.
-fn receive(connection: Str) -> Text {
-  write_bytes(connection, "", 200ms).bytes().utf8_lossy().trim_end()
 }
 
 fn east_chair(status: Str) -> Text {
@@ -321,9 +305,7 @@ test "each of a guide's connections is told" {
 // ## Days on which the clocks change
 // Zurich's go from 02:00 to 03:00 on 28 March 2027, and from 03:00 to 02:00 on 31 October.
 
-fn set_clock(moment: Str) {
-  move_clock((time.parse(moment) else panic("a bad time")) - Moment.from_ms(checkpoint().at))
-}
+fn set_clock(moment: Str) { move_clock_to(time.parse(moment) else panic("a bad time")) }
 
 test "an afternoon's deadline goes by the clocks after they've changed" {
   (day, before, after) =

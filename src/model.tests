@@ -1,0 +1,151 @@
+// A slow model of the broker, written from README.md and NOTES.md. It imports none of the program,
+// lists every way home where the program searches, and words its own lines.
+import time
+import zone { Zone }
+
+pub const colors: List<Text> = ["green", "blue", "red", "black"]
+
+// A lift has no color. `last` is a time on the clocks, in minutes.
+pub data Leg {
+  name: Text,
+  from: Text,
+  to: Text,
+  color: Int?,
+  travel: Int,
+  last: Int,
+  wait: Int = 0,
+  is_open: Bool = true,
+}
+
+pub type Update = close | open | wait(Int, Text?) | last(Int, Text?)
+
+// A way home, as positions in the model's legs.
+pub data Way { legs: List<Int>, leave_by: Moment, minutes: Int }
+
+pub data Group {
+  guide: Text,
+  name: Text,
+  position: Text,
+  home: Text,
+  color: Int,
+  day: time.Date,
+  ways: List<Way> = [],  // those that the broker may have chosen, since the rules allow ties
+}
+
+pub data Model { zone: Zone, now: Moment, legs: List<Leg>, groups: List<Group> = [] }
+
+pub fn clock_text(minute: Int) -> Text { "{(minute / 60).zero_pad(2)}:{(minute % 60).zero_pad(2)}" }
+
+// ## Ways home
+
+fn Model.last_departure(self, leg: Leg, day: time.Date) -> Moment {
+  on_the_clocks = time.TimeOfDay { hour: leg.last / 60, minute: leg.last % 60, second: 0, ms: 0 }
+  match @zone.to_moment(zone.LocalTime { date: day, time: on_the_clocks }) {
+    :unique(moment) | :ambiguous(moment, _) => moment
+    :skipped(before, _) => (@zone.next_change(before) else panic("it was skipped")) - 1m
+  }
+}
+
+// Returns every way that begins with `so_far` and visits no place twice.
+fn Model.ways_home(self, group: Group, so_far: Way, visited: List<Text>) -> List<Way> {
+  here = visited[visited.size - 1]
+  if so_far.leave_by < @zone.start_of_day(group.day) { return [] }
+  if here == group.home { return [so_far] }
+
+  var ways = List<Way>()
+  for id, leg in @legs {
+    if leg.from != here or visited.has(leg.to) or not leg.is_open { continue }
+    if leg.color is some(color) and color > group.color { continue }
+    boarding = so_far.minutes + leg.wait
+    further = Way {
+      legs: so_far.legs + [id],
+      leave_by: min(so_far.leave_by, @last_departure(leg, group.day) - 1m * boarding),
+      minutes: boarding + leg.travel,
+    }
+
+    ways.append(@ways_home(group, further, visited + [leg.to]))
+  }
+
+  ways
+}
+
+// A group keeps its way while that starts latest, and otherwise gets the quickest that does.
+fn Model.choose_ways(self, group: Group) -> List<Way> {
+  standing = Way { legs: [], leave_by: @zone.start_of_day(group.day) + 48h, minutes: 0 }
+  every_way = @ways_home(group, standing, [group.position])
+  latest = every_way.filter(way => every_way.all(other => other.leave_by <= way.leave_by))
+  kept = latest.filter(way => group.ways.any(before => before.legs == way.legs))
+  if not kept.is_empty() and kept.size == group.ways.size { return kept }
+  latest.filter(way => kept.has(way) or latest.all(other => other.minutes >= way.minutes))
+}
+
+pub fn Model.is_cut_off(self, group: Group) -> Bool {
+  group.position != group.home and group.ways.all(way => way.leave_by < @now)
+}
+
+// ## Changes
+
+fn Model.replan(edit self) {
+  @groups = @groups.map(group => Group { ..group, ways: @choose_ways(group) })
+}
+
+// Returns false if the update applies to no leg.
+pub fn Model.publish(edit self, name: Str, update: Update) -> Bool {
+  var has_applied = false
+  for edit leg in @legs {
+    if leg.name != name { continue }
+    if update is :wait(_, some(from)) | :last(_, some(from)) and from != leg.from { continue }
+    has_applied = true
+    match update {
+      :close => leg.is_open = false
+      :open => leg.is_open = true
+      :wait(wait, _) => leg.wait = wait
+      :last(last, _) => leg.last = last
+    }
+  }
+
+  @replan()
+  has_applied
+}
+
+pub fn Model.report(edit self, group: Group) {
+  _ = @remove(group.guide, group.name)
+  @groups.push(Group { ..group, ways: @choose_ways(group) })
+}
+
+// Returns false if there's no such group.
+pub fn Model.remove(edit self, guide: Str, name: Str) -> Bool {
+  at = @groups.find_where(group => group.guide == guide and group.name == name) else return false
+  @groups.remove(at)
+  true
+}
+
+pub fn Model.restart(edit self) {
+  for edit group in @groups { group.ways = [] }
+  @replan()
+}
+
+// ## Lines
+
+// The notice for a group, if the broker has chosen that way for it.
+pub fn Model.advice(self, group: Group, way: Way?) -> Text {
+  if group.position == group.home { return "HOME {group.name}" }
+  if @is_cut_off(group) { return "CUTOFF {group.name}" }
+  Way { legs, leave_by, .. } = way else panic("a group with no way is cut off")
+  var line = "ROUTE {group.name} {@zone.format("%H:%M", leave_by)}"
+  for id in legs { line.add(" {@legs[id].name} {@legs[id].to}") }
+  line
+}
+
+pub fn Group.details(self) -> Text { "{@guide} {@name} {@position} {@home} {colors[@color]}" }
+
+pub fn Model.cut_off(self) -> List<Text> {
+  @groups.filter(group => @is_cut_off(group)).map(group => group.details())
+}
+
+pub fn Model.status(self, name: Str) -> List<Text> {
+  @legs.filter(leg => leg.name == name).map(leg => {
+    state = if leg.is_open { "open" } else { "closed" }
+    "LEG {name} {leg.from} {leg.to} {state} wait {leg.wait} last {clock_text(leg.last)}"
+  })
+}

@@ -1,0 +1,269 @@
+// Plays random days on random maps against the real main, and holds every line that each client
+// gets to src/model.tests.
+import io
+import random
+import time
+import tzdata
+import server/scenarios { close, power_loss, start }
+import ./main
+import ./model { clock_text, colors, Group, Leg, Model, Update }
+import ./scene_steps { move_clock_to, receive, send, sign_in }
+
+with scenarios
+
+// One guide's name begins the other's, and they use the same names for their groups.
+const guides: List<Text> = ["ann", "anna"]
+const operator = "olga"
+const users: List<Text> = guides + [operator]
+const group_names: List<Text> = ["reds", "kids", "pros"]
+const villages: List<Text> = ["east", "west"]
+const places: List<Text> = ["east", "west", "saddle", "peak", "bowl"]
+const leg_names: List<Text> = ["chair", "gondola", "tbar", "run", "road", "ridge"]
+
+const settings: [Str] = [
+  "--listen=127.0.0.1:8090",
+  "--map=random.map",
+  "GUIDES=ann:the-token-of-ann,anna:the-token-of-anna",
+  "OPERATORS=olga:the-token-of-olga",
+]
+
+type Play {
+  rng: random.Rng,
+  model: Model,
+  began: Moment,    // when the current day's play began
+  first_last: Int,  // Last departures are in the 100 minutes from this time.
+  map_lines: List<Text> = [],
+  told: Map<(Text, Text), Text> = Map(),  // the latest notice to each guide about each group
+  stranded: List<Group> = [],             // the groups that the operator knows to be cut off
+}
+
+fn Play.pick(edit self, words: [Text]) -> Text { words[@rng.below(words.size)] }
+
+// Most times are multiples of five minutes, so that ties and near misses are common.
+fn Play.minutes_below(edit self, limit: Int) -> Int {
+  5 * @rng.below(limit / 5) + if @rng.below(5) == 0 { 1 } else { 0 }
+}
+
+fn Play.new(seed: u32, began: Moment, first_last: Int) -> Play {
+  resort_zone = tzdata.load("Europe/Zurich") else panic("no such zone")
+  model = Model { zone: resort_zone, now: began, legs: [] }
+  var play = Play { rng: random.new(seed), model, began, first_last }
+  for i in 0..18 { play.add_leg(leg_names[i % leg_names.size]) }
+  play
+}
+
+fn Play.add_leg(edit self, name: Text) {
+  leg = Leg {
+    name,
+    from: @pick(places),
+    to: @pick(places),
+    color: if @rng.below(2) == 0 { none } else { @rng.below(4) },
+    travel: 5 + @minutes_below(15),
+    last: @first_last + @minutes_below(100),
+  }
+
+  if @model.legs.any(other => other.name == name and other.from == leg.from) { return }
+
+  middle = "{name} {leg.from} {leg.to} {leg.travel} {clock_text(leg.last)}"
+  @map_lines.push(if leg.color is some(c) { "slope {middle} {colors[c]}" } else { "lift {middle}" })
+  @model.legs.push(leg)
+}
+
+// ## What each client should hear
+
+// Expects a notice about each of a guide's groups whose advice has changed, and no other line.
+fn Play.check_guide(edit self, guide: Text, lines: [Text]) {
+  var expected = List<Text>()
+  for name in group_names {
+    key = (guide, name)
+    at = @model.groups.find_where(group => (group.guide, group.name) == key) else {
+      if @told.swap_remove(key) is not none { expected.push("GONE {name}") }
+      continue
+    }
+
+    // Where the rules allow several ways, the model follows the broker's choice.
+    group = @model.groups[at]
+    latest = lines.first_where(line => line.words().get(1) == name) else @told.get(key)
+    chosen = group.ways.filter(way => @model.advice(group, way) == latest)
+    advice = @model.advice(group, chosen.first() else group.ways.first())
+    @model.groups[at].ways = chosen
+    if @told.get(key) != advice { expected.push(advice) }
+    @told[key] = advice
+  }
+
+  expect lines.sorted() == expected.sorted()
+}
+
+// Expects `answer`, and a notice about each group that has become cut off or no longer is.
+fn Play.check_operator(edit self, lines: [Text], answer: [Text]) {
+  var expected = copy answer
+  for details in @model.cut_off() {
+    if not @stranded.any(known => known.details() == details) { expected.push("CUTOFF {details}") }
+  }
+
+  for Group { guide, name, .. } in @stranded {
+    match @model.groups.first_where(group => group.guide == guide and group.name == name) {
+      none => expected.push("GONE {guide} {name}")
+      some(group) => if not @model.is_cut_off(group) { expected.push("CLEAR {guide} {name}") }
+    }
+  }
+
+  @stranded = @model.groups.filter(group => @model.is_cut_off(group))
+  expect lines.sorted() == expected.sorted()
+}
+
+fn Play.check(edit self, user: Text, lines: [Text], answer: [Text] = []) {
+  if user == operator { @check_operator(lines, answer) } else { @check_guide(user, lines) }
+}
+
+fn lines_of(text: Str) -> List<Text> { text.lines().map(line => copy line) }
+
+fn lines_before(last_line: Str, reply: Str) -> List<Text> {
+  var lines = lines_of(reply)
+  expect lines.pop() == last_line
+  lines
+}
+
+// Sends a request that the model has already carried out. The others have to hear of it unasked.
+fn Play.request(edit self, user: Text, line: Str, last_line: Str, answer: [Text] = []) {
+  @check(user, lines_before(last_line, send(user, line)), answer)
+  for other in users {
+    if other != user { @check(other, lines_of(receive(other))) }
+  }
+}
+
+// ## Steps
+
+fn Play.connect(edit self, user: Text) {
+  @told.retain((key, _) => key.0 != user)
+  if user == operator { @stranded = [] }
+  role = if user == operator { "operator" } else { "guide" }
+  @check(user, lines_before("OK {user}", sign_in(user, role)))
+}
+
+// Starts the server on the same map in a new order, so that only names stay the same.
+fn Play.start_server(edit self) {
+  var place_lines =
+    places.map(name => "{if villages.has(name) { "village" } else { "place" }} {name}")
+  @rng.shuffle(edit place_lines)
+  @rng.shuffle(edit @map_lines)
+  io.save("random.map", (["zone Europe/Zurich"] + place_lines + @map_lines).join("\n"))
+  start([])
+  @model.restart()
+  for user in users { @connect(user) }
+}
+
+fn Play.report(edit self) {
+  group = Group {
+    guide: @pick(guides),
+    name: @pick(group_names),
+    position: @pick(places),
+    home: @pick(villages),
+    color: @rng.below(4),
+    day: @model.zone.to_local(@model.now).date,
+  }
+
+  @model.report(group)
+  @told.swap_remove((group.guide, group.name))  // A report is always answered with a notice.
+  line = "GROUP {group.name} {group.position} {group.home} {colors[group.color]}"
+  @request(group.guide, line, "OK")
+}
+
+fn Play.remove(edit self) {
+  (guide, name) = (@pick(guides), @pick(group_names))
+  reply = if @model.remove(guide, name) { "OK" } else { no_such_group }
+  if @rng.below(2) == 0 {
+    @request(guide, "DONE {name}", reply)
+  } else {
+    @request(operator, "DISMISS {guide} {name}", reply)
+  }
+}
+
+const no_such_group = "ERR no_such_group that group isn't subscribed"
+const no_such_leg = "ERR no_such_leg that lift or slope doesn't leave from there"
+const not_allowed = "ERR not_allowed your role can't do that"
+
+// Asks what an update would do, and usually goes on to publish it.
+fn Play.update(edit self) {
+  leg = @model.legs[@rng.below(@model.legs.size)]
+  from = [none, some(leg.from), some(leg.from), some(@pick(places))][@rng.below(4)]
+  (wait, last) = (@minutes_below(20), @first_last + @minutes_below(100))
+  choices: List<(Update, Text)> = [
+    (:close, "CLOSE {leg.name}"),
+    (:open, "OPEN {leg.name}"),
+    (:wait(wait, from), "WAIT {leg.name} {wait} {from else ""}"),
+    (:last(last, from), "LAST {leg.name} {clock_text(last)} {from else ""}"),
+  ]
+  (update, line) = choices[@rng.below(4)]
+
+  var after = copy @model
+  reply = if after.publish(leg.name, update) { "OK" } else { no_such_leg }
+  newly = after.cut_off().filter(details => not @model.cut_off().has(details))
+  @request(operator, "WHATIF {line}", reply, newly.map(details => "WOULD_CUTOFF {details}"))
+  match @rng.below(8) {
+    0 => @request(@pick(guides), "WHATIF {line}", not_allowed)
+    1 => @request(@pick(guides), line, not_allowed)
+    else => {
+      @model = after
+      @request(operator, line, reply)
+    }
+  }
+
+  expect lines_before("OK", send("ann", "STATUS {leg.name}")).sorted()
+    == @model.status(leg.name).sorted()
+}
+
+// A sleeping connection doesn't notice that the date was set, so each client wakes its own.
+fn Play.skip_to(edit self, moment: Moment) {
+  @model.now = moment
+  move_clock_to(moment)
+  for user in users { @check(user, lines_before("OK", send(user, "PING"))) }
+}
+
+// Goes to a minute in which a group has to leave, or to the one after it.
+fn Play.skip_to_deadline(edit self) {
+  deadlines = @model.groups.filter_map(group => group.ways.first()?.leave_by)
+  next = deadlines.filter(deadline => deadline >= @model.now).min() else return
+  @skip_to(next + 1m * @rng.below(2))
+}
+
+fn Play.take_step(edit self) {
+  move_clock_to(@model.now + 1s * @rng.below(50))  // so that a step stays inside its minute
+  match @rng.below(40) {
+    0..=11 => @report()
+    12..=27 => @update()
+    28..=30 => @remove()
+    31..=33 => @skip_to(@model.now + 1m * @minutes_below(30))
+    34..=35 => @skip_to_deadline()
+    36 => {
+      user = @pick(users)
+      close(user)
+      @connect(user)
+    }
+    37 => {
+      @began += 24h
+      @skip_to(max(@began, @model.now))
+    }
+    else => {
+      power_loss()
+      for user in users { close(user) }
+      @start_server()
+    }
+  }
+}
+
+test "through random days, each client hears just what the model says" (seed: u32) {
+  set_time_limit(120s)
+  (began, first_last) = each(
+    ("2027-03-31T14:20:00+02:00", 15 * 60),       // an afternoon at the end of a month
+    ("2027-12-31T22:00:00+01:00", 22 * 60 + 20),  // up to midnight, and into a new year
+    ("2027-03-28T00:50:00+01:00", 110),           // The clocks go forward.
+    ("2027-10-31T01:50:00+02:00", 120),           // The clocks go back.
+  )
+  var play = Play(seed, time.parse(began) else panic("a bad time"), first_last)
+  scenarios.run(main.main, autostart: false, settings: settings, () => {
+    move_clock_to(play.began)
+    play.start_server()
+    for _ in 0..60 { play.take_step() }
+  })
+}
