@@ -218,6 +218,57 @@ test "after a restart, a group's route still avoids what was closed" {
   })
 }
 
+// ## Privacy
+
+type GroupName = reds | kids
+type Position = eastdorf | westdorf | saddle | peak | moon
+type Step = report(GroupName, Position) | done(GroupName)
+type OperatorLine = Int where 0 <= it < operator_lines.size
+type Round { secret: Step, own: Step, operator_line: OperatorLine }
+type Rounds = List<Round> where it.size <= 8
+
+fn Step.line(self) -> Text {
+  match self {
+    :report(name, position) => "GROUP {name.name} {position.name} westdorf red"
+    :done(name) => "DONE {name.name}"
+  }
+}
+
+const operator_lines: List<Text> = [
+  "CLOSE east-chair",
+  "OPEN east-chair",
+  "CLOSE home-run",
+  "LAST gondola 16:00",
+  "DISMISS beat reds",
+  "DISMISS anna reds",
+]
+
+// Starts afresh in that folder, and returns all that anna is sent.
+fn heard_by_anna(folder: Str, rounds: Rounds, has_secrets: Bool) -> List<Text> {
+  send_sigterm()
+  start(["--listen=127.0.0.1:8090", "--map=example.map", "--data={folder}"])
+  var heard: List<Text> = [reconnect("anna", "guide")]
+  expect reconnect("beat", "guide") == "OK beat" and reconnect("olga", "operator") == "OK olga"
+  for round in rounds {
+    if has_secrets { _ = send("beat", round.secret.line()) }
+    heard.push(send("anna", round.own.line()))
+    _ = send("olga", operator_lines[round.operator_line])
+    heard.push(receive("anna"))
+  }
+
+  for line in ["STATUS east-chair", "WHATIF CLOSE gondola", "DISMISS beat reds"] {
+    heard.push(send("anna", line))
+  }
+
+  heard + [reconnect("anna", "guide")]
+}
+
+test "a guide is sent the same bytes whether or not another has groups" (rounds: Rounds) {
+  with_server(() => {
+    expect heard_by_anna("shared", rounds, true) == heard_by_anna("alone", rounds, false)
+  })
+}
+
 // ## Notices
 
 // A scene begins at 10:00 in the resort, which is 09:00 in UTC.
