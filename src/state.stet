@@ -1,4 +1,6 @@
 // What the broker has been told. A change that fails leaves it as it was.
+part state_terms
+
 import time
 import server/saved_state
 import server/store
@@ -59,20 +61,46 @@ pub type Update =
   | last(minute: Minute, from: Name?)
 
 pub fn State.publish(edit self, map: Resort, name: Name, update: Update) {
+  // An update is refused only if it applies to no leg.
+  claim succeeds == any leg in map.legs { applies_to(update, name, map, leg) }
+
+  // It changes one thing about the legs that it applies to, and nothing about any other.
+  claim if succeeds {
+    every leg in map.legs {
+      @published(map, leg) == updated(update, name, map, (old self).published(map, leg))
+    }
+  }
+
+  claim identical(@reports, old @reports)
+
   starts = map.legs.filter(leg => leg.name == name).map(leg => map.places[leg.from].name)
   if starts.is_empty() { fail Rejection.no_such_lift_or_slope }
   match update {
     :close => @closures.put(name, Closure {})
     :open => @closures.remove(name)
-    :wait(wait, from) => for start in chosen_starts(starts, from) {
-      @times.put((name, start), Times { ..@times_of(name, start), wait })
-    }
-    :last(last, from) => for start in chosen_starts(starts, from) {
-      @times.put((name, start), Times { ..@times_of(name, start), last })
-    }
+    :wait(wait, from) => @put_times(name, chosen_starts(starts, from), wait: wait)
+    :last(last, from) => @put_times(name, chosen_starts(starts, from), last: last)
   }
 
   @replan(map)
+}
+
+// Changes the times that are given, and keeps the other.
+fn State.put_times(
+  edit self,
+  name: Name,
+  starts: [Name],
+  wait: Wait? = none,
+  last: Minute? = none,
+) {
+  claim @has_put_times(old self, name, starts, wait, last)
+
+  for done, start in starts {
+    invariant @has_put_times(old self, name, starts[..done], wait, last)
+
+    before = @times_of(name, start)
+    @times.put((name, start), Times { wait: wait else before.wait, last: last else before.last })
+  }
 }
 
 fn chosen_starts(starts: [Name], from: Name?) -> List<Name> {
@@ -86,6 +114,8 @@ fn State.times_of(self, name: Name, start: Name) -> Times {
 
 // Returns the map's legs, in its order, with what has been published about them.
 pub fn State.current_legs(self, map: Resort) -> List<Leg> {
+  claim result == @published_legs(map)
+
   // A closure covers every leg of that name.
   claim result.size == map.legs.size
   claim every id, leg in map.legs { result[id].is_open == not @closures.has(leg.name) }
@@ -146,6 +176,8 @@ pub fn State.would_cut_off(
 
 // Only the plans that change are written, so other groups' connections aren't woken.
 pub fn State.replan(edit self, map: Resort) {
+  claim @has_published_same_as(old self) and identical(@reports, old @reports)
+
   var routes = @planner(map)
   for row in @reports.all() {
     key = row.key()
