@@ -12,7 +12,16 @@ pub type GroupKey = (Name, Name)
 // What a guide reports about a group.
 pub data Group { position: Name, home: Name, level: Level }
 
+// The trip that a report describes, or none if the map lacks its position or its village.
+pub spec fn Group.trip_on(self, map: Resort, clocks: ClockChange) -> Trip? {
+  from = try map.places.find_where(place => place.name == @position)
+  home = try map.places.find_where(place => place.name == @home and place.is_village)
+  Trip { from, goal: Goal { home, level: @level, clocks } }
+}
+
 pub fn Group.trip(self, map: Resort, clocks: ClockChange) -> Trip {
+  claim if succeeds { @trip_on(map, clocks) == result } else { @trip_on(map, clocks) is none }
+
   from = map.place_ids.get(@position) else fail Rejection.no_such_place
   home = map.place_ids.get(@home) else fail Rejection.no_such_village
   if not map.places[home].is_village { fail Rejection.no_such_village }

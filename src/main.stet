@@ -49,7 +49,7 @@ fn main() {
   folder: Path = options.data?.path() else "data"
   with saved_state.Store = database.open_in(folder) {
     database.upkeep().run(() => {
-      database.change(rules.no_caller(), (state, _) => state.replan(map))
+      database.change(rules.no_caller(), (state, _) => state.plan_afresh(map))
       serve(options.listen, users, map)
     })
   }

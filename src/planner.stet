@@ -13,6 +13,24 @@ pub spec fn works(legs: [Leg], trip: Trip, route: [LegId], start: Int) -> Bool {
 // A plan doesn't depend on the time of day, so its `leave_by` may have passed.
 pub type Plan = at_home | route(leave_by: Elapsed, legs: List<LegId>) | no_route
 
+// All that `Planner.plan` claims of a plan, for others to keep true.
+pub spec fn Plan.is_right_for(self, legs: [Leg], trip: Trip) -> Bool {
+  if trip.from == trip.goal.home { return self is :at_home }
+  match self {
+    :at_home => false
+    :route(leave_by, route) =>
+      works(legs, trip, route, leave_by) and not has_way_home(legs, trip, leave_by + 1)
+    :no_route => not has_way_home(legs, trip, 0)
+  }
+}
+
+// Whether any route works from that minute, or from a later one.
+pub spec fn has_way_home(legs: [Leg], trip: Trip, earliest: Int) -> Bool {
+  any way: List<LegId> {
+    any start: Elapsed { start >= earliest and works(legs, trip, way, start) }
+  }
+}
+
 // The last minute in which a group can be at a place and still get home.
 type Deadline = Int where hopeless <= it <= any_time
 
@@ -40,6 +58,7 @@ pub fn Planner.new(place_count: Size, take legs: List<Leg>) -> Planner {
 // A group keeps the route that it was `told` for as long as no other lets it leave later.
 pub fn Planner.plan(edit self, trip: Trip, told: Plan? = none) -> Plan {
   claim @legs == old @legs
+  claim result.is_right_for(@legs, trip)
   claim (result is :at_home) == (trip.from == trip.goal.home)
 
   // A route never uses anything that's closed or too hard.

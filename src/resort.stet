@@ -37,6 +37,8 @@ pub data Leg {
 
 // The legs here are as the map gives them, before anything is published.
 pub data Resort { zone: Zone, places: List<Place>, place_ids: Map<Name, PlaceId>, legs: List<Leg> }
+  where (every id, place in places { place_ids.get(place.name) == id })
+    and every name, id in place_ids { places.get(id)?.name == name }
 
 expect Name.of("Méribel") is not none
 expect Name.of(each("", "two words", "bell\u{7}", "x".repeat(65))) is none

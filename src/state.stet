@@ -5,7 +5,7 @@ import time
 import server/saved_state
 import server/store
 import ./groups { DatedPlan, Group, GroupKey }
-import ./minutes { clock_change, LocalMinute, Minute, Wait }
+import ./minutes { clock_change, ClockChange, LocalMinute, Minute, Wait }
 import ./planner { Plan, Planner }
 import ./rejection { Rejection }
 import ./resort { Leg, Name, Resort }
@@ -36,7 +36,7 @@ pub type State {
   reports: store.Table<GroupKey, Report> = store.Table(),
 
   // Each group has a plan, which is updated in the same change as whatever affects it. Plans hold
-  // positions in the map, so they aren't saved, and each run begins with `replan`.
+  // positions in the map, so they aren't saved, and each run begins with `plan_afresh`.
   plans: store.Table<GroupKey, DatedPlan, store.Unsaved, PlanIndexes> = store.Table(),
 }
 
@@ -72,6 +72,7 @@ pub fn State.publish(edit self, map: Resort, name: Name, update: Update) {
   }
 
   claim identical(@reports, old @reports)
+  claim if succeeds and (old self).is_planned(map) { @is_planned(map) }
 
   starts = map.legs.filter(leg => leg.name == name).map(leg => map.places[leg.from].name)
   if starts.is_empty() { fail Rejection.no_such_lift_or_slope }
@@ -94,6 +95,7 @@ fn State.put_times(
   last: Minute? = none,
 ) {
   claim @has_put_times(old self, name, starts, wait, last)
+  claim identical(@plans, old @plans)
 
   for done, start in starts {
     invariant @has_put_times(old self, name, starts[..done], wait, last)
@@ -130,6 +132,14 @@ pub fn State.current_legs(self, map: Resort) -> List<Leg> {
 
 // Subscribes a group, or replaces what was known about it.
 pub fn State.report(edit self, map: Resort, key: GroupKey, group: Group, today: time.Date) {
+  // A report is refused only if it's off the map, or is for a new group when there's no room.
+  claim succeeds
+    == (group.trip_on(map, ClockChange {}) is not none and (old self).has_room_for(key))
+
+  claim if succeeds { @reports.row(key) == Report { group, day: today } }
+  claim @changes_only_group(old self, key)
+  claim if (old self).is_planned(map) { @is_planned(map) }
+
   clocks = clock_change(map.zone, today)
   trip = group.trip(map, clocks)
   is_full = @reports.size() >= max_groups or @reports.count_under(key.0) >= max_groups_per_guide
@@ -141,6 +151,13 @@ pub fn State.report(edit self, map: Resort, key: GroupKey, group: Group, today: 
 }
 
 pub fn State.remove_group(edit self, key: GroupKey) {
+  claim succeeds == ((old @reports).row(key) is not none)
+  claim @reports.row(key) is none
+  claim @changes_only_group(old self, key)
+  claim every map: Resort {
+    if (old self).is_planned(map) { @is_planned(map) }
+  }
+
   if not @reports.has(key) { fail Rejection.no_such_group }
   @reports.remove(key)
   @plans.remove(key)
@@ -174,12 +191,32 @@ pub fn State.would_cut_off(
   draft.cut_off(now).filter(((key, _)) => not already.has(key))
 }
 
-// Only the plans that change are written, so other groups' connections aren't woken.
-pub fn State.replan(edit self, map: Resort) {
+pub fn State.plan_afresh(edit self, map: Resort) {
   claim @has_published_same_as(old self) and identical(@reports, old @reports)
+  claim @is_planned(map)
+
+  @plans.clear()
+  @replan(map)
+}
+
+// Only the plans that change are written, so other groups' connections aren't woken.
+fn State.replan(edit self, map: Resort) {
+  claim @has_published_same_as(old self) and identical(@reports, old @reports)
+  claim if (old self).has_no_stray_plan(map) { @is_planned(map) }
 
   var routes = @planner(map)
+  spec legs = @published_legs(map)
   for row in @reports.all() {
+    invariant routes.legs == legs
+    invariant if (old self).has_no_stray_plan(map) { @has_no_stray_plan(map) }
+    invariant if (old self).has_no_stray_plan(map) {
+      every done: GroupKey {
+        if @reports.row(done) is some(report) and not _rest.rows_left().has(done) {
+          @plans.row(done) is some(dated) and is_right(dated, report, map, legs)
+        }
+      }
+    }
+
     key = row.key()
     Report { group, day } = row.value()
     clocks = clock_change(map.zone, day)

@@ -30,7 +30,6 @@ test "closures and groups follow their names into an edited map" {
     ("{header}slope road top town 9 15:00 blue\n{run}", Plan.route(900, [0])),
     ("zone UTC\nvillage town\n", Plan.no_route),
   )
-  state.plans.clear()  // as a restart does
-  state.replan(map_file.parse(edited))
+  state.plan_afresh(map_file.parse(edited))
   expect state.plans_of("anna")[0].1.plan == plan
 }

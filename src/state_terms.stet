@@ -58,3 +58,52 @@ spec fn State.has_put_times(
 spec fn State.has_published_same_as(self, other: State) -> Bool {
   identical(@closures, other.closures) and identical(@times, other.times)
 }
+
+// ## Groups
+
+spec fn State.has_room_for(self, key: GroupKey) -> Bool {
+  @reports.row(key) is not none
+    or (@reports.count_in(:all) < 10_000 and @reports.count_in(:under(key.0)) < 100)
+}
+
+// Nothing that's published has changed, and nor has any other group's report or plan.
+spec fn State.changes_only_group(self, before: State, key: GroupKey) -> Bool {
+  @has_published_same_as(before) and every other: GroupKey {
+    if other != key {
+      @reports.row(other) == before.reports.row(other)
+        and @plans.row(other) == before.plans.row(other)
+    }
+  }
+}
+
+// ## Plans
+
+// Whether a plan is for the report's day, and is right for its group on those legs.
+spec fn is_right(dated: DatedPlan, report: Report, map: Resort, legs: [Leg]) -> Bool {
+  dated.day == report.day
+    and dated.clocks == clock_change(map.zone, report.day)
+    and match report.group.trip_on(map, dated.clocks) {
+      some(trip) => dated.plan.is_right_for(legs, trip)
+      none => dated.plan is :no_route
+    }
+}
+
+// Every group has a plan that's right for what's now published, and there are no other plans.
+spec fn State.is_planned(self, map: Resort) -> Bool {
+  every key: GroupKey {
+    match @reports.row(key) {
+      some(report) =>
+        @plans.row(key) is some(dated) and is_right(dated, report, map, @published_legs(map))
+      none => @plans.row(key) is none
+    }
+  }
+}
+
+// Each plan is for a subscribed group, and for the day of its report. That's true of no plans too.
+spec fn State.has_no_stray_plan(self, map: Resort) -> Bool {
+  every key: GroupKey {
+    if @plans.row(key) is some(dated) {
+      @reports.row(key)?.day == dated.day and dated.clocks == clock_change(map.zone, dated.day)
+    }
+  }
+}
