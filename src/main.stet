@@ -9,13 +9,15 @@ import system
 import tasks
 import server/config
 import server/listener
-import server/rules
 import server/saved_state
 import ./map_file
 import ./resort { Resort }
 import ./state { database }
 import ./talk
 import ./users { Users }
+
+// Every change goes through the two functions whose proofs keep the plans right.
+claim never uses saved_state.Database.change except [state.start, state.save]
 
 data Options is cli.Cli {
   listen: net.Address,  // where guides and operators connect
@@ -49,7 +51,7 @@ fn main() {
   folder: Path = options.data?.path() else "data"
   with saved_state.Store = database.open_in(folder) {
     database.upkeep().run(() => {
-      database.change(rules.no_caller(), (state, _) => state.plan_afresh(map))
+      state.start(map)
       serve(options.listen, users, map)
     })
   }

@@ -2,10 +2,11 @@
 part state_terms
 
 import time
+import server/rules
 import server/saved_state
 import server/store
 import ./groups { DatedPlan, Group, GroupKey }
-import ./minutes { clock_change, ClockChange, LocalMinute, Minute, Wait }
+import ./minutes { clock_change, ClockChange, local_minute, LocalMinute, Minute, Wait }
 import ./planner { Plan, Planner }
 import ./rejection { Rejection }
 import ./resort { Leg, Name, Resort }
@@ -43,12 +44,65 @@ pub type State {
 pub State is store.Tables
 
 pub State is saved_state.Stored {
-  fn rules(_before: State, _after: State, edit _tx: saved_state.Tx) {}
+  // A change that breaks one of these is refused, and it's proved that none can. They don't have
+  // the map, so the rule that each plan is right is on `State.apply`.
+  fn rules(before: State, after: State, edit tx: saved_state.Tx) {
+    State { closures, times, reports, plans } = after
+
+    have_plans =
+      reports.all_changes(before.reports, (key, _, report) => plans.get(key)?.day == report?.day)
+    kept_have_plans = tx.keeps_rule("a report and its plan come and go together", have_plans)
+    proved require kept_have_plans
+
+    has_published = not closures.all_changes(before.closures, (_, _, _) => false)
+      or not times.all_changes(before.times, (_, _, _) => false)
+    keeps_groups = not has_published or reports.all_changes(before.reports, (_, _, _) => false)
+    kept_groups = tx.keeps_rule("no change both publishes and alters a subscription", keeps_groups)
+    proved require kept_groups
+
+    within_quota = reports.all_changes(before.reports, (key, was, _) => {
+      was is not none
+        or (reports.size() <= max_groups and reports.count_under(key.0) <= max_groups_per_guide)
+    })
+
+    kept_quota = tx.keeps_rule("a new group is within the quotas", within_quota)
+    proved require kept_quota
+  }
 }
 
 pub const database = saved_state.Database<State>.new()
 
 pub fn State.new() -> State { State {} }
+
+// ## Changes
+// These two functions make every change, so the plans are right from the start of a run to its end.
+
+pub fn start(map: Resort) {
+  database.change(rules.no_caller(), (state, _) => state.plan_afresh(map))
+}
+
+pub type Change =
+  | publish(name: Name, update: Update)
+  | report(key: GroupKey, group: Group)
+  | remove(key: GroupKey)
+
+// Returns once the change is on disk. `map` is the one that `start` was given.
+pub fn save(map: Resort, change: Change) {
+  database.change(rules.no_caller(), (state, tx) => {
+    if change is :publish(_, _) { tx.allow_when_full() }
+    state.apply(map, change, tx.now)
+  })
+}
+
+fn State.apply(edit self, map: Resort, change: Change, now: Moment) {
+  claim if succeeds and (old self).is_planned(map) { @is_planned(map) }
+
+  match change {
+    :publish(name, update) => @publish(map, name, update)
+    :report(key, group) => @report(map, key, group, local_minute(map.zone, now).day)
+    :remove(key) => @remove_group(key)
+  }
+}
 
 // ## Lifts and slopes
 
@@ -191,7 +245,7 @@ pub fn State.would_cut_off(
   draft.cut_off(now).filter(((key, _)) => not already.has(key))
 }
 
-pub fn State.plan_afresh(edit self, map: Resort) {
+fn State.plan_afresh(edit self, map: Resort) {
   claim @has_published_same_as(old self) and identical(@reports, old @reports)
   claim @is_planned(map)
 

@@ -33,3 +33,49 @@ test "closures and groups follow their names into an edited map" {
   state.plan_afresh(map_file.parse(edited))
   expect state.plans_of("anna")[0].1.plan == plan
 }
+
+// Returns the rule that an edit breaks, in a state in which anna has all the groups that she may.
+fn broken_rule(make_edit: fn(edit State, Resort)) -> Text? {
+  map = map_file.parse("{header}slope run top town 5 16:00 red\n")
+  var before = State {}
+  for i in 0..100 { before.report(map, ("anna", "g{i}"), on_top, today) }
+
+  var after = copy before, tx = saved_state.fake_tx("", Moment.epoch())
+  make_edit(edit after, map)
+  saved_state.run_rules(before, after, edit tx)
+  tx.broken_rule.map(failure => "{failure}")
+}
+
+test "the rules refuse a group without a plan, and a plan without a group" {
+  rule = "a report and its plan come and go together"
+  tomorrow = Report { group: on_top, day: time.Date { ..today, day: 2 } }
+  expect broken_rule((state, _) => state.remove_group(("anna", "g0"))) is none
+  expect broken_rule((state, _) => state.reports.remove(("anna", "g0"))) == rule
+  expect broken_rule((state, _) => state.reports.put(("beat", "g0"), tomorrow)) == rule
+  expect broken_rule((state, _) => state.reports.put(("anna", "g0"), tomorrow)) == rule
+}
+
+test "the rules refuse an update that drops a group" {
+  update = each(Update.close, :wait(5, none))
+  expect broken_rule((state, map) => state.publish(map, "run", update)) is none
+  broken = broken_rule((state, map) => {
+    state.publish(map, "run", update)
+    state.remove_group(("anna", "g0"))
+  })
+
+  expect broken == "no change both publishes and alters a subscription"
+}
+
+test "the rules refuse a group that's over its guide's quota" {
+  guide = each("anna", "beat")
+  broken = broken_rule((state, _) => {
+    state.reports.put((guide, "extra"), Report { group: on_top, day: today })
+    state.plans.put((guide, "extra"), DatedPlan {
+      day: today,
+      clocks: ClockChange {},
+      plan: :no_route,
+    })
+  })
+
+  expect broken == if guide == "anna" { some("a new group is within the quotas") } else { none }
+}

@@ -2,13 +2,12 @@
 import error
 import net
 import server/listener
-import server/rules
 import ./minutes { local_minute, start_of_next_minute }
 import ./notices { Subscriber }
 import ./protocol { Request }
 import ./rejection { Rejection }
 import ./resort { Name, Resort }
-import ./state { database, State, Update }
+import ./state { database, save, State, Update }
 import ./users { User, Users }
 
 const max_line_size = 1_024
@@ -86,26 +85,16 @@ fn run(map: Resort, user: User, edit subscriber: Subscriber, request: Request) -
     :ping => {}
     :status(name) => return status(map, name)
     :what_if(name, update) => return what_if(map, name, update)
-    :publish(name, update) => database.change(rules.no_caller(), (state, tx) => {
-      tx.allow_when_full()
-      state.publish(map, name, update)
-    })
+    :publish(name, update) => save(map, :publish(name, update))
     :report(name, group) => {
-      database.change(rules.no_caller(), (state, tx) => {
-        state.report(map, (user.name, name), group, local_minute(map.zone, tx.now).day)
-      })
-
+      save(map, :report((user.name, name), group))
       subscriber.repeat((user.name, name))
     }
-    :done(name) => remove_group(user.name, name)
-    :dismiss(guide, name) => remove_group(guide, name)
+    :done(name) => save(map, :remove((user.name, name)))
+    :dismiss(guide, name) => save(map, :remove((guide, name)))
   }
 
   "OK\n"
-}
-
-fn remove_group(guide: Name, name: Name) {
-  database.change(rules.no_caller(), (state, _) => state.remove_group((guide, name)))
 }
 
 fn status(map: Resort, name: Name) -> Text {
