@@ -32,14 +32,12 @@ pub fn Group.trip(self, map: Resort, clocks: ClockChange) -> Trip {
 // seem to be safe again at midnight.
 pub data DatedPlan { day: time.Date, clocks: ClockChange, plan: Plan }
 
-const long_ago = LocalMinute { day: time.Date { year: 0, month: 1, day: 1 }, minute: 0 }
-
-// The last minute before the group is cut off. One that's at home has none.
-pub fn DatedPlan.deadline(self) -> LocalMinute? {
+// The rank of the last minute before the group is cut off. One that's at home has none.
+pub fn DatedPlan.deadline(self) -> Int? {
   match @plan {
     :at_home => none
-    :route(leave_by, _) => LocalMinute { day: @day, minute: leave_by }
-    :no_route => long_ago
+    :route(leave_by, _) => LocalMinute { day: @day, minute: leave_by }.rank()
+    :no_route => Int.min_value()
   }
 }
 
@@ -52,5 +50,5 @@ pub fn DatedPlan.advice(self, now: LocalMinute) -> Plan {
     else => result == @plan
   }
 
-  if @deadline() is some(deadline) and deadline < now { :no_route } else { @plan }
+  if @deadline() is some(deadline) and deadline < now.rank() { :no_route } else { @plan }
 }

@@ -36,7 +36,8 @@ pub fn ClockChange.minute_of(self, shown: Minute) -> Int {
 
 pub data LocalMinute { day: time.Date, minute: Elapsed }
 
-pub LocalMinute is Ordered
+// A later minute has a higher rank.
+pub fn LocalMinute.rank(self) -> Int { @day.day_number() * 2 * minutes_per_day + @minute }
 
 pub fn local_minute(resort_zone: Zone, moment: Moment) -> LocalMinute {
   day = resort_zone.to_local(moment).date

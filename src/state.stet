@@ -7,9 +7,10 @@ import server/saved_state
 import server/store
 import ./groups { DatedPlan, Group, GroupKey }
 import ./minutes { clock_change, ClockChange, local_minute, LocalMinute, Minute, Wait }
-import ./planner { Plan, Planner }
+import ./planner { has_way_home, Plan, Planner, works }
 import ./rejection { Rejection }
 import ./resort { Leg, Name, Resort }
+import ./skiing { earlier_works_too, every_leg_is_usable, may_use }
 
 const max_groups = 10_000
 const max_groups_per_guide = 100
@@ -22,7 +23,7 @@ data Times { wait: Wait = 0, last: Minute? = none }
 // A guide's latest word on a group.
 data Report { group: Group, day: time.Date }
 
-data PlanIndexes { deadline: store.Index<LocalMinute> }
+data PlanIndexes { deadline: store.Index<Int> }
 
 PlanIndexes is store.Indexes<GroupKey, DatedPlan> {
   fn add_keys(edit self, _key: GroupKey, plan: DatedPlan) {
@@ -125,6 +126,10 @@ pub fn State.publish(edit self, map: Resort, name: Name, update: Update) {
     }
   }
 
+  claim if succeeds {
+    @published_legs(map) == (old self).legs_after(map, name, update)
+  }
+
   claim identical(@reports, old @reports)
   claim if succeeds and (old self).is_planned(map) { @is_planned(map) }
 
@@ -225,8 +230,39 @@ pub fn State.has_group(self, key: GroupKey) -> Bool { @reports.has(key) }
 
 // Returns the groups that have no way home any more, in the order of their keys.
 pub fn State.cut_off(self, now: LocalMinute) -> List<(GroupKey, Group)> {
-  keys = @plans.all_by(it => it.deadline).before(now).keys().sorted()
+  // That's true of the lifts and slopes themselves, and not only of the plans.
+  claim every map: Resort {
+    if @is_planned(map) {
+      every key: GroupKey {
+        names(result, key) == @strands(key, map, @published_legs(map), now)
+      }
+    }
+  }
+
+  claim every (key, group) in result { @reports.row(key)?.group == group }
+
+  keys = @overdue(now)
+  prove every map: Resort {
+    every key: GroupKey {
+      if @is_planned(map) {
+        keys.has(key) == @strands(key, map, @published_legs(map), now)
+      }
+    }
+  } by {
+    if @reports.row(key) is some(report) and @plans.row(key) is some(dated) {
+      advice_is_cut_off_only_if_stranded(dated, report, map, @published_legs(map), now)
+    }
+  }
+
   keys.map(key => (key, @reports.get(key)?.group else panic("each plan has a report")))
+}
+
+fn State.overdue(self, now: LocalMinute) -> List<GroupKey> {
+  claim every key: GroupKey {
+    result.has(key) == (@plans.row(key)?.deadline() is some(deadline) and deadline < now.rank())
+  }
+
+  @plans.all_by(it => it.deadline).before(now.rank()).keys().sorted()
 }
 
 // Returns the groups that have a way home now, and wouldn't if the update were published.
@@ -237,6 +273,19 @@ pub fn State.would_cut_off(
   update: Update,
   now: LocalMinute,
 ) -> List<(GroupKey, Group)> {
+  claim succeeds == any leg in map.legs { applies_to(update, name, map, leg) }
+  claim if succeeds and @is_planned(map) {
+    every key: GroupKey {
+      names(result, key)
+        == (not @strands(key, map, @published_legs(map), now)
+          and @strands(key, map, @legs_after(map, name, update), now))
+    }
+  }
+
+  claim if succeeds {
+    every (key, group) in result { @reports.row(key)?.group == group }
+  }
+
   already = Set.of(@cut_off(now).map(((key, _)) => key))
   var draft = copy self
 

@@ -6,8 +6,8 @@ part of state
 
 // One of the map's legs, with what has been published about it.
 spec fn State.published(self, map: Resort, leg: Leg) -> Leg {
-  start = map.places.get(leg.from) else return leg
   is_open = @closures.row(leg.name) is none
+  start = map.places.get(leg.from) else return Leg { ..leg, is_open }
   times = @times.row((leg.name, start.name)) else return Leg { ..leg, is_open, wait: 0 }
   Leg { ..leg, is_open, wait: times.wait, last: times.last else leg.last }
 }
@@ -32,6 +32,10 @@ spec fn updated(update: Update, name: Name, map: Resort, leg: Leg) -> Leg {
     :wait(wait, _) => Leg { ..leg, wait }
     :last(last, _) => Leg { ..leg, last }
   }
+}
+
+spec fn State.legs_after(self, map: Resort, name: Name, update: Update) -> [Leg] {
+  map.legs.map(leg => updated(update, name, map, @published(map, leg)))
 }
 
 spec fn State.has_put_times(
@@ -104,6 +108,68 @@ spec fn State.has_no_stray_plan(self, map: Resort) -> Bool {
   every key: GroupKey {
     if @plans.row(key) is some(dated) {
       @reports.row(key)?.day == dated.day and dated.clocks == clock_change(map.zone, dated.day)
+    }
+  }
+}
+
+// ## Being cut off
+
+// Whether a group has no way home left on those legs, on the day of its report. No plan is read.
+spec fn is_stranded(report: Report, map: Resort, legs: [Leg], now: LocalMinute) -> Bool {
+  trip = report.group.trip_on(map, clock_change(map.zone, report.day)) else return true
+  if trip.from == trip.goal.home { return false }
+  earliest = if now.day == report.day { now.minute } else { 0 }
+  now.day > report.day or not has_way_home(legs, trip, earliest)
+}
+
+spec fn State.strands(self, key: GroupKey, map: Resort, legs: [Leg], now: LocalMinute) -> Bool {
+  @reports.row(key) is some(report) and is_stranded(report, map, legs, now)
+}
+
+spec fn names(groups: [(GroupKey, Group)], key: GroupKey) -> Bool {
+  any listed in groups { listed.0 == key }
+}
+
+// A guide is told CUTOFF just when the group has no way home left.
+pub proof fn advice_is_cut_off_only_if_stranded(
+  dated: DatedPlan,
+  report: Report,
+  map: Resort,
+  legs: [Leg],
+  now: LocalMinute,
+) {
+  require is_right(dated, report, map, legs)
+  claim (dated.advice(now) is :no_route) == is_stranded(report, map, legs, now)
+}
+
+// The harm that mustn't happen: a group that sets off now on its advice meets a closure, a slope
+// that's too hard for it, or a lift that has stopped.
+pub proof fn advice_is_safe(state: State, map: Resort, key: GroupKey, now: LocalMinute) {
+  require state.is_planned(map)
+  claim if state.plans.row(key)?.advice(now) is some(:route(_, route)) {
+    state.reports.row(key) is some(Report { group, day })
+      and (every id in route {
+        map.legs.get(id) is some(leg)
+          and state.closures.row(leg.name) is none
+          and may_use(Leg { ..leg, is_open: true }, group.level)
+      })
+      and group.trip_on(map, clock_change(map.zone, day)) is some(trip)
+      and (now.day < day or works(state.published_legs(map), trip, route, now.minute))
+  }
+
+  legs = state.published_legs(map)
+  prove every id, leg in map.legs {
+    if legs[id].is_open { state.closures.row(leg.name) is none }
+  }
+
+  prove every id, leg in map.legs { legs[id].kind == leg.kind }
+
+  if state.plans.row(key) is some(dated)
+      and dated.advice(now) is :route(leave_by, route)
+      and state.reports.row(key)?.group.trip_on(map, dated.clocks) is some(trip) {
+    every_leg_is_usable(legs, route, trip.from, trip.goal, leave_by)
+    if now.day == dated.day {
+      earlier_works_too(legs, route, trip.from, trip.goal, leave_by, now.minute)
     }
   }
 }
