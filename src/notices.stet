@@ -7,33 +7,99 @@ import ./resort { Name, Resort }
 import ./state { State }
 import ./users { Role }
 
-pub type Subscriber { name: Name, role: Role, told: Map<GroupKey, Text> = Map() }
+pub data Notice { key: GroupKey, line: Text }
+
+spec fn is_about(notices: [Notice], key: GroupKey) -> Bool {
+  any notice in notices { notice.key == key }
+}
+
+pub type Subscriber {
+  pub readonly name: Name,
+  pub readonly role: Role,
+  told: Map<GroupKey, Text> = Map(),
+}
+  claim every key, _ in @told { @role is :operator or key.0 == @name }
 
 pub fn Subscriber.new(name: Name, role: Role) -> Subscriber { Subscriber { name, role } }
+
+// Whether `notices` has the line that's now true of each group that this client follows, and no
+// others. A guide follows their own groups, and an operator follows all that are cut off.
+spec fn Subscriber.are_current(
+  self,
+  notices: Map<GroupKey, Text>,
+  map: Resort,
+  state: State,
+  now: LocalMinute,
+) -> Bool {
+  every key: GroupKey {
+    match (@role, state.plan_of(key)) {
+      (:guide, some(dated)) if key.0 == @name =>
+        notices.get(key) == advice_line(map, key.1, dated.advice(now), dated.clocks)
+      (:operator, some(dated)) => notices.has(key) == (dated.advice(now) is :no_route)
+      else => not notices.has(key)
+    }
+  }
+}
 
 pub fn Subscriber.has_news(self, map: Resort, state: State, now: LocalMinute) -> Bool {
   @current_notices(map, state, now) != @told
 }
 
-// Returns the lines that are due, and counts them as sent.
-pub fn Subscriber.take_news(edit self, map: Resort, state: State, now: LocalMinute) -> Text {
-  current = @current_notices(map, state, now)
-  var news = ""
-  for key, _ in @told {
-    if not current.has(key) { news.add(ending_line(state, @role, key)) }
+// Returns the notices that are due, and counts them as sent.
+pub fn Subscriber.take_news(
+  edit self,
+  map: Resort,
+  state: State,
+  now: LocalMinute,
+) -> List<Notice> {
+  claim @name == old @name and @role == old @role
+  claim @are_current(@told, map, state, now)
+
+  // There's a notice about each group whose line has changed or ended, and about no other.
+  claim every key: GroupKey {
+    is_about(result, key) == (@told.get(key) != (old @told).get(key))
   }
 
-  for key, notice in current {
-    if @told.get(key) != notice { news.add(notice) }
+  claim every notice in result {
+    notice.line == (@told.get(notice.key) else ending_line(state, @role, notice.key))
+  }
+
+  // A guide never hears of another guide's group.
+  claim if @role is :guide {
+    every notice in result { notice.key.0 == @name }
+  }
+
+  current = @current_notices(map, state, now)
+  var news = List<Notice>()
+  for key, _ in @told {
+    invariant every notice in news { @told.get(notice.key) != current.get(notice.key) }
+    invariant every done, _ in @told {
+      _rest.has(done) or current.has(done) or is_about(news, done)
+    }
+
+    if not current.has(key) {
+      news.push(Notice { key, line: ending_line(state, @role, key) })
+    }
+  }
+
+  for key, line in current {
+    invariant every notice in news { @told.get(notice.key) != current.get(notice.key) }
+    invariant every done: GroupKey {
+      _rest.has(done) or @told.get(done) == current.get(done) or is_about(news, done)
+    }
+
+    if @told.get(key) != line { news.push(Notice { key, line }) }
   }
 
   @told = current
   news
 }
 
-// Has a group's notice sent again, even if it hasn't changed. The key stays, so that GONE is sent
-// if the subscription ends first.
-pub fn Subscriber.repeat(edit self, key: GroupKey) { @told[key] = "" }
+pub fn text_of(notices: [Notice]) -> Text { notices.map(notice => notice.line[..]).join("") }
+
+// Has the notice about one of this guide's groups sent again, even if it hasn't changed. The key
+// stays, so that GONE is sent if the subscription ends first.
+pub fn Subscriber.repeat(edit self, group: Name) { @told[(@name, group)] = "" }
 
 fn Subscriber.current_notices(
   self,
@@ -41,6 +107,8 @@ fn Subscriber.current_notices(
   state: State,
   now: LocalMinute,
 ) -> Map<GroupKey, Text> {
+  claim @are_current(result, map, state, now)
+
   match @role {
     :guide => Map.of(
       state.plans_of(@name),

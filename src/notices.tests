@@ -70,8 +70,8 @@ test "through a windy afternoon, exactly the changes are announced" (seed: u32) 
 
     now = LocalMinute { day: today, minute }
     expect guide.has_news(map, state, now) == (to_guide != "")
-    expect guide.take_news(map, state, now) == to_guide
-    expect operator.take_news(map, state, now) == cleared + cut_off
+    expect text_of(guide.take_news(map, state, now)) == to_guide
+    expect text_of(operator.take_news(map, state, now)) == cleared + cut_off
 
     name = map.legs[rng.below(map.legs.size)].name
     update = random_update(edit rng)

@@ -223,6 +223,13 @@ pub fn State.remove_group(edit self, key: GroupKey) {
 }
 
 pub fn State.plans_of(self, guide: Name) -> List<(GroupKey, DatedPlan)> {
+  claim every (key, dated) in result { key.0 == guide and @plan_of(key) == dated }
+  claim every key: GroupKey {
+    if key.0 == guide and @plan_of(key) is not none {
+      any listed in result { listed.0 == key }
+    }
+  }
+
   @plans.all().under(guide).to_list()
 }
 
@@ -230,6 +237,10 @@ pub fn State.has_group(self, key: GroupKey) -> Bool { @reports.has(key) }
 
 // Returns the groups that have no way home any more, in the order of their keys.
 pub fn State.cut_off(self, now: LocalMinute) -> List<(GroupKey, Group)> {
+  claim every key: GroupKey {
+    names(result, key) == (@plan_of(key)?.advice(now) is some(:no_route))
+  }
+
   // That's true of the lifts and slopes themselves, and not only of the plans.
   claim every map: Resort {
     if @is_planned(map) {

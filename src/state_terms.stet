@@ -82,6 +82,8 @@ spec fn State.changes_only_group(self, before: State, key: GroupKey) -> Bool {
 
 // ## Plans
 
+pub spec fn State.plan_of(self, key: GroupKey) -> DatedPlan? { @plans.row(key) }
+
 // Whether a plan is for the report's day, and is right for its group on those legs.
 spec fn is_right(dated: DatedPlan, report: Report, map: Resort, legs: [Leg]) -> Bool {
   dated.day == report.day

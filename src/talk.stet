@@ -33,7 +33,7 @@ pub fn handle_connection(edit connection: listener.Connection, users: Users, map
     // Notices go first, so a client that has its reply is up to date.
     now = Clock.now()
     news = subscriber.take_news(map, database.state(), local_minute(map.zone, now))
-    connection.send(news + replace(edit reply, ""))
+    connection.send(notices.text_of(news) + replace(edit reply, ""))
 
     line = read_line_or_news(edit connection, map, subscriber, now) else continue
     if line.trim().is_empty() { continue }
@@ -88,7 +88,7 @@ fn run(map: Resort, user: User, edit subscriber: Subscriber, request: Request) -
     :publish(name, update) => save(map, :publish(name, update))
     :report(name, group) => {
       save(map, :report((user.name, name), group))
-      subscriber.repeat((user.name, name))
+      subscriber.repeat(name)
     }
     :done(name) => save(map, :remove((user.name, name)))
     :dismiss(guide, name) => save(map, :remove((guide, name)))
