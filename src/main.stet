@@ -19,6 +19,9 @@ import ./users { Users }
 // Every change goes through the two functions whose proofs keep the plans right.
 claim never uses saved_state.Database.change except [state.start, state.save]
 
+// Only the function whose proofs say who may do what can ask for a change.
+claim never uses state.save except [talk.run]
+
 data Options is cli.Cli {
   listen: net.Address,  // where guides and operators connect
   map: cli.File,        // the resort's places, lifts and slopes

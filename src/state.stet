@@ -97,6 +97,15 @@ pub fn save(map: Resort, change: Change) {
 
 fn State.apply(edit self, map: Resort, change: Change, now: Moment) {
   claim if succeeds and (old self).is_planned(map) { @is_planned(map) }
+  claim if succeeds {
+    match change {
+      :publish(name, update) => @published_legs(map) == (old self).legs_after(map, name, update)
+        and identical(@reports, old @reports)
+      :report(key, group) => @changes_only_group(old self, key)
+        and @reports.row(key) == Report { group, day: local_minute(map.zone, now).day }
+      :remove(key) => @changes_only_group(old self, key) and @reports.row(key) is none
+    }
+  }
 
   match change {
     :publish(name, update) => @publish(map, name, update)

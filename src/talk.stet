@@ -7,7 +7,7 @@ import ./notices { Subscriber }
 import ./protocol { Request }
 import ./rejection { Rejection }
 import ./resort { Name, Resort }
-import ./state { database, save, State, Update }
+import ./state { Change, database, save, State, Update }
 import ./users { User, Users }
 
 const max_line_size = 1_024
@@ -20,6 +20,12 @@ pub const options: listener.Options = listener.Options {
 }
 
 pub fn handle_connection(edit connection: listener.Connection, users: Users, map: Resort) {
+  // Requests are run, and notices chosen, for the user who signed in.
+  claim before run(_, user, _, _) { last sign_in returned signed_in and user == signed_in }
+  claim before Subscriber.take_news(subscriber, _, _, _) {
+    last sign_in returned user and subscriber.name == user.name and subscriber.role == user.role
+  }
+
   connection.mark_idle()
   first_line = connection.read_line(max_line_size)
   user = sign_in(users, connection.socket, first_line) catch reason {
@@ -76,9 +82,35 @@ fn sign_in(users: Users, socket: net.Conn, line: [u8]) -> User {
   users.sign_in(socket, role, token)
 }
 
+spec fn change_asked_for(user: User, request: Request) -> Change? {
+  match request {
+    :ping | :status(_) | :what_if(_, _) => none
+    :publish(name, update) => Change.publish(name, update)
+    :report(name, group) => Change.report((user.name, name), group)
+    :done(name) => Change.remove((user.name, name))
+    :dismiss(guide, name) => Change.remove((guide, name))
+  }
+}
+
 fn run(map: Resort, user: User, edit subscriber: Subscriber, request: Request) -> Text {
-  // Only an operator can publish.
-  claim before State.publish(_, _, _, _) { user.role is :operator }
+  // Only an operator can publish, or ask about or end a group that isn't their own.
+  claim before save(_, change) {
+    match change {
+      :publish(_, _) => user.role is :operator
+      :report(key, _) => user.role is :guide and key.0 == user.name
+      :remove(key) => user.role is :operator or key.0 == user.name
+    }
+  }
+
+  claim before State.would_cut_off(_, _, _, _, _) { user.role is :operator }
+
+  // A request is confirmed only once the change that it asks for has been saved.
+  claim if succeeds and change_asked_for(user, request) is some(asked) {
+    any save(_, change) returned _ { change == asked }
+  }
+
+  claim before save(_, change) { change_asked_for(user, request) == change }
+  claim subscriber.name == old subscriber.name and subscriber.role == old subscriber.role
 
   if not request.is_allowed_for(user.role) { fail Rejection.not_allowed }
   match request {
