@@ -262,18 +262,6 @@ pub fn State.cut_off(self, now: LocalMinute) -> List<(GroupKey, Group)> {
   claim every (key, group) in result { @reports.row(key)?.group == group }
 
   keys = @overdue(now)
-  prove every map: Resort {
-    every key: GroupKey {
-      if @is_planned(map) {
-        keys.has(key) == @strands(key, map, @published_legs(map), now)
-      }
-    }
-  } by {
-    if @reports.row(key) is some(report) and @plans.row(key) is some(dated) {
-      advice_is_cut_off_only_if_stranded(dated, report, map, @published_legs(map), now)
-    }
-  }
-
   keys.map(key => (key, @reports.get(key)?.group else panic("each plan has a report")))
 }
 

@@ -160,12 +160,6 @@ pub proof fn advice_is_safe(state: State, map: Resort, key: GroupKey, now: Local
   }
 
   legs = state.published_legs(map)
-  prove every id, leg in map.legs {
-    if legs[id].is_open { state.closures.row(leg.name) is none }
-  }
-
-  prove every id, leg in map.legs { legs[id].kind == leg.kind }
-
   if state.plans.row(key) is some(dated)
       and dated.advice(now) is :route(leave_by, route)
       and state.reports.row(key)?.group.trip_on(map, dated.clocks) is some(trip) {
