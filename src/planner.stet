@@ -79,6 +79,7 @@ pub fn Planner.plan(edit self, trip: Trip, told: Plan? = none) -> Plan {
   }
 
   // A route isn't changed without need.
+  claim if told is some(before) and before.is_right_for(@legs, trip) { result == before }
   claim if told is some(:route(_, before)) and result is :route(leave_by, route) {
     route == before or not works(@legs, trip, before, leave_by)
   }

@@ -141,6 +141,7 @@ pub fn State.publish(edit self, map: Resort, name: Name, update: Update) {
 
   claim identical(@reports, old @reports)
   claim if succeeds and (old self).is_planned(map) { @is_planned(map) }
+  claim if succeeds { @keeps_right_plans(old self, map, @published_legs(map)) }
 
   starts = map.legs.filter(leg => leg.name == name).map(leg => map.places[leg.from].name)
   if starts.is_empty() { fail Rejection.no_such_lift_or_slope }
@@ -204,6 +205,11 @@ pub fn State.report(edit self, map: Resort, key: GroupKey, group: Group, today: 
   claim succeeds
     == (group.trip_on(map, ClockChange {}) is not none and (old self).has_room_for(key))
 
+  // The reason says nothing of other groups, except that the server is full.
+  claim if fails {
+    if group.trip(map, ClockChange {}) fails reason { fails reason } else { fails :too_many_groups }
+  }
+
   claim if succeeds { @reports.row(key) == Report { group, day: today } }
   claim @changes_only_group(old self, key)
   claim if (old self).is_planned(map) { @is_planned(map) }
@@ -220,6 +226,7 @@ pub fn State.report(edit self, map: Resort, key: GroupKey, group: Group, today: 
 
 pub fn State.remove_group(edit self, key: GroupKey) {
   claim succeeds == ((old @reports).row(key) is not none)
+  claim if fails { fails :no_such_group }  // whether or not another guide has one of that name
   claim @reports.row(key) is none
   claim @changes_only_group(old self, key)
   claim every map: Resort {
@@ -314,11 +321,13 @@ fn State.plan_afresh(edit self, map: Resort) {
 fn State.replan(edit self, map: Resort) {
   claim @has_published_same_as(old self) and identical(@reports, old @reports)
   claim if (old self).has_no_stray_plan(map) { @is_planned(map) }
+  claim @keeps_right_plans(old self, map, @published_legs(map))
 
   var routes = @planner(map)
   spec legs = @published_legs(map)
   for row in @reports.all() {
     invariant routes.legs == legs
+    invariant @keeps_right_plans(old self, map, legs)
     invariant if (old self).has_no_stray_plan(map) { @has_no_stray_plan(map) }
     invariant if (old self).has_no_stray_plan(map) {
       every done: GroupKey {

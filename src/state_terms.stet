@@ -114,6 +114,17 @@ spec fn State.has_no_stray_plan(self, map: Resort) -> Bool {
   }
 }
 
+// A plan has only changed if it's no longer right on those legs.
+spec fn State.keeps_right_plans(self, before: State, map: Resort, legs: [Leg]) -> Bool {
+  every key: GroupKey {
+    if before.plans.row(key) is some(dated)
+        and before.reports.row(key) is some(report)
+        and is_right(dated, report, map, legs) {
+      @plans.row(key) == dated
+    }
+  }
+}
+
 // ## Being cut off
 
 // Whether a group has no way home left on those legs, on the day of its report. No plan is read.
