@@ -126,6 +126,15 @@ test "nothing is run for a client who hasn't signed in" {
   })
 }
 
+test "a token that would make a guide an operator stops the server from starting" {
+  with_server(() => {
+    send_sigterm()
+    since = checkpoint()
+    start(["OPERATORS=olga:the-token-of-anna"])
+    expect since.exit_codes() == [2] and since.was_logged("in both GUIDES and OPERATORS")
+  })
+}
+
 test "a guide can't publish" {
   with_server(() => {
     for line in ["OPEN east-chair", "CLOSE east-chair", "WAIT east-chair 5", "DISMISS beat g"] {
@@ -193,6 +202,7 @@ test "a refused report leaves the group as it was" {
     subscribe_reds()
     expect send("anna", "GROUP reds moon westdorf red").starts_with("ERR no_such_place ")
     expect send("anna", "GROUP reds peak saddle red").starts_with("ERR no_such_village ")
+    expect send("anna", "GROUP reds peak moon red").starts_with("ERR no_such_village ")
     expect send("anna", "GROUP reds peak westdorf pink").starts_with("ERR bad_level ")
     expect reconnect("anna", "guide") == "{by_chair}\nOK anna"
   })
