@@ -21,6 +21,8 @@
 5. I only get a notice when my own group's route or deadline has changed.
 6. Only an operator can close or open anything, and a confirmed closure, wait, last departure or
    position isn't forgotten in a crash.
+7. I never hear of another guide's groups, and no other guide can move or end mine.
+8. `WHATIF` names exactly the groups that the update would newly cut off.
 
 ## Other rules
 - Slopes have a last departure and may have a wait, as lifts do. Any group may ride any lift.
@@ -30,8 +32,8 @@
   guide should report along the way, and on getting home.
 - A route is for the day of the group's last report. Midnight doesn't clear a stranded group, but
   a report on the new day gets that day's route.
-- Rides and queues take real minutes, even across a change of the clocks. In an hour that's repeated,
-  a deadline doesn't say which of the two it's in, and leaving in the first is always safe.
+- Rides and queues take real minutes, even when the clocks change. In an hour that's repeated, a
+  deadline doesn't say which of the two it's in, and leaving in the first is always safe.
 - A subscription outlasts its connection and a restart. Only `DONE` and `DISMISS` end it.
 - A restart plans afresh, on the map as it then is. A group whose position or village is no longer
   on the map is cut off. What was published goes by name, so publish it again for a renamed lift

@@ -66,8 +66,9 @@ hangs up after a failed `LOGIN`, after a line that isn't a command, and after `B
 
 ## What's proved
 
-These hold for every plan that the planner returns, on the lifts and slopes that it's given
-(src/planner.stet, in the terms of src/skiing.stet):
+The claims use the terms in src/skiing.stet and src/state_terms.stet.
+
+**Plans** (src/planner.stet), on any day, including one on which the clocks change:
 
 - A route never uses anything closed, or a slope above the group's level.
 - Leaving at the stated minute, or earlier, gets the group through every queue by that leg's last
@@ -76,18 +77,66 @@ These hold for every plan that the planner returns, on the lifts and slopes that
   the day.
 - When it's given a group's earlier route, it keeps that route if it works from the latest start.
 
-Three smaller things are proved too. A closure covers every leg of that name. A plan's route is
-advised up to and including its last minute, and not after. A request publishes only if its user is
-an operator.
+**What's stored** (src/state.stet):
+
+- An update changes just what it names, on just the legs that it names, and the planner is given
+  the map's legs with exactly what has been published.
+- A report is planned from its own position, village and level. Reporting or ending a group changes
+  no other group, and nothing that's published.
+- Planning at startup gives each group a plan that's right in the first three senses above, and
+  every change keeps that true for what's then published. An update leaves alone each plan that's
+  still right.
+- A valid change is accepted. An update is refused only if it names no leg, a report only if it's
+  off the map or over a quota, and `DONE` or `DISMISS` only if there's no such group. The disk or
+  memory may still fail it.
+- No change can leave a report without its plan, exceed a quota with a new group, or both publish
+  and alter a subscription. These three are also checked as each change is saved.
+
+**Who is told what** (src/notices.stet and src/state.stet):
+
+- A route is advised up to and including its last minute, and works if the group sets off now.
+- A group is called cut off, to its guide and to operators, just when it has no way home left on
+  the day of its report, or its position or village has been taken off the map.
+- `WHATIF` names exactly the groups that aren't cut off now, and would be after that update.
+- Each time that a connection looks for news, it gets a notice about each group whose line has
+  changed, and about no other. `GROUP` also has its group's notice sent again.
+- A guide's notices are about their own groups alone. The reason for refusing a `GROUP` or a `DONE`
+  says nothing of other guides' groups, except that the server is full.
+
+**Who may do what** (src/talk.stet and src/main.stet):
+
+- Only an operator can publish, ask `WHATIF`, or end someone else's group. A guide reports only
+  their own groups. Requests are run, and notices chosen, for the user whom sign-in returned.
+- A request succeeds only after the change that it asks for has been saved, and no other code can
+  ask for a change.
+
+### Where the proofs stop
+
+- They cover calls that return, and trust the store's tables, index and log.
+- They begin at a request that has been parsed and a map that has been read. That the map's index
+  of names matches its places is checked as it's loaded.
+- They take the day, the minute and the day's clock change as src/minutes.stet gives them, and a
+  notice's words as the code spells them, including the time on the clocks.
+- They don't follow the few lines that join the parts: that `main` plans before it serves, that
+  `save` hands its change to `State.apply`, that all of them get the same map, and that a
+  connection wakes up and sends its notices and its reply.
 
 ## What's only tested
 
+- All that's listed just above. src/random_days.tests runs the whole server on random maps, with
+  two guides, updates, previews, moving groups, new days, clock changes and power failures. It
+  compares what each client gets with a model that shares no code with the program.
 - That the planner always finishes with an answer, and that a new route is the quickest from its
-  start. Both are compared with a model that tries every way.
-- That the planner is given the published times and the reported positions, that every change
-  updates the plans, and that notices spell them out correctly.
-- That notices go at once, to the right people, and only when something has changed.
-- Signing in, and that a confirmed closure survives a crash, a power failure and a bad disk.
+  start. Both are compared with models that try every way.
+- That notices go at once, even when requests race or a client stops reading.
+- That a guide is sent the very same bytes whether or not another guide has groups.
+- That the clock arithmetic agrees with the time zone, for each minute of days with a change in six
+  zones.
+- Signing in, and that a confirmed closure, wait, last departure or position survives a crash, a
+  power failure and a bad disk.
 - Size. test/run.stet puts 10,000 groups on a map of 3,000 legs. On a four-core machine, an update
-  that changed nobody's plan took 30 ms, one that rerouted 9,500 groups took 0.3 s, and the server
-  used under 50 MB.
+  that changed nobody's plan took about 60 ms, one that rerouted 9,500 groups took about 0.4 s, and
+  the server used about 50 MB.
+
+The limit on wrong tokens is the library's, and isn't tested here. It doesn't apply to local or
+private addresses, so behind a proxy only the tokens' randomness stops guessing.

@@ -34,7 +34,8 @@ fn random_update(edit rng: random.Rng) -> Update {
 // What the test expects of a group. `advice` is what its guide should last have been sent.
 data Expected { name: Name, group: Group, plan: Plan? = none, advice: Plan? = none }
 
-// The planner is proved, so this trusts it, and checks all that lies between it and the clients.
+// This trusts the planner and the wording, and checks that `has_news` agrees with `take_news`, so
+// no connection sleeps through news or spins. src/random_days.tests trusts neither.
 test "through a windy afternoon, exactly the changes are announced" (seed: u32) {
   map = map_file.parse(example_map.utf8_lossy())
   var rng = random.new(seed), state = State.new(), legs = copy map.legs, groups = List<Expected>()
