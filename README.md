@@ -89,12 +89,13 @@ The claims use the terms in src/skiing.stet and src/state_terms.stet.
 - A valid change is accepted. An update is refused only if it names no leg, a report only if it's
   off the map or over a quota, and `DONE` or `DISMISS` only if there's no such group. The disk or
   memory may still fail it.
-- No change can leave a report without its plan, exceed a quota with a new group, or both publish
-  and alter a subscription. These three are also checked as each change is saved.
+- No change can add, replace or remove a report without its plan, exceed a quota with a new group,
+  or both publish and alter a subscription. These three are also checked as each change is saved.
 
 **Who is told what** (src/notices.stet and src/state.stet):
 
-- A route is advised up to and including its last minute, and works if the group sets off now.
+- A route is advised up to and including its last minute, and works if the group sets off at any
+  minute of that day in which it's advised.
 - A group is called cut off, to its guide and to operators, just when it has no way home left on
   the day of its report, or its position or village has been taken off the map.
 - `WHATIF` names exactly the groups that aren't cut off now, and would be after that update.
@@ -123,9 +124,9 @@ The claims use the terms in src/skiing.stet and src/state_terms.stet.
 
 ## What's only tested
 
-- All that's listed just above. src/random_days.tests runs the whole server on random maps, with
-  two guides, updates, previews, moving groups, new days, clock changes and power failures. It
-  compares what each client gets with a model that shares no code with the program.
+- Parsing, wording and the joins between the parts. src/random_days.tests runs the whole server on
+  random maps, with two guides, updates, previews, moving groups, new days, clock changes and power
+  failures. It compares what each client gets with a model that shares no code with the program.
 - That the planner always finishes with an answer, and that a new route is the quickest from its
   start. Both are compared with models that try every way.
 - That notices go at once, even when requests race or a client stops reading.
