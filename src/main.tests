@@ -333,6 +333,16 @@ test "a stranded group stays cut off the next day, until it's reported again" {
   })
 }
 
+test "a group that was reported while the clock was a day fast is still cut off" {
+  with_server(() => {
+    move_clock(24h)
+    subscribe_reds()
+    move_clock(-17h)  // It's put right at 17:00, an hour after the last chair.
+    wait(1m)
+    expect receive("anna") == "CUTOFF reds" and receive("olga") == reds_cut_off
+  })
+}
+
 test "half a line doesn't hold up a notice" {
   with_server(() => {
     subscribe_reds()
