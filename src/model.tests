@@ -79,8 +79,10 @@ fn Model.choose_ways(self, group: Group) -> List<Way> {
   latest.filter(way => kept.has(way) or latest.all(other => other.minutes >= way.minutes))
 }
 
+// A way home only counts on the day of the group's report.
 pub fn Model.is_cut_off(self, group: Group) -> Bool {
-  group.position != group.home and group.ways.all(way => way.leave_by < @now)
+  is_today = group.day == @zone.to_local(@now).date
+  group.position != group.home and not (is_today and group.ways.any(way => way.leave_by >= @now))
 }
 
 // ## Changes

@@ -229,7 +229,7 @@ fn Play.skip_to_deadline(edit self) {
 
 fn Play.take_step(edit self) {
   move_clock_to(@model.now + 1s * @rng.below(50))  // so that a step stays inside its minute
-  match @rng.below(40) {
+  match @rng.below(41) {
     0..=11 => @report()
     12..=27 => @update()
     28..=30 => @remove()
@@ -243,6 +243,10 @@ fn Play.take_step(edit self) {
     37 => {
       @began += 24h
       @skip_to(max(@began, @model.now))
+    }
+    38 => {  // The server's date is set back.
+      @began -= 24h
+      @skip_to(@model.now - 24h)
     }
     else => {
       power_loss()

@@ -160,14 +160,14 @@ pub proof fn advice_is_cut_off_only_if_stranded(
 pub proof fn advice_is_safe(state: State, map: Resort, key: GroupKey, now: LocalMinute) {
   require state.is_planned(map)
   claim if state.plans.row(key)?.advice(now) is some(:route(_, route)) {
-    state.reports.row(key) is some(Report { group, day })
+    state.reports.row(key) is some(Report { group, .. })
       and (every id in route {
         map.legs.get(id) is some(leg)
           and state.closures.row(leg.name) is none
           and may_use(Leg { ..leg, is_open: true }, group.level)
       })
-      and group.trip_on(map, clock_change(map.zone, day)) is some(trip)
-      and (now.day < day or works(state.published_legs(map), trip, route, now.minute))
+      and group.trip_on(map, clock_change(map.zone, now.day)) is some(trip)
+      and works(state.published_legs(map), trip, route, now.minute)
   }
 
   legs = state.published_legs(map)
