@@ -12,11 +12,15 @@
 - **What does a last departure mean in an hour that the clocks repeat or skip?** We take the earlier
   reading: the first time that the clocks show it, or the minute before they skip it.
 - **Does an operator own particular lifts?** We let any operator publish about any lift or slope.
+- **What if the server's date was wrong, and is put right?** We take the safe side. Each group that
+  was reported under the wrong date, and isn't home, is called cut off though it may have a way.
+  That lasts until it's reported again, or until that date really comes.
 
 ## Rules that must always hold
 1. My route never uses a closed lift or slope, or a slope that's too hard for my group.
 2. If we leave at the stated minute, we catch every lift, queues included, by the published times.
-3. The stated minute is the latest that works, and we're only called cut off if no way home is left.
+3. The stated minute is the latest that works, and we're only called cut off if no way home is left,
+   or we haven't been reported today.
 4. If we have no way home, I'm told at once, and so are the operators.
 5. I only get a notice when my own group's route or deadline has changed.
 6. Only an operator can close or open anything, and a confirmed closure, wait, last departure or
@@ -30,8 +34,8 @@
   from the latest start, even if a quicker one opens. `GROUP` always plans afresh.
 - A group is taken to be where it was last reported. It's cut off when its last minute ends, so a
   guide should report along the way, and on getting home.
-- A route is for the day of the group's last report. Midnight doesn't clear a stranded group, but
-  a report on the new day gets that day's route.
+- A route is for the day of the group's last report, and on any other day the group is cut off.
+  So midnight doesn't clear a stranded group, but a report on the new day gets that day's route.
 - Rides and queues take real minutes, even when the clocks change. In an hour that's repeated, a
   deadline doesn't say which of the two it's in, and leaving in the first is always safe.
 - A subscription outlasts its connection and a restart. Only `DONE` and `DISMISS` end it.

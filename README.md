@@ -94,10 +94,10 @@ The claims use the terms in src/skiing.stet and src/state_terms.stet.
 
 **Who is told what** (src/notices.stet and src/state.stet):
 
-- A route is advised up to and including its last minute, and works if the group sets off at any
-  minute of that day in which it's advised.
-- A group is called cut off, to its guide and to operators, just when it has no way home left on
-  the day of its report, or its position or village has been taken off the map.
+- A route is advised on the day of its report, up to and including its last minute. It works if the
+  group sets off in any minute in which it's advised.
+- A group is called cut off, to its guide and to operators, just when it's out and has no way home
+  left, it's out and its report isn't dated today, or its position or village is off the map.
 - `WHATIF` names exactly the groups that aren't cut off now, and would be after that update.
 - Each time that a connection looks for news, it gets a notice about each group whose line has
   changed, and about no other. `GROUP` also has its group's notice sent again.
@@ -125,8 +125,8 @@ The claims use the terms in src/skiing.stet and src/state_terms.stet.
 ## What's only tested
 
 - Parsing, wording and the joins between the parts. src/random_days.tests runs the whole server on
-  random maps, with two guides, updates, previews, moving groups, new days, clock changes and power
-  failures. It compares what each client gets with a model that shares no code with the program.
+  random maps, with two guides, updates, previews, moving groups, new days, clock changes, dates that
+  are set back and power failures. It compares what each client gets with a model that shares no code with the program.
 - That the planner always finishes with an answer, and that a new route is the quickest from its
   start. Both are compared with models that try every way.
 - That notices go at once, even when requests race or a client stops reading.

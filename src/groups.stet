@@ -41,14 +41,15 @@ pub fn DatedPlan.deadline(self) -> Int? {
   }
 }
 
-// Returns the plan, or :no_route once it's too late to follow it.
+// Returns the plan, or :no_route if it can't be followed now. A plan is for a later day if the
+// server's date has been set back, and its deadline would then never pass today.
 pub fn DatedPlan.advice(self, now: LocalMinute) -> Plan {
-  // A route is offered up to and including its last minute, and never after it.
+  // A route is offered on its own day, up to and including its last minute, and at no other time.
   claim match @plan {
-    :route(leave_by, _) if now.day > @day or (now.day == @day and now.minute > leave_by) =>
-      result is :no_route
+    :route(leave_by, _) if now.day != @day or now.minute > leave_by => result is :no_route
     else => result == @plan
   }
 
-  if @deadline() is some(deadline) and deadline < now.rank() { :no_route } else { @plan }
+  deadline = @deadline() else return @plan
+  if now.rank() <= deadline < now.rank_of_next_day() { @plan } else { :no_route }
 }

@@ -343,6 +343,19 @@ test "a group that was reported while the clock was a day fast is still cut off"
   })
 }
 
+test "once the date is put right, a new report gets a group its route back" {
+  error = each(-24h, 24h)
+  with_server(() => {
+    move_clock(error)
+    subscribe_reds()
+    move_clock(-error)
+    wait(1m)
+    expect receive("anna") == "CUTOFF reds" and receive("olga") == reds_cut_off
+    subscribe_reds()
+    expect receive("olga") == "CLEAR anna reds"
+  })
+}
+
 test "half a line doesn't hold up a notice" {
   with_server(() => {
     subscribe_reds()

@@ -39,6 +39,11 @@ pub data LocalMinute { day: time.Date, minute: Elapsed }
 // A later minute has a higher rank.
 pub fn LocalMinute.rank(self) -> Int { @day.day_number() * 2 * minutes_per_day + @minute }
 
+// The rank of the next day's first minute.
+pub fn LocalMinute.rank_of_next_day(self) -> Int {
+  LocalMinute { day: @day, minute: 0 }.rank() + 2 * minutes_per_day
+}
+
 pub fn local_minute(resort_zone: Zone, moment: Moment) -> LocalMinute {
   day = resort_zone.to_local(moment).date
   LocalMinute { day, minute: (moment - resort_zone.start_of_day(day)).seconds() / 60 }

@@ -268,7 +268,7 @@ pub fn State.cut_off(self, now: LocalMinute) -> List<(GroupKey, Group)> {
 
   claim every (key, group) in result { @reports.row(key)?.group == group }
 
-  keys = @overdue(now)
+  keys = (@overdue(now) + @due_after_today(now)).sorted()
   keys.map(key => (key, @reports.get(key)?.group else panic("each plan has a report")))
 }
 
@@ -277,7 +277,16 @@ fn State.overdue(self, now: LocalMinute) -> List<GroupKey> {
     result.has(key) == (@plans.row(key)?.deadline() is some(deadline) and deadline < now.rank())
   }
 
-  @plans.all_by(it => it.deadline).before(now.rank()).keys().sorted()
+  @plans.all_by(it => it.deadline).before(now.rank()).keys()
+}
+
+fn State.due_after_today(self, now: LocalMinute) -> List<GroupKey> {
+  claim every key: GroupKey {
+    result.has(key)
+      == (@plans.row(key)?.deadline() is some(deadline) and deadline >= now.rank_of_next_day())
+  }
+
+  @plans.all_by(it => it.deadline).from(now.rank_of_next_day()).keys()
 }
 
 // Returns the groups that have a way home now, and wouldn't if the update were published.

@@ -127,12 +127,12 @@ spec fn State.keeps_right_plans(self, before: State, map: Resort, legs: [Leg]) -
 
 // ## Being cut off
 
-// Whether a group has no way home left on those legs, on the day of its report. No plan is read.
+// Whether a group that's out has no way home left on those legs, or wasn't reported today. No plan
+// is read.
 spec fn is_stranded(report: Report, map: Resort, legs: [Leg], now: LocalMinute) -> Bool {
   trip = report.group.trip_on(map, clock_change(map.zone, report.day)) else return true
   if trip.from == trip.goal.home { return false }
-  earliest = if now.day == report.day { now.minute } else { 0 }
-  now.day > report.day or not has_way_home(legs, trip, earliest)
+  now.day != report.day or not has_way_home(legs, trip, now.minute)
 }
 
 spec fn State.strands(self, key: GroupKey, map: Resort, legs: [Leg], now: LocalMinute) -> Bool {
@@ -175,8 +175,6 @@ pub proof fn advice_is_safe(state: State, map: Resort, key: GroupKey, now: Local
       and dated.advice(now) is :route(leave_by, route)
       and state.reports.row(key)?.group.trip_on(map, dated.clocks) is some(trip) {
     every_leg_is_usable(legs, route, trip.from, trip.goal, leave_by)
-    if now.day == dated.day {
-      earlier_works_too(legs, route, trip.from, trip.goal, leave_by, now.minute)
-    }
+    earlier_works_too(legs, route, trip.from, trip.goal, leave_by, now.minute)
   }
 }
