@@ -64,6 +64,28 @@ test "a bad map stops the server from starting" {
   )
 }
 
+// Otherwise an operator couldn't close or open one without the other.
+test "a lift and a slope of one name stop the server from starting" {
+  map = """
+    zone UTC
+    village town
+    place top
+    lift eagle town top 9 16:00
+    slope eagle top town 9 16:30 green
+    """
+  scenarios.run(
+    main,
+    autostart: false,
+    settings: settings,
+    files: [("example.map", map.bytes)],
+    () => {
+      since = checkpoint()
+      start([])
+      expect since.exit_codes() == [2] and since.was_logged("line 5 of the map is wrong")
+    },
+  )
+}
+
 test "a closure outlasts a power failure" {
   with_server(() => {
     expect send("olga", "CLOSE east-chair") == "OK"
