@@ -38,7 +38,14 @@ pub data Leg {
 // The legs here are as the map gives them, before anything is published.
 pub data Resort { zone: Zone, places: List<Place>, place_ids: Map<Name, PlaceId>, legs: List<Leg> }
   where (every id, place in places { place_ids.get(place.name) == id })
-    and every name, id in place_ids { places.get(id)?.name == name }
+    and (every name, id in place_ids { places.get(id)?.name == name })
+    and not has_mixed_name(legs)
+
+// Operators publish by name, so an update for a lift would also reach a slope of the same name.
+fn has_mixed_name(legs: [Leg]) -> Bool {
+  lift_names = Set.of(legs.filter(leg => leg.kind is :lift).map(leg => leg.name))
+  legs.any(leg => leg.kind is :slope(_) and lift_names.has(leg.name))
+}
 
 expect Name.of("Méribel") is not none
 expect Name.of(each("", "two words", "bell\u{7}", "x".repeat(65))) is none
