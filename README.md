@@ -14,8 +14,8 @@ Operators are told who is cut off, and can ask who would be before they close so
 `GUIDES` and `OPERATORS` hold `name:token` pairs, separated by commas. Make real tokens from 16
 random bytes, and put a TLS proxy in front if clients come over an open network.
 [example.map](example.map) shows how to describe a resort. A lift that runs both ways, or a slope
-with several sections, has a line for each such *leg*, all with one name. What clients send is
-saved in the folder `data`, or the one that `--data` names.
+with several sections, has a line for each such *leg*, all with one name. A lift and a slope
+can't share a name. What clients send is saved in the folder `data`, or the one that `--data` names.
 
 Connect with `nc 127.0.0.1 9000`. Here is a guide on the left and an operator on the right, before
 14:00 in the resort. `>` marks what they type.

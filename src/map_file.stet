@@ -22,6 +22,7 @@ type Draft {
   place_ids: Map<Name, PlaceId> = Map(),
   legs: List<Leg> = [],
   starts: Set<(Name, PlaceId)> = Set(),
+  is_lift: Map<Name, Bool> = Map(),
 }
 
 pub fn parse(text: Str) -> Resort {
@@ -78,6 +79,11 @@ fn Draft.add_leg(edit self, kind: Kind, name: Str, from: Str, to: Str, travel: S
   // Operators pick a leg by its name and its start.
   if not @starts.add((leg.name, leg.from)) {
     fail BadLine { problem: "{name} already leaves from {from}" }
+  }
+
+  is_lift = kind is :lift
+  if @is_lift.get_or_insert(leg.name, is_lift) != is_lift {
+    fail BadLine { problem: "{name} can't be both a lift and a slope" }
   }
 
   @legs.push(leg)

@@ -14,6 +14,7 @@ test "a bad line is reported with its number" {
     ("zone UTC", "there's already a zone"),
     ("village top", "top is listed twice"),
     ("lift chair town top 3 15:00", "chair already leaves from town"),
+    ("slope chair top town 5 16:30 red", "chair can't be both a lift and a slope"),
     ("lift tbar town tpo 3 15:00", "tpo isn't listed above"),
     ("lift tbar town top 0 15:00", "0 isn't 1 to 1439 minutes"),
     ("lift tbar town top 1440 15:00", "1440 isn't 1 to 1439 minutes"),
@@ -23,6 +24,13 @@ test "a bad line is reported with its number" {
   )
   expect parse("{header}{line}") fails e and e == BadMap { line_number: 6, problem }
 }
+
+expect parse("{header}slope run top town 5 16:30 red\nlift run town top 9 16:00") fails e
+  and e.problem == "run can't be both a lift and a slope"
+
+// A slope's sections may differ in level.
+expect parse("{header}slope run top town 5 16:30 red\nslope run town top 5 16:30 blue").legs.size
+  == 3
 
 expect parse("") fails e and e.problem == "it has no zone"
 expect parse("zone Alps") fails e and e.problem == "Alps isn't a time zone"

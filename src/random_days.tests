@@ -18,7 +18,8 @@ const users: List<Text> = guides + [operator]
 const group_names: List<Text> = ["reds", "kids", "pros"]
 const villages: List<Text> = ["east", "west"]
 const places: List<Text> = ["east", "west", "saddle", "peak", "bowl"]
-const leg_names: List<Text> = ["chair", "gondola", "tbar", "run", "road", "ridge"]
+const lift_names: List<Text> = ["chair", "gondola", "tbar"]
+const leg_names: List<Text> = lift_names + ["run", "road", "ridge"]
 
 const settings: [Str] = [
   "--listen=127.0.0.1:8090",
@@ -57,7 +58,7 @@ fn Play.add_leg(edit self, name: Text) {
     name,
     from: @pick(places),
     to: @pick(places),
-    color: if @rng.below(2) == 0 { none } else { @rng.below(4) },
+    color: if lift_names.has(name) { none } else { @rng.below(4) },
     travel: 5 + @minutes_below(15),
     last: @first_last + @minutes_below(100),
   }
