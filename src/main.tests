@@ -579,11 +579,27 @@ test "whatever fails, a confirmed closure is kept, and the route agrees with the
     subscribe_reds()
     reply = simulate(() => send("olga", "CLOSE east-chair"))
 
+    // A closure that wasn't confirmed may still be on its way to disk.
+    if reply != "OK" { wait(5s) }
+
     advice = send("later", "LOGIN guide the-token-of-anna")
     status = send("later", "STATUS east-chair")
     was_saved = status == east_chair("closed") and advice == "{by_gondola}\nOK anna"
     was_dropped = status == east_chair("open") and advice == "{by_chair}\nOK anna"
     expect was_saved or (was_dropped and reply != "OK")
+  })
+}
+
+test "guides hear of a closure that's saved after its operator has lost the connection" {
+  with_server(() => {
+    subscribe_reds()
+    set_disk_fault(:slow(2s))
+    expect write_bytes("olga", "CLOSE east-chair\n", 200ms).bytes().is_empty()
+    close("olga")
+    expect send("anna", "STATUS east-chair") == east_chair("open")
+    wait(5s)
+    expect receive("anna") == by_gondola
+    expect send("anna", "STATUS east-chair") == east_chair("closed")
   })
 }
 
