@@ -108,6 +108,7 @@ The claims use the terms in src/skiing.stet and src/state_terms.stet.
 
 - Only an operator can publish, ask `WHATIF`, or end someone else's group. A guide reports only
   their own groups. Requests are run, and notices chosen, for the user whom sign-in returned.
+- A guide's `GROUP` and `DONE`, and an operator's updates, `WHATIF` and `DISMISS`, are always tried.
 - A request succeeds only after the change that it asks for has been saved, and no other code can
   ask for a change.
 

@@ -96,6 +96,14 @@ pub fn save(map: Resort, change: Change) {
 }
 
 fn State.apply(edit self, map: Resort, change: Change, now: Moment) {
+  // A change is refused only if it's invalid.
+  claim succeeds == match change {
+    :publish(name, update) => any leg in map.legs { applies_to(update, name, map, leg) }
+    :report(key, group) =>
+      group.trip_on(map, ClockChange {}) is not none and (old self).has_room_for(key)
+    :remove(key) => (old @reports).row(key) is not none
+  }
+
   claim if succeeds and (old self).is_planned(map) { @is_planned(map) }
   claim if succeeds {
     match change {

@@ -104,6 +104,15 @@ fn run(map: Resort, user: User, edit subscriber: Subscriber, request: Request) -
 
   claim before State.would_cut_off(_, _, _, _, _) { user.role is :operator }
 
+  // Whoever may ask for something isn't turned away before it has been tried.
+  claim match (user.role, request) {
+    (:operator, :publish(_, _) | :dismiss(_, _)) | (:guide, :report(_, _) | :done(_)) => save called
+    (:operator, :what_if(_, _)) => State.would_cut_off called
+    else => true
+  }
+
+  claim before State.would_cut_off(_, _, name, update, _) { request == :what_if(name, update) }
+
   // A request is confirmed only once the change that it asks for has been saved.
   claim if succeeds and change_asked_for(user, request) is some(asked) {
     any save(_, change) returned _ { change == asked }
