@@ -1,12 +1,21 @@
 # Notes
 
 ## Open questions
+- **Should the server start if something that was published is no longer on the map?** It does,
+  without a warning. So a closed lift that's renamed is open again, and groups are routed over it.
+- **Should closures reach guides while the disk is failing?** They don't, and nor does the server
+  start on a full disk. Advising from memory would mean that a crash could reopen a lift.
+- **Should one guide's connections be limited?** They aren't. Behind a proxy, a guide whose client
+  never closes them can take every slot, and an operator who then connects gets `BYE full`.
 - **Is a group that's still queuing at the last departure let on?** We assume not, so it has to be
   through the published wait by then. Boarding in the last minute itself counts.
 - **Does "would be cut off" mean before a closure or after it?** We do both: `WHATIF` before, and a
   `CUTOFF` notice after.
 - **Should what's published lapse overnight?** It stands until an operator changes it, so a late
-  last departure for one evening has to be set back.
+  last departure for one evening has to be set back. It also overrides a later edit to the map's
+  time, even one that's earlier.
+- **Do lifts run past midnight?** We assume not. A last departure of 00:30 means that morning, so
+  an evening group that needs that lift is called cut off.
 - **Do lifts have opening times?** The spec gives none, so a lift that isn't running yet has to be
   published as closed.
 - **What does a last departure mean in an hour that the clocks repeat or skip?** We take the earlier
@@ -44,6 +53,7 @@
   or slope, and publish a leg's times again if its start is renamed.
 - A change takes effect once it's saved. If the disk fails, the operator gets an error, and guides
   aren't told of that closure. The server doesn't start on a full disk.
-- A client that reads slowly skips to each group's latest notice.
+- A client that reads slowly skips to each group's latest notice. One that leaves a line unfinished
+  for a minute gets `BYE idle`.
 - A name is one word of up to 64 bytes, and is compared exactly. Each guide names their own groups.
 - A guide may have 100 groups, and the server 10,000.

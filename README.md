@@ -96,11 +96,11 @@ The claims use the terms in src/skiing.stet and src/state_terms.stet.
 
 - A route is advised on the day of its report, up to and including its last minute. It works if the
   group sets off in any minute in which it's advised.
-- A group is called cut off, to its guide and to operators, just when it's out and has no way home
-  left, it's out and its report isn't dated today, or its position or village is off the map.
+- A group that isn't home is called cut off, to its guide and to operators, just when it has no way
+  home left or its report isn't dated today. So is one whose position or village is off the map.
 - `WHATIF` names exactly the groups that aren't cut off now, and would be after that update.
 - Each time that a connection looks for news, it gets a notice about each group whose line has
-  changed, and about no other. `GROUP` also has its group's notice sent again.
+  changed, and about no other.
 - A guide's notices are about their own groups alone. The reason for refusing a `GROUP` or a `DONE`
   says nothing of other guides' groups, except that the server is full.
 
@@ -116,21 +116,23 @@ The claims use the terms in src/skiing.stet and src/state_terms.stet.
 
 - They cover calls that return, and trust the store's tables, index and log.
 - They begin at a request that has been parsed and a map that has been read. That the map's index
-  of names matches its places is checked as it's loaded.
+  of names matches its places, and that no lift shares a name with a slope, is checked on loading.
 - They take the day, the minute and the day's clock change as src/minutes.stet gives them, and a
   notice's words as the code spells them, including the time on the clocks.
 - They don't follow the few lines that join the parts: that `main` plans before it serves, that
-  `save` hands its change to `State.apply`, that all of them get the same map, and that a
-  connection wakes up and sends its notices and its reply.
+  `save` hands its change to `State.apply`, that all of them get the same map and the current
+  time, and that a connection wakes up and sends its notices and its reply.
 
 ## What's only tested
 
 - Parsing, wording and the joins between the parts. src/random_days.tests runs the whole server on
-  random maps, with two guides, updates, previews, moving groups, new days, clock changes, dates that
-  are set back and power failures. It compares what each client gets with a model that shares no code with the program.
+  random maps, with two guides, updates, previews, moving groups, new days, clock changes, dates set
+  back and power failures. It compares what each client gets with a model that shares no code with
+  the program.
 - That the planner always finishes with an answer, and that a new route is the quickest from its
   start. Both are compared with models that try every way.
-- That notices go at once, even when requests race or a client stops reading.
+- That notices go at once, even when requests race or a client stops reading, and that `GROUP` has
+  its group's notice sent again.
 - That a guide is sent the very same bytes whether or not another guide has groups.
 - That the clock arithmetic agrees with the time zone, for each minute of days with a change in six
   zones.
@@ -140,5 +142,6 @@ The claims use the terms in src/skiing.stet and src/state_terms.stet.
   that changed nobody's plan took about 60 ms, one that rerouted 9,500 groups took about 0.4 s, and
   the server used about 50 MB.
 
-The limit on wrong tokens is the library's, and isn't tested here. It doesn't apply to local or
-private addresses, so behind a proxy only the tokens' randomness stops guessing.
+The limit on wrong tokens is the library's, and isn't tested here. It doesn't apply to guesses of
+16 bytes or more, or to local or private addresses such as a proxy's. So only the tokens' randomness
+stops guessing.
