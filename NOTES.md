@@ -3,27 +3,11 @@
 ## Open questions
 - **Should the server start if something that was published is no longer on the map?** It does,
   without a warning. So a closed lift that's renamed is open again, and groups are routed over it.
-- **Should closures reach guides while the disk is failing?** They don't, and nor does the server
-  start on a full disk. Advising from memory would mean that a crash could reopen a lift.
 - **Should one guide's connections be limited?** They aren't. Behind a proxy, a guide whose client
   never closes them can take every slot, and an operator who then connects gets `BYE full`.
-- **Is a group that's still queuing at the last departure let on?** We assume not, so it has to be
-  through the published wait by then. Boarding in the last minute itself counts.
-- **Does "would be cut off" mean before a closure or after it?** We do both: `WHATIF` before, and a
-  `CUTOFF` notice after.
 - **Should what's published lapse overnight?** It stands until an operator changes it, so a late
   last departure for one evening has to be set back. It also overrides a later edit to the map's
   time, even one that's earlier.
-- **Do lifts run past midnight?** We assume not. A last departure of 00:30 means that morning, so
-  an evening group that needs that lift is called cut off.
-- **Do lifts have opening times?** The spec gives none, so a lift that isn't running yet has to be
-  published as closed.
-- **What does a last departure mean in an hour that the clocks repeat or skip?** We take the earlier
-  reading: the first time that the clocks show it, or the minute before they skip it.
-- **Does an operator own particular lifts?** We let any operator publish about any lift or slope.
-- **What if the server's date was wrong, and is put right?** We take the safe side. Each group that
-  was reported under the wrong date, and isn't home, is called cut off though it may have a way.
-  That lasts until it's reported again, or until that date really comes.
 
 ## Rules that must always hold
 1. My route never uses a closed lift or slope, or a slope that's too hard for my group.
@@ -39,20 +23,27 @@
 
 ## Other rules
 - Slopes have a last departure and may have a wait, as lifts do. Any group may ride any lift.
+- A group has to be through the queue by the last departure. Boarding in that minute itself counts.
+- Operators get both `WHATIF` before a closure and `CUTOFF` after it, and any of them may publish
+  about any lift or slope.
 - A new route is the quickest of those with the latest start. The group keeps it while it works
   from the latest start, even if a quicker one opens. `GROUP` always plans afresh.
 - A group is taken to be where it was last reported. It's cut off when its last minute ends, so a
   guide should report along the way, and on getting home.
 - A route is for the day of the group's last report, and on any other day the group is cut off.
   So midnight doesn't clear a stranded group, but a report on the new day gets that day's route.
+  A group that was reported while the server's date was wrong is likewise cut off once that's put
+  right, until it's reported again or that date really comes.
 - Rides and queues take real minutes, even when the clocks change. In an hour that's repeated, a
   deadline doesn't say which of the two it's in, and leaving in the first is always safe.
+- A last departure in an hour that the clocks repeat or skip takes the earlier reading: the first
+  time that the clocks show it, or the minute before they skip it.
 - A subscription outlasts its connection and a restart. Only `DONE` and `DISMISS` end it.
 - A restart plans afresh, on the map as it then is. A group whose position or village is no longer
   on the map is cut off. What was published goes by name, so publish it again for a renamed lift
   or slope, and publish a leg's times again if its start is renamed.
-- A change takes effect once it's saved. If the disk fails, the operator gets an error, and guides
-  aren't told of that closure. The server doesn't start on a full disk.
+- A change takes effect once it's saved. A closure that can't be saved is refused, and guides aren't
+  told of it. The server doesn't start on a full disk.
 - A client that reads slowly skips to each group's latest notice. One that leaves a line unfinished
   for a minute gets `BYE idle`.
 - A name is one word of up to 64 bytes, and is compared exactly. Each guide names their own groups.

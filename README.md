@@ -17,6 +17,9 @@ random bytes, and put a TLS proxy in front if clients come over an open network.
 with several sections, has a line for each such *leg*, all with one name. A lift and a slope
 can't share a name. What clients send is saved in the folder `data`, or the one that `--data` names.
 
+The timetable has two limits. Lifts don't run past midnight, so a last departure of 00:30 means that
+morning. And they have no opening times, so one that isn't running yet has to be published as closed.
+
 Connect with `nc 127.0.0.1 9000`. Here is a guide on the left and an operator on the right, before
 14:00 in the resort. `>` marks what they type.
 
@@ -62,7 +65,7 @@ and any notices that are due come before that. Times are `HH:MM` in the map's zo
 
 After `ERR not_saved` or `ERR unsure`, send the request again. The server
 hangs up after a failed `LOGIN`, after a line that isn't a command, and after `BYE reason`.
-[NOTES.md](NOTES.md) has the finer rules, and the questions that the spec leaves open.
+[NOTES.md](NOTES.md) has the finer rules.
 
 ## What's proved
 
