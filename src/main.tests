@@ -2,6 +2,7 @@
 import time
 import server/scenarios {
   checkpoint, close, move_clock, power_loss, send_sigterm, set_disk_fault, start, wait, write_bytes,
+  write_file,
 }
 import ./scene_steps { move_clock_to, receive, reconnect, send, sign_in }
 
@@ -676,5 +677,81 @@ test "a guide who stops reading holds nobody up" {
     expect send("olga", "CLOSE east-chair") == "OK"
     expect receive("anna") == by_gondola
     expect send("beat", "PING").ends_with("ROUTE {long}99 14:00 gondola westdorf\nOK")
+  })
+}
+
+// ## Editing the map
+
+// The ticket's cases begin at 11:00.
+fn at_eleven(scene: fn()) {
+  with_server(() => {
+    move_clock(1h)
+    scene()
+  })
+}
+
+fn publish(lines: [Str]) {
+  for line in lines { expect send("olga", line) == "OK" }
+}
+
+// Restarts on example.map with those texts replaced. Returns what's logged if the start is refused.
+fn restart(edits: [(Str, Str)] = [], forget: [Str] = []) -> Text? {
+  send_sigterm()
+  var map = example_map.utf8_lossy()
+  for (before, after) in edits { map = map.replace(before, after) }
+  write_file("edited.map", map.bytes)
+
+  since = checkpoint()
+  var args: List<Text> = ["--listen=127.0.0.1:8090", "--map=edited.map"]
+  for name in forget { args += ["--forget", name] }
+  start(args)
+  if since.exit_codes().is_empty() { return none }
+  expect since.exit_codes() == [2]
+  since.log_lines().join("\n")
+}
+
+const rename_chair: (Str, Str) = ("east-chair", "east-express")
+const rename_saddle: (Str, Str) = ("saddle", "col")
+
+test "a closed lift that's renamed stops the server from starting, until it's forgotten" {
+  at_eleven(() => {
+    subscribe_reds()
+    publish(["CLOSE east-chair"])
+    log = restart([rename_chair]) else panic("it started")
+    expect log.contains("east-chair") and log.contains("--forget")
+
+    expect restart() is none
+    expect reconnect("anna", "guide") == "{by_gondola}\nOK anna"
+
+    by_express = "ROUTE reds 16:00 east-express saddle home-run westdorf"
+    expect restart([rename_chair], forget: ["east-chair"]) is none
+    expect reconnect("anna", "guide") == "{by_express}\nOK anna"
+    power_loss()
+    expect restart([rename_chair]) is none
+    expect restart() is none
+    expect reconnect("anna", "guide") == "{by_chair}\nOK anna"
+  })
+}
+
+test "nothing is forgotten unless all that's unmatched is, and what still matches is kept" {
+  at_eleven(() => {
+    publish(["LAST home-run 15:30", "WAIT ridge 5", "CLOSE east-chair"])
+    edits = [rename_saddle, rename_chair]
+    log = restart(edits, forget: ["east-chair"]) else panic("it started")
+    expect log.contains("home-run") and log.contains("saddle") and not log.contains("ridge")
+
+    expect restart() is none and reconnect("olga", "operator") == "OK olga"
+    expect send("olga", "STATUS east-chair") == east_chair("closed")
+
+    expect restart(edits, forget: ["east-chair", "home-run", "ridge"]) is none
+    expect reconnect("olga", "operator") == "OK olga"
+    expect send("olga", "STATUS ridge") == "LEG ridge peak col open wait 5 last 16:30\nOK"
+  })
+}
+
+test "a lift that's open again and has no queue may be renamed" {
+  at_eleven(() => {
+    publish(["CLOSE east-chair", "OPEN east-chair", "WAIT east-chair 10", "WAIT east-chair 0"])
+    expect restart([rename_chair]) is none
   })
 }
