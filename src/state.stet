@@ -330,6 +330,15 @@ fn State.plan_afresh(edit self, map: Resort) {
   claim @has_published_same_as(old self) and identical(@reports, old @reports)
   claim @is_planned(map)
 
+  // A run never begins with something published that has no effect on its map.
+  claim if succeeds {
+    every name: Name { not @has_lost_closure(map, name) }
+  }
+
+  claim if succeeds {
+    every key: (Name, Name) { not @has_lost_times(map, key) }
+  }
+
   @plans.clear()
   @replan(map)
 }

@@ -63,6 +63,28 @@ spec fn State.has_published_same_as(self, other: State) -> Bool {
   identical(@closures, other.closures) and identical(@times, other.times)
 }
 
+// ## Edits to the map
+
+spec fn has_name(map: Resort, name: Name) -> Bool {
+  any leg in map.legs { leg.name == name }
+}
+
+spec fn has_leg(map: Resort, key: (Name, Name)) -> Bool {
+  any leg in map.legs {
+    leg.name == key.0 and map.places.get(leg.from)?.name == key.1
+  }
+}
+
+spec fn State.has_lost_closure(self, map: Resort, name: Name) -> Bool {
+  @closures.row(name) is not none and not has_name(map, name)
+}
+
+spec fn State.has_lost_times(self, map: Resort, key: (Name, Name)) -> Bool {
+  @times.row(key) is some(times)
+    and (times.wait > 0 or times.last is not none)
+    and not has_leg(map, key)
+}
+
 // ## Groups
 
 spec fn State.has_room_for(self, key: GroupKey) -> Bool {
