@@ -1,8 +1,6 @@
 # Notes
 
 ## Open questions
-- **Should the server start if something that was published is no longer on the map?** It does,
-  without a warning. So a closed lift that's renamed is open again, and groups are routed over it.
 - **Should one guide's connections be limited?** They aren't. Behind a proxy, a guide whose client
   never closes them can take every slot, and an operator who then connects gets `BYE full`.
 - **Should what's published lapse overnight?** It stands until an operator changes it, so a late
@@ -20,6 +18,8 @@
    position isn't forgotten in a crash.
 7. I never hear of another guide's groups, and no other guide can move or end mine.
 8. `WHATIF` names exactly the groups that the update would newly cut off.
+9. Nothing that an operator has published is lost in a map edit, unless the owner asks for that by
+   name.
 
 ## Other rules
 - Slopes have a last departure and may have a wait, as lifts do. Any group may ride any lift.
@@ -40,8 +40,9 @@
   time that the clocks show it, or the minute before they skip it.
 - A subscription outlasts its connection and a restart. Only `DONE` and `DISMISS` end it.
 - A restart plans afresh, on the map as it then is. A group whose position or village is no longer
-  on the map is cut off. What was published goes by name, so publish it again for a renamed lift
-  or slope, and publish a leg's times again if its start is renamed.
+  on the map is cut off.
+- A refused start lists all that matches nothing, including what `--forget` named, since none of it
+  was dropped. `--forget` does nothing for a name that has nothing to drop.
 - A change takes effect once it's saved. A closure that can't be saved is refused, and guides aren't
   told of it. The server doesn't start on a full disk.
 - A client that reads slowly skips to each group's latest notice. One that leaves a line unfinished

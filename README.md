@@ -17,6 +17,13 @@ random bytes, and put a TLS proxy in front if clients come over an open network.
 with several sections, has a line for each such *leg*, all with one name. A lift and a slope
 can't share a name. What clients send is saved in the folder `data`, or the one that `--data` names.
 
+To edit the map, restart the server. What operators have published goes by the name of a lift or a
+slope, and for a time also by the leg's start. If a closure, a wait above zero or a published last
+departure matches nothing on the new map, the server lists each one, changes nothing and exits
+with 2. Either mend the map, or start once with `--forget NAME` for each lift or slope that's listed.
+That drops for good what was published under that name and matches nothing, and keeps the rest.
+**A renamed lift is then open until it's closed again,** and has the map's times.
+
 The timetable has two limits. Lifts don't run past midnight, so a last departure of 00:30 means that
 morning. And they have no opening times, so one that isn't running yet has to be published as closed.
 

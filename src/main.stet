@@ -1,4 +1,4 @@
-// last-lift-home --listen HOST:PORT --map FILE [--data DIR]
+// last-lift-home --listen HOST:PORT --map FILE [--data DIR] [--forget NAME]...
 //
 // Tells ski guides when to leave for home, and by which way. README.md has the protocol.
 
@@ -11,8 +11,8 @@ import server/config
 import server/listener
 import server/saved_state
 import ./map_file
-import ./resort { Resort }
-import ./state { database }
+import ./resort { Name, Resort }
+import ./state { database, Unmatched }
 import ./talk
 import ./users { Users }
 
@@ -22,14 +22,28 @@ claim never uses saved_state.Database.change except [state.start, state.save]
 // Only the function whose proofs say who may do what can ask for a change.
 claim never uses state.save except [talk.run]
 
-data Options is cli.Cli {
+data Options {
   listen: net.Address,  // where guides and operators connect
   map: cli.File,        // the resort's places, lifts and slopes
   data: cli.File?,      // the folder for what clients send (data by default)
+  forget: List<Name>,   // a lift or slope whose published data may be dropped if it's off the map
 }
+
+Options is cli.Cli { forget as "--forget NAME" }
 
 fn read_map(file: cli.File) -> Resort {
   map_file.parse(io.read_text(file.path())) catch e { fail config.exit_error(2, "{e}") }
+}
+
+fn start_on(map: Resort, forget: [Name]) {
+  state.start(map, forget) catch Unmatched(unmatched) {
+    for name in unmatched.closures { Log.line("the map has no {name}, which is closed") }
+    for (name, start) in unmatched.times {
+      Log.line("the map has no {name} from {start}, which has a wait or a last departure")
+    }
+
+    fail config.exit_error(2, "nothing was changed: mend the map, or give --forget NAME for each")
+  }
 }
 
 fn serve(address: net.Address, users: Users, map: Resort) {
@@ -54,7 +68,7 @@ fn main() {
   folder: Path = options.data?.path() else "data"
   with saved_state.Store = database.open_in(folder) {
     database.upkeep().run(() => {
-      state.start(map)
+      start_on(map, options.forget)
       serve(options.listen, users, map)
     })
   }

@@ -696,7 +696,7 @@ fn publish(lines: [Str]) {
 
 // Restarts on example.map with those texts replaced. Returns what's logged if the start is refused.
 fn restart(edits: [(Str, Str)] = [], forget: [Str] = []) -> Text? {
-  send_sigterm()
+  if scenarios.program_is_running() { send_sigterm() }
   var map = example_map.utf8_lossy()
   for (before, after) in edits { map = map.replace(before, after) }
   write_file("edited.map", map.bytes)
