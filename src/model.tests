@@ -5,7 +5,7 @@ import zone { Zone }
 
 pub const colors: List<Text> = ["green", "blue", "red", "black"]
 
-// A lift has no color. `last` is a time on the clocks, in minutes.
+// A lift has no color. `last` is the map's time on the clocks, in minutes.
 pub data Leg {
   name: Text,
   from: Text,
@@ -13,8 +13,14 @@ pub data Leg {
   color: Int?,
   travel: Int,
   last: Int,
+  published: (Int, time.Date)? = none,  // an operator's last departure, and the day it was given
   wait: Int = 0,
   is_open: Bool = true,
+}
+
+fn Leg.last_on(self, day: time.Date) -> Int {
+  (last, published_on) = @published else return @last
+  if day == published_on or last < @last { last } else { @last }
 }
 
 pub type Update = close | open | wait(Int, Text?) | last(Int, Text?)
@@ -36,10 +42,13 @@ pub data Model { zone: Zone, now: Moment, legs: List<Leg>, groups: List<Group> =
 
 pub fn clock_text(minute: Int) -> Text { "{(minute / 60).zero_pad(2)}:{(minute % 60).zero_pad(2)}" }
 
+pub fn Model.today(self) -> time.Date { @zone.to_local(@now).date }
+
 // ## Ways home
 
 fn Model.last_departure(self, leg: Leg, day: time.Date) -> Moment {
-  on_the_clocks = time.TimeOfDay { hour: leg.last / 60, minute: leg.last % 60, second: 0, ms: 0 }
+  last = leg.last_on(day)
+  on_the_clocks = time.TimeOfDay { hour: last / 60, minute: last % 60, second: 0, ms: 0 }
   match @zone.to_moment(zone.LocalTime { date: day, time: on_the_clocks }) {
     :unique(moment) | :ambiguous(moment, _) => moment
     :skipped(before, _) => (@zone.next_change(before) else panic("it was skipped")) - 1m
@@ -81,7 +90,7 @@ fn Model.choose_ways(self, group: Group) -> List<Way> {
 
 // A way home only counts on the day of the group's report.
 pub fn Model.is_cut_off(self, group: Group) -> Bool {
-  is_today = group.day == @zone.to_local(@now).date
+  is_today = group.day == @today()
   group.position != group.home and not (is_today and group.ways.any(way => way.leave_by >= @now))
 }
 
@@ -93,6 +102,7 @@ fn Model.replan(edit self) {
 
 // Returns false if the update applies to no leg.
 pub fn Model.publish(edit self, name: Str, update: Update) -> Bool {
+  today = @today()
   var has_applied = false
   for edit leg in @legs {
     if leg.name != name { continue }
@@ -102,7 +112,7 @@ pub fn Model.publish(edit self, name: Str, update: Update) -> Bool {
       :close => leg.is_open = false
       :open => leg.is_open = true
       :wait(wait, _) => leg.wait = wait
-      :last(last, _) => leg.last = last
+      :last(last, _) => leg.published = (last, today)
     }
   }
 
@@ -148,6 +158,7 @@ pub fn Model.cut_off(self) -> List<Text> {
 pub fn Model.status(self, name: Str) -> List<Text> {
   @legs.filter(leg => leg.name == name).map(leg => {
     state = if leg.is_open { "open" } else { "closed" }
-    "LEG {name} {leg.from} {leg.to} {state} wait {leg.wait} last {clock_text(leg.last)}"
+    last = clock_text(leg.last_on(@today()))
+    "LEG {name} {leg.from} {leg.to} {state} wait {leg.wait} last {last}"
   })
 }

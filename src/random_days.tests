@@ -31,9 +31,8 @@ const settings: [Str] = [
 type Play {
   rng: random.Rng,
   model: Model,
-  began: Moment,    // when the current day's play began
-  first_last: Int,  // Last departures are in the 100 minutes from this time.
-  map_lines: List<Text> = [],
+  began: Moment,                          // when the current day's play began
+  first_last: Int,                        // Last departures are in the 100 minutes from this time.
   told: Map<(Text, Text), Text> = Map(),  // the latest notice to each guide about each group
   stranded: List<Group> = [],             // the groups that the operator knows to be cut off
 }
@@ -64,10 +63,12 @@ fn Play.add_leg(edit self, name: Text) {
   }
 
   if @model.legs.any(other => other.name == name and other.from == leg.from) { return }
-
-  middle = "{name} {leg.from} {leg.to} {leg.travel} {clock_text(leg.last)}"
-  @map_lines.push(if leg.color is some(c) { "slope {middle} {colors[c]}" } else { "lift {middle}" })
   @model.legs.push(leg)
+}
+
+fn map_line(leg: Leg) -> Text {
+  middle = "{leg.name} {leg.from} {leg.to} {leg.travel} {clock_text(leg.last)}"
+  if leg.color is some(color) { "slope {middle} {colors[color]}" } else { "lift {middle}" }
 }
 
 // ## What each client should hear
@@ -133,6 +134,10 @@ fn Play.request(edit self, user: Text, line: Str, last_line: Str, answer: [Text]
   }
 }
 
+fn Play.check_status(self, name: Str) {
+  expect lines_before("OK", send("ann", "STATUS {name}")).sorted() == @model.status(name).sorted()
+}
+
 // ## Steps
 
 fn Play.connect(edit self, user: Text) {
@@ -142,16 +147,23 @@ fn Play.connect(edit self, user: Text) {
   @check(user, lines_before("OK {user}", sign_in(user, role)))
 }
 
-// Starts the server on the same map in a new order, so that only names stay the same.
+// Starts the server on the map in a new order, so that only names stay the same, and with new times
+// for some legs.
 fn Play.start_server(edit self) {
+  for id in 0..@model.legs.size {
+    if @rng.below(4) == 0 { @model.legs[id].last = @first_last + @minutes_below(100) }
+  }
+
+  var leg_lines = @model.legs.map(leg => map_line(leg))
   var place_lines =
     places.map(name => "{if villages.has(name) { "village" } else { "place" }} {name}")
   @rng.shuffle(edit place_lines)
-  @rng.shuffle(edit @map_lines)
-  io.save("random.map", (["zone Europe/Zurich"] + place_lines + @map_lines).join("\n"))
+  @rng.shuffle(edit leg_lines)
+  io.save("random.map", (["zone Europe/Zurich"] + place_lines + leg_lines).join("\n"))
   start([])
   @model.restart()
   for user in users { @connect(user) }
+  for name in leg_names { @check_status(name) }
 }
 
 fn Play.report(edit self) {
@@ -161,7 +173,7 @@ fn Play.report(edit self) {
     position: @pick(places),
     home: @pick(villages),
     color: @rng.below(4),
-    day: @model.zone.to_local(@model.now).date,
+    day: @model.today(),
   }
 
   @model.report(group)
@@ -210,8 +222,7 @@ fn Play.update(edit self) {
     }
   }
 
-  expect lines_before("OK", send("ann", "STATUS {leg.name}")).sorted()
-    == @model.status(leg.name).sorted()
+  @check_status(leg.name)
 }
 
 // A sleeping connection doesn't notice that the date was set, so each client wakes its own.
@@ -219,6 +230,7 @@ fn Play.skip_to(edit self, moment: Moment) {
   @model.now = moment
   move_clock_to(moment)
   for user in users { @check(user, lines_before("OK", send(user, "PING"))) }
+  for name in leg_names { @check_status(name) }
 }
 
 // Goes to a minute in which a group has to leave, or to the one after it.
@@ -230,7 +242,7 @@ fn Play.skip_to_deadline(edit self) {
 
 fn Play.take_step(edit self) {
   move_clock_to(@model.now + 1s * @rng.below(50))  // so that a step stays inside its minute
-  match @rng.below(41) {
+  match @rng.below(44) {
     0..=11 => @report()
     12..=27 => @update()
     28..=30 => @remove()
@@ -241,11 +253,11 @@ fn Play.take_step(edit self) {
       close(user)
       @connect(user)
     }
-    37 => {
+    37..=39 => {
       @began += 24h
       @skip_to(max(@began, @model.now))
     }
-    38 => {  // The server's date is set back.
+    40..=41 => {  // The server's date is set back.
       @began -= 24h
       @skip_to(@model.now - 24h)
     }
