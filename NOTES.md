@@ -3,9 +3,6 @@
 ## Open questions
 - **Should one guide's connections be limited?** They aren't. Behind a proxy, a guide whose client
   never closes them can take every slot, and an operator who then connects gets `BYE full`.
-- **Should what's published lapse overnight?** It stands until an operator changes it, so a late
-  last departure for one evening has to be set back. It also overrides a later edit to the map's
-  time, even one that's earlier.
 
 ## Rules that must always hold
 1. My route never uses a closed lift or slope, or a slope that's too hard for my group.
@@ -20,12 +17,15 @@
 8. `WHATIF` names exactly the groups that the update would newly cut off.
 9. Nothing that an operator has published is lost in a map edit, unless the owner asks for that by
    name.
+10. A last departure later than the map's counts only on the day that it was published.
 
 ## Other rules
 - Slopes have a last departure and may have a wait, as lifts do. Any group may ride any lift.
 - A group has to be through the queue by the last departure. Boarding in that minute itself counts.
 - Operators get both `WHATIF` before a closure and `CUTOFF` after it, and any of them may publish
   about any lift or slope.
+- A last departure that was saved before the server recorded when counts as from another day. One
+  that has lapsed is still published, so it too can stop a start on an edited map.
 - A new route is the quickest of those with the latest start. The group keeps it while it works
   from the latest start, even if a quicker one opens. `GROUP` always plans afresh.
 - A group is taken to be where it was last reported. It's cut off when its last minute ends, so a

@@ -58,7 +58,7 @@ and any notices that are due come before that. Times are `HH:MM` in the map's zo
 | guide | `DONE group` | Ends a subscription. |
 | operator | `CLOSE name`, `OPEN name` | Closes or opens all of a lift or a slope. |
 | operator | `WAIT name minutes [from]` | Sets the queue, on every leg or on the one that leaves `from`. |
-| operator | `LAST name HH:MM [from]` | Sets the last departure, likewise. |
+| operator | `LAST name HH:MM [from]` | Sets the last departure, likewise. It applies as given today. On any other day, the earlier of it and the map's time applies. |
 | operator | `WHATIF` and one of those four | Sends `WOULD_CUTOFF guide group position home level` for each group that it would newly cut off. Changes nothing. |
 | operator | `DISMISS guide group` | Ends a subscription, as after a rescue. |
 
@@ -69,6 +69,9 @@ and any notices that are due come before that. Times are `HH:MM` in the map's zo
 | guide | `HOME group`, `GONE group` | The group is in its village, or its subscription has ended. |
 | operator | `CUTOFF guide group position home level` | That group has no way home. |
 | operator | `CLEAR guide group`, `GONE guide group` | A cut-off group has a route or is home, or its subscription has ended. |
+
+Closures and waits stand until they're changed. Only a new `LAST` renews a leg's late time, and
+`WHATIF LAST` previews one that's published today.
 
 After `ERR not_saved` or `ERR unsure`, send the request again. The server
 hangs up after a failed `LOGIN`, after a line that isn't a command, and after `BYE reason`.

@@ -44,8 +44,12 @@ pub fn LocalMinute.rank_of_next_day(self) -> Int {
   LocalMinute { day: @day, minute: 0 }.rank() + 2 * minutes_per_day
 }
 
+pub fn local_day(resort_zone: Zone, moment: Moment) -> time.Date {
+  resort_zone.to_local(moment).date
+}
+
 pub fn local_minute(resort_zone: Zone, moment: Moment) -> LocalMinute {
-  day = resort_zone.to_local(moment).date
+  day = local_day(resort_zone, moment)
   LocalMinute { day, minute: (moment - resort_zone.start_of_day(day)).seconds() / 60 }
 }
 

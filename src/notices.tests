@@ -76,7 +76,7 @@ test "through a windy afternoon, exactly the changes are announced" (seed: u32) 
 
     name = map.legs[rng.below(map.legs.size)].name
     update = random_update(edit rng)
-    state.publish(map, name, update)
+    state.publish(map, name, update, map.zone.start_of_day(today) + 1m * minute)
     apply(edit legs, name, update)
   }
 }

@@ -6,7 +6,7 @@ import server/rules
 import server/saved_state
 import server/store
 import ./groups { DatedPlan, Group, GroupKey }
-import ./minutes { clock_change, ClockChange, local_minute, LocalMinute, Minute, Wait }
+import ./minutes { clock_change, ClockChange, local_day, local_minute, LocalMinute, Minute, Wait }
 import ./planner { has_way_home, Plan, Planner, works }
 import ./rejection { Rejection }
 import ./resort { Leg, Name, Resort }
@@ -18,7 +18,18 @@ const max_groups_per_guide = 100
 data Closure {}
 
 // What has been published about one leg. Without a `last`, the map's applies.
-data Times { wait: Wait = 0, last: Minute? = none }
+data Times {
+  wait: Wait = 0,
+  last: Minute? = none,
+  last_given_at: Moment? = none,  // An old row may have a `last` without this.
+}
+
+fn Times.is_blank(self) -> Bool { @wait == 0 and @last is none }
+
+// The one day on which this leg runs later than the map says, if there is one.
+fn Times.late_day(self, map: Resort, leg: Leg) -> time.Date? {
+  if (try @last) > leg.last { local_day(map.zone, try @last_given_at) } else { none }
+}
 
 // A guide's latest word on a group.
 data Report { group: Group, day: time.Date }
@@ -145,17 +156,18 @@ fn State.apply(edit self, map: Resort, change: Change, now: Moment) {
   claim if succeeds and (old self).is_planned(map) { @is_planned(map) }
   claim if succeeds {
     match change {
-      :publish(name, update) => @published_legs(map) == (old self).legs_after(map, name, update)
-        and identical(@reports, old @reports)
+      :publish(name, update) => identical(@reports, old @reports) and every day: time.Date {
+        @published_legs(map, day) == (old self).legs_after(map, name, update, now, day)
+      }
       :report(key, group) => @changes_only_group(old self, key)
-        and @reports.row(key) == Report { group, day: local_minute(map.zone, now).day }
+        and @reports.row(key) == Report { group, day: local_day(map.zone, now) }
       :remove(key) => @changes_only_group(old self, key) and @reports.row(key) is none
     }
   }
 
   match change {
-    :publish(name, update) => @publish(map, name, update)
-    :report(key, group) => @report(map, key, group, local_minute(map.zone, now).day)
+    :publish(name, update) => @publish(map, name, update, now)
+    :report(key, group) => @report(map, key, group, local_day(map.zone, now))
     :remove(key) => @remove_group(key)
   }
 }
@@ -170,24 +182,20 @@ pub type Update =
   | wait(minutes: Wait, from: Name?)
   | last(minute: Minute, from: Name?)
 
-pub fn State.publish(edit self, map: Resort, name: Name, update: Update) {
+pub fn State.publish(edit self, map: Resort, name: Name, update: Update, now: Moment) {
   // An update is refused only if it applies to no leg.
   claim succeeds == any leg in map.legs { applies_to(update, name, map, leg) }
 
   // It changes one thing about the legs that it applies to, and nothing about any other.
   claim if succeeds {
-    every leg in map.legs {
-      @published(map, leg) == updated(update, name, map, (old self).published(map, leg))
+    every day: time.Date {
+      @published_legs(map, day) == (old self).legs_after(map, name, update, now, day)
     }
-  }
-
-  claim if succeeds {
-    @published_legs(map) == (old self).legs_after(map, name, update)
   }
 
   claim identical(@reports, old @reports)
   claim if succeeds and (old self).is_planned(map) { @is_planned(map) }
-  claim if succeeds { @keeps_right_plans(old self, map, @published_legs(map)) }
+  claim if succeeds { @keeps_right_plans(old self, map) }
 
   starts = map.legs.filter(leg => leg.name == name).map(leg => map.places[leg.from].name)
   if starts.is_empty() { fail Rejection.no_such_lift_or_slope }
@@ -195,7 +203,7 @@ pub fn State.publish(edit self, map: Resort, name: Name, update: Update) {
     :close => @closures.put(name, Closure {})
     :open => @closures.remove(name)
     :wait(wait, from) => @put_times(name, chosen_starts(starts, from), wait: wait)
-    :last(last, from) => @put_times(name, chosen_starts(starts, from), last: last)
+    :last(last, from) => @put_times(name, chosen_starts(starts, from), last: last, given_at: now)
   }
 
   @replan(map)
@@ -208,15 +216,20 @@ fn State.put_times(
   starts: [Name],
   wait: Wait? = none,
   last: Minute? = none,
+  given_at: Moment? = none,
 ) {
-  claim @has_put_times(old self, name, starts, wait, last)
+  claim @has_put_times(old self, name, starts, wait, last, given_at)
   claim identical(@plans, old @plans)
 
   for done, start in starts {
-    invariant @has_put_times(old self, name, starts[..done], wait, last)
+    invariant @has_put_times(old self, name, starts[..done], wait, last, given_at)
 
     before = @times_of(name, start)
-    @times.put((name, start), Times { wait: wait else before.wait, last: last else before.last })
+    @times.put((name, start), Times {
+      wait: wait else before.wait,
+      last: last else before.last,
+      last_given_at: given_at else before.last_given_at,
+    })
   }
 }
 
@@ -229,17 +242,30 @@ fn State.times_of(self, name: Name, start: Name) -> Times {
   @times.get((name, start)) else Times {}
 }
 
-// Returns the map's legs, in its order, with what has been published about them.
-pub fn State.current_legs(self, map: Resort) -> List<Leg> {
-  claim result == @published_legs(map)
+fn State.leg_times(self, map: Resort, leg: Leg) -> Times {
+  @times_of(leg.name, map.places[leg.from].name)
+}
+
+// Returns the map's legs, in its order, with what has been published as it applies on that day.
+pub fn State.legs_on(self, map: Resort, day: time.Date) -> List<Leg> {
+  claim result == @published_legs(map, day)
 
   // A closure covers every leg of that name.
   claim result.size == map.legs.size
   claim every id, leg in map.legs { result[id].is_open == not @closures.has(leg.name) }
 
+  // Nobody is promised a later time than the map's, unless it was published on that very day.
+  claim every id, leg in map.legs {
+    result[id].last <= leg.last
+      or (@times.row((leg.name, map.places[leg.from].name))?.last_given_at is some(moment)
+        and local_day(map.zone, moment) == day)
+  }
+
   map.legs.map(leg => {
-    Times { wait, last } = @times_of(leg.name, map.places[leg.from].name)
-    Leg { ..leg, wait, last: last else leg.last, is_open: not @closures.has(leg.name) }
+    times = @leg_times(map, leg)
+    given = times.last else leg.last
+    last = if times.late_day(map, leg) == day { given } else { min(given, leg.last) }
+    Leg { ..leg, wait: times.wait, last, is_open: not @closures.has(leg.name) }
   })
 }
 
@@ -256,7 +282,7 @@ fn State.unmatched(self, map: Resort) -> Unmatched {
     closures: @closures.all().keys().filter(name => not names_on_map.has(name)),
     times: @times.all()
       .keys()
-      .filter(key => not legs_on_map.has(key) and @times_of(key.0, key.1) != Times {}),
+      .filter(key => not legs_on_map.has(key) and not @times_of(key.0, key.1).is_blank()),
   }
 }
 
@@ -282,7 +308,7 @@ pub fn State.report(edit self, map: Resort, key: GroupKey, group: Group, today: 
   is_full = @reports.size() >= max_groups or @reports.count_under(key.0) >= max_groups_per_guide
   if is_full and not @reports.has(key) { fail Rejection.too_many_groups }
 
-  var routes = @planner(map)
+  var routes = @planner(map, today)
   @reports.put(key, Report { group, day: today })
   @plans.put(key, DatedPlan { day: today, clocks, plan: routes.plan(trip) })
 }
@@ -324,7 +350,7 @@ pub fn State.cut_off(self, now: LocalMinute) -> List<(GroupKey, Group)> {
   claim every map: Resort {
     if @is_planned(map) {
       every key: GroupKey {
-        names(result, key) == @strands(key, map, @published_legs(map), now)
+        names(result, key) == @strands(key, map, @published_legs(map, now.day), now)
       }
     }
   }
@@ -352,20 +378,21 @@ fn State.due_after_today(self, now: LocalMinute) -> List<GroupKey> {
   @plans.all_by(it => it.deadline).from(now.rank_of_next_day()).keys()
 }
 
-// Returns the groups that have a way home now, and wouldn't if the update were published.
+// Returns the groups that have a way home now, and wouldn't if the update were published now.
 pub fn State.would_cut_off(
   self,
   map: Resort,
   name: Name,
   update: Update,
-  now: LocalMinute,
+  moment: Moment,
 ) -> List<(GroupKey, Group)> {
   claim succeeds == any leg in map.legs { applies_to(update, name, map, leg) }
   claim if succeeds and @is_planned(map) {
+    now = local_minute(map.zone, moment)
     every key: GroupKey {
       names(result, key)
-        == (not @strands(key, map, @published_legs(map), now)
-          and @strands(key, map, @legs_after(map, name, update), now))
+        == (not @strands(key, map, @published_legs(map, now.day), now)
+          and @strands(key, map, @legs_after(map, name, update, moment, now.day), now))
     }
   }
 
@@ -373,11 +400,12 @@ pub fn State.would_cut_off(
     every (key, group) in result { @reports.row(key)?.group == group }
   }
 
+  now = local_minute(map.zone, moment)
   already = Set.of(@cut_off(now).map(((key, _)) => key))
   var draft = copy self
 
   // allow(lost-edit): this is a dry run.
-  draft.publish(map, name, update)
+  draft.publish(map, name, update, moment)
   draft.cut_off(now).filter(((key, _)) => not already.has(key))
 }
 
@@ -393,18 +421,25 @@ fn State.plan_afresh(edit self, map: Resort) {
 fn State.replan(edit self, map: Resort) {
   claim @has_published_same_as(old self) and identical(@reports, old @reports)
   claim if (old self).has_no_stray_plan(map) { @is_planned(map) }
-  claim @keeps_right_plans(old self, map, @published_legs(map))
+  claim @keeps_right_plans(old self, map)
 
-  var routes = @planner(map)
-  spec legs = @published_legs(map)
+  // The days on which nothing runs late have the same legs, so they share the planner under none.
+  late_days = @late_days(map)
+  var planners = Map<time.Date?, Planner>()
   for row in @reports.all() {
-    invariant routes.legs == legs
-    invariant @keeps_right_plans(old self, map, legs)
+    invariant every day: time.Date {
+      if planners.get(if_listed(day, late_days)) is some(routes) {
+        routes.legs == @published_legs(map, day)
+      }
+    }
+
+    invariant @keeps_right_plans(old self, map)
     invariant if (old self).has_no_stray_plan(map) { @has_no_stray_plan(map) }
     invariant if (old self).has_no_stray_plan(map) {
       every done: GroupKey {
         if @reports.row(done) is some(report) and not _rest.rows_left().has(done) {
-          @plans.row(done) is some(dated) and is_right(dated, report, map, legs)
+          @plans.row(done) is some(dated)
+            and is_right(dated, report, map, @published_legs(map, report.day))
         }
       }
     }
@@ -413,6 +448,7 @@ fn State.replan(edit self, map: Resort) {
     Report { group, day } = row.value()
     clocks = clock_change(map.zone, day)
     told = @plans.get(key)?.plan
+    edit routes = planners.get_or_insert_by(if_listed(day, late_days), () => @planner(map, day))
 
     // No way is known for a group whose position or village has been taken off the map.
     plan = routes.plan(group.trip(map, clocks), told) catch Rejection(_) { Plan.no_route }
@@ -420,4 +456,22 @@ fn State.replan(edit self, map: Resort) {
   }
 }
 
-fn State.planner(self, map: Resort) -> Planner { Planner(map.places.size, @current_legs(map)) }
+fn State.late_days(self, map: Resort) -> Set<time.Date> {
+  claim every one: time.Date {
+    every other: time.Date {
+      result.has(one)
+        or result.has(other)
+        or @published_legs(map, one) == @published_legs(map, other)
+    }
+  }
+
+  Set.of(map.legs.filter_map(leg => @leg_times(map, leg).late_day(map, leg)))
+}
+
+fn if_listed(day: time.Date, days: Set<time.Date>) -> time.Date? {
+  if days.has(day) { day } else { none }
+}
+
+fn State.planner(self, map: Resort, day: time.Date) -> Planner {
+  Planner(map.places.size, @legs_on(map, day))
+}

@@ -1,6 +1,7 @@
 import ./map_file
 
 const today = time.Date { year: 2027, month: 3, day: 1 }
+const noon = Moment.from_seconds(1_803_902_400)  // today, in UTC
 const header = "zone UTC\nvillage town\nplace top\n"
 const on_top = Group { position: "top", home: "town", level: :red }
 
@@ -24,7 +25,7 @@ test "closures and groups follow their names into an edited map" {
   map = map_file.parse("{header}{run}")
   var state = State {}
   state.report(map, ("anna", "reds"), on_top, today)
-  state.publish(map, "run", :close)
+  state.publish(map, "run", :close, noon)
 
   (edited, plan) = each(
     ("{header}slope road top town 9 15:00 blue\n{run}", Plan.route(900, [0])),
@@ -32,6 +33,17 @@ test "closures and groups follow their names into an edited map" {
   )
   state.plan_afresh(map_file.parse(edited))
   expect state.plans_of("anna")[0].1.plan == plan
+}
+
+test "a last departure that was saved without its time counts as from another day" {
+  (saved, applies) = each((990, 960), (900, 900))
+  map = map_file.parse("{header}slope run top town 5 16:00 red\n")
+  var state = State {}
+  state.times.put(("run", "top"), Times { last: saved })
+  state.publish(map, "run", :wait(5, none), noon)
+  expect state.legs_on(map, today)[0].last == applies
+  state.publish(map, "run", :last(saved, none), noon)
+  expect state.legs_on(map, today)[0].last == saved
 }
 
 // Returns the rule that an edit breaks, in a state in which anna has all the groups that she may.
@@ -57,9 +69,9 @@ test "the rules refuse a group without a plan, and a plan without a group" {
 
 test "the rules refuse an update that drops a group" {
   update = each(Update.close, :wait(5, none))
-  expect broken_rule((state, map) => state.publish(map, "run", update)) is none
+  expect broken_rule((state, map) => state.publish(map, "run", update, noon)) is none
   broken = broken_rule((state, map) => {
-    state.publish(map, "run", update)
+    state.publish(map, "run", update, noon)
     state.remove_group(("anna", "g0"))
   })
 

@@ -4,16 +4,23 @@ part of state
 
 // ## Lifts and slopes
 
-// One of the map's legs, with what has been published about it.
-spec fn State.published(self, map: Resort, leg: Leg) -> Leg {
+// The last departure on a day, for one of the map's legs that has been given another time.
+spec fn last_on(day: time.Date, map: Resort, leg: Leg, last: Minute, given_at: Moment?) -> Minute {
+  is_that_day = given_at is some(moment) and local_day(map.zone, moment) == day
+  if is_that_day or last <= leg.last { last } else { leg.last }
+}
+
+// One of the map's legs as it is on a day, with what has been published about it.
+spec fn State.published(self, map: Resort, leg: Leg, day: time.Date) -> Leg {
   is_open = @closures.row(leg.name) is none
   start = map.places.get(leg.from) else return Leg { ..leg, is_open }
   times = @times.row((leg.name, start.name)) else return Leg { ..leg, is_open, wait: 0 }
-  Leg { ..leg, is_open, wait: times.wait, last: times.last else leg.last }
+  last = last_on(day, map, leg, times.last else leg.last, times.last_given_at)
+  Leg { ..leg, is_open, wait: times.wait, last }
 }
 
-spec fn State.published_legs(self, map: Resort) -> [Leg] {
-  map.legs.map(leg => @published(map, leg))
+spec fn State.published_legs(self, map: Resort, day: time.Date) -> [Leg] {
+  map.legs.map(leg => @published(map, leg, day))
 }
 
 spec fn applies_to(update: Update, name: Name, map: Resort, leg: Leg) -> Bool {
@@ -23,19 +30,25 @@ spec fn applies_to(update: Update, name: Name, map: Resort, leg: Leg) -> Bool {
   }
 }
 
-// What an update makes of a leg.
-spec fn updated(update: Update, name: Name, map: Resort, leg: Leg) -> Leg {
-  if not applies_to(update, name, map, leg) { return leg }
-  match update {
-    :close => Leg { ..leg, is_open: false }
-    :open => Leg { ..leg, is_open: true }
-    :wait(wait, _) => Leg { ..leg, wait }
-    :last(last, _) => Leg { ..leg, last }
-  }
-}
-
-spec fn State.legs_after(self, map: Resort, name: Name, update: Update) -> [Leg] {
-  map.legs.map(leg => updated(update, name, map, @published(map, leg)))
+// What each leg would be on a day, after an update that's published `now`.
+spec fn State.legs_after(
+  self,
+  map: Resort,
+  name: Name,
+  update: Update,
+  now: Moment,
+  day: time.Date,
+) -> [Leg] {
+  map.legs.map(leg => {
+    before = @published(map, leg, day)
+    match update {
+      _ if not applies_to(update, name, map, leg) => before
+      :close => Leg { ..before, is_open: false }
+      :open => Leg { ..before, is_open: true }
+      :wait(wait, _) => Leg { ..before, wait }
+      :last(last, _) => Leg { ..before, last: last_on(day, map, leg, last, now) }
+    }
+  })
 }
 
 spec fn State.has_put_times(
@@ -45,6 +58,7 @@ spec fn State.has_put_times(
   starts: [Name],
   wait: Wait?,
   last: Minute?,
+  given_at: Moment?,
 ) -> Bool {
   identical(@closures, before.closures)
     and identical(@reports, before.reports)
@@ -52,7 +66,11 @@ spec fn State.has_put_times(
       was = before.times.row(key)
       @times.row(key)
         == if key.0 == name and starts.has(key.1) {
-          some(Times { wait: wait else was?.wait else 0, last: last else was?.last })
+          some(Times {
+            wait: wait else was?.wait else 0,
+            last: last else was?.last,
+            last_given_at: given_at else was?.last_given_at,
+          })
         } else {
           was
         }
@@ -116,12 +134,13 @@ spec fn is_right(dated: DatedPlan, report: Report, map: Resort, legs: [Leg]) -> 
     }
 }
 
-// Every group has a plan that's right for what's now published, and there are no other plans.
+// Every group has a plan that's right for what's now published, as that applies on the day of its
+// report, and there are no other plans.
 spec fn State.is_planned(self, map: Resort) -> Bool {
   every key: GroupKey {
     match @reports.row(key) {
-      some(report) =>
-        @plans.row(key) is some(dated) and is_right(dated, report, map, @published_legs(map))
+      some(report) => @plans.row(key) is some(dated)
+        and is_right(dated, report, map, @published_legs(map, report.day))
       none => @plans.row(key) is none
     }
   }
@@ -136,12 +155,12 @@ spec fn State.has_no_stray_plan(self, map: Resort) -> Bool {
   }
 }
 
-// A plan has only changed if it's no longer right on those legs.
-spec fn State.keeps_right_plans(self, before: State, map: Resort, legs: [Leg]) -> Bool {
+// A plan has only changed if it's no longer right for what's now published.
+spec fn State.keeps_right_plans(self, before: State, map: Resort) -> Bool {
   every key: GroupKey {
     if before.plans.row(key) is some(dated)
         and before.reports.row(key) is some(report)
-        and is_right(dated, report, map, legs) {
+        and is_right(dated, report, map, @published_legs(map, report.day)) {
       @plans.row(key) == dated
     }
   }
@@ -189,10 +208,10 @@ pub proof fn advice_is_safe(state: State, map: Resort, key: GroupKey, now: Local
           and may_use(Leg { ..leg, is_open: true }, group.level)
       })
       and group.trip_on(map, clock_change(map.zone, now.day)) is some(trip)
-      and works(state.published_legs(map), trip, route, now.minute)
+      and works(state.published_legs(map, now.day), trip, route, now.minute)
   }
 
-  legs = state.published_legs(map)
+  legs = state.published_legs(map, now.day)
   if state.plans.row(key) is some(dated)
       and dated.advice(now) is :route(leave_by, route)
       and state.reports.row(key)?.group.trip_on(map, dated.clocks) is some(trip) {

@@ -2,7 +2,7 @@
 import error
 import net
 import server/listener
-import ./minutes { local_minute, start_of_next_minute }
+import ./minutes { local_day, local_minute, start_of_next_minute }
 import ./notices { Subscriber }
 import ./protocol { Request }
 import ./rejection { Rejection }
@@ -139,13 +139,14 @@ fn run(map: Resort, user: User, edit subscriber: Subscriber, request: Request) -
 }
 
 fn status(map: Resort, name: Name) -> Text {
-  legs = database.state().current_legs(map).filter(leg => leg.name == name)
+  today = local_day(map.zone, Clock.now())
+  legs = database.state().legs_on(map, today).filter(leg => leg.name == name)
   if legs.is_empty() { fail Rejection.no_such_lift_or_slope }
   legs.map(leg => protocol.leg_line(map, leg)).join("") + "OK\n"
 }
 
 fn what_if(map: Resort, name: Name, update: Update) -> Text {
-  stranded = database.state().would_cut_off(map, name, update, local_minute(map.zone, Clock.now()))
+  stranded = database.state().would_cut_off(map, name, update, Clock.now())
   stranded.map(((key, group)) => "WOULD_CUTOFF {notices.describe(key, group)}\n").join("") + "OK\n"
 }
 
