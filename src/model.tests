@@ -132,6 +132,33 @@ pub fn Model.remove(edit self, guide: Str, name: Str) -> Bool {
   true
 }
 
+// Returns what was published and has no place among those legs: a name, and for times a start.
+pub fn Model.left_behind_by(self, legs: [Leg]) -> List<(Text, Text?)> {
+  var lost = List<(Text, Text?)>()
+  for leg in @legs {
+    namesakes = legs.filter(other => other.name == leg.name)
+    if not leg.is_open and namesakes.is_empty() { lost.push_unique((leg.name, none)) }
+    has_times = leg.wait > 0 or leg.published is not none
+    if has_times and namesakes.all(other => other.from != leg.from) {
+      lost.push((leg.name, leg.from))
+    }
+  }
+
+  lost
+}
+
+// Takes an edited map's legs, and gives each what was published under its name and its start.
+pub fn Model.move_to(edit self, legs: [Leg]) {
+  @legs = legs.map(leg => {
+    namesakes = @legs.filter(before => before.name == leg.name)
+    same = namesakes.first_where(before => before.from == leg.from)
+    is_open = namesakes.all(before => before.is_open)
+    Leg { ..leg, is_open, wait: same?.wait else 0, published: same?.published }
+  })
+}
+
+pub fn Model.names(self) -> List<Text> { Set.of(@legs.map(leg => leg.name)).keys() }
+
 pub fn Model.restart(edit self) {
   for edit group in @groups { group.ways = [] }
   @replan()

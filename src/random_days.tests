@@ -4,7 +4,7 @@ import io
 import random
 import time
 import tzdata
-import server/scenarios { close, power_loss, start }
+import server/scenarios { checkpoint, close, power_loss, start }
 import ./main
 import ./model { clock_text, colors, Group, Leg, Model, Update }
 import ./scene_steps { move_clock_to, receive, send, sign_in }
@@ -22,8 +22,6 @@ const lift_names: List<Text> = ["chair", "gondola", "tbar"]
 const leg_names: List<Text> = lift_names + ["run", "road", "ridge"]
 
 const settings: [Str] = [
-  "--listen=127.0.0.1:8090",
-  "--map=random.map",
   "GUIDES=ann:the-token-of-ann,anna:the-token-of-anna",
   "OPERATORS=olga:the-token-of-olga",
 ]
@@ -147,23 +145,60 @@ fn Play.connect(edit self, user: Text) {
   @check(user, lines_before("OK {user}", sign_in(user, role)))
 }
 
-// Starts the server on the map in a new order, so that only names stay the same, and with new times
-// for some legs.
-fn Play.start_server(edit self) {
-  for id in 0..@model.legs.size {
-    if @rng.below(4) == 0 { @model.legs[id].last = @first_last + @minutes_below(100) }
-  }
-
-  var leg_lines = @model.legs.map(leg => map_line(leg))
+// Starts the server on those legs in a new order, so that only names stay the same.
+fn Play.start_on(edit self, legs: [Leg], forget: [Text]) {
+  var leg_lines = legs.map(leg => map_line(leg))
   var place_lines =
     places.map(name => "{if villages.has(name) { "village" } else { "place" }} {name}")
   @rng.shuffle(edit place_lines)
   @rng.shuffle(edit leg_lines)
   io.save("random.map", (["zone Europe/Zurich"] + place_lines + leg_lines).join("\n"))
-  start([])
+  options: List<Text> = ["--listen=127.0.0.1:8090", "--map=random.map"]
+  start(options + forget.map(name => "--forget={name}"))
+}
+
+// Returns the legs with new times for some, a new start for one, and perhaps a name changed or
+// changed back.
+fn Play.edited_legs(edit self) -> List<Leg> {
+  var legs = copy @model.legs
+  renamed = if @rng.below(2) == 0 { @pick(@model.names()) } else { "" }
+  for edit leg in legs {
+    if @rng.below(4) == 0 { leg.last = @first_last + @minutes_below(100) }
+    if leg.name == renamed { leg.name = renamed.strip_suffix("-new") else "{renamed}-new" }
+  }
+
+  (moved, from) = (@rng.below(legs.size), @pick(places))
+  if not legs.any(leg => leg.name == legs[moved].name and leg.from == from) {
+    legs[moved].from = from
+  }
+
+  legs
+}
+
+// Tries an edited map, with some names to forget. If that's refused, it either goes back to the old
+// map or forgets them all.
+fn Play.start_server(edit self) {
+  var legs = @edited_legs(), forget = List<Text>()
+  for name in @model.names() {
+    if @rng.below(3) == 0 { forget.push(name) }
+  }
+
+  lost = @model.left_behind_by(legs)
+  if lost.any(((name, _)) => not forget.has(name)) {
+    since = checkpoint()
+    @start_on(legs, forget)
+    named = since.log_lines().filter_map(line => line.cut(',').0.strip_prefix("the map has no "))
+    expected = lost.map(((name, from)) => if from is some(at) { "{name} from {at}" } else { name })
+    expect since.exit_codes() == [2]
+    expect named.sorted().join(", ") == expected.sorted().join(", ")
+    if @rng.below(2) == 0 { legs = @model.legs } else { forget = @model.names() }
+  }
+
+  @start_on(legs, forget)
+  @model.move_to(legs)
   @model.restart()
   for user in users { @connect(user) }
-  for name in leg_names { @check_status(name) }
+  for name in @model.names() { @check_status(name) }
 }
 
 fn Play.report(edit self) {
@@ -230,7 +265,7 @@ fn Play.skip_to(edit self, moment: Moment) {
   @model.now = moment
   move_clock_to(moment)
   for user in users { @check(user, lines_before("OK", send(user, "PING"))) }
-  for name in leg_names { @check_status(name) }
+  for name in @model.names() { @check_status(name) }
 }
 
 // Goes to a minute in which a group has to leave, or to the one after it.
