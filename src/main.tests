@@ -827,3 +827,85 @@ test "a late last departure ends at midnight in the map's zone" {
     expect send("olga", "STATUS east-chair") == east_chair("open")
   })
 }
+
+// ## A guide's connections
+
+const login_as_anna = "LOGIN guide the-token-of-anna"
+
+// Returns all that's left to read on a connection, which the server has to have closed.
+fn last_words(connection: Str) -> Text {
+  reply = write_bytes(connection, "", 200ms)
+  expect reply.is_closed()
+  reply.bytes().utf8_lossy()
+}
+
+// Anna already has the connection of her own name, which is her first.
+fn sign_anna_in(phones: [Int]) {
+  for phone in phones {
+    expect send("phone-{phone}", login_as_anna).ends_with("OK anna")
+  }
+}
+
+test "a guide's ninth connection replaces her oldest, and no other" {
+  at_eleven(() => {
+    sign_anna_in([2, 3, 4, 5, 6, 7, 8])
+    subscribe_reds()
+    for phone in 2..=8 { expect receive("phone-{phone}") == by_chair }
+    expect send("stranger", "LOGIN guide a-guess").starts_with("ERR bad_token ")
+    expect send("anna", "PING") == "OK"
+
+    expect send("phone-9", login_as_anna) == "{by_chair}\nOK anna"
+    expect last_words("anna") == "BYE replaced\n"
+    publish(["CLOSE east-chair"])
+    for phone in 2..=9 { expect receive("phone-{phone}") == by_gondola }
+    expect send("beat", "PING") == "OK"
+
+    close("phone-5")
+    wait(1s)
+    sign_anna_in([10])
+    for phone in [2, 3, 4, 6, 7, 8, 9, 10] { expect send("phone-{phone}", "PING") == "OK" }
+  })
+}
+
+test "a connection that has stopped reading is closed when it's replaced" {
+  with_server(() => {
+    long = "x".repeat(60)
+    for i in 0..100 { _ = send("anna", "GROUP {long}{i} eastdorf westdorf red") }
+    for queue in reverse 0..20 { publish(["WAIT east-chair {queue}"]) }  // This blocks her socket.
+    sign_anna_in([2, 3, 4, 5, 6, 7, 8, 9])
+    wait(1s)
+
+    // If it were still open, reading would unblock it, and she'd get the latest notices.
+    expect not last_words("anna").contains(" 16:00 ")
+  })
+}
+
+test "a replaced connection's waiting requests aren't run" {
+  with_server(() => {
+    sign_anna_in([2, 3, 4, 5, 6, 7, 8])
+    set_disk_fault(:slow(2s))
+    _ = write_bytes("anna", "{report_reds}\nDONE reds\n", 100ms)
+    sign_anna_in([9])
+    wait(10s)
+    expect last_words("anna") == "BYE replaced\n"
+    expect receive("phone-9") == by_chair
+  })
+}
+
+test "when sign-ins race with a closure, eight connections are left, and each knows of it" {
+  with_server(() => {
+    subscribe_reds()
+    var requests: List<(Text, Text)> = [("olga", "CLOSE east-chair")]
+    for phone in 2..=12 { requests.push(("phone-{phone}", login_as_anna)) }
+    replies = simulate(only: [], () => tasks.map(requests, ((name, line)) => send(name, line)))
+
+    expect replies[0] == "OK" and last_words("anna").ends_with("BYE replaced\n")
+    endings = List.filled_by(11, i => {
+      heard = "{replies[i + 1]}\n{receive(requests[i + 1].0)}".trim()
+      copy (heard.lines().last_where(line => line != "OK anna") else "")
+    })
+
+    expect endings.count(line => line == by_gondola) == 8
+    expect endings.count(line => line == "BYE replaced") == 3
+  })
+}
