@@ -909,3 +909,43 @@ test "when sign-ins race with a closure, eight connections are left, and each kn
     expect endings.count(line => line == "BYE replaced") == 3
   })
 }
+
+type Person = anna | beat | olga
+type Pick = Int where 0 <= it < 100
+type Ending = hang_up | bad_line
+type Visit = sign_in(Person, times: Repeats) | wrong_token | end(Pick, Ending)
+type Repeats = Int where 1 <= it <= 9
+type Visits = List<Visit> where it.size <= 10
+
+test "whoever comes and goes, just each guide's newest eight are kept" (visits: Visits) {
+  with_server(() => {
+    // The connections that should be open, oldest first.
+    var open = Person.all.map(person => (person, "{person.name}")), count = 0
+    for visit in visits {
+      match visit {
+        :sign_in(person, times) => for _ in 0..times {
+          count += 1
+          role = if person is :olga { "operator" } else { "guide" }
+          expect send("c{count}", "LOGIN {role} the-token-of-{person.name}") == "OK {person.name}"
+          open.push((person, "c{count}"))
+          own = open.filter(((owner, _)) => owner == person)
+          if role == "guide" and own.size == 9 {
+            expect last_words(own[0].1) == "BYE replaced\n"
+            open.retain(other => other != own[0])
+          }
+        }
+        :wrong_token => {
+          expect send("stranger", "LOGIN operator the-token-of-anna").starts_with("ERR bad_token ")
+          close("stranger")
+        }
+        :end(pick, ending) => if not open.is_empty() {
+          (_, name) = open.remove(pick % open.size)
+          if ending is :hang_up { close(name) } else { _ = send(name, "HELLO") }
+          wait(100ms)
+        }
+      }
+
+      for (_, name) in open { expect send(name, "PING") == "OK" }
+    }
+  })
+}
