@@ -1,8 +1,7 @@
 # Notes
 
 ## Open questions
-- **Should one guide's connections be limited?** They aren't. Behind a proxy, a guide whose client
-  never closes them can take every slot, and an operator who then connects gets `BYE full`.
+None.
 
 ## Rules that must always hold
 1. My route never uses a closed lift or slope, or a slope that's too hard for my group.
@@ -18,6 +17,7 @@
 9. Nothing that an operator has published is lost in a map edit, unless the owner asks for that by
    name.
 10. A last departure later than the map's counts only on the day that it was published.
+11. However often one guide signs in, they keep at most 8 connections, and their newest works.
 
 ## Other rules
 - Slopes have a last departure and may have a wait, as lifts do. Any group may ride any lift.
@@ -47,5 +47,8 @@
   told of it. The server doesn't start on a full disk.
 - A client that reads slowly skips to each group's latest notice. One that leaves a line unfinished
   for a minute gets `BYE idle`.
+- A guide's oldest connection is the one that signed in first. When it's replaced, a request that's
+  being saved is finished but not answered, and later ones aren't run. If it has no room for
+  `BYE replaced` within a tenth of a second, it's closed without it, perhaps in the middle of a line.
 - A name is one word of up to 64 bytes, and is compared exactly. Each guide names their own groups.
 - A guide may have 100 groups, and the server 10,000.

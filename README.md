@@ -75,6 +75,8 @@ Closures and waits stand until they're changed. Only a new `LAST` renews a leg's
 
 After `ERR not_saved` or `ERR unsure`, send the request again. The server
 hangs up after a failed `LOGIN`, after a line that isn't a command, and after `BYE reason`.
+A guide may have 8 signed-in connections. A ninth signs in as usual, and that guide's oldest is sent
+`BYE replaced` and closed. Subscriptions are untouched, and operators have no such limit.
 [NOTES.md](NOTES.md) has the finer rules.
 
 ## What's proved

@@ -12,6 +12,7 @@ import server/listener
 import server/saved_state
 import ./map_file
 import ./resort { Name, Resort }
+import ./seats { Seating, Seats }
 import ./state { database, Unmatched }
 import ./talk
 import ./users { Users }
@@ -66,7 +67,7 @@ fn main() {
   users = Users.from_env()
   map = read_map(options.map)
   folder: Path = options.data?.path() else "data"
-  with saved_state.Store = database.open_in(folder) {
+  with saved_state.Store = database.open_in(folder), Seats = Seating() {
     database.upkeep().run(() => {
       start_on(map, options.forget)
       serve(options.listen, users, map)

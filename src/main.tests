@@ -880,14 +880,16 @@ test "a connection that has stopped reading is closed when it's replaced" {
   })
 }
 
-test "a replaced connection's waiting requests aren't run" {
+test "a replaced connection is closed during a slow save, and its later requests aren't run" {
+  (behind, later) = each(("", ""), ("DONE reds\n", ""), ("", "DONE reds\n"))
   with_server(() => {
     sign_anna_in([2, 3, 4, 5, 6, 7, 8])
     set_disk_fault(:slow(2s))
-    _ = write_bytes("anna", "{report_reds}\nDONE reds\n", 100ms)
+    _ = write_bytes("anna", "{report_reds}\n{behind}", 100ms)
+    _ = write_bytes("anna", later, 100ms)
     sign_anna_in([9])
-    wait(10s)
     expect last_words("anna") == "BYE replaced\n"
+    wait(10s)
     expect receive("phone-9") == by_chair
   })
 }

@@ -1,16 +1,19 @@
 // Handles one connection. A write is confirmed only once it's on disk.
 import error
 import net
+import tasks
 import server/listener
 import ./minutes { local_day, local_minute, start_of_next_minute }
 import ./notices { Subscriber }
 import ./protocol { Request }
 import ./rejection { Rejection }
 import ./resort { Name, Resort }
+import ./seats { Seat }
 import ./state { Change, database, save, State, Update }
 import ./users { User, Users }
 
 const max_line_size = 1_024
+const goodbye_timeout = 100ms  // for a replaced client to make room for its BYE
 
 pub const options: listener.Options = listener.Options {
   files_per_connection: 0,
@@ -32,10 +35,41 @@ pub fn handle_connection(edit connection: listener.Connection, users: Users, map
     return connection.send(reason.line())
   }
 
+  if user.role is :operator { return converse(edit connection, user, map, () => true) }
+
+  // A second task ends a replaced connection, since this one may be stuck in a send or a save.
+  seat = Seat(user.name)
+  socket = connection.socket
+  tasks.cancel_when(
+    () => converse(edit connection, user, map, () => seat.is_held()),
+    () => {
+      seat.wait_until_lost()
+      if not seat.is_held() { hang_up_replaced(socket) }
+    },
+  )
+}
+
+// The listener's own way of closing would keep the slot for seconds if the client is still sending,
+// or is behind with its reading.
+fn hang_up_replaced(socket: net.Conn) {
+  _ = tasks.uncanceled(goodbye_timeout, () => Net.write(socket, "BYE replaced\n"))
+
+  // Closing with input unread resets the connection, which could lose the goodbye.
+  var unread = List<u8>()
+  _ = Net.read_some(socket, edit unread, 64 << 10)
+  Net.close(socket)
+}
+
+fn converse(
+  edit connection: listener.Connection,
+  user: User,
+  map: Resort,
+  may_go_on: fn() -> Bool,
+) {
   // A client may only listen. TCP keepalive drops a dead one.
   connection.idle_timeout = forever
   var subscriber = Subscriber(user.name, user.role), reply = "OK {user.name}\n"
-  loop {
+  while may_go_on() {
     // Notices go first, so a client that has its reply is up to date.
     now = Clock.now()
     news = subscriber.take_news(map, database.state(), local_minute(map.zone, now))

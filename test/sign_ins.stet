@@ -66,5 +66,13 @@ fn main() {
     expect_line(phone, "OK")
   }
 
+  // Nor does a replaced connection keep its slot by going on sending.
+  phones.clear()
+  for _ in 0..400 {
+    phones.push(sign_in(port, "guide", "anna"))
+    for phone in phones { _ = Net.write(phone, "PING\n") }
+  }
+
+  _ = sign_in(port, "operator", "olga")
   if exec.stop(server, :term, 10s) is not :exited(0) { panic("the server didn't stop cleanly") }
 }
