@@ -1,7 +1,9 @@
 # Notes
 
 ## Open questions
-None.
+- **Should the server notice a rename that leaves the old name on the map?** It can't today, since a
+  closure is saved by name alone. If only one leg of a closed lift is renamed, or two lifts swap
+  names, the closure still matches, so the server starts and the renamed leg is open.
 
 ## Rules that must always hold
 1. My route never uses a closed lift or slope, or a slope that's too hard for my group.
@@ -24,7 +26,7 @@ None.
 - A group has to be through the queue by the last departure. Boarding in that minute itself counts.
 - Operators get both `WHATIF` before a closure and `CUTOFF` after it, and any of them may publish
   about any lift or slope.
-- A last departure that was saved before the server recorded when counts as from another day. One
+- A last departure that was saved without its date counts as from another day. A late one
   that has lapsed is still published, so it too can stop a start on an edited map.
 - A new route is the quickest of those with the latest start. The group keeps it while it works
   from the latest start, even if a quicker one opens. `GROUP` always plans afresh.

@@ -95,7 +95,12 @@ The claims use the terms in src/skiing.stet and src/state_terms.stet.
 **What's stored** (src/state.stet):
 
 - An update changes just what it names, on just the legs that it names, and the planner is given
-  the map's legs with exactly what has been published.
+  the map's legs with exactly what has been published, as it applies on the day of the report.
+- A last departure that's later than the map's applies only on the day that it was published. One
+  that's earlier applies on every day, and no other update renews either.
+- A start succeeds only if every closure, wait above zero and published last departure then matches
+  the map. It drops nothing but what matches nothing and was named to forget. The check refuses it
+  only over something unmatched that wasn't named, and then changes nothing.
 - A report is planned from its own position, village and level. Reporting or ending a group changes
   no other group, and nothing that's published.
 - Planning at startup gives each group a plan that's right in the first three senses above, and
@@ -127,6 +132,12 @@ The claims use the terms in src/skiing.stet and src/state_terms.stet.
 - A request succeeds only after the change that it asks for has been saved, and no other code can
   ask for a change.
 
+**Connections** (src/seats.stet):
+
+- The list of a guide's connections never has more than 8. A sign-in adds the newest, and takes off
+  just that guide's oldest, and only if there were 8. An ending takes off only that connection.
+  Keeping the real connections in step with the list is only tested.
+
 ### Where the proofs stop
 
 - They cover calls that return, and trust the store's tables, index and log.
@@ -134,16 +145,19 @@ The claims use the terms in src/skiing.stet and src/state_terms.stet.
   of names matches its places, and that no lift shares a name with a slope, is checked on loading.
 - They take the day, the minute and the day's clock change as src/minutes.stet gives them, and a
   notice's words as the code spells them, including the time on the clocks.
-- They don't follow the few lines that join the parts: that `main` plans before it serves, that
-  `save` hands its change to `State.apply`, that all of them get the same map and the current
-  time, and that a connection wakes up and sends its notices and its reply.
+- They don't follow the few lines that join the parts: that `main` checks the map and plans before
+  it serves, that `save` hands its change to `State.apply`, that all of them get the same map and
+  the current time, and that a connection wakes up and sends its notices and its reply.
 
 ## What's only tested
 
 - Parsing, wording and the joins between the parts. src/random_days.tests runs the whole server on
   random maps, with two guides, updates, previews, moving groups, new days, clock changes, dates set
-  back and power failures. It compares what each client gets with a model that shares no code with
-  the program.
+  back, power failures, map edits and `--forget`. It compares what each client gets, and what a
+  refused start lists, with a model that shares no code with the program.
+- That a replaced connection is sent `BYE replaced` and closed, even if it has stopped reading or
+  sign-ins race, and that one that has ended doesn't count. In test/sign_ins.stet, a guide signs in
+  400 times with room for 160 connections, and an operator can still close a lift.
 - That the planner always finishes with an answer, and that a new route is the quickest from its
   start. Both are compared with models that try every way.
 - That notices go at once, even when requests race or a client stops reading, and that `GROUP` has
