@@ -51,6 +51,6 @@
   for a minute gets `BYE idle`.
 - A guide's oldest connection is the one that signed in first. When it's replaced, a request that's
   being saved is finished but not answered, and later ones aren't run. If it has no room for
-  `BYE replaced` within a tenth of a second, it's closed without it, perhaps in the middle of a line.
+  `BYE replaced` within a tenth of a second, it's closed without it, perhaps in mid-line.
 - A name is one word of up to 64 bytes, and is compared exactly. Each guide names their own groups.
 - A guide may have 100 groups, and the server 10,000.

@@ -20,12 +20,12 @@ can't share a name. What clients send is saved in the folder `data`, or the one 
 To edit the map, restart the server. What operators have published goes by the name of a lift or a
 slope, and for a time also by the leg's start. If a closure, a wait above zero or a published last
 departure matches nothing on the new map, the server lists each one, changes nothing and exits
-with 2. Either mend the map, or start once with `--forget NAME` for each lift or slope that's listed.
+with 2. Either mend the map, or start once with `--forget NAME` for each name that's listed.
 That drops for good what was published under that name and matches nothing, and keeps the rest.
 **A renamed lift is then open until it's closed again,** and has the map's times.
 
 The timetable has two limits. Lifts don't run past midnight, so a last departure of 00:30 means that
-morning. And they have no opening times, so one that isn't running yet has to be published as closed.
+morning. And they have no opening times, so one that isn't running yet has to be closed.
 
 Connect with `nc 127.0.0.1 9000`. Here is a guide on the left and an operator on the right, before
 14:00 in the resort. `>` marks what they type.
