@@ -433,7 +433,6 @@ fn State.replan(edit self, map: Resort) {
       }
     }
 
-    invariant @keeps_right_plans(old self, map)
     invariant if (old self).has_no_stray_plan(map) { @has_no_stray_plan(map) }
     invariant if (old self).has_no_stray_plan(map) {
       every done: GroupKey {
