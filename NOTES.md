@@ -50,7 +50,7 @@
 - A client that reads slowly skips to each group's latest notice. One that leaves a line unfinished
   for a minute gets `BYE idle`.
 - A guide's oldest connection is the one that signed in first. When it's replaced, a request that's
-  being saved is finished but not answered, and later ones aren't run. If it has no room for
-  `BYE replaced` within a tenth of a second, it's closed without it, perhaps in mid-line.
+  being saved is finished but not answered, and later ones aren't run. If it's so far behind that
+  there's no room for `BYE replaced`, it's closed without it, perhaps in mid-line.
 - A name is one word of up to 64 bytes, and is compared exactly. Each guide names their own groups.
 - A guide may have 100 groups, and the server 10,000.

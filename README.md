@@ -155,9 +155,9 @@ The claims use the terms in src/skiing.stet and src/state_terms.stet.
   random maps, with two guides, updates, previews, moving groups, new days, clock changes, dates set
   back, power failures, map edits and `--forget`. It compares what each client gets, and what a
   refused start lists, with a model that shares no code with the program.
-- That a replaced connection is sent `BYE replaced` and closed, even if it has stopped reading or
-  sign-ins race, and that one that has ended doesn't count. In test/sign_ins.stet, a guide signs in
-  400 times with room for 160 connections, and an operator can still close a lift.
+- That a replaced connection is sent `BYE replaced` even when sign-ins race, that it's closed even
+  if it has stopped reading, and that one that has ended doesn't count. In test/sign_ins.stet, a
+  guide signs in 400 times with room for 160 connections, and an operator can still close a lift.
 - That the planner always finishes with an answer, and that a new route is the quickest from its
   start. Both are compared with models that try every way.
 - That notices go at once, even when requests race or a client stops reading, and that `GROUP` has

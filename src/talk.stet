@@ -13,7 +13,6 @@ import ./state { Change, database, save, State, Update }
 import ./users { User, Users }
 
 const max_line_size = 1_024
-const goodbye_timeout = 100ms  // for a replaced client to make room for its BYE
 
 pub const options: listener.Options = listener.Options {
   files_per_connection: 0,
@@ -52,7 +51,8 @@ pub fn handle_connection(edit connection: listener.Connection, users: Users, map
 // The listener's own way of closing would keep the slot for seconds if the client is still sending,
 // or is behind with its reading.
 fn hang_up_replaced(socket: net.Conn) {
-  _ = tasks.uncanceled(goodbye_timeout, () => Net.write(socket, "BYE replaced\n"))
+  // Nothing here waits, so no notice can follow the goodbye.
+  _ = Net.write_some(socket, "BYE replaced\n")
 
   // Closing with input unread resets the connection, which could lose the goodbye.
   var unread = List<u8>()
