@@ -1,9 +1,11 @@
 # Notes
 
 ## Open questions
-- **Should the server notice a rename that leaves the old name on the map?** It can't today, since a
-  closure is saved by name alone. If only one leg of a closed lift is renamed, or two lifts swap
-  names, the closure still matches, so the server starts and the renamed leg is open.
+- **What should a trip do if the server's clock goes back into it?** Updates don't affect a group
+  while it's overdue or on another day, so one may have closed its way by the time that the clock is
+  put right. Rules 1 and 12 then come first: the group stays overdue until the next update or
+  restart revises its trip, or it's reported. A cut-off group likewise waits until then for a way
+  that opened on the wrong date, which is the one exception to rule 13.
 
 ## Rules that must always hold
 1. My route never uses a closed lift or slope, or a slope that's too hard for my group.
@@ -11,15 +13,19 @@
 3. The stated minute is the latest that works, and we're only called cut off if no way home is left,
    or we haven't been reported today.
 4. If we have no way home, I'm told at once, and so are the operators.
-5. I only get a notice when my own group's route or deadline has changed.
-6. Only an operator can close or open anything, and a confirmed closure, wait, last departure or
-   position isn't forgotten in a crash.
+5. I only get a notice when my own group's route, deadline or trip has changed, or it's overdue.
+6. Only an operator can close or open anything, and a confirmed closure, wait, last departure,
+   position or `GO` isn't forgotten in a crash. Nor is any later change to a trip.
 7. I never hear of another guide's groups, and no other guide can move or end mine.
 8. `WHATIF` names exactly the groups that the update would newly cut off.
 9. Nothing that an operator has published is lost in a map edit, unless the owner asks for that by
    name.
 10. A last departure later than the map's counts only on the day that it was published.
 11. However often one guide signs in, they keep at most 8 connections, and their newest works.
+12. Until I report or end a group that has set off, it has a trip that works from where its times
+    put it, or the operators are told that it's cut off or overdue.
+13. On the day that it set off, it's only called cut off if no way home is left from its position.
+14. What it has already boarded never changes, even in a crash.
 
 ## Other rules
 - Slopes have a last departure and may have a wait, as lifts do. Any group may ride any lift.
@@ -30,8 +36,8 @@
   that has lapsed is still published, so it too can stop a start on an edited map.
 - A new route is the quickest of those with the latest start. The group keeps it while it works
   from the latest start, even if a quicker one opens. `GROUP` always plans afresh.
-- A group is taken to be where it was last reported. It's cut off when its last minute ends, so a
-  guide should report along the way, and on getting home.
+- A group that hasn't set off is taken to be where it was last reported, and is cut off when its
+  last minute ends.
 - A route is for the day of the group's last report, and on any other day the group is cut off.
   So midnight doesn't clear a stranded group, but a report on the new day gets that day's route.
   A group that was reported while the server's date was wrong is likewise cut off once that's put
@@ -41,8 +47,15 @@
 - A last departure in an hour that the clocks repeat or skip takes the earlier reading: the first
   time that the clocks show it, or the minute before they skip it.
 - A subscription outlasts its connection and a restart. Only `DONE` and `DISMISS` end it.
-- A restart plans afresh, on the map as it then is. A group whose position or village is no longer
-  on the map is cut off.
+- A restart plans afresh for groups that haven't set off, on the map as it then is. A group whose
+  position or village is no longer on the map is cut off, unless it has boarded its trip's last leg.
+- On an edited map, a trip keeps its way only if each leg ahead has the same name, start and end.
+  Those legs take the new map's minutes.
+- A group is in a queue from the very minute in which it gets there, or sets off. So a longer `WAIT`
+  in that minute doesn't delay it.
+- A trip that ends after midnight gives the next day's times, and is overdue from midnight.
+- If the clock is set back, a trip doesn't go back before the minute of its `GO`, or of the last
+  update that touched one of its legs.
 - A refused start lists all that matches nothing, including what `--forget` named, since none of it
   was dropped. `--forget` does nothing for a name that has nothing to drop.
 - A change takes effect once it's saved. A closure that can't be saved is refused, and guides aren't
