@@ -85,10 +85,7 @@ pub fn Planner.plan(edit self, trip: Trip, told: Plan? = none) -> Plan {
   }
 
   if trip.from == trip.goal.home { return :at_home }
-  if not @searches.has(trip.goal) {
-    @searches[trip.goal] = work_backward(@place_count, @legs, trip.goal)
-  }
-
+  @search_once(trip.goal)
   deadlines = @searches.get(trip.goal) else panic("it was just added")
   leave_by = deadlines[trip.from]
   prove every way: List<LegId> {
@@ -111,7 +108,26 @@ pub fn Planner.plan(edit self, trip: Trip, told: Plan? = none) -> Plan {
   :route(leave_by, route)
 }
 
+// Returns a way that gets home soonest for a group that sets off in that minute.
+pub fn Planner.quickest(edit self, trip: Trip, start: Int) -> List<LegId>? {
+  claim @legs == old @legs
+  claim match result {
+    some(route) => works(@legs, trip, route, start)
+    none => every way: List<LegId> { not works(@legs, trip, way, start) }
+  }
+
+  if trip.from == trip.goal.home { return List<LegId>() }
+  @search_once(trip.goal)
+  deadlines = @searches.get(trip.goal) else panic("it was just added")
+  if start > deadlines[trip.from] { return none }
+  quickest_route(@legs, @exits, deadlines, trip, start)
+}
+
 // ## Backward from closing times
+
+fn Planner.search_once(edit self, goal: Goal) {
+  if not @searches.has(goal) { @searches[goal] = work_backward(@place_count, @legs, goal) }
+}
 
 // Returns the last minute in which a group can join a leg's queue and be at its end by `deadline`.
 // It's negative if there's none.

@@ -21,6 +21,14 @@ test "a slower route wins if it can start later" {
   expect plan_on([lift(0, 1, 5, 900), lift(0, 1, 50, 901)]) == :route(901, [1])
 }
 
+test "a group that leaves now takes the quickest way that it can still catch" {
+  var planner = Planner(2, [lift(0, 1, 5, 900), lift(0, 1, 50, 901)])
+  trip = Trip { from: 0, goal: Goal { home: 1, level: :red } }
+  expect planner.quickest(trip, 900) == [0]
+  expect planner.quickest(trip, 901) == [1]
+  expect planner.quickest(trip, each(902, 5_000)) is none
+}
+
 test "a group isn't sent on a late-running detour that it doesn't need" {
   legs = [lift(0, 2, 10, 900), lift(2, 1, 90, 1300), lift(2, 1, 5, 910)]
   expect plan_on(legs) == :route(900, [0, 2])
@@ -115,6 +123,12 @@ test "plans match a model that tries every way forward" (seed: u32) {
     }
 
     trip = Trip { from: rng.below(place_count), goal }
+    start = rng.below(25)
+    soonest = soonest_home(legs, trip, start, place_count)
+    match planner.quickest(trip, start) {
+      some(route) => expect soonest is not none and ski_route(legs, trip, route, start) == soonest
+      none => expect soonest is none
+    }
 
     match planner.plan(trip) {
       :at_home => expect trip.from == trip.goal.home
