@@ -53,6 +53,11 @@ pub fn local_minute(resort_zone: Zone, moment: Moment) -> LocalMinute {
   LocalMinute { day, minute: (moment - resort_zone.start_of_day(day)).seconds() / 60 }
 }
 
+pub fn time_on_clocks(resort_zone: Zone, moment: Moment) -> Minute {
+  shown = resort_zone.to_local(moment).time
+  shown.hour * 60 + shown.minute
+}
+
 pub fn start_of_next_minute(moment: Moment) -> Moment {
   Moment.from_seconds((moment.seconds().floor_div(60) + 1) * 60)
 }

@@ -1,7 +1,8 @@
 // Decides what a connection has to be told. Nothing is queued: a connection remembers its last
 // notice about each group, and is sent those that now differ. So a slow client skips stale routes.
 import ./groups { Group, GroupKey }
-import ./minutes { ClockChange, format_time, LocalMinute }
+import ./journeys { Journey }
+import ./minutes { ClockChange, format_time, LocalMinute, time_on_clocks }
 import ./planner { Plan }
 import ./resort { Name, Resort }
 import ./state { State }
@@ -110,10 +111,17 @@ fn Subscriber.current_notices(
   claim @are_current(result, map, state, now)
 
   match @role {
-    :guide => Map.of(
-      state.plans_of(@name),
-      ((key, plan)) => (key, advice_line(map, key.1, plan.advice(now), plan.clocks)),
-    )
+    :guide => {
+      var lines = Map.of(
+        state.plans_of(@name),
+        ((key, plan)) => (key, advice_line(map, key.1, plan.advice(now), plan.clocks)),
+      )
+      for (key, journey) in state.journeys_of(@name) {
+        lines[key] = journey_line(map, key.1, journey)
+      }
+
+      lines
+    }
     :operator =>
       Map.of(state.cut_off(now), ((key, group)) => (key, "CUTOFF {describe(key, group)}\n"))
   }
@@ -143,4 +151,20 @@ fn advice_line(map: Resort, group: Name, advice: Plan, clocks: ClockChange) -> T
       "ROUTE {group} {format_time(clocks.time_shown(leave_by))} {steps.join(" ")}\n"
     }
   }
+}
+
+fn journey_line(map: Resort, group: Name, journey: Journey) -> Text {
+  "TRIP {group} {describe_journey(map, journey)}\n"
+}
+
+fn describe_journey(map: Resort, journey: Journey) -> Text {
+  midnight = map.zone.start_of_day(journey.day)
+  set_off = time_on_clocks(map.zone, midnight + 1m * journey.set_off)
+  var words = "{journey.start} {format_time(set_off)}"
+  for ride in journey.rides {
+    ends = time_on_clocks(map.zone, midnight + 1m * ride.ends)
+    words.add(" {ride.leg} {ride.to} {format_time(ends)}")
+  }
+
+  words
 }

@@ -12,6 +12,7 @@ pub type Request =
   | publish(name: Name, update: Update)
   | what_if(name: Name, update: Update)
   | report(name: Name, group: Group)
+  | go(name: Name)
   | done(name: Name)
   | dismiss(guide: Name, name: Name)
 
@@ -19,7 +20,7 @@ pub fn Request.is_allowed_for(self, role: Role) -> Bool {
   match self {
     :ping | :status(_) => true
     :publish(_, _) | :what_if(_, _) | :dismiss(_, _) => role is :operator
-    :report(_, _) | :done(_) => role is :guide
+    :report(_, _) | :go(_) | :done(_) => role is :guide
   }
 }
 
@@ -52,9 +53,10 @@ fn parse_words(words: [Str]) -> Request {
       home: parse_name(home),
       level: Level.from_name(level) else fail Rejection.bad_level,
     })
+    ["GO", name] => :go(parse_name(name))
     ["DONE", name] => :done(parse_name(name))
     ["DISMISS", guide, name] => :dismiss(parse_name(guide), parse_name(name))
-    ["PING" | "STATUS" | "GROUP" | "DONE" | "DISMISS", ..] => fail Rejection.bad_arguments
+    ["PING" | "STATUS" | "GROUP" | "GO" | "DONE" | "DISMISS", ..] => fail Rejection.bad_arguments
     else => fail Rejection.unknown_command
   }
 }

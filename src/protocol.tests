@@ -8,3 +8,6 @@ expect parse(each("", "close a", "GET / HTTP/1.1")) fails :unknown_command
 expect parse([0xff]) fails :unknown_command
 expect parse("WHATIF CLOSE chair") == :what_if("chair", :close)
 expect parse(each("WHATIF", "WHATIF PING", "WHATIF WHATIF CLOSE a")) fails :bad_arguments
+expect parse("GO reds") == :go("reds")
+expect parse(each("GO", "GO reds now")) fails :bad_arguments
+expect parse("GO {"x".repeat(65)}") fails :bad_name

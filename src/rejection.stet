@@ -15,6 +15,7 @@ pub table Rejection     | explanation: Str {
   no_such_place         | "the map has no place of that name"
   no_such_village       | "the map has no village of that name"
   no_such_group         | "that group isn't subscribed"
+  no_route              | "that group has no route to set off on"
   too_many_groups       | "there's no room for another group"
 }
 

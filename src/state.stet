@@ -6,6 +6,7 @@ import server/rules
 import server/saved_state
 import server/store
 import ./groups { DatedPlan, Group, GroupKey }
+import ./journeys { Journey }
 import ./minutes { clock_change, ClockChange, local_day, local_minute, LocalMinute, Minute, Wait }
 import ./planner { has_way_home, Plan, Planner, works }
 import ./rejection { Rejection }
@@ -48,8 +49,11 @@ pub type State {
   times: store.Table<(Name, Name), Times> = store.Table(),  // by a leg's name and its start
   reports: store.Table<GroupKey, Report> = store.Table(),
 
-  // Each group has a plan, which is updated in the same change as whatever affects it. Plans hold
-  // positions in the map, so they aren't saved, and each run plans afresh.
+  // A group that has set off has a journey, and any other has a plan. Each is updated in the same
+  // change as whatever affects it.
+  journeys: store.Table<GroupKey, Journey> = store.Table(),
+
+  // Plans hold positions in the map, so they aren't saved, and each run plans afresh.
   plans: store.Table<GroupKey, DatedPlan, store.Unsaved, PlanIndexes> = store.Table(),
 }
 
@@ -59,10 +63,13 @@ pub State is saved_state.Stored {
   // A change that breaks one of these is refused, and it's proved that none can. They don't have
   // the map, so the rule that each plan is right is on `State.apply`.
   fn rules(before: State, after: State, edit tx: saved_state.Tx) {
-    State { closures, times, reports, plans } = after
+    State { closures, times, reports, journeys, plans } = after
 
-    have_plans =
-      reports.all_changes(before.reports, (key, _, report) => plans.get(key)?.day == report?.day)
+    // A group that has been reported again, or has ended, is no longer on its journey.
+    have_plans = reports.all_changes(before.reports, (key, _, report) => {
+      plans.get(key)?.day == report?.day and not journeys.has(key)
+    })
+
     kept_have_plans = tx.keeps_rule("a report and its plan come and go together", have_plans)
     proved require kept_have_plans
 
@@ -134,6 +141,7 @@ fn State.begin_run(edit self, map: Resort, forget: [Name]) {
 pub type Change =
   | publish(name: Name, update: Update)
   | report(key: GroupKey, group: Group)
+  | go(key: GroupKey)
   | remove(key: GroupKey)
 
 // Returns once the change is on disk. `map` is the one that `start` was given.
@@ -150,6 +158,7 @@ fn State.apply(edit self, map: Resort, change: Change, now: Moment) {
     :publish(name, update) => any leg in map.legs { applies_to(update, name, map, leg) }
     :report(key, group) =>
       group.trip_on(map, ClockChange {}) is not none and (old self).has_room_for(key)
+    :go(key) => (old self).may_go(key, local_minute(map.zone, now))
     :remove(key) => (old @reports).row(key) is not none
   }
 
@@ -161,6 +170,7 @@ fn State.apply(edit self, map: Resort, change: Change, now: Moment) {
       }
       :report(key, group) => @changes_only_group(old self, key)
         and @reports.row(key) == Report { group, day: local_day(map.zone, now) }
+      :go(key) => @changes_only_group(old self, key) and @journeys.row(key) is not none
       :remove(key) => @changes_only_group(old self, key) and @reports.row(key) is none
     }
   }
@@ -168,6 +178,7 @@ fn State.apply(edit self, map: Resort, change: Change, now: Moment) {
   match change {
     :publish(name, update) => @publish(map, name, update, now)
     :report(key, group) => @report(map, key, group, local_day(map.zone, now))
+    :go(key) => @set_off(map, key, local_minute(map.zone, now))
     :remove(key) => @remove_group(key)
   }
 }
@@ -311,6 +322,21 @@ pub fn State.report(edit self, map: Resort, key: GroupKey, group: Group, today: 
   var routes = @planner(map, today)
   @reports.put(key, Report { group, day: today })
   @plans.put(key, DatedPlan { day: today, clocks, plan: routes.plan(trip) })
+  @journeys.remove(key)
+}
+
+// Sets a group off from its reported position, unless it has set off already.
+fn State.set_off(edit self, map: Resort, key: GroupKey, now: LocalMinute) {
+  report = @reports.get(key) else fail Rejection.no_such_group
+  if @journeys.has(key) { return }
+  dated = @plans.get(key) else panic("a group without a journey has a plan")
+  if dated.advice(now) is not :route(_, _) { fail Rejection.no_route }
+
+  var routes = @planner(map, now.day)
+  journey = Journey.begin(map, edit routes, report.group.trip(map, dated.clocks), now)
+    else panic("a route works until its last minute")
+  @journeys.put(key, journey)
+  @plans.remove(key)
 }
 
 pub fn State.remove_group(edit self, key: GroupKey) {
@@ -325,6 +351,7 @@ pub fn State.remove_group(edit self, key: GroupKey) {
   if not @reports.has(key) { fail Rejection.no_such_group }
   @reports.remove(key)
   @plans.remove(key)
+  @journeys.remove(key)
 }
 
 pub fn State.plans_of(self, guide: Name) -> List<(GroupKey, DatedPlan)> {
@@ -336,6 +363,10 @@ pub fn State.plans_of(self, guide: Name) -> List<(GroupKey, DatedPlan)> {
   }
 
   @plans.all().under(guide).to_list()
+}
+
+pub fn State.journeys_of(self, guide: Name) -> List<(GroupKey, Journey)> {
+  @journeys.all().under(guide).to_list()
 }
 
 pub fn State.has_group(self, key: GroupKey) -> Bool { @reports.has(key) }
@@ -444,6 +475,7 @@ fn State.replan(edit self, map: Resort) {
     }
 
     key = row.key()
+    if @journeys.has(key) { continue }
     Report { group, day } = row.value()
     clocks = clock_change(map.zone, day)
     told = @plans.get(key)?.plan

@@ -110,12 +110,18 @@ spec fn State.has_room_for(self, key: GroupKey) -> Bool {
     or (@reports.count_in(:all) < 10_000 and @reports.count_in(:under(key.0)) < 100)
 }
 
-// Nothing that's published has changed, and nor has any other group's report or plan.
+spec fn State.may_go(self, key: GroupKey, now: LocalMinute) -> Bool {
+  @reports.row(key) is not none
+    and (@journeys.row(key) is not none or @plans.row(key)?.advice(now) is some(:route(_, _)))
+}
+
+// Nothing that's published has changed, and nor has any other group's report, plan or journey.
 spec fn State.changes_only_group(self, before: State, key: GroupKey) -> Bool {
   @has_published_same_as(before) and every other: GroupKey {
     if other != key {
       @reports.row(other) == before.reports.row(other)
         and @plans.row(other) == before.plans.row(other)
+        and @journeys.row(other) == before.journeys.row(other)
     }
   }
 }

@@ -121,6 +121,7 @@ spec fn change_asked_for(user: User, request: Request) -> Change? {
     :ping | :status(_) | :what_if(_, _) => none
     :publish(name, update) => Change.publish(name, update)
     :report(name, group) => Change.report((user.name, name), group)
+    :go(name) => Change.go((user.name, name))
     :done(name) => Change.remove((user.name, name))
     :dismiss(guide, name) => Change.remove((guide, name))
   }
@@ -131,7 +132,7 @@ fn run(map: Resort, user: User, edit subscriber: Subscriber, request: Request) -
   claim before save(_, change) {
     match change {
       :publish(_, _) => user.role is :operator
-      :report(key, _) => user.role is :guide and key.0 == user.name
+      :report(key, _) | :go(key) => user.role is :guide and key.0 == user.name
       :remove(key) => user.role is :operator or key.0 == user.name
     }
   }
@@ -140,7 +141,8 @@ fn run(map: Resort, user: User, edit subscriber: Subscriber, request: Request) -
 
   // Whoever may ask for something isn't turned away before it has been tried.
   claim match (user.role, request) {
-    (:operator, :publish(_, _) | :dismiss(_, _)) | (:guide, :report(_, _) | :done(_)) => save called
+    (:operator, :publish(_, _) | :dismiss(_, _)) => save called
+    (:guide, :report(_, _) | :go(_) | :done(_)) => save called
     (:operator, :what_if(_, _)) => State.would_cut_off called
     else => true
   }
@@ -163,6 +165,10 @@ fn run(map: Resort, user: User, edit subscriber: Subscriber, request: Request) -
     :publish(name, update) => save(map, :publish(name, update))
     :report(name, group) => {
       save(map, :report((user.name, name), group))
+      subscriber.repeat(name)
+    }
+    :go(name) => {
+      save(map, :go((user.name, name)))
       subscriber.repeat(name)
     }
     :done(name) => save(map, :remove((user.name, name)))
