@@ -24,7 +24,8 @@ pub type Subscriber {
 pub fn Subscriber.new(name: Name, role: Role) -> Subscriber { Subscriber { name, role } }
 
 // Whether `notices` has the line that's now true of each group that this client follows, and no
-// others. A guide follows their own groups, and an operator follows all that are cut off.
+// others. A guide follows their own groups, and an operator follows all that are cut off or
+// overdue.
 spec fn Subscriber.are_current(
   self,
   notices: Map<GroupKey, Text>,
@@ -117,13 +118,17 @@ fn Subscriber.current_notices(
         ((key, plan)) => (key, advice_line(map, key.1, plan.advice(now), plan.clocks)),
       )
       for (key, journey) in state.journeys_of(@name) {
-        lines[key] = journey_line(map, key.1, journey)
+        lines[key] = journey_line(map, key.1, journey, now)
       }
 
       lines
     }
-    :operator =>
-      Map.of(state.cut_off(now), ((key, group)) => (key, "CUTOFF {describe(key, group)}\n"))
+    :operator => {
+      var lines =
+        Map.of(state.cut_off(now), ((key, group)) => (key, "CUTOFF {describe(key, group)}\n"))
+      for (key, journey) in state.overdue(now) { lines[key] = overdue_line(map, key, journey) }
+      lines
+    }
   }
 }
 
@@ -153,8 +158,14 @@ fn advice_line(map: Resort, group: Name, advice: Plan, clocks: ClockChange) -> T
   }
 }
 
-fn journey_line(map: Resort, group: Name, journey: Journey) -> Text {
+fn journey_line(map: Resort, group: Name, journey: Journey, now: LocalMinute) -> Text {
+  if journey.is_overdue(now) { return "OVERDUE {group}\n" }
   "TRIP {group} {describe_journey(map, journey)}\n"
+}
+
+fn overdue_line(map: Resort, key: GroupKey, journey: Journey) -> Text {
+  (guide, name) = key
+  "OVERDUE {guide} {name} {describe_journey(map, journey)}\n"
 }
 
 fn describe_journey(map: Resort, journey: Journey) -> Text {

@@ -43,6 +43,12 @@ PlanIndexes is store.Indexes<GroupKey, DatedPlan> {
   }
 }
 
+data JourneyIndexes { deadline: store.Index<Int> }
+
+JourneyIndexes is store.Indexes<GroupKey, Journey> {
+  fn add_keys(edit self, _key: GroupKey, journey: Journey) { @deadline.add(journey.deadline()) }
+}
+
 // Saved rows use names and not positions, since the map may be edited between runs.
 pub type State {
   closures: store.Table<Name, Closure> = store.Table(),
@@ -51,7 +57,7 @@ pub type State {
 
   // A group that has set off has a journey, and any other has a plan. Each is updated in the same
   // change as whatever affects it.
-  journeys: store.Table<GroupKey, Journey> = store.Table(),
+  journeys: store.Table<GroupKey, Journey, store.InMemory, JourneyIndexes> = store.Table(),
 
   // Plans hold positions in the map, so they aren't saved, and each run plans afresh.
   plans: store.Table<GroupKey, DatedPlan, store.Unsaved, PlanIndexes> = store.Table(),
@@ -388,11 +394,11 @@ pub fn State.cut_off(self, now: LocalMinute) -> List<(GroupKey, Group)> {
 
   claim every (key, group) in result { @reports.row(key)?.group == group }
 
-  keys = (@overdue(now) + @due_after_today(now)).sorted()
+  keys = (@past_deadline(now) + @due_after_today(now)).sorted()
   keys.map(key => (key, @reports.get(key)?.group else panic("each plan has a report")))
 }
 
-fn State.overdue(self, now: LocalMinute) -> List<GroupKey> {
+fn State.past_deadline(self, now: LocalMinute) -> List<GroupKey> {
   claim every key: GroupKey {
     result.has(key) == (@plans.row(key)?.deadline() is some(deadline) and deadline < now.rank())
   }
@@ -407,6 +413,13 @@ fn State.due_after_today(self, now: LocalMinute) -> List<GroupKey> {
   }
 
   @plans.all_by(it => it.deadline).from(now.rank_of_next_day()).keys()
+}
+
+// Returns the journeys of the groups that are overdue, in the order of their keys.
+pub fn State.overdue(self, now: LocalMinute) -> List<(GroupKey, Journey)> {
+  late = @journeys.all_by(it => it.deadline).before(now.rank()).keys()
+  after_today = @journeys.all_by(it => it.deadline).from(now.rank_of_next_day()).keys()
+  (late + after_today).sorted().map(key => (key, @journeys.get(key) else panic("it's indexed")))
 }
 
 // Returns the groups that have a way home now, and wouldn't if the update were published now.

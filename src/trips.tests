@@ -1,6 +1,6 @@
 // Follows groups that have set off, through the real main on a simulated network, disk and clock.
 import time
-import server/scenarios { power_loss, start }
+import server/scenarios { power_loss, start, wait }
 import ./main
 import ./scene_steps { move_clock_to, receive, reconnect, send, sign_in }
 
@@ -21,7 +21,7 @@ const late_trip = "eastdorf 16:00 east-chair saddle 16:12 home-run westdorf 16:3
 fn set_clock(moment: Str) { move_clock_to(time.parse(moment) else panic("a bad time")) }
 
 // Goes to the start of that minute, on a day in February.
-fn at(minute: Str, day: Int = 10) { set_clock("2027-02-{day}T{minute}:00+01:00") }
+fn at(minute: Str, day: Int = 10) { set_clock("2027-02-{day.zero_pad(2)}T{minute}:00+01:00") }
 
 fn report_reds() {
   expect send("anna", "GROUP reds eastdorf westdorf red") == "{by_chair}\nOK"
@@ -135,5 +135,46 @@ test "a trip's times go by the clocks, when they change and after midnight" {
     for line in ["CLOSE east-chair", "LAST gondola 23:59", "WAIT gondola {wait}"] { publish(line) }
     expect send("anna", "GROUP reds eastdorf westdorf red").starts_with("ROUTE reds 23:")
     go("reds", trip)
+  })
+}
+
+// ## Overdue
+
+const reds_overdue = "OVERDUE anna reds {late_trip}"
+
+test "a group is overdue as its tenth minute late ends, and everyone is told unasked" {
+  with_late_trip(() => {
+    expect sign_in("otto", "operator") == "OK otto"
+    set_clock("2027-02-10T16:42:55+01:00")
+    hear()
+    expect send("otto", "PING") == "OK"
+    wait(5s)
+    expect receive("anna") == "OVERDUE reds" and receive("beat") == ""
+    expect receive("olga") == reds_overdue and receive("otto") == reds_overdue
+    expect send("anna", "GO reds") == "OVERDUE reds\nOK"
+  })
+}
+
+test "an overdue group is followed until it's reported or ended" {
+  (line, anna, olga) = each(
+    ("GROUP reds westdorf westdorf red", "HOME reds", "CLEAR anna reds"),
+    ("GROUP reds saddle westdorf red", "ROUTE reds 16:45 home-run westdorf", "CLEAR anna reds"),
+    ("GROUP reds peak westdorf red", "CUTOFF reds", "CUTOFF anna reds peak westdorf red"),
+    ("DONE reds", "GONE reds", "GONE anna reds"),
+  )
+  with_late_trip(() => {
+    at("16:43")
+    hear("OVERDUE reds", reds_overdue)
+    expect send("anna", line) == then_ok(anna)
+    expect receive("olga") == olga
+  })
+}
+
+test "a group that's on its way is overdue on any other day" {
+  day = each(9, 11)
+  with_late_trip(() => {
+    at("16:05", day)
+    hear("OVERDUE reds", reds_overdue)
+    hear_at_login("OVERDUE reds", reds_overdue)
   })
 }
