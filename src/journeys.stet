@@ -1,8 +1,10 @@
 // A group's trip from GO onward. It's saved, so it goes by names, since the map may be edited.
 import time
-import ./minutes { Elapsed, LocalMinute, minutes_per_day }
-import ./planner { Planner, Trip }
-import ./resort { Leg, LegId, Name, Resort }
+import ./groups { Group }
+import ./minutes { clock_change, Elapsed, LocalMinute, minutes_per_day }
+import ./planner { can_board, Planner, still_works, Trip }
+import ./rejection { Rejection }
+import ./resort { Leg, LegId, Name, PlaceId, Resort }
 
 const grace_minutes = 10  // how long past its time home a group may be before it's overdue
 
@@ -12,7 +14,18 @@ type EndMinute = Int where 0 <= it < 3 * minutes_per_day
 // One leg of a journey. The group has boarded once the minute `boards` has ended.
 pub data Ride { leg: Name, to: Name, boards: Elapsed, ends: EndMinute }
 
-pub data Journey { day: time.Date, start: Name, set_off: Elapsed, rides: List<Ride> }
+pub data Journey {
+  day: time.Date,
+  start: Name,
+  set_off: Elapsed,
+  rides: List<Ride>,  // They end at home, or for a cut-off group with the last that it boarded.
+  is_cut_off: Bool = false,
+}
+
+// Where the group is at the end of its first `count` rides.
+pub fn Journey.place_after(self, count: Size) -> Name {
+  if count == 0 { @start } else { @rides[count - 1].to }
+}
 
 // When the group gets to the end of its first `count` rides.
 fn Journey.time_after(self, count: Size) -> Int {
@@ -20,13 +33,15 @@ fn Journey.time_after(self, count: Size) -> Int {
 }
 
 // The rank of the last minute before the group is overdue, which is always on the journey's day.
-pub fn Journey.deadline(self) -> Int {
+// One that's cut off has none.
+pub fn Journey.deadline(self) -> Int? {
+  if @is_cut_off { return none }
   minute = min(@time_after(@rides.size) + grace_minutes, 2 * minutes_per_day - 1)
   LocalMinute { day: @day, minute }.rank()
 }
 
 pub fn Journey.is_overdue(self, now: LocalMinute) -> Bool {
-  now.day != @day or now.rank() > @deadline()
+  @deadline() is some(deadline) and (now.day != @day or now.rank() > deadline)
 }
 
 // Sets a group off by a way that gets home soonest, if there is one.
@@ -51,4 +66,100 @@ fn timetable(map: Resort, legs: [Leg], route: [LegId], start: Int) -> List<Ride>
   }
 
   rides
+}
+
+// ## Following updates
+
+// Whether an update would affect the group now.
+pub fn Journey.is_under_way(self, now: LocalMinute) -> Bool {
+  now.day == @day and not @is_overdue(now)
+}
+
+// Returns the journey as it goes on from that minute, on the planner's legs.
+pub fn Journey.revised(
+  self,
+  map: Resort,
+  edit routes: Planner,
+  group: Group,
+  minute: Elapsed,
+) -> Journey {
+  count = @rides.find_where(ride => ride.boards >= minute) else @rides.size
+  arrives = @time_after(count)
+  position = Position {
+    place: @place_after(count),
+    ready: max(arrives, minute),
+    queuing_for: if arrives <= minute { @rides.get(count) } else { none },
+  }
+
+  ahead = position.rides_home(map, edit routes, group, @day, @rides[count..])
+  Journey { ..self, is_cut_off: ahead is none, rides: @rides[..count] + (ahead else []) }
+}
+
+// Where a group's times put it, and the first minute in which it can join a queue there.
+data Position { place: Name, ready: Int, queuing_for: Ride? }
+
+// When the group joins a route's first queue. One that's in it already counts as having joined
+// early enough to keep its boarding minute, however long the queue has grown.
+fn Position.start_of(self, legs: [Leg], route: [LegId]) -> Int {
+  leg = legs[route.first() else return @ready]
+  ride = @queuing_for else return @ready
+  if ride.leg == leg.name { min(ride.boards - leg.wait, @ready) } else { @ready }
+}
+
+// Keeps to the way that the group was `told` if that still works, and otherwise takes the quickest.
+fn Position.rides_home(
+  self,
+  map: Resort,
+  edit routes: Planner,
+  group: Group,
+  day: time.Date,
+  told: [Ride],
+) -> List<Ride>? {
+  if @place == group.home { return List<Ride>() }
+
+  // No way is known for a group whose position or village has been taken off the map.
+  trip = Group { ..group, position: @place }.trip(
+    map,
+    clock_change(map.zone, day),
+  ) catch Rejection(_) {
+    return none
+  }
+
+  route = if route_of(map, routes, trip.from, told) is some(kept)
+      and still_works(routes.legs, trip, kept, @start_of(routes.legs, kept)) {
+    kept
+  } else {
+    try @quickest(edit routes, trip)
+  }
+
+  timetable(map, routes.legs, route, @start_of(routes.legs, route))
+}
+
+// Finds those rides' legs on the map, which may have been edited since.
+fn route_of(map: Resort, routes: Planner, from: PlaceId, rides: [Ride]) -> List<LegId>? {
+  var route = List<LegId>(), place = from
+  for ride in rides {
+    id = try routes.exits[place].first_where(exit => routes.legs[exit].name == ride.leg)
+    place = routes.legs[id].to
+    if map.places[place].name != ride.to { return none }
+    route.push(id)
+  }
+
+  route
+}
+
+// The planner has a group join every queue at its end, so staying in one is tried separately.
+fn Position.quickest(self, edit routes: Planner, trip: Trip) -> List<LegId>? {
+  var ways = List<List<LegId>>()
+  for id in copy routes.exits[trip.from] {
+    leg = routes.legs[id]
+    joined = @start_of(routes.legs, [id])
+    if joined == @ready or not can_board(leg, trip.goal, joined + leg.wait) { continue }
+    onward = routes.quickest(Trip { ..trip, from: leg.to }, joined + leg.wait + leg.travel)
+    if onward is some(rest) { ways.push([id] + rest) }
+  }
+
+  if routes.quickest(trip, @ready) is some(way) { ways.push(way) }
+  legs = routes.legs
+  ways.min_by(way => @start_of(legs, way) + way.sum(id => legs[id].wait + legs[id].travel))
 }

@@ -159,6 +159,7 @@ fn advice_line(map: Resort, group: Name, advice: Plan, clocks: ClockChange) -> T
 }
 
 fn journey_line(map: Resort, group: Name, journey: Journey, now: LocalMinute) -> Text {
+  if journey.is_cut_off { return "CUTOFF {group}\n" }
   if journey.is_overdue(now) { return "OVERDUE {group}\n" }
   "TRIP {group} {describe_journey(map, journey)}\n"
 }

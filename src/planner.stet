@@ -42,7 +42,7 @@ const any_time = 3 * minutes_per_day  // later than any leg can end
 pub type Planner {
   place_count: Size,
   pub readonly legs: List<Leg>,
-  exits: List<List<LegId>>,  // the legs that leave each place
+  pub readonly exits: List<List<LegId>>,  // the legs that leave each place
   searches: Map<Goal, List<Deadline>> = Map(),
 }
   claim every goal, deadlines in @searches { is_settled(@legs, deadlines, goal) }
@@ -129,11 +129,15 @@ fn Planner.search_once(edit self, goal: Goal) {
   if not @searches.has(goal) { @searches[goal] = work_backward(@place_count, @legs, goal) }
 }
 
+fn is_usable(leg: Leg, goal: Goal) -> Bool {
+  is_too_hard = leg.kind is :slope(grade) and grade.rank > goal.level.rank
+  leg.is_open and not is_too_hard
+}
+
 // Returns the last minute in which a group can join a leg's queue and be at its end by `deadline`.
 // It's negative if there's none.
 fn latest_entry(leg: Leg, goal: Goal, deadline: Deadline) -> Int {
-  is_too_hard = leg.kind is :slope(grade) and grade.rank > goal.level.rank
-  if is_too_hard or not leg.is_open { return hopeless }
+  if not is_usable(leg, goal) { return hopeless }
   min(goal.clocks.minute_of(leg.last), deadline - leg.travel) - leg.wait
 }
 
@@ -189,16 +193,20 @@ proof fn none_is_later(
 
 // ## Forward from the start
 
-fn still_works(legs: [Leg], trip: Trip, route: [LegId], start: Elapsed) -> Bool {
+pub fn can_board(leg: Leg, goal: Goal, minute: Int) -> Bool {
+  is_usable(leg, goal) and minute <= goal.clocks.minute_of(leg.last)
+}
+
+pub fn still_works(legs: [Leg], trip: Trip, route: [LegId], start: Int) -> Bool {
   claim result == works(legs, trip, route, start)
 
-  var place = trip.from, now: Int = start
+  var place = trip.from, now = start
   for step, id in route {
     invariant works(legs, trip, route, start)
       == gets_home(legs, route[step..], place, trip.goal, now)
 
     leg = legs[id]
-    if leg.from != place or now > latest_entry(leg, trip.goal, any_time) { return false }
+    if leg.from != place or not can_board(leg, trip.goal, now + leg.wait) { return false }
     place = leg.to
     now += leg.wait + leg.travel
   }

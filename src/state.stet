@@ -43,10 +43,15 @@ PlanIndexes is store.Indexes<GroupKey, DatedPlan> {
   }
 }
 
-data JourneyIndexes { deadline: store.Index<Int> }
+data JourneyIndexes { deadline: store.Index<Int>, cut_off_on: store.Index<time.Date> }
 
 JourneyIndexes is store.Indexes<GroupKey, Journey> {
-  fn add_keys(edit self, _key: GroupKey, journey: Journey) { @deadline.add(journey.deadline()) }
+  fn add_keys(edit self, _key: GroupKey, journey: Journey) {
+    match journey.deadline() {
+      some(deadline) => @deadline.add(deadline)
+      none => @cut_off_on.add(journey.day)
+    }
+  }
 }
 
 // Saved rows use names and not positions, since the map may be edited between runs.
@@ -103,10 +108,10 @@ pub fn State.new() -> State { State {} }
 // These two functions make every change, so the plans are right from the start of a run to its end.
 
 pub fn start(map: Resort, forget: [Name]) {
-  database.change(rules.no_caller(), (state, _) => state.begin_run(map, forget))
+  database.change(rules.no_caller(), (state, tx) => state.begin_run(map, forget, tx.now))
 }
 
-fn State.begin_run(edit self, map: Resort, forget: [Name]) {
+fn State.begin_run(edit self, map: Resort, forget: [Name], now: Moment) {
   // A run never begins with something published that has no effect on its map.
   claim if succeeds {
     (every name: Name { not @has_lost_closure(map, name) })
@@ -142,6 +147,7 @@ fn State.begin_run(edit self, map: Resort, forget: [Name]) {
   for name in unmatched.closures { @closures.remove(name) }
   for key in unmatched.times { @times.remove(key) }
   @plan_afresh(map)
+  @follow_journeys(map, local_minute(map.zone, now))
 }
 
 pub type Change =
@@ -224,6 +230,7 @@ pub fn State.publish(edit self, map: Resort, name: Name, update: Update, now: Mo
   }
 
   @replan(map)
+  @follow_journeys(map, local_minute(map.zone, now))
 }
 
 // Changes the times that are given, and keeps the other.
@@ -394,8 +401,16 @@ pub fn State.cut_off(self, now: LocalMinute) -> List<(GroupKey, Group)> {
 
   claim every (key, group) in result { @reports.row(key)?.group == group }
 
-  keys = (@past_deadline(now) + @due_after_today(now)).sorted()
-  keys.map(key => (key, @reports.get(key)?.group else panic("each plan has a report")))
+  stopped = @journeys.all_by(it => it.cut_off_on).keys()
+  keys = (@past_deadline(now) + @due_after_today(now) + stopped).sorted()
+  keys.map(key => (key, @locate(key)))
+}
+
+// Returns a cut-off group as it was reported, but at the place where it's waiting.
+fn State.locate(self, key: GroupKey) -> Group {
+  group = @reports.get(key)?.group else panic("each plan and journey has a report")
+  journey = @journeys.get(key) else return group
+  Group { ..group, position: journey.place_after(journey.rides.size) }
 }
 
 fn State.past_deadline(self, now: LocalMinute) -> List<GroupKey> {
@@ -497,6 +512,18 @@ fn State.replan(edit self, map: Resort) {
     // No way is known for a group whose position or village has been taken off the map.
     plan = routes.plan(group.trip(map, clocks), told) catch Rejection(_) { Plan.no_route }
     if told != plan { @plans.put(key, DatedPlan { day, clocks, plan }) }
+  }
+}
+
+// Only the journeys that change are written.
+fn State.follow_journeys(edit self, map: Resort, now: LocalMinute) {
+  var routes = @planner(map, now.day)
+  for key in @journeys.all().keys() {
+    journey = @journeys.get(key) else panic("it was just listed")
+    if not journey.is_under_way(now) { continue }
+    group = @reports.get(key)?.group else panic("each journey has a report")
+    revised = journey.revised(map, edit routes, group, now.minute)
+    if revised != journey { @journeys.put(key, revised) }
   }
 }
 

@@ -1,6 +1,6 @@
 // Follows groups that have set off, through the real main on a simulated network, disk and clock.
 import time
-import server/scenarios { power_loss, start, wait }
+import server/scenarios { kill, power_loss, start, wait, write_file }
 import ./main
 import ./scene_steps { move_clock_to, receive, reconnect, send, sign_in }
 
@@ -138,9 +138,177 @@ test "a trip's times go by the clocks, when they change and after midnight" {
   })
 }
 
-// ## Overdue
+// ## On the way
 
 const reds_overdue = "OVERDUE anna reds {late_trip}"
+const reds_at_eastdorf = "CUTOFF anna reds eastdorf westdorf red"
+const reds_at_saddle = "CUTOFF anna reds saddle westdorf red"
+
+test "a group on the last chair isn't cut off by its closing, and is overdue until it's reported" {
+  with_late_trip(() => {
+    at("16:01")
+    publish("WHATIF CLOSE east-chair")
+    publish("CLOSE east-chair")
+    for minute in ["16:12", "16:13", "16:32", "16:42"] {
+      at(minute)
+      hear()
+    }
+
+    at("16:43")
+    hear("OVERDUE reds", reds_overdue)
+    at("09:00", day: 11)
+    hear_at_login("OVERDUE reds", reds_overdue)
+    expect send("anna", "GROUP reds westdorf westdorf red") == "HOME reds\nOK"
+    hear(olga: "CLEAR anna reds")
+  })
+}
+
+test "a group hasn't boarded until its minute has ended, and goes on once a way opens" {
+  with_late_trip(() => {
+    publish("CLOSE east-chair", "CUTOFF reds", reds_at_eastdorf)
+    expect send("anna", "GO reds") == "CUTOFF reds\nOK"
+    at("16:01")
+    publish("OPEN east-chair")
+    at("16:05")
+    trip = "TRIP reds eastdorf 16:00 east-chair saddle 16:17 home-run westdorf 16:37"
+    publish("LAST east-chair 16:30", trip, "CLEAR anna reds")
+  })
+}
+
+test "a group that's riding is cut off at the end of its leg, and waits there" {
+  with_late_trip(() => {
+    at("16:05")
+    expect send("olga", "WHATIF CLOSE home-run") == "WOULD_{reds_at_saddle}\nOK"
+    publish("CLOSE home-run", "CUTOFF reds", reds_at_saddle)
+    at("16:06")
+    for line in ["LAST home-run 16:10", "OPEN home-run"] { publish(line) }
+    at("16:20")
+    trip = "eastdorf 16:00 east-chair saddle 16:12 home-run westdorf 16:40"
+    publish("LAST home-run 16:45", "TRIP reds {trip}", "CLEAR anna reds")
+    at("16:50")
+    hear()
+    at("16:51")
+    hear("OVERDUE reds", "OVERDUE anna reds {trip}")
+  })
+}
+
+const to_saddle = "eastdorf 15:00 east-chair saddle 15:12"
+const by_couloir = "{to_saddle} peak-chair peak 15:21 couloir westdorf 15:36"
+
+fn send_blacks_by_couloir() {
+  expect send("anna", "DONE reds") == "GONE reds\nOK"
+  at("15:00")
+  expect send("anna", "GROUP blacks eastdorf westdorf black").starts_with("ROUTE blacks 16:00 ")
+  go("blacks", "{to_saddle} home-run westdorf 15:32")
+  at("15:05")
+  publish("WAIT home-run 5", "TRIP blacks {to_saddle} home-run westdorf 15:37")
+  at("15:14")
+  publish("WAIT home-run 30")
+  at("15:15")
+  publish("CLOSE home-run", "TRIP blacks {by_couloir}")
+  publish("OPEN home-run")
+}
+
+test "a group keeps its way while that works, even if another is quicker" {
+  with_reds(send_blacks_by_couloir)
+}
+
+test "a changed trip outlasts a crash, and time passes while the server is down" {
+  with_reds(() => {
+    send_blacks_by_couloir()
+    at("15:16")
+    kill()
+    at("15:25")
+    start([])
+    hear_at_login("TRIP blacks {by_couloir}")
+    publish("CLOSE couloir")
+    kill()
+    at("15:47")
+    start([])
+    hear_at_login("OVERDUE blacks", "OVERDUE anna blacks {by_couloir}")
+    publish("DISMISS anna blacks", "GONE blacks", "GONE anna blacks")
+  })
+}
+
+// Reds join the gondola's queue at 13:50, and are to board at 13:56.
+fn queue_for_gondola() {
+  publish("WAIT gondola 6")
+  at("13:50")
+  go("reds", "eastdorf 13:50 gondola westdorf 14:21")
+}
+
+test "a shorter wait brings a queuing group forward, and it leaves a queue that's too long" {
+  with_reds(() => {
+    queue_for_gondola()
+    at("13:52")
+    publish("WAIT gondola 3", "TRIP reds eastdorf 13:50 gondola westdorf 14:20")
+    at("13:53")
+    publish("LAST gondola 13:55")
+    publish(
+      "LAST gondola 13:54",
+      "TRIP reds eastdorf 13:50 east-chair saddle 14:05 home-run westdorf 14:25",
+    )
+  })
+}
+
+test "a group that's cut off loses its place in the queue, however long that has grown" {
+  with_reds(() => {
+    queue_for_gondola()
+    for line in ["CLOSE east-chair", "WAIT gondola 1439"] { publish(line) }
+    publish("CLOSE gondola", "CUTOFF reds", reds_at_eastdorf)
+    publish("OPEN gondola")
+    publish("WAIT gondola 9", "TRIP reds eastdorf 13:50 gondola westdorf 14:24", "CLEAR anna reds")
+  })
+}
+
+test "a group stays in its queue for a new way that nobody who joined now could take" {
+  with_reds(() => {
+    expect send("anna", "DONE reds") == "GONE reds\nOK"
+    publish("WAIT east-chair 5")
+    at("15:50")
+    expect send("anna", "GROUP blacks eastdorf westdorf black").starts_with("ROUTE blacks 15:55 ")
+    on_chair = "eastdorf 15:50 east-chair saddle 16:07"
+    go("blacks", "{on_chair} home-run westdorf 16:27")
+    for line in ["WAIT east-chair 30", "WHATIF CLOSE home-run"] { publish(line) }
+    publish("CLOSE home-run", "TRIP blacks {on_chair} peak-chair peak 16:13 couloir westdorf 16:28")
+  })
+}
+
+test "a cut-off group is never overdue, and nothing that opens on another day moves it" {
+  with_late_trip(() => {
+    at("16:05")
+    publish("CLOSE home-run", "CUTOFF reds", reds_at_saddle)
+    at("23:00")
+    hear()
+    at("09:00", day: 11)
+    publish("OPEN home-run")
+    hear_at_login("CUTOFF reds", reds_at_saddle)
+  })
+}
+
+test "a restart on an edited map acts as an update does" {
+  to_top = "TRIP reds eastdorf 16:00 east-chair saddle 16:12"
+  (minute, before, after, anna, olga) = each(
+    ("16:05", "east-chair", "east-express", "TRIP reds {late_trip}", ""),
+    ("16:05", "saddle    12", "saddle    40", "TRIP reds {late_trip}", ""),
+    ("16:05", "home-run", "valley-run", "{to_top} valley-run westdorf 16:32", ""),
+    ("16:05", "westdorf  20", "westdorf  25", "{to_top} home-run westdorf 16:37", ""),
+    ("16:05", "16:45  blue", "16:45  black", "CUTOFF reds", reds_at_saddle),
+    ("16:05", "saddle", "col", "CUTOFF reds", reds_at_saddle),
+    ("16:05", "westdorf", "westby", "CUTOFF reds", reds_at_saddle),
+    ("16:13", "westdorf", "westby", "TRIP reds {late_trip}", ""),
+    ("16:43", "home-run", "valley-run", "OVERDUE reds", reds_overdue),
+  )
+  with_late_trip(() => {
+    kill()
+    at(minute)
+    write_file("example.map", example_map.utf8_lossy().replace(before, after).bytes)
+    start([])
+    hear_at_login(anna, olga)
+  })
+}
+
+// ## Overdue
 
 test "a group is overdue as its tenth minute late ends, and everyone is told unasked" {
   with_late_trip(() => {
