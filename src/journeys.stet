@@ -20,6 +20,10 @@ pub data Journey {
   set_off: Elapsed,
   rides: List<Ride>,  // They end at home, or for a cut-off group with the last that it boarded.
   is_cut_off: Bool = false,
+
+  // These two matter only if the clock is set back.
+  as_of: Elapsed,          // the minute that it was last worked out for
+  is_stale: Bool = false,  // It has missed an update, by being overdue or on another day.
 }
 
 // Where the group is at the end of its first `count` rides.
@@ -32,12 +36,15 @@ fn Journey.time_after(self, count: Size) -> Int {
   if count == 0 { @set_off } else { @rides[count - 1].ends }
 }
 
-// The rank of the last minute before the group is overdue, which is always on the journey's day.
-// One that's cut off has none.
+// The last minute of its day in which a group that isn't cut off is still expected home.
+fn Journey.last_minute(self) -> Elapsed {
+  min(@time_after(@rides.size) + grace_minutes, 2 * minutes_per_day - 1)
+}
+
+// The rank of the last minute before the group is overdue. One that's cut off has none.
 pub fn Journey.deadline(self) -> Int? {
   if @is_cut_off { return none }
-  minute = min(@time_after(@rides.size) + grace_minutes, 2 * minutes_per_day - 1)
-  LocalMinute { day: @day, minute }.rank()
+  if @is_stale { Int.min_value() } else { LocalMinute { day: @day, minute: @last_minute() }.rank() }
 }
 
 pub fn Journey.is_overdue(self, now: LocalMinute) -> Bool {
@@ -51,6 +58,7 @@ pub fn Journey.begin(map: Resort, edit routes: Planner, trip: Trip, now: LocalMi
     day: now.day,
     start: map.places[trip.from].name,
     set_off: now.minute,
+    as_of: now.minute,
     rides: timetable(map, routes.legs, route, now.minute),
   }
 }
@@ -70,13 +78,25 @@ fn timetable(map: Resort, legs: [Leg], route: [LegId], start: Int) -> List<Ride>
 
 // ## Following updates
 
-// Whether an update would affect the group now.
-pub fn Journey.is_under_way(self, now: LocalMinute) -> Bool {
-  now.day == @day and not @is_overdue(now)
+// Returns the journey after an update. The planner has the legs as they now are on its day.
+pub fn Journey.after_update(
+  self,
+  map: Resort,
+  edit routes: Planner,
+  group: Group,
+  now: LocalMinute,
+) -> Journey {
+  // A journey that would have been the same when it was last worked out needn't be saved again.
+  unchanged = Journey { ..self, is_stale: false }
+  if @revised(map, edit routes, group, @as_of) == unchanged { return unchanged }
+
+  is_over = now.day != @day or (not @is_cut_off and now.minute > @last_minute())
+  if is_over { return Journey { ..self, is_stale: true } }
+  @revised(map, edit routes, group, max(now.minute, @as_of))
 }
 
-// Returns the journey as it goes on from that minute, on the planner's legs.
-pub fn Journey.revised(
+// Returns the journey as it goes on from that minute.
+fn Journey.revised(
   self,
   map: Resort,
   edit routes: Planner,
@@ -92,7 +112,13 @@ pub fn Journey.revised(
   }
 
   ahead = position.rides_home(map, edit routes, group, @day, @rides[count..])
-  Journey { ..self, is_cut_off: ahead is none, rides: @rides[..count] + (ahead else []) }
+  Journey {
+    ..self,
+    is_cut_off: ahead is none,
+    rides: @rides[..count] + (ahead else []),
+    as_of: minute,
+    is_stale: false,
+  }
 }
 
 // Where a group's times put it, and the first minute in which it can join a queue there.

@@ -517,13 +517,15 @@ fn State.replan(edit self, map: Resort) {
 
 // Only the journeys that change are written.
 fn State.follow_journeys(edit self, map: Resort, now: LocalMinute) {
-  var routes = @planner(map, now.day)
+  late_days = @late_days(map)
+  var planners = Map<time.Date?, Planner>()
   for key in @journeys.all().keys() {
     journey = @journeys.get(key) else panic("it was just listed")
-    if not journey.is_under_way(now) { continue }
     group = @reports.get(key)?.group else panic("each journey has a report")
-    revised = journey.revised(map, edit routes, group, now.minute)
-    if revised != journey { @journeys.put(key, revised) }
+    day = journey.day
+    edit routes = planners.get_or_insert_by(if_listed(day, late_days), () => @planner(map, day))
+    updated = journey.after_update(map, edit routes, group, now)
+    if updated != journey { @journeys.put(key, updated) }
   }
 }
 

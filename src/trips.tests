@@ -346,3 +346,44 @@ test "a group that's on its way is overdue on any other day" {
     hear_at_login("OVERDUE reds", reds_overdue)
   })
 }
+
+// ## A clock that's set back
+
+test "a group isn't taken off a lift that closed behind it" {
+  with_late_trip(() => {
+    at("16:01")
+    publish("CLOSE east-chair")
+    at("16:00")
+    publish("CLOSE home-run", "CUTOFF reds", reds_at_saddle)
+  })
+}
+
+test "an overdue group only gets its trip back if no update has broken it" {
+  (minute, day) = each(("16:05", 9), ("16:05", 11), ("16:43", 10))
+  with_late_trip(() => {
+    at(minute, day)
+    hear("OVERDUE reds", reds_overdue)
+    publish("CLOSE couloir")
+    at("16:05")
+    hear("TRIP reds {late_trip}", "CLEAR anna reds")
+
+    at(minute, day)
+    hear("OVERDUE reds", reds_overdue)
+    publish("CLOSE home-run")
+    at("16:05")
+    hear_at_login("OVERDUE reds", reds_overdue)
+    publish("OPEN couloir", "CUTOFF reds", reds_at_saddle)
+  })
+}
+
+test "a way that opened on the wrong date is taken at the next update" {
+  with_late_trip(() => {
+    at("16:05")
+    publish("CLOSE home-run", "CUTOFF reds", reds_at_saddle)
+    at("16:05", day: 9)
+    publish("OPEN home-run")
+    at("16:06")
+    hear()
+    publish("CLOSE couloir", "TRIP reds {late_trip}", "CLEAR anna reds")
+  })
+}
