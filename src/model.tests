@@ -28,6 +28,18 @@ pub type Update = close | open | wait(Int, Text?) | last(Int, Text?)
 // A way home, as positions in the model's legs.
 pub data Way { legs: List<Int>, leave_by: Moment, minutes: Int }
 
+pub data Ride { leg: Text, to: Text, boards: Moment, ends: Moment }
+
+pub data Trip {
+  set_off: Moment,
+  rides: List<Ride>,
+  touched: Moment,  // It never goes back before this.
+  is_cut_off: Bool = false,
+  has_missed_update: Bool = false,
+}
+
+pub fn Trip.time_home(self) -> Moment { @rides.last()?.ends else @set_off }
+
 pub data Group {
   guide: Text,
   name: Text,
@@ -35,7 +47,8 @@ pub data Group {
   home: Text,
   color: Int,
   day: time.Date,
-  ways: List<Way> = [],  // those that the broker may have chosen, since the rules allow ties
+  ways: List<Way> = [],    // those that the broker may have chosen, since the rules allow ties
+  trips: List<Trip> = [],  // the same, once it has set off
 }
 
 pub data Model { zone: Zone, now: Moment, legs: List<Leg>, groups: List<Group> = [] }
@@ -90,14 +103,99 @@ fn Model.choose_ways(self, group: Group) -> List<Way> {
 
 // A way home only counts on the day of the group's report.
 pub fn Model.is_cut_off(self, group: Group) -> Bool {
+  if group.trips.first() is some(trip) { return trip.is_cut_off }
   is_today = group.day == @today()
   group.position != group.home and not (is_today and group.ways.any(way => way.leave_by >= @now))
+}
+
+// ## Trips
+
+// Returns every way to get home from the last place visited, with its times. A group that's in the
+// queue for a ride may keep its place.
+fn Model.rides_home(
+  self,
+  group: Group,
+  visited: List<Text>,
+  ready: Moment,
+  queued: Ride?,
+) -> List<List<Ride>> {
+  here = visited[visited.size - 1]
+  if here == group.home { return [[]] }
+
+  var ways = List<List<Ride>>()
+  for leg in @legs {
+    if leg.from != here or visited.has(leg.to) or not leg.is_open { continue }
+    if leg.color is some(color) and color > group.color { continue }
+    var boards = ready + 1m * leg.wait
+    if queued is some(ride) and ride.leg == leg.name and ride.boards < boards {
+      boards = ride.boards
+    }
+
+    if boards > @last_departure(leg, group.day) { continue }
+    first = Ride { leg: leg.name, to: leg.to, boards, ends: boards + 1m * leg.travel }
+    for rest in @rides_home(group, visited + [leg.to], first.ends, none) {
+      ways.push([first] + rest)
+    }
+  }
+
+  ways
+}
+
+fn steps_of(rides: [Ride]) -> List<Text> { rides.map(ride => "{ride.leg} {ride.to}") }
+
+// Returns what a trip may become at an update in that minute.
+fn Model.ways_on(self, group: Group, trip: Trip, now: Moment) -> List<Trip> {
+  boarded = trip.rides.filter(ride => ride.boards + 1m <= now)
+  ahead = trip.rides.filter(ride => not boarded.has(ride))
+  place = boarded.last()?.to else group.position
+  arrives = boarded.last()?.ends else trip.set_off
+  queued = if now < arrives { none } else { ahead.first() }
+
+  every_way = @rides_home(group, [place], max(arrives, now), queued)
+  after = Trip { set_off: trip.set_off, rides: boarded, touched: now }
+  if every_way.is_empty() { return [Trip { ..after, is_cut_off: true }] }
+  if every_way.first_where(way => steps_of(way) == steps_of(ahead)) is some(kept) {
+    return [Trip { ..after, rides: boarded + kept }]
+  }
+
+  trips = every_way.map(way => Trip { ..after, rides: boarded + way })
+  trips.filter(one => trips.all(other => other.time_home() >= one.time_home()))
+}
+
+fn Model.is_past(self, group: Group, trip: Trip) -> Bool {
+  group.day != @today() or (not trip.is_cut_off and @now - trip.time_home() > 10m)
+}
+
+fn Model.follow(self, group: Group, trip: Trip) -> List<Trip> {
+  untouched = Trip { ..trip, has_missed_update: false }
+  is_touched = @ways_on(group, trip, trip.touched) != [untouched]
+  if @is_past(group, trip) { return [Trip { ..trip, has_missed_update: is_touched }] }
+  @ways_on(group, trip, max(@now, trip.touched))
+    .map(next => Trip { ..next, touched: if is_touched { next.touched } else { trip.touched } })
+}
+
+fn Model.is_overdue(self, group: Group, trip: Trip) -> Bool {
+  not trip.is_cut_off and (trip.has_missed_update or @is_past(group, trip))
 }
 
 // ## Changes
 
 fn Model.replan(edit self) {
-  @groups = @groups.map(group => Group { ..group, ways: @choose_ways(group) })
+  @groups = @groups.map(group => Group {
+    ..group,
+    ways: if group.trips.is_empty() { @choose_ways(group) } else { [] },
+    trips: group.trips.flat_map(trip => @follow(group, trip)),
+  })
+}
+
+// Returns false if the group at that position has no route.
+pub fn Model.go(edit self, at: Int) -> Bool {
+  group = @groups[at]
+  if not group.trips.is_empty() { return true }
+  if group.position == group.home or @is_cut_off(group) { return false }
+  trips = @ways_on(group, Trip { set_off: @now, rides: [], touched: @now }, @now)
+  @groups[at] = Group { ..group, ways: [], trips }
+  true
 }
 
 // Returns false if the update applies to no leg.
@@ -116,7 +214,7 @@ pub fn Model.publish(edit self, name: Str, update: Update) -> Bool {
     }
   }
 
-  @replan()
+  if has_applied { @replan() }
   has_applied
 }
 
@@ -176,7 +274,30 @@ pub fn Model.advice(self, group: Group, way: Way?) -> Text {
   line
 }
 
-pub fn Group.details(self) -> Text { "{@guide} {@name} {@position} {@home} {colors[@color]}" }
+fn Model.trip_words(self, group: Group, trip: Trip) -> Text {
+  rides = trip.rides.map(ride => " {ride.leg} {ride.to} {@zone.format("%H:%M", ride.ends)}")
+  "{group.position} {@zone.format("%H:%M", trip.set_off)}{rides.join("")}"
+}
+
+// The notice for a group that has set off, if the broker has chosen that trip for it.
+pub fn Model.trip_notice(self, group: Group, trip: Trip) -> Text {
+  if trip.is_cut_off { return "CUTOFF {group.name}" }
+  if @is_overdue(group, trip) { return "OVERDUE {group.name}" }
+  "TRIP {group.name} {@trip_words(group, trip)}"
+}
+
+pub fn Group.details(self) -> Text {
+  place = @trips.first()?.rides.last()?.to else @position
+  "{@guide} {@name} {place} {@home} {colors[@color]}"
+}
+
+// What operators should know about a group, if anything.
+pub fn Model.alarm(self, group: Group) -> Text? {
+  if @is_cut_off(group) { return "CUTOFF {group.details()}" }
+  trip = try group.trips.first()
+  if not @is_overdue(group, trip) { return none }
+  "OVERDUE {group.guide} {group.name} {@trip_words(group, trip)}"
+}
 
 pub fn Model.cut_off(self) -> List<Text> {
   @groups.filter(group => @is_cut_off(group)).map(group => group.details())

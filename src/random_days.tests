@@ -6,7 +6,7 @@ import time
 import tzdata
 import server/scenarios { checkpoint, close, power_loss, start }
 import ./main
-import ./model { clock_text, colors, Group, Leg, Model, Update }
+import ./model { clock_text, colors, Group, Leg, Model, Ride, Update }
 import ./scene_steps { move_clock_to, receive, send, sign_in }
 
 with scenarios
@@ -29,10 +29,10 @@ const settings: [Str] = [
 type Play {
   rng: random.Rng,
   model: Model,
-  began: Moment,                          // when the current day's play began
-  first_last: Int,                        // Last departures are in the 100 minutes from this time.
+  began: Moment,  // when the current day's play began
+  first_last: Int,  // Last departures are in the 100 minutes from this time.
   told: Map<(Text, Text), Text> = Map(),  // the latest notice to each guide about each group
-  stranded: List<Group> = [],             // the groups that the operator knows to be cut off
+  alarms: Map<(Text, Text), Text> = Map(),  // the same to the operator, until it's cleared
 }
 
 fn Play.pick(edit self, words: [Text]) -> Text { words[@rng.below(words.size)] }
@@ -85,8 +85,14 @@ fn Play.check_guide(edit self, guide: Text, lines: [Text]) {
     group = @model.groups[at]
     latest = lines.first_where(line => line.words().get(1) == name) else @told.get(key)
     chosen = group.ways.filter(way => @model.advice(group, way) == latest)
-    advice = @model.advice(group, chosen.first() else group.ways.first())
+    trips = group.trips.filter(trip => @model.trip_notice(group, trip) == latest)
+    advice = match trips.first() else group.trips.first() {
+      some(trip) => @model.trip_notice(group, trip)
+      none => @model.advice(group, chosen.first() else group.ways.first())
+    }
+
     @model.groups[at].ways = chosen
+    @model.groups[at].trips = trips
     if @told.get(key) != advice { expected.push(advice) }
     @told[key] = advice
   }
@@ -94,21 +100,23 @@ fn Play.check_guide(edit self, guide: Text, lines: [Text]) {
   expect lines.sorted() == expected.sorted()
 }
 
-// Expects `answer`, and a notice about each group that has become cut off or no longer is.
+// Expects `answer`, and a notice about each group whose alarm has begun, changed or ended.
 fn Play.check_operator(edit self, lines: [Text], answer: [Text]) {
   var expected = copy answer
-  for details in @model.cut_off() {
-    if not @stranded.any(known => known.details() == details) { expected.push("CUTOFF {details}") }
+  alarms = Map.of_pairs(
+    @model.groups.filter_map(group => ((group.guide, group.name), try @model.alarm(group)))
+  )
+  for key, alarm in alarms {
+    if @alarms.get(key) != alarm { expected.push(alarm) }
   }
 
-  for Group { guide, name, .. } in @stranded {
-    match @model.groups.first_where(group => group.guide == guide and group.name == name) {
-      none => expected.push("GONE {guide} {name}")
-      some(group) => if not @model.is_cut_off(group) { expected.push("CLEAR {guide} {name}") }
-    }
+  for (guide, name), _ in @alarms {
+    if alarms.has((guide, name)) { continue }
+    is_left = @model.groups.any(group => group.guide == guide and group.name == name)
+    expected.push("{if is_left { "CLEAR" } else { "GONE" }} {guide} {name}")
   }
 
-  @stranded = @model.groups.filter(group => @model.is_cut_off(group))
+  @alarms = alarms
   expect lines.sorted() == expected.sorted()
 }
 
@@ -140,7 +148,7 @@ fn Play.check_status(self, name: Str) {
 
 fn Play.connect(edit self, user: Text) {
   @told.retain((key, _) => key.0 != user)
-  if user == operator { @stranded = [] }
+  if user == operator { @alarms.clear() }
   role = if user == operator { "operator" } else { "guide" }
   @check(user, lines_before("OK {user}", sign_in(user, role)))
 }
@@ -217,6 +225,22 @@ fn Play.report(edit self) {
   @request(group.guide, line, "OK")
 }
 
+// Usually picks a group that has a route, if there is one.
+fn Play.go(edit self) {
+  ready = @model.groups.filter(group => not group.ways.is_empty() and not @model.is_cut_off(group))
+  (guide, name) = if @rng.below(5) > 0 and @rng.choice(ready) is some(group) {
+    (group.guide, group.name)
+  } else {
+    (@pick(guides), @pick(group_names))
+  }
+
+  at = @model.groups.find_where(group => group.guide == guide and group.name == name)
+    else return @request(guide, "GO {name}", no_such_group)
+  if not @model.go(at) { return @request(guide, "GO {name}", no_route) }
+  @told.swap_remove((guide, name))  // GO is always answered with a notice.
+  @request(guide, "GO {name}", "OK")
+}
+
 fn Play.remove(edit self) {
   (guide, name) = (@pick(guides), @pick(group_names))
   reply = if @model.remove(guide, name) { "OK" } else { no_such_group }
@@ -228,12 +252,13 @@ fn Play.remove(edit self) {
 }
 
 const no_such_group = "ERR no_such_group that group isn't subscribed"
+const no_route = "ERR no_route that group has no route to set off on"
 const no_such_leg = "ERR no_such_leg that lift or slope doesn't leave from there"
 const not_allowed = "ERR not_allowed your role can't do that"
 
 // Asks what an update would do, and usually goes on to publish it.
-fn Play.update(edit self) {
-  leg = @model.legs[@rng.below(@model.legs.size)]
+fn Play.update(edit self, legs: [Leg]) {
+  leg = @rng.choice(legs) else return
   from = [none, some(leg.from), some(leg.from), some(@pick(places))][@rng.below(4)]
   (wait, last) = (@minutes_below(20), @first_last + @minutes_below(100))
   choices: List<(Update, Text)> = [
@@ -275,11 +300,28 @@ fn Play.skip_to_deadline(edit self) {
   @skip_to(next + 1m * @rng.below(2))
 }
 
+fn Play.rides(self) -> List<Ride> {
+  @model.groups.flat_map(group => group.trips.flat_map(trip => copy trip.rides))
+}
+
+fn Play.legs_in_use(self) -> List<Leg> {
+  rides = @rides().filter(ride => ride.ends >= @model.now)
+  @model.legs.filter(leg => rides.any(ride => ride.leg == leg.name and ride.to == leg.to))
+}
+
+// Goes to the next minute in which a group boards, arrives or is last expected, or to one beside
+// it.
+fn Play.skip_along_trips(edit self) {
+  moments = @rides().flat_map(ride => [ride.boards, ride.ends, ride.ends + 10m])
+  next = moments.filter(moment => moment > @model.now).min() else return
+  @skip_to(next + 1m * (@rng.below(3) - 1))
+}
+
 fn Play.take_step(edit self) {
   move_clock_to(@model.now + 1s * @rng.below(50))  // so that a step stays inside its minute
-  match @rng.below(44) {
+  match @rng.below(70) {
     0..=11 => @report()
-    12..=27 => @update()
+    12..=27 => @update(@model.legs)
     28..=30 => @remove()
     31..=33 => @skip_to(@model.now + 1m * @minutes_below(30))
     34..=35 => @skip_to_deadline()
@@ -296,6 +338,10 @@ fn Play.take_step(edit self) {
       @began -= 24h
       @skip_to(@model.now - 24h)
     }
+    42..=51 => @go()
+    52..=62 => @update(@legs_in_use())
+    63..=66 => @skip_along_trips()
+    67 => @skip_to(@model.now - 1m * @minutes_below(20))  // The clock is set back.
     else => {
       power_loss()
       for user in users { close(user) }
@@ -316,6 +362,6 @@ test "through random days, each client hears just what the model says" (seed: u3
   scenarios.run(main.main, autostart: false, settings: settings, () => {
     move_clock_to(play.began)
     play.start_server()
-    for _ in 0..60 { play.take_step() }
+    for _ in 0..100 { play.take_step() }
   })
 }
