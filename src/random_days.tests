@@ -256,7 +256,6 @@ const no_route = "ERR no_route that group has no route to set off on"
 const no_such_leg = "ERR no_such_leg that lift or slope doesn't leave from there"
 const not_allowed = "ERR not_allowed your role can't do that"
 
-// Asks what an update would do, and usually goes on to publish it.
 fn Play.update(edit self, legs: [Leg]) {
   leg = @rng.choice(legs) else return
   from = [none, some(leg.from), some(leg.from), some(@pick(places))][@rng.below(4)]
@@ -268,9 +267,13 @@ fn Play.update(edit self, legs: [Leg]) {
     (:last(last, from), "LAST {leg.name} {clock_text(last)} {from else ""}"),
   ]
   (update, line) = choices[@rng.below(4)]
+  @publish(leg.name, update, line)
+}
 
+// Asks what an update would do, and usually goes on to publish it.
+fn Play.publish(edit self, name: Str, update: Update, line: Str) {
   var after = copy @model
-  reply = if after.publish(leg.name, update) { "OK" } else { no_such_leg }
+  reply = if after.publish(name, update) { "OK" } else { no_such_leg }
   newly = after.cut_off().filter(details => not @model.cut_off().has(details))
   @request(operator, "WHATIF {line}", reply, newly.map(details => "WOULD_CUTOFF {details}"))
   match @rng.below(8) {
@@ -282,7 +285,7 @@ fn Play.update(edit self, legs: [Leg]) {
     }
   }
 
-  @check_status(leg.name)
+  @check_status(name)
 }
 
 // A sleeping connection doesn't notice that the date was set, so each client wakes its own.
@@ -307,6 +310,18 @@ fn Play.rides(self) -> List<Ride> {
 fn Play.legs_in_use(self) -> List<Leg> {
   rides = @rides().filter(ride => ride.ends >= @model.now)
   @model.legs.filter(leg => rides.any(ride => ride.leg == leg.name and ride.to == leg.to))
+}
+
+// Lengthens the queue for a group's next ride, and then closes its last, so that it has to choose
+// between keeping its place and leaving.
+fn Play.spoil_a_trip(edit self) {
+  ways = @model.groups
+    .filter_map(group => (try group.trips.first()).rides.filter(ride => ride.boards >= @model.now))
+    .filter(rides => rides.size > 1)
+  rides = copy (@rng.choice(ways) else return)
+  (next, last, wait) = (rides[0].leg, rides[rides.size - 1].leg, @minutes_below(60))
+  @publish(next, :wait(wait, none), "WAIT {next} {wait}")
+  @publish(last, :close, "CLOSE {last}")
 }
 
 // Goes to the next minute in which a group boards, arrives or is last expected, or to one beside
@@ -339,7 +354,8 @@ fn Play.take_step(edit self) {
       @skip_to(@model.now - 24h)
     }
     42..=51 => @go()
-    52..=62 => @update(@legs_in_use())
+    52..=58 => @update(@legs_in_use())
+    59..=62 => @spoil_a_trip()
     63..=66 => @skip_along_trips()
     67 => @skip_to(@model.now - 1m * @minutes_below(20))  // The clock is set back.
     else => {

@@ -1,6 +1,7 @@
 // Follows groups that have set off, through the real main on a simulated network, disk and clock.
+import tasks
 import time
-import server/scenarios { kill, power_loss, start, wait, write_file }
+import server/scenarios { kill, power_loss, set_disk_fault, start, wait, write_file }
 import ./main
 import ./scene_steps { move_clock_to, receive, reconnect, send, sign_in }
 
@@ -385,5 +386,69 @@ test "a way that opened on the wrong date is taken at the next update" {
     at("16:06")
     hear()
     publish("CLOSE couloir", "TRIP reds {late_trip}", "CLEAR anna reds")
+  })
+}
+
+// ## Races and failures
+// The server can't tell a jump of the clock from a request in another minute, so those are left
+// out.
+
+const at_eleven = "TRIP reds eastdorf 11:00"
+const by_gondola = "{at_eleven} gondola westdorf 11:25"
+const over_saddle = "{at_eleven} east-chair saddle 11:12 home-run westdorf 11:32"
+
+test "when two phones send GO as a lift closes, both end up with the trip that avoids it" {
+  with_reds(() => {
+    at("11:00")
+    expect send("radio", "LOGIN guide the-token-of-anna") == "{by_chair}\nOK anna"
+    requests = [("anna", "GO reds"), ("radio", "GO reds"), ("olga", "CLOSE gondola")]
+    replies = simulate(only: [], () => tasks.map(requests, ((user, line)) => send(user, line)))
+    expect replies[2] == "OK"
+    for i in 0..2 {
+      heard = "{replies[i]}\n{receive(requests[i].0)}"
+      expect heard.lines().count(line => line == "OK") == 1
+      expect heard.lines().last_where(line => line != "OK") == over_saddle
+    }
+  })
+}
+
+test "whatever fails, a confirmed GO is kept" {
+  with_reds(() => {
+    at("11:00")
+    reply = simulate(except: [:clock_jump], () => send("anna", "GO reds"))
+    power_loss()
+    at("11:10")
+    start([])
+
+    advice = send("later", "LOGIN guide the-token-of-anna")
+    was_dropped = advice == "{by_chair}\nOK anna"
+    expect advice == "{by_gondola}\nOK anna" or (was_dropped and not reply.lines().has("OK"))
+  })
+}
+
+// By the restart, the group has boarded whichever lift it was last sent to.
+test "whatever fails, a closure and the change that it makes to a trip are kept together" {
+  with_reds(() => {
+    at("11:00")
+    go("reds", "eastdorf 11:00 gondola westdorf 11:25")
+    reply = simulate(except: [:clock_jump], () => send("olga", "CLOSE gondola"))
+    power_loss()
+    at("11:10")
+    start([])
+
+    advice = send("later", "LOGIN guide the-token-of-anna")
+    is_closed = send("later", "STATUS gondola").contains(" closed ")
+    expect advice == "{if is_closed { over_saddle } else { by_gondola }}\nOK anna"
+    expect is_closed or reply != "OK"
+  })
+}
+
+test "on a full disk, GO is refused, and a group that has set off still becomes overdue" {
+  with_late_trip(() => {
+    expect send("anna", "GROUP kids peak westdorf black").starts_with("ROUTE kids 16:40 ")
+    set_disk_fault(:full)
+    expect send("anna", "GO kids").starts_with("ERR not_saved ")
+    at("16:43")
+    hear("CUTOFF kids\nOVERDUE reds", "CUTOFF anna kids peak westdorf black\n{reds_overdue}")
   })
 }

@@ -16,9 +16,9 @@ const groups_per_guide = 100
 fn place(valley: Int, height: Int) -> Text { "p{valley % valley_count}-{height % valley_height}" }
 
 // The valleys form a ring, and every leg between two of them belongs to the lift named crossing.
-fn large_map() -> Text {
-  // It's about 06:00 in this zone, so that no deadline passes during the run.
-  hours_behind = (time.time_of_day(Clock.now()).hour + 6) % 24 - 12
+// Its zone is one in which it's now about that hour.
+fn large_map(hour: Int) -> Text {
+  hours_behind = (time.time_of_day(Clock.now()).hour + 36 - hour) % 24 - 12
   var text = "zone Etc/GMT{if hours_behind < 0 { "-" } else { "+" }}{hours_behind.abs()}\n"
   var legs = ""
   for valley in 0..valley_count {
@@ -74,17 +74,25 @@ fn subscribe_groups(client: net.Conn, guide: Int) {
   }
 }
 
+fn set_groups_off(client: net.Conn) {
+  for group in 0..groups_per_guide { expect_notices(ask(client, "GO g{group}"), "TRIP", 1) }
+}
+
 fn expect_notices(notices: [Text], word: Str, count: Int) {
   if notices.size != count or not notices.all(notice => notice.starts_with(word)) {
     panic("the wrong notices were sent")
   }
 }
 
-fn main() {
+// Of the 9,500 groups that set off for another valley, 500 may have boarded their one crossing.
+fn expect_stranded(notices: [Text], word: Str) {
+  if not (9_000 <= notices.size <= 9_500) { panic("the wrong groups were cut off") }
+  expect_notices(notices, word, notices.size)
+}
+
+fn start_server(port: net.Port, names: [Text], hour: Int) -> exec.Child {
   program = Env.get("PROGRAM") else panic("PROGRAM isn't set")
-  port = settings.port("PORT") else panic("PORT isn't set")
-  io.save("large.map", large_map())
-  names = List.filled_by(guide_count, i => "guide-{i}")
+  io.save("large.map", large_map(hour))
   command = exec.any_program("env", [
     "GUIDES={names.map(name => "{name}:{token(name)}").join(",")}",
     "OPERATORS=olga:{token("olga")}",
@@ -95,6 +103,17 @@ fn main() {
   :started(server) = exec.start(command, exec.Start { output: :pipe, error: :inherit })
     else panic("the server didn't start")
   if Exec.stream(server, :output)?.next() is none { panic("the server didn't start") }
+  server
+}
+
+fn stop_server(take server: exec.Child) {
+  if exec.stop(server, :term, 10s) is not :exited(0) { panic("the server didn't stop cleanly") }
+}
+
+fn main() {
+  port = settings.port("PORT") else panic("PORT isn't set")
+  names = List.filled_by(guide_count, i => "guide-{i}")
+  server = start_server(port, names, hour: 6)  // so that no deadline passes during the run
 
   var since = Clock.monotonic()
   operator = sign_in(port, "operator", "olga")
@@ -115,5 +134,26 @@ fn main() {
   for guide in guides { expect_notices(ask(guide, "PING"), "ROUTE", 95) }
   lap(edit since, "routing them all again")
 
-  if exec.stop(server, :term, 10s) is not :exited(0) { panic("the server didn't stop cleanly") }
+  _ = tasks.map_index(guide_count, i => set_groups_off(guides[i]))
+  lap(edit since, "setting 10,000 groups off")
+  expect_notices(ask(operator, "WAIT up-p3-0 0"), "", 0)
+  lap(edit since, "an update that changes no trip")
+
+  expect_stranded(ask(operator, "WHATIF CLOSE crossing"), "WOULD_CUTOFF")
+  lap(edit since, "asking who would be cut off on the way")
+  stranded = ask(operator, "CLOSE crossing")
+  expect_stranded(stranded, "CUTOFF")
+  lap(edit since, "cutting them off on the way")
+  expect_notices(ask(operator, "OPEN crossing"), "CLEAR", stranded.size)
+  lap(edit since, "sending them all on again")
+
+  stop_server(server)
+  night_server = start_server(port, names, hour: 22)
+  lap(edit since, "restarting at night")
+  night_operator = net.connect("127.0.0.1", port)
+  expect_notices(ask(night_operator, "LOGIN operator {token("olga")}"), "OVERDUE", 10_000)
+  lap(edit since, "listing 10,000 overdue groups")
+  expect_notices(ask(night_operator, "CLOSE crossing"), "", 0)
+  lap(edit since, "a closure that would have stopped them")
+  stop_server(night_server)
 }
