@@ -1,10 +1,13 @@
 // A group's trip from GO onward. It's saved, so it goes by names, since the map may be edited.
+part journey_terms
+
 import time
 import ./groups { Group }
-import ./minutes { clock_change, Elapsed, LocalMinute, minutes_per_day }
-import ./planner { can_board, Planner, still_works, Trip }
+import ./minutes { ClockChange, Elapsed, LocalMinute, minutes_per_day }
+import ./planner { can_board, Planner, still_works, Trip, works }
 import ./rejection { Rejection }
 import ./resort { Leg, LegId, Name, PlaceId, Resort }
+import ./skiing { earlier_works_too, gets_home, is_in_time, may_use }
 
 const grace_minutes = 10  // how long past its time home a group may be before it's overdue
 
@@ -48,25 +51,48 @@ pub fn Journey.deadline(self) -> Int? {
 }
 
 pub fn Journey.is_overdue(self, now: LocalMinute) -> Bool {
+  claim result == (not @is_cut_off and (@is_past(now) or @is_stale))
+
   @deadline() is some(deadline) and (now.day != @day or now.rank() > deadline)
 }
 
-// Sets a group off by a way that gets home soonest, if there is one.
-pub fn Journey.begin(map: Resort, edit routes: Planner, trip: Trip, now: LocalMinute) -> Journey? {
-  route = try routes.quickest(trip, now.minute)
-  Journey {
-    day: now.day,
-    start: map.places[trip.from].name,
-    set_off: now.minute,
-    as_of: now.minute,
-    rides: timetable(map, routes.legs, route, now.minute),
+// Sets a group off by a way that gets home soonest.
+pub fn Journey.begin(
+  map: Resort,
+  edit routes: Planner,
+  group: Group,
+  clocks: ClockChange,
+  now: LocalMinute,
+) -> Journey {
+  spec on = Conditions { map, legs: (old routes).legs, clocks, group }
+  claim (result.day, result.start, result.set_off) == (now.day, group.position, now.minute)
+  claim result.is_right(on) and not result.is_stale
+  claim if group.trip_on(map, clocks) is some(trip) {
+    every way: List<LegId> {
+      if works(on.legs, trip, way, now.minute) { not result.is_cut_off }
+    }
   }
+
+  standing = Journey {
+    day: now.day,
+    start: group.position,
+    set_off: now.minute,
+    rides: [],
+    as_of: now.minute,
+  }
+
+  standing.revised(map, edit routes, group, clocks, now.minute)
 }
 
 // The times of a group that joins a route's first queue at `start`.
 fn timetable(map: Resort, legs: [Leg], route: [LegId], start: Int) -> List<Ride> {
+  claim is_timetable(result, map, legs, route, start)
+
   var rides = List<Ride>(), joins = start
-  for id in route {
+  for done, id in route {
+    invariant is_timetable(rides, map, legs, route[..done], start)
+    invariant joins == (rides.last()?.ends else start)
+
     leg = legs[id]
     boards = joins + leg.wait
     joins = boards + leg.travel
@@ -78,21 +104,29 @@ fn timetable(map: Resort, legs: [Leg], route: [LegId], start: Int) -> List<Ride>
 
 // ## Following updates
 
-// Returns the journey after an update. The planner has the legs as they now are on its day.
+// Returns the journey after an update. The planner's legs and the clocks are those of its own day.
 pub fn Journey.after_update(
   self,
   map: Resort,
   edit routes: Planner,
   group: Group,
+  clocks: ClockChange,
   now: LocalMinute,
 ) -> Journey {
+  spec on = Conditions { map, legs: (old routes).legs, clocks, group }
+  claim routes.legs == old routes.legs
+  claim result.is_right(on) and @may_become(result, now, on)
+
   // A journey that would have been the same when it was last worked out needn't be saved again.
   unchanged = Journey { ..self, is_stale: false }
-  if @revised(map, edit routes, group, @as_of) == unchanged { return unchanged }
+  if @revised(map, edit routes, group, clocks, @as_of) == unchanged {
+    proof stays_right(unchanged, @as_of, @minute_at(now), on)
+    return unchanged
+  }
 
   is_over = now.day != @day or (not @is_cut_off and now.minute > @last_minute())
   if is_over { return Journey { ..self, is_stale: true } }
-  @revised(map, edit routes, group, max(now.minute, @as_of))
+  @revised(map, edit routes, group, clocks, max(now.minute, @as_of))
 }
 
 // Returns the journey as it goes on from that minute.
@@ -101,8 +135,13 @@ fn Journey.revised(
   map: Resort,
   edit routes: Planner,
   group: Group,
+  clocks: ClockChange,
   minute: Elapsed,
 ) -> Journey {
+  spec on = Conditions { map, legs: (old routes).legs, clocks, group }
+  claim routes.legs == old routes.legs and result.as_of == minute
+  claim @may_go_on_as(result, minute, on)
+
   count = @rides.find_where(ride => ride.boards >= minute) else @rides.size
   arrives = @time_after(count)
   position = Position {
@@ -111,14 +150,19 @@ fn Journey.revised(
     queuing_for: if arrives <= minute { @rides.get(count) } else { none },
   }
 
-  ahead = position.rides_home(map, edit routes, group, @day, @rides[count..])
-  Journey {
+  prove count == @boarded_by(minute) and position == @position_before(count, minute)
+  ahead = position.rides_home(map, edit routes, group, clocks, @rides[count..])
+  spec chosen = ahead
+  after = Journey {
     ..self,
     is_cut_off: ahead is none,
     rides: @rides[..count] + (ahead else []),
     as_of: minute,
     is_stale: false,
   }
+
+  proof goes_on(self, after, minute, chosen, on)
+  after
 }
 
 // Where a group's times put it, and the first minute in which it can join a queue there.
@@ -138,19 +182,22 @@ fn Position.rides_home(
   map: Resort,
   edit routes: Planner,
   group: Group,
-  day: time.Date,
+  clocks: ClockChange,
   told: [Ride],
 ) -> List<Ride>? {
+  spec on = Conditions { map, legs: (old routes).legs, clocks, group }
+  proved require @has_not_boarded()
+  claim routes.legs == old routes.legs
+  claim match result {
+    some(rides) => @gets_home_by(rides, on)
+    none => not @has_way_home(on)
+  }
+
   if @place == group.home { return List<Ride>() }
 
   // No way is known for a group whose position or village has been taken off the map.
-  trip = Group { ..group, position: @place }.trip(
-    map,
-    clock_change(map.zone, day),
-  ) catch Rejection(_) {
-    return none
-  }
-
+  here = Group { ..group, position: @place }
+  trip = here.trip(map, clocks) catch Rejection(_) { return none }
   route = if route_of(map, routes, trip.from, told) is some(kept)
       and still_works(routes.legs, trip, kept, @start_of(routes.legs, kept)) {
     kept
@@ -158,7 +205,9 @@ fn Position.rides_home(
     try @quickest(edit routes, trip)
   }
 
-  timetable(map, routes.legs, route, @start_of(routes.legs, route))
+  rides = timetable(map, routes.legs, route, @start_of(routes.legs, route))
+  proof timetable_gets_home(self, rides, route, trip, on)
+  rides
 }
 
 // Finds those rides' legs on the map, which may have been edited since.
@@ -176,8 +225,24 @@ fn route_of(map: Resort, routes: Planner, from: PlaceId, rides: [Ride]) -> List<
 
 // The planner has a group join every queue at its end, so staying in one is tried separately.
 fn Position.quickest(self, edit routes: Planner, trip: Trip) -> List<LegId>? {
+  claim routes.legs == old routes.legs
+  claim match result {
+    some(route) => @can_follow(routes.legs, trip, route)
+    none => every way: List<LegId> { not @can_follow(routes.legs, trip, way) }
+  }
+
   var ways = List<List<LegId>>()
-  for id in copy routes.exits[trip.from] {
+  exits = copy routes.exits[trip.from]
+  for done, id in exits {
+    invariant every way in ways { @can_follow(routes.legs, trip, way) }
+    invariant every way: List<LegId> {
+      if way.first() is some(first)
+          and exits[..done].has(first)
+          and @can_follow(routes.legs, trip, way) {
+        not ways.is_empty() or works(routes.legs, trip, way, @ready)
+      }
+    }
+
     leg = routes.legs[id]
     joined = @start_of(routes.legs, [id])
     if joined == @ready or not can_board(leg, trip.goal, joined + leg.wait) { continue }
@@ -185,7 +250,18 @@ fn Position.quickest(self, edit routes: Planner, trip: Trip) -> List<LegId>? {
     if onward is some(rest) { ways.push([id] + rest) }
   }
 
-  if routes.quickest(trip, @ready) is some(way) { ways.push(way) }
+  if routes.quickest(trip, @ready) is some(way) {
+    proof earlier_works_too(
+      routes.legs,
+      way,
+      trip.from,
+      trip.goal,
+      @ready,
+      @start_of(routes.legs, way),
+    )
+    ways.push(way)
+  }
+
   legs = routes.legs
   ways.min_by(way => @start_of(legs, way) + way.sum(id => legs[id].wait + legs[id].travel))
 }

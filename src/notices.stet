@@ -34,10 +34,15 @@ spec fn Subscriber.are_current(
   now: LocalMinute,
 ) -> Bool {
   every key: GroupKey {
-    match (@role, state.plan_of(key)) {
-      (:guide, some(dated)) if key.0 == @name =>
+    match (@role, state.plan_of(key), state.journey_of(key)) {
+      (:guide, _, some(journey)) if key.0 == @name =>
+        notices.get(key) == journey_line(map, key.1, journey, now)
+      (:guide, some(dated), _) if key.0 == @name =>
         notices.get(key) == advice_line(map, key.1, dated.advice(now), dated.clocks)
-      (:operator, some(dated)) => notices.has(key) == (dated.advice(now) is :no_route)
+      (:operator, _, some(journey)) if journey.is_overdue(now) =>
+        notices.get(key) == overdue_line(map, key, journey)
+      (:operator, dated, journey) =>
+        notices.has(key) == (dated?.advice(now) is some(:no_route) or journey?.is_cut_off == true)
       else => not notices.has(key)
     }
   }
@@ -112,24 +117,28 @@ fn Subscriber.current_notices(
   claim @are_current(result, map, state, now)
 
   match @role {
-    :guide => {
-      var lines = Map.of(
+    :guide => overlaid(
+      Map.of(
         state.plans_of(@name),
         ((key, plan)) => (key, advice_line(map, key.1, plan.advice(now), plan.clocks)),
-      )
-      for (key, journey) in state.journeys_of(@name) {
-        lines[key] = journey_line(map, key.1, journey, now)
-      }
-
-      lines
-    }
-    :operator => {
-      var lines =
-        Map.of(state.cut_off(now), ((key, group)) => (key, "CUTOFF {describe(key, group)}\n"))
-      for (key, journey) in state.overdue(now) { lines[key] = overdue_line(map, key, journey) }
-      lines
-    }
+      ),
+      Map.of(
+        state.journeys_of(@name),
+        ((key, journey)) => (key, journey_line(map, key.1, journey, now)),
+      ),
+    )
+    :operator => overlaid(
+      Map.of(state.cut_off(now), ((key, group)) => (key, "CUTOFF {describe(key, group)}\n")),
+      Map.of(state.overdue(now), ((key, journey)) => (key, overdue_line(map, key, journey))),
+    )
   }
+}
+
+fn overlaid(take lines: Map<GroupKey, Text>, more: Map<GroupKey, Text>) -> Map<GroupKey, Text> {
+  claim every key: GroupKey { result.get(key) == (more.get(key) else (old lines).get(key)) }
+
+  for key, line in more { lines[key] = line }
+  lines
 }
 
 // The notice for a group that no longer has a current one.

@@ -46,6 +46,10 @@ pub type Planner {
   searches: Map<Goal, List<Deadline>> = Map(),
 }
   claim every goal, deadlines in @searches { is_settled(@legs, deadlines, goal) }
+  claim every id, leg in @legs { @exits.get(leg.from) is some(ids) and ids.has(id) }
+  claim every place, ids in @exits {
+    every id in ids { @legs.get(id)?.from == place }
+  }
 
 pub fn Planner.new(place_count: Size, take legs: List<Leg>) -> Planner {
   claim result.legs == old legs
@@ -110,7 +114,7 @@ pub fn Planner.plan(edit self, trip: Trip, told: Plan? = none) -> Plan {
 
 // Returns a way that gets home soonest for a group that sets off in that minute.
 pub fn Planner.quickest(edit self, trip: Trip, start: Int) -> List<LegId>? {
-  claim @legs == old @legs
+  claim @legs == old @legs and @exits == old @exits
   claim match result {
     some(route) => works(@legs, trip, route, start)
     none => every way: List<LegId> { not works(@legs, trip, way, start) }
@@ -119,6 +123,14 @@ pub fn Planner.quickest(edit self, trip: Trip, start: Int) -> List<LegId>? {
   if trip.from == trip.goal.home { return List<LegId>() }
   @search_once(trip.goal)
   deadlines = @searches.get(trip.goal) else panic("it was just added")
+  prove every way: List<LegId> {
+    if works(@legs, trip, way, start) { start <= deadlines[trip.from] }
+  } by {
+    if start <= any_time {
+      none_is_later(@legs, deadlines, way, trip.from, trip.goal, start)
+    }
+  }
+
   if start > deadlines[trip.from] { return none }
   quickest_route(@legs, @exits, deadlines, trip, start)
 }

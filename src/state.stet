@@ -6,7 +6,7 @@ import server/rules
 import server/saved_state
 import server/store
 import ./groups { DatedPlan, Group, GroupKey }
-import ./journeys { Journey }
+import ./journeys { Conditions, Journey, stays_right }
 import ./minutes { clock_change, ClockChange, local_day, local_minute, LocalMinute, Minute, Wait }
 import ./planner { has_way_home, Plan, Planner, works }
 import ./rejection { Rejection }
@@ -137,7 +137,8 @@ fn State.begin_run(edit self, map: Resort, forget: [Name], now: Moment) {
 
   claim if fails { identical(self, old self) }
   claim identical(@reports, old @reports)
-  claim if succeeds { @is_planned(map) }
+  claim if succeeds { @is_planned(map) and @is_followed(map) }
+  claim if succeeds { @has_followed(old self, map, local_minute(map.zone, now)) }
 
   unmatched = @unmatched(map)
   may_drop = unmatched.closures.all(name => forget.has(name))
@@ -166,23 +167,36 @@ pub fn save(map: Resort, change: Change) {
 
 fn State.apply(edit self, map: Resort, change: Change, now: Moment) {
   // A change is refused only if it's invalid.
-  claim succeeds == match change {
-    :publish(name, update) => any leg in map.legs { applies_to(update, name, map, leg) }
-    :report(key, group) =>
-      group.trip_on(map, ClockChange {}) is not none and (old self).has_room_for(key)
-    :go(key) => (old self).may_go(key, local_minute(map.zone, now))
-    :remove(key) => (old @reports).row(key) is not none
+  claim if change is :publish(name, update) {
+    succeeds == any leg in map.legs { applies_to(update, name, map, leg) }
   }
 
+  claim if change is :report(key, group) {
+    succeeds == (group.trip_on(map, ClockChange {}) is not none and (old self).has_room_for(key))
+  }
+
+  claim if change is :go(key) {
+    succeeds == (old self).may_go(key, local_minute(map.zone, now))
+  }
+
+  claim if change is :remove(key) { succeeds == ((old @reports).row(key) is not none) }
+
   claim if succeeds and (old self).is_planned(map) { @is_planned(map) }
+  claim if succeeds and (old self).is_followed(map) { @is_followed(map) }
   claim if succeeds {
     match change {
-      :publish(name, update) => identical(@reports, old @reports) and every day: time.Date {
-        @published_legs(map, day) == (old self).legs_after(map, name, update, now, day)
-      }
+      :publish(name, update) => identical(@reports, old @reports)
+        and @has_followed(old self, map, local_minute(map.zone, now))
+        and every day: time.Date {
+          @published_legs(map, day) == (old self).legs_after(map, name, update, now, day)
+        }
       :report(key, group) => @changes_only_group(old self, key)
         and @reports.row(key) == Report { group, day: local_day(map.zone, now) }
-      :go(key) => @changes_only_group(old self, key) and @journeys.row(key) is not none
+        and @journeys.row(key) is none
+      :go(key) => @changes_only_group(old self, key)
+        and identical(@reports, old @reports)
+        and @journeys.row(key) is some(journey)
+        and if (old @journeys).row(key) is some(was) { journey == was }
       :remove(key) => @changes_only_group(old self, key) and @reports.row(key) is none
     }
   }
@@ -219,6 +233,9 @@ pub fn State.publish(edit self, map: Resort, name: Name, update: Update, now: Mo
   claim identical(@reports, old @reports)
   claim if succeeds and (old self).is_planned(map) { @is_planned(map) }
   claim if succeeds { @keeps_right_plans(old self, map) }
+  claim if succeeds {
+    @is_followed(map) and @has_followed(old self, map, local_minute(map.zone, now))
+  }
 
   starts = map.legs.filter(leg => leg.name == name).map(leg => map.places[leg.from].name)
   if starts.is_empty() { fail Rejection.no_such_lift_or_slope }
@@ -243,7 +260,7 @@ fn State.put_times(
   given_at: Moment? = none,
 ) {
   claim @has_put_times(old self, name, starts, wait, last, given_at)
-  claim identical(@plans, old @plans)
+  claim identical(@plans, old @plans) and identical(@journeys, old @journeys)
 
   for done, start in starts {
     invariant @has_put_times(old self, name, starts[..done], wait, last, given_at)
@@ -323,9 +340,13 @@ pub fn State.report(edit self, map: Resort, key: GroupKey, group: Group, today: 
     if group.trip(map, ClockChange {}) fails reason { fails reason } else { fails :too_many_groups }
   }
 
-  claim if succeeds { @reports.row(key) == Report { group, day: today } }
+  claim if succeeds {
+    @reports.row(key) == Report { group, day: today } and @journeys.row(key) is none
+  }
+
   claim @changes_only_group(old self, key)
   claim if (old self).is_planned(map) { @is_planned(map) }
+  claim if (old self).is_followed(map) { @is_followed(map) }
 
   clocks = clock_change(map.zone, today)
   trip = group.trip(map, clocks)
@@ -340,25 +361,46 @@ pub fn State.report(edit self, map: Resort, key: GroupKey, group: Group, today: 
 
 // Sets a group off from its reported position, unless it has set off already.
 fn State.set_off(edit self, map: Resort, key: GroupKey, now: LocalMinute) {
+  // It's refused only if there's no such group, or it has neither a route nor a journey.
+  claim succeeds == (old self).may_go(key, now)
+  claim if fails {
+    if @reports.row(key) is none { fails :no_such_group } else { fails :no_route }
+  }
+
+  // A new journey begins here and now, and gets home.
+  claim if succeeds {
+    @journeys.row(key) is some(journey) and match (old @journeys).row(key) {
+      some(was) => journey == was
+      none => (journey.day, journey.set_off) == (now.day, now.minute)
+        and @reports.row(key)?.group.position == journey.start
+        and if (old self).is_planned(map) { not journey.is_cut_off and not journey.is_stale }
+    }
+  }
+
+  claim @changes_only_group(old self, key) and identical(@reports, old @reports)
+  claim if (old self).is_planned(map) { @is_planned(map) }
+  claim if (old self).is_followed(map) { @is_followed(map) }
+
   report = @reports.get(key) else fail Rejection.no_such_group
   if @journeys.has(key) { return }
   dated = @plans.get(key) else panic("a group without a journey has a plan")
   if dated.advice(now) is not :route(_, _) { fail Rejection.no_route }
 
+  proof if @is_planned(map) { advice_is_safe(self, map, key, now) }
   var routes = @planner(map, now.day)
-  journey = Journey.begin(map, edit routes, report.group.trip(map, dated.clocks), now)
-    else panic("a route works until its last minute")
-  @journeys.put(key, journey)
+  clocks = clock_change(map.zone, now.day)
+  @journeys.put(key, Journey.begin(map, edit routes, report.group, clocks, now))
   @plans.remove(key)
 }
 
 pub fn State.remove_group(edit self, key: GroupKey) {
   claim succeeds == ((old @reports).row(key) is not none)
   claim if fails { fails :no_such_group }  // whether or not another guide has one of that name
-  claim @reports.row(key) is none
+  claim @reports.row(key) is none and if succeeds { @journeys.row(key) is none }
   claim @changes_only_group(old self, key)
   claim every map: Resort {
-    if (old self).is_planned(map) { @is_planned(map) }
+    (if (old self).is_planned(map) { @is_planned(map) })
+      and if (old self).is_followed(map) { @is_followed(map) }
   }
 
   if not @reports.has(key) { fail Rejection.no_such_group }
@@ -379,6 +421,13 @@ pub fn State.plans_of(self, guide: Name) -> List<(GroupKey, DatedPlan)> {
 }
 
 pub fn State.journeys_of(self, guide: Name) -> List<(GroupKey, Journey)> {
+  claim every (key, journey) in result { key.0 == guide and @journey_of(key) == journey }
+  claim every key: GroupKey {
+    if key.0 == guide and @journey_of(key) is not none {
+      any listed in result { listed.0 == key }
+    }
+  }
+
   @journeys.all().under(guide).to_list()
 }
 
@@ -387,19 +436,22 @@ pub fn State.has_group(self, key: GroupKey) -> Bool { @reports.has(key) }
 // Returns the groups that have no way home any more, in the order of their keys.
 pub fn State.cut_off(self, now: LocalMinute) -> List<(GroupKey, Group)> {
   claim every key: GroupKey {
-    names(result, key) == (@plan_of(key)?.advice(now) is some(:no_route))
+    names(result, key)
+      == (@plan_of(key)?.advice(now) is some(:no_route) or @journey_of(key)?.is_cut_off == true)
   }
 
   // That's true of the lifts and slopes themselves, and not only of the plans.
   claim every map: Resort {
     if @is_planned(map) {
       every key: GroupKey {
-        names(result, key) == @strands(key, map, @published_legs(map, now.day), now)
+        if @journey_of(key) is none {
+          names(result, key) == @strands(key, map, @published_legs(map, now.day), now)
+        }
       }
     }
   }
 
-  claim every (key, group) in result { @reports.row(key)?.group == group }
+  claim every (key, group) in result { @located(key) == group }
 
   stopped = @journeys.all_by(it => it.cut_off_on).keys()
   keys = (@past_deadline(now) + @due_after_today(now) + stopped).sorted()
@@ -432,9 +484,32 @@ fn State.due_after_today(self, now: LocalMinute) -> List<GroupKey> {
 
 // Returns the journeys of the groups that are overdue, in the order of their keys.
 pub fn State.overdue(self, now: LocalMinute) -> List<(GroupKey, Journey)> {
-  late = @journeys.all_by(it => it.deadline).before(now.rank()).keys()
-  after_today = @journeys.all_by(it => it.deadline).from(now.rank_of_next_day()).keys()
-  (late + after_today).sorted().map(key => (key, @journeys.get(key) else panic("it's indexed")))
+  claim every (key, journey) in result { @journey_of(key) == journey and journey.is_overdue(now) }
+  claim every key: GroupKey {
+    if @journey_of(key) is some(journey) and journey.is_overdue(now) {
+      any listed in result { listed.0 == key }
+    }
+  }
+
+  keys = (@journeys_past_deadline(now) + @journeys_after_today(now)).sorted()
+  keys.map(key => (key, @journeys.get(key) else panic("it's in the index")))
+}
+
+fn State.journeys_past_deadline(self, now: LocalMinute) -> List<GroupKey> {
+  claim every key: GroupKey {
+    result.has(key) == (@journeys.row(key)?.deadline() is some(deadline) and deadline < now.rank())
+  }
+
+  @journeys.all_by(it => it.deadline).before(now.rank()).keys()
+}
+
+fn State.journeys_after_today(self, now: LocalMinute) -> List<GroupKey> {
+  claim every key: GroupKey {
+    result.has(key)
+      == (@journeys.row(key)?.deadline() is some(deadline) and deadline >= now.rank_of_next_day())
+  }
+
+  @journeys.all_by(it => it.deadline).from(now.rank_of_next_day()).keys()
 }
 
 // Returns the groups that have a way home now, and wouldn't if the update were published now.
@@ -449,14 +524,39 @@ pub fn State.would_cut_off(
   claim if succeeds and @is_planned(map) {
     now = local_minute(map.zone, moment)
     every key: GroupKey {
-      names(result, key)
-        == (not @strands(key, map, @published_legs(map, now.day), now)
-          and @strands(key, map, @legs_after(map, name, update, moment, now.day), now))
+      if @journey_of(key) is none {
+        names(result, key)
+          == (not @strands(key, map, @published_legs(map, now.day), now)
+            and @strands(key, map, @legs_after(map, name, update, moment, now.day), now))
+      }
     }
   }
 
-  claim if succeeds {
-    every (key, group) in result { @reports.row(key)?.group == group }
+  // A group that has set off is named if it would be stranded, and not if it could go on.
+  claim if succeeds and @is_planned(map) {
+    now = local_minute(map.zone, moment)
+    every key: GroupKey {
+      if @journey_of(key) is some(journey)
+          and @reports.row(key) is some(report)
+          and clock_change(map.zone, journey.day) returns clocks {
+        legs = @legs_after(map, name, update, moment, journey.day)
+        any after: Journey {
+          journey.may_become(after, now, Conditions { map, legs, clocks, group: report.group })
+            and names(result, key) == (after.is_cut_off and not journey.is_cut_off)
+        }
+      }
+    }
+  }
+
+  // A group that has set off is named with its position.
+  claim if succeeds and @is_planned(map) {
+    now = local_minute(map.zone, moment)
+    every (key, group) in result {
+      @reports.row(key) is some(report) and match @journey_of(key) {
+        none => group == report.group
+        some(journey) => group == Group { ..report.group, position: journey.place_at(now) }
+      }
+    }
   }
 
   now = local_minute(map.zone, moment)
@@ -465,11 +565,32 @@ pub fn State.would_cut_off(
 
   // allow(lost-edit): this is a dry run.
   draft.publish(map, name, update, moment)
-  draft.cut_off(now).filter(((key, _)) => not already.has(key))
+  newly = draft.cut_off(now).filter(((key, _)) => not already.has(key))
+  prove if @is_planned(map) {
+    every key: GroupKey {
+      if @journey_of(key) is some(journey) {
+        draft.journey_of(key) is some(after)
+          and names(newly, key) == (after.is_cut_off and not journey.is_cut_off)
+      }
+    }
+  }
+
+  prove every key: GroupKey {
+    if @journey_of(key) is some(journey)
+        and @reports.row(key) is some(report)
+        and clock_change(map.zone, journey.day) returns clocks {
+      legs = @legs_after(map, name, update, moment, journey.day)
+      draft.journey_of(key) is some(after)
+        and journey.may_become(after, now, Conditions { map, legs, clocks, group: report.group })
+    }
+  }
+
+  newly
 }
 
 fn State.plan_afresh(edit self, map: Resort) {
   claim @has_published_same_as(old self) and identical(@reports, old @reports)
+  claim identical(@journeys, old @journeys)
   claim @is_planned(map)
 
   @plans.clear()
@@ -479,6 +600,7 @@ fn State.plan_afresh(edit self, map: Resort) {
 // Only the plans that change are written, so other groups' connections aren't woken.
 fn State.replan(edit self, map: Resort) {
   claim @has_published_same_as(old self) and identical(@reports, old @reports)
+  claim identical(@journeys, old @journeys)
   claim if (old self).has_no_stray_plan(map) { @is_planned(map) }
   claim @keeps_right_plans(old self, map)
 
@@ -495,7 +617,9 @@ fn State.replan(edit self, map: Resort) {
     invariant if (old self).has_no_stray_plan(map) { @has_no_stray_plan(map) }
     invariant if (old self).has_no_stray_plan(map) {
       every done: GroupKey {
-        if @reports.row(done) is some(report) and not _rest.rows_left().has(done) {
+        if @reports.row(done) is some(report)
+            and @journeys.row(done) is none
+            and not _rest.rows_left().has(done) {
           @plans.row(done) is some(dated)
             and is_right(dated, report, map, @published_legs(map, report.day))
         }
@@ -517,14 +641,34 @@ fn State.replan(edit self, map: Resort) {
 
 // Only the journeys that change are written.
 fn State.follow_journeys(edit self, map: Resort, now: LocalMinute) {
+  claim identical(self, State { ..old self, journeys: @journeys })
+  claim @is_followed(map) and @has_followed(old self, map, now)
+
   late_days = @late_days(map)
   var planners = Map<time.Date?, Planner>()
-  for key in @journeys.all().keys() {
-    journey = @journeys.get(key) else panic("it was just listed")
+  before = copy @journeys
+  for row in before.all() {
+    invariant every day: time.Date {
+      if planners.get(if_listed(day, late_days)) is some(routes) {
+        routes.legs == @published_legs(map, day)
+      }
+    }
+
+    invariant every done: GroupKey {
+      match before.row(done) {
+        some(was) if not _rest.rows_left().has(done) => @journeys.row(done) is some(journey)
+          and @reports.row(done) is some(report)
+          and journey.is_right(@conditions_on(map, journey.day, report.group))
+          and was.may_become(journey, now, @conditions_on(map, was.day, report.group))
+        else => @journeys.row(done) == before.row(done)
+      }
+    }
+
+    (key, journey) = (row.key(), row.value())
     group = @reports.get(key)?.group else panic("each journey has a report")
     day = journey.day
     edit routes = planners.get_or_insert_by(if_listed(day, late_days), () => @planner(map, day))
-    updated = journey.after_update(map, edit routes, group, now)
+    updated = journey.after_update(map, edit routes, group, clock_change(map.zone, day), now)
     if updated != journey { @journeys.put(key, updated) }
   }
 }

@@ -67,6 +67,15 @@ test "the rules refuse a group without a plan, and a plan without a group" {
   expect broken_rule((state, _) => state.reports.put(("anna", "g0"), tomorrow)) == rule
 }
 
+test "the rules refuse a journey that outlasts its group" {
+  broken = broken_rule((state, map) => {
+    state.set_off(map, ("anna", "g0"), LocalMinute { day: today, minute: 720 })
+    state.reports.remove(("anna", "g0"))
+  })
+
+  expect broken == "a report and its plan come and go together"
+}
+
 test "the rules refuse an update that drops a group" {
   update = each(Update.close, :wait(5, none))
   expect broken_rule((state, map) => state.publish(map, "run", update, noon)) is none

@@ -140,23 +140,26 @@ spec fn is_right(dated: DatedPlan, report: Report, map: Resort, legs: [Leg]) -> 
     }
 }
 
-// Every group has a plan that's right for what's now published, as that applies on the day of its
-// report, and there are no other plans.
+// Every group that hasn't set off has a plan that's right for what's now published, as that applies
+// on the day of its report, and there are no other plans.
 spec fn State.is_planned(self, map: Resort) -> Bool {
   every key: GroupKey {
     match @reports.row(key) {
-      some(report) => @plans.row(key) is some(dated)
+      some(report) if @journeys.row(key) is none => @plans.row(key) is some(dated)
         and is_right(dated, report, map, @published_legs(map, report.day))
-      none => @plans.row(key) is none
+      else => @plans.row(key) is none
     }
   }
 }
 
-// Each plan is for a subscribed group, and for the day of its report. That's true of no plans too.
+// Each plan is for a subscribed group that hasn't set off, and for the day of its report. That's
+// true of no plans too.
 spec fn State.has_no_stray_plan(self, map: Resort) -> Bool {
   every key: GroupKey {
     if @plans.row(key) is some(dated) {
-      @reports.row(key)?.day == dated.day and dated.clocks == clock_change(map.zone, dated.day)
+      @journeys.row(key) is none
+        and @reports.row(key)?.day == dated.day
+        and dated.clocks == clock_change(map.zone, dated.day)
     }
   }
 }
@@ -172,6 +175,61 @@ spec fn State.keeps_right_plans(self, before: State, map: Resort) -> Bool {
   }
 }
 
+// ## Journeys
+
+pub spec fn State.journey_of(self, key: GroupKey) -> Journey? { @journeys.row(key) }
+
+// Every journey is right for its group, and for what's now published as that applies on its day.
+spec fn State.is_followed(self, map: Resort) -> Bool {
+  every key: GroupKey {
+    if @journeys.row(key) is some(journey) {
+      @reports.row(key) is some(report)
+        and journey.is_right(@conditions_on(map, journey.day, report.group))
+    }
+  }
+}
+
+spec fn State.conditions_on(self, map: Resort, day: time.Date, group: Group) -> Conditions {
+  Conditions { map, legs: @published_legs(map, day), clocks: clock_change(map.zone, day), group }
+}
+
+// The same groups have journeys as before, and each has only changed as an update may change it.
+spec fn State.has_followed(self, before: State, map: Resort, now: LocalMinute) -> Bool {
+  every key: GroupKey {
+    match before.journeys.row(key) {
+      some(was) => @journeys.row(key) is some(journey)
+        and @reports.row(key) is some(report)
+        and was.may_become(journey, now, @conditions_on(map, was.day, report.group))
+      none => @journeys.row(key) is none
+    }
+  }
+}
+
+// The harm that mustn't happen: a group that has set off can't get home as it was told, and the
+// operators don't know. This holds at any time, even one to which the clock has been set back.
+pub proof fn nobody_is_lost(state: State, map: Resort, key: GroupKey, now: LocalMinute) {
+  require state.is_followed(map)
+  claim if state.journeys.row(key) is some(journey)
+      and state.reports.row(key) is some(report)
+      and clock_change(map.zone, journey.day) returns _ {
+    today = state.conditions_on(map, journey.day, report.group)
+    minute = journey.minute_at(now)
+    if journey.is_cut_off {
+      // Nor is there a false alarm on its day, unless a way opened while the date was wrong.
+      journey.day != now.day or journey.is_stale or journey.is_stranded_in(minute, today)
+    } else {
+      journey.is_overdue(now) or (journey.day == now.day and journey.works_in(minute, today))
+    }
+  }
+
+  if state.journeys.row(key) is some(journey)
+      and not journey.is_stale
+      and state.reports.row(key) is some(report) {
+    on = state.conditions_on(map, journey.day, report.group)
+    stays_right(journey, journey.as_of, journey.minute_at(now), on)
+  }
+}
+
 // ## Being cut off
 
 // Whether a group that's out has no way home left on those legs, or wasn't reported today. No plan
@@ -184,6 +242,13 @@ spec fn is_stranded(report: Report, map: Resort, legs: [Leg], now: LocalMinute) 
 
 spec fn State.strands(self, key: GroupKey, map: Resort, legs: [Leg], now: LocalMinute) -> Bool {
   @reports.row(key) is some(report) and is_stranded(report, map, legs, now)
+}
+
+// A cut-off group as it was reported, but at the end of its journey if it has one.
+spec fn State.located(self, key: GroupKey) -> Group? {
+  group = try @reports.row(key)?.group
+  journey = @journeys.row(key) else return group
+  Group { ..group, position: journey.place_before(journey.rides.size) }
 }
 
 spec fn names(groups: [(GroupKey, Group)], key: GroupKey) -> Bool {

@@ -1,0 +1,289 @@
+// The terms in which the claims about journeys are stated. They share no code with the methods
+// that they judge.
+part of journeys
+
+// ## Where a group is
+
+// How many rides the group has boarded when that minute begins.
+pub spec fn Journey.boarded_by(self, minute: Int) -> Size {
+  @rides.find_where(ride => ride.boards >= minute) else @rides.size
+}
+
+pub spec fn Journey.place_before(self, ride: Size) -> Name { @rides.get(ride - 1)?.to else @start }
+
+spec fn Journey.arrival_before(self, ride: Size) -> Int { @rides.get(ride - 1)?.ends else @set_off }
+
+// Where the group will be for one of its rides, as that looks in some minute.
+spec fn Journey.position_before(self, ride: Size, minute: Elapsed) -> Position {
+  Position {
+    place: @place_before(ride),
+    ready: max(@arrival_before(ride), minute),
+    queuing_for: if @arrival_before(ride) > minute { none } else { @rides.get(ride) },
+  }
+}
+
+// The minute that the group is followed from, which a clock that's set back can't make earlier.
+pub spec fn Journey.minute_at(self, now: LocalMinute) -> Elapsed { max(now.minute, @as_of) }
+
+// The end of the leg that the group is riding, or else where it's standing.
+pub spec fn Journey.place_at(self, now: LocalMinute) -> Name {
+  @place_before(@boarded_by(@minute_at(now)))
+}
+
+// It's another day, or the group is more than 10 minutes past its time home.
+pub spec fn Journey.is_past(self, now: LocalMinute) -> Bool {
+  now.day != @day or (not @is_cut_off and now.minute > @arrival_before(@rides.size) + 10)
+}
+
+// ## Ways home
+
+// A group boards as one that joins the queue then, or sooner if it already has a place in it.
+spec fn Position.boarding(self, leg: Leg) -> Int {
+  match @queuing_for {
+    some(ride) if ride.leg == leg.name and ride.boards < @ready + leg.wait => ride.boards
+    else => @ready + leg.wait
+  }
+}
+
+spec fn Position.has_not_boarded(self) -> Bool {
+  if @queuing_for is some(ride) { ride.boards >= @ready }
+}
+
+// What a journey is judged by: the legs and the clocks on its day, and who is making it.
+pub spec data Conditions { map: Resort, legs: List<Leg>, clocks: ClockChange, group: Group }
+
+spec fn Position.takes(self, leg: Leg, ride: Ride, on: Conditions) -> Bool {
+  leg.name == ride.leg
+    and on.map.places.get(leg.from)?.name == @place
+    and on.map.places.get(leg.to)?.name == ride.to
+    and may_use(leg, on.group.level)
+    and ride.boards == @boarding(leg)
+    and is_in_time(on.clocks, ride.boards, leg.last)
+    and ride.ends == ride.boards + leg.travel
+}
+
+spec fn Position.can_take(self, ride: Ride, on: Conditions) -> Bool {
+  any leg in on.legs { @takes(leg, ride, on) }
+}
+
+// Whether every ride that's still to be boarded can be taken at its time, and the last ends at
+// home.
+pub spec fn Journey.works_in(self, minute: Elapsed, on: Conditions) -> Bool {
+  @place_before(@rides.size) == on.group.home and every i in @boarded_by(minute)..@rides.size {
+    @position_before(i, minute).can_take(@rides[i], on)
+  }
+}
+
+// Whether a group can take those rides one after another, and is then at home.
+spec fn Position.gets_home_by(self, rides: [Ride], on: Conditions) -> Bool {
+  (rides.last()?.to else @place) == on.group.home
+    and (if rides.first() is some(first) { @can_take(first, on) })
+    and every i in 1..rides.size {
+      rides[i - 1].ends > @ready
+        and Position {
+          place: rides[i - 1].to,
+          ready: rides[i - 1].ends,
+          queuing_for: none,
+        }.can_take(rides[i], on)
+    }
+}
+
+spec fn Position.can_follow(self, legs: [Leg], trip: Trip, way: [LegId]) -> Bool {
+  id = way.first() else return trip.from == trip.goal.home
+  leg = legs.get(id) else return false
+  works(legs, trip, way, @boarding(leg) - leg.wait)
+}
+
+spec fn Position.has_way_home(self, on: Conditions) -> Bool {
+  if @place == on.group.home { return true }
+  trip = Group { ..on.group, position: @place }.trip_on(on.map, on.clocks) else return false
+  any way: List<LegId> { @can_follow(on.legs, trip, way) }
+}
+
+// Whether the group has no way home left from its position, by staying in its queue or leaving it.
+pub spec fn Journey.is_stranded_in(self, minute: Elapsed, on: Conditions) -> Bool {
+  not @position_before(@boarded_by(minute), minute).has_way_home(on)
+}
+
+// Whether those are a route's rides, for a group that joins its first queue at `start`.
+spec fn is_timetable(rides: [Ride], map: Resort, legs: [Leg], route: [LegId], start: Int) -> Bool {
+  rides.size == route.size and every i, ride in rides {
+    legs.get(route[i]) is some(leg)
+      and ride.leg == leg.name
+      and map.places.get(leg.to)?.name == ride.to
+      and ride.boards == (rides.get(i - 1)?.ends else start) + leg.wait
+      and ride.ends == ride.boards + leg.travel
+  }
+}
+
+// ## Journeys
+
+// A journey works from that minute on, or the group has boarded its last ride and is stranded.
+pub spec fn Journey.is_right_in(self, minute: Elapsed, on: Conditions) -> Bool {
+  if not @is_cut_off { return @works_in(minute, on) }
+  @boarded_by(minute) == @rides.size and @is_stranded_in(minute, on)
+}
+
+pub spec fn Journey.is_right(self, on: Conditions) -> Bool { @is_stale or @is_right_in(@as_of, on) }
+
+// Whether both have the same start, and the same rides boarded by that minute, at the same times.
+pub spec fn Journey.has_same_past(self, other: Journey, minute: Elapsed) -> Bool {
+  count = @boarded_by(minute)
+  (@day, @start, @set_off) == (other.day, other.start, other.set_off)
+    and other.boarded_by(minute) == count
+    and every i in 0..count { other.rides.get(i) == @rides[i] }
+}
+
+// A group is only cut off if it's stranded. Otherwise it goes on, and doesn't jump a queue.
+spec fn Journey.may_go_on_as(self, after: Journey, minute: Elapsed, on: Conditions) -> Bool {
+  count = @boarded_by(minute)
+  @has_same_past(after, minute)
+    and after.is_right_in(minute, on)
+    and not after.is_stale
+    and (if after.is_cut_off { @is_stranded_in(minute, on) })
+    and if after.rides.get(count) is some(next) {
+      @position_before(count, minute).can_take(next, on)
+    }
+}
+
+// What an update may do to a journey. One that's past is left as it was.
+pub spec fn Journey.may_become(self, after: Journey, now: LocalMinute, on: Conditions) -> Bool {
+  if @is_past(now) { return after == Journey { ..self, is_stale: after.is_stale } }
+  @may_go_on_as(after, @minute_at(now), on)
+}
+
+// ## Lemmas
+
+// Time passing doesn't spoil a journey, or open a way for a group that's cut off.
+pub proof fn stays_right(journey: Journey, minute: Elapsed, later: Elapsed, on: Conditions) {
+  require journey.is_right_in(minute, on), minute <= later
+  claim journey.is_right_in(later, on)
+
+  if journey.is_cut_off {
+    count = journey.rides.size
+    (first, second) =
+      (journey.position_before(count, minute), journey.position_before(count, later))
+    if Group { ..on.group, position: first.place }.trip_on(on.map, on.clocks) is some(trip) {
+      prove every way: List<LegId> {
+        if second.can_follow(on.legs, trip, way) { first.can_follow(on.legs, trip, way) }
+      } by {
+        earlier_works_too(on.legs, way, trip.from, trip.goal, second.ready, first.ready)
+      }
+    }
+  }
+}
+
+// A group that keeps to a working route's timetable can follow the rest from any ride.
+proof fn rest_works(
+  rides: [Ride],
+  map: Resort,
+  legs: [Leg],
+  route: [LegId],
+  trip: Trip,
+  start: Int,
+  done: Size,
+) {
+  require works(legs, trip, route, start), is_timetable(rides, map, legs, route, start)
+  require done <= route.size
+  claim if done > 0 {
+    rides[done - 1].ends > rides[0].boards
+      and gets_home(legs, route[done..], legs[route[done - 1]].to, trip.goal, rides[done - 1].ends)
+  }
+
+  if done > 1 {
+    rest_works(rides, map, legs, route, trip, start, done - 1)
+    prove route[done - 1..][1..] == route[done..]
+  }
+}
+
+proof fn timetable_gets_home(
+  position: Position,
+  rides: [Ride],
+  route: [LegId],
+  trip: Trip,
+  on: Conditions,
+) {
+  require position.has_not_boarded(), position.can_follow(on.legs, trip, route)
+  require Group { ..on.group, position: position.place }.trip_on(on.map, on.clocks) == trip
+  require if route.first() is some(id) {
+    is_timetable(rides, on.map, on.legs, route, position.boarding(on.legs[id]) - on.legs[id].wait)
+  } else {
+    rides.is_empty()
+  }
+
+  claim position.gets_home_by(rides, on)
+
+  if route.first() is some(id) {
+    start = position.boarding(on.legs[id]) - on.legs[id].wait
+    rest_works(rides, on.map, on.legs, route, trip, start, route.size)
+    prove position.takes(on.legs[id], rides[0], on)
+    prove every i in 1..rides.size {
+      rides[i - 1].ends > position.ready
+        and Position { place: rides[i - 1].to, ready: rides[i - 1].ends, queuing_for: none }.takes(
+          on.legs[route[i]],
+          rides[i],
+          on,
+        )
+    } by {
+      rest_works(rides, on.map, on.legs, route, trip, start, i)
+    }
+  }
+}
+
+// A group that gives up its place in a queue has no way home that it didn't have before.
+proof fn leaving_is_no_better(position: Position, on: Conditions) {
+  spec outside = Position { ..position, queuing_for: none }
+  claim if outside.has_way_home(on) { position.has_way_home(on) }
+
+  if Group { ..on.group, position: position.place }.trip_on(on.map, on.clocks) is some(trip) {
+    prove every way: List<LegId> {
+      if outside.can_follow(on.legs, trip, way) { position.can_follow(on.legs, trip, way) }
+    } by {
+      if way.first() is some(id) and on.legs.get(id) is some(leg) {
+        earlier_works_too(
+          on.legs,
+          way,
+          trip.from,
+          trip.goal,
+          outside.ready,
+          position.boarding(leg) - leg.wait,
+        )
+      }
+    }
+  }
+}
+
+// A journey may go on by any rides that get home from the group's position.
+proof fn goes_on(
+  before: Journey,
+  after: Journey,
+  minute: Elapsed,
+  ahead: List<Ride>?,
+  on: Conditions,
+) {
+  spec count = before.boarded_by(minute)
+  spec position = before.position_before(count, minute)
+
+  require (after.day, after.start, after.set_off) == (before.day, before.start, before.set_off)
+  require after.rides == before.rides[..count] + (ahead else []), not after.is_stale
+  require after.is_cut_off == (ahead is none)
+  require match ahead {
+    some(rides) => position.gets_home_by(rides, on)
+    none => not position.has_way_home(on)
+  }
+
+  claim before.may_go_on_as(after, minute, on)
+
+  prove after.boarded_by(minute) == count
+  if ahead is some(rides) {
+    prove every i in count..after.rides.size {
+      after.position_before(i, minute).can_take(after.rides[i], on)
+    } by {
+      prove after.rides[i] == rides[i - count]
+      if i > count { prove after.rides[i - 1] == rides[i - count - 1] }
+    }
+  } else {
+    prove after.position_before(count, minute) == Position { ..position, queuing_for: none }
+    prove after.is_stranded_in(minute, on) by { leaving_is_no_better(position, on) }
+  }
+}
