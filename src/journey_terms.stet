@@ -190,10 +190,7 @@ proof fn rest_works(
       and gets_home(legs, route[done..], legs[route[done - 1]].to, trip.goal, rides[done - 1].ends)
   }
 
-  if done > 1 {
-    rest_works(rides, map, legs, route, trip, start, done - 1)
-    prove route[done - 1..][1..] == route[done..]
-  }
+  if done > 1 { rest_works(rides, map, legs, route, trip, start, done - 1) }
 }
 
 proof fn timetable_gets_home(
@@ -216,7 +213,6 @@ proof fn timetable_gets_home(
   if route.first() is some(id) {
     start = position.boarding(on.legs[id]) - on.legs[id].wait
     rest_works(rides, on.map, on.legs, route, trip, start, route.size)
-    prove position.takes(on.legs[id], rides[0], on)
     prove every i in 1..rides.size {
       rides[i - 1].ends > position.ready
         and Position { place: rides[i - 1].to, ready: rides[i - 1].ends, queuing_for: none }.takes(
@@ -274,16 +270,11 @@ proof fn goes_on(
 
   claim before.may_go_on_as(after, minute, on)
 
-  prove after.boarded_by(minute) == count
   if ahead is some(rides) {
     prove every i in count..after.rides.size {
       after.position_before(i, minute).can_take(after.rides[i], on)
-    } by {
-      prove after.rides[i] == rides[i - count]
-      if i > count { prove after.rides[i - 1] == rides[i - count - 1] }
     }
   } else {
-    prove after.position_before(count, minute) == Position { ..position, queuing_for: none }
     prove after.is_stranded_in(minute, on) by { leaving_is_no_better(position, on) }
   }
 }

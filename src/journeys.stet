@@ -89,8 +89,7 @@ fn timetable(map: Resort, legs: [Leg], route: [LegId], start: Int) -> List<Ride>
   claim is_timetable(result, map, legs, route, start)
 
   var rides = List<Ride>(), joins = start
-  for done, id in route {
-    invariant is_timetable(rides, map, legs, route[..done], start)
+  for id in route {
     invariant joins == (rides.last()?.ends else start)
 
     leg = legs[id]
@@ -150,7 +149,6 @@ fn Journey.revised(
     queuing_for: if arrives <= minute { @rides.get(count) } else { none },
   }
 
-  prove count == @boarded_by(minute) and position == @position_before(count, minute)
   ahead = position.rides_home(map, edit routes, group, clocks, @rides[count..])
   spec chosen = ahead
   after = Journey {

@@ -214,6 +214,7 @@ pub fn still_works(legs: [Leg], trip: Trip, route: [LegId], start: Int) -> Bool 
 
   var place = trip.from, now = start
   for step, id in route {
+    // The legs so far could all be taken, so it's down to the rest.
     invariant works(legs, trip, route, start)
       == gets_home(legs, route[step..], place, trip.goal, now)
 
