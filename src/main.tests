@@ -255,7 +255,7 @@ test "after a restart, a group's route still avoids what was closed" {
 
 type GroupName = reds | kids
 type Position = eastdorf | westdorf | saddle | peak | moon
-type Step = report(GroupName, Position) | done(GroupName)
+type Step = report(GroupName, Position) | go(GroupName) | done(GroupName)
 type OperatorLine = Int where 0 <= it < operator_lines.size
 type Round { secret: Step, own: Step, operator_line: OperatorLine }
 type Rounds = List<Round> where it.size <= 8
@@ -263,6 +263,7 @@ type Rounds = List<Round> where it.size <= 8
 fn Step.line(self) -> Text {
   match self {
     :report(name, position) => "GROUP {name.name} {position.name} westdorf red"
+    :go(name) => "GO {name.name}"
     :done(name) => "DONE {name.name}"
   }
 }
@@ -283,6 +284,7 @@ fn heard_by_anna(folder: Str, rounds: Rounds, has_secrets: Bool) -> List<Text> {
   var heard: List<Text> = [reconnect("anna", "guide")]
   expect reconnect("beat", "guide") == "OK beat" and reconnect("olga", "operator") == "OK olga"
   for round in rounds {
+    set_clock("2027-02-01T10:00:00+01:00")  // A trip's times depend on the minute of its GO.
     if has_secrets { _ = send("beat", round.secret.line()) }
     heard.push(send("anna", round.own.line()))
     _ = send("olga", operator_lines[round.operator_line])
