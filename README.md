@@ -3,7 +3,8 @@
 A ski resort broker that turns lift and slope closures into notices for the groups whose way home,
 or time to leave, has changed. Operators publish closures, queues and last departures over TCP.
 Guides say where their groups are, and are told the latest minute to leave and the way to go.
-Operators are told who is cut off, and can ask who would be before they close something.
+A group that sets off is followed on its way home. Operators are told who is cut off or overdue, and
+can ask who would be cut off before they close something.
 
 ## Running it
 
@@ -22,7 +23,9 @@ slope, and for a time also by the leg's start. If a closure, a wait above zero o
 departure matches nothing on the new map, the server lists each one, changes nothing and exits
 with 2. Either mend the map, or start once with `--forget NAME` for each name that's listed.
 That drops for good what was published under that name and matches nothing, and keeps the rest.
-**A renamed lift is then open until it's closed again,** and has the map's times.
+**A renamed lift is then open until it's closed again,** and has the map's times. The server can't
+notice a rename that leaves the old name on the map. If only one leg of a closed lift is renamed, or
+two lifts swap names, it starts as usual, and the renamed leg is open.
 
 The timetable has two limits. Lifts don't run past midnight, so a last departure of 00:30 means that
 morning. And they have no opening times, so one that isn't running yet has to be closed.
@@ -54,7 +57,8 @@ and any notices that are due come before that. Times are `HH:MM` in the map's zo
 | anyone | `LOGIN guide TOKEN`, `LOGIN operator TOKEN` | Has to come first. Sends the current notices. |
 | both | `PING` | Checks the connection. |
 | both | `STATUS name` | Sends `LEG name from to open\|closed wait N last HH:MM` for each leg. |
-| guide | `GROUP group position home level` | Subscribes a group, or moves it, and sends its notice. The level is `green`, `blue`, `red` or `black`. |
+| guide | `GROUP group position home level` | Subscribes a group, or moves it and ends its trip, and sends its notice. The level is `green`, `blue`, `red` or `black`. |
+| guide | `GO group` | Sets a group off now, by a way that gets home soonest, and sends its notice. If it has set off already, only sends the notice. Otherwise it needs a `ROUTE`, or gets `ERR no_route`. |
 | guide | `DONE group` | Ends a subscription. |
 | operator | `CLOSE name`, `OPEN name` | Closes or opens all of a lift or a slope. |
 | operator | `WAIT name minutes [from]` | Sets the queue, on every leg or on the one that leaves `from`. |
@@ -65,10 +69,13 @@ and any notices that are due come before that. Times are `HH:MM` in the map's zo
 | To | Notice | What it means |
 |-|-|-|
 | guide | `ROUTE group HH:MM leg place …` | Leave by that minute, and take each leg to the place after it. |
+| guide | `TRIP group place HH:MM leg place HH:MM …` | Where and when the group set off, and then each leg, its end and when it gets there. |
+| guide | `OVERDUE group` | The group should be home by now, and hasn't been reported. |
 | guide | `CUTOFF group` | There's no way home, or it's now too late for it. |
 | guide | `HOME group`, `GONE group` | The group is in its village, or its subscription has ended. |
 | operator | `CUTOFF guide group position home level` | That group has no way home. |
-| operator | `CLEAR guide group`, `GONE guide group` | A cut-off group has a route or is home, or its subscription has ended. |
+| operator | `OVERDUE guide group place HH:MM leg place HH:MM …` | That group is overdue from that trip. |
+| operator | `CLEAR guide group`, `GONE guide group` | A cut-off or overdue group has a route or a trip or is home, or its subscription has ended. |
 
 Closures and waits stand until they're changed. Only a new `LAST` renews a leg's late time, and
 `WHATIF LAST` previews one that's published today.
@@ -79,9 +86,29 @@ A guide may have 8 signed-in connections. A ninth signs in as usual, and that gu
 `BYE replaced` and closed. Subscriptions are untouched, and operators have no such limit.
 [NOTES.md](NOTES.md) has the finer rules.
 
+## On the way home
+
+After `GO`, a group is taken to keep to its times. **One that falls behind has to be reported
+again,** with `GROUP`, and can then `GO` again. It joins each queue in the minute that it gets
+there, and has boarded once its boarding minute has ended. It finishes a leg that it has boarded,
+even if that then closes. Its position, which operators are given, is the end of the leg that it's
+riding, or else where it's standing.
+
+After each update or restart:
+
+- It keeps its way while that still gets it home, and later times follow any new waits. A `WAIT`
+  can bring a queuing group's boarding forward, to that of one that joins now, but never delays it.
+- Otherwise it gets the quickest way from its position, for which it may stay in its queue or leave.
+- If there's none, it's cut off, and waits at its position, in no queue, until a way opens.
+
+`TRIP` always lists the whole trip, and is sent when that line changes. Only a report makes a group
+home. More than 10 minutes after its time home it's overdue, and updates no longer affect it. On any
+other day than that of its `GO`, a group stays cut off if it was, and is otherwise overdue.
+
 ## What's proved
 
-The claims use the terms in src/skiing.stet and src/state_terms.stet.
+The claims use the terms in src/skiing.stet, src/journey_terms.stet and src/state_terms.stet. The
+code calls a trip a journey.
 
 **Plans** (src/planner.stet), on any day, including one on which the clocks change:
 
@@ -92,6 +119,21 @@ The claims use the terms in src/skiing.stet and src/state_terms.stet.
   the day.
 - When it's given a group's earlier route, it keeps that route if it works from the latest start.
 
+**Trips** (src/journeys.stet and src/state.stet):
+
+- `GO` begins a trip at the group's reported position, in that minute, and never a cut-off one.
+  A second `GO` leaves it as it is, and a report or an ending removes it.
+- At any time, a group that has set off is cut off, is overdue, or has a trip that works: each leg
+  that it has yet to board is open and easy enough, its times agree with the published waits and
+  last departures, and the last ends at home. An update or a restart lets it jump no queue.
+- On the day of its `GO`, it's cut off only if no way home is left from its position, even by
+  staying in its queue. The exception is a way that opened while the server's date was wrong, which
+  counts from the next update.
+- No update or restart changes where and when it set off, or what it has boarded by then. Nor does
+  one change any of a trip that's more than 10 minutes past its time home, or is from another day.
+- A group that isn't cut off is overdue in those two cases. It's otherwise overdue only if it
+  missed an update in one of them, and the clock was then set back.
+
 **What's stored** (src/state.stet):
 
 - An update changes just what it names, on just the legs that it names, and the planner is given
@@ -101,14 +143,14 @@ The claims use the terms in src/skiing.stet and src/state_terms.stet.
 - A start succeeds only if every closure, wait above zero and published last departure then matches
   the map. It drops nothing but what matches nothing and was named to forget. The check refuses it
   only over something unmatched that wasn't named, and then changes nothing.
-- A report is planned from its own position, village and level. Reporting or ending a group changes
-  no other group, and nothing that's published.
-- Planning at startup gives each group a plan that's right in the first three senses above, and
-  every change keeps that true for what's then published. An update leaves alone each plan that's
-  still right.
+- A report is planned from its own position, village and level. Reporting, setting off or ending a
+  group changes no other group, and nothing that's published.
+- Planning at startup gives each group that hasn't set off a plan that's right in the first three
+  senses under Plans, and every change keeps that true for what's then published. An update leaves
+  alone each plan that's still right.
 - A valid change is accepted. An update is refused only if it names no leg, a report only if it's
-  off the map or over a quota, and `DONE` or `DISMISS` only if there's no such group. The disk or
-  memory may still fail it.
+  off the map or over a quota, `DONE` or `DISMISS` only if there's no such group, and `GO` only if
+  there's no such group with a route or a trip. The disk or memory may still fail it.
 - No change can add, replace or remove a report without its plan, exceed a quota with a new group,
   or both publish and alter a subscription. These three are also checked as each change is saved.
 
@@ -116,19 +158,24 @@ The claims use the terms in src/skiing.stet and src/state_terms.stet.
 
 - A route is advised on the day of its report, up to and including its last minute. It works if the
   group sets off in any minute in which it's advised.
-- A group that isn't home is called cut off, to its guide and to operators, just when it has no way
-  home left or its report isn't dated today. So is one whose position or village is off the map.
-- `WHATIF` names exactly the groups that aren't cut off now, and would be after that update.
+- A group that isn't home and hasn't set off is called cut off, to its guide and to operators, just
+  when it has no way home left or its report isn't dated today. So is one whose position or village
+  is off the map.
+- Operators have a notice about a group that has set off just when it's cut off or overdue.
+- `WHATIF` names exactly the groups that aren't cut off now, and would be after that update, each
+  with its position.
 - Each time that a connection looks for news, it gets a notice about each group whose line has
   changed, and about no other.
-- A guide's notices are about their own groups alone. The reason for refusing a `GROUP` or a `DONE`
-  says nothing of other guides' groups, except that the server is full.
+- A guide's notices are about their own groups alone. The reason for refusing a `GROUP`, a `GO`
+  or a `DONE` says nothing of other guides' groups, except that the server is full.
 
 **Who may do what** (src/talk.stet and src/main.stet):
 
-- Only an operator can publish, ask `WHATIF`, or end someone else's group. A guide reports only
-  their own groups. Requests are run, and notices chosen, for the user whom sign-in returned.
-- A guide's `GROUP` and `DONE`, and an operator's updates, `WHATIF` and `DISMISS`, are always tried.
+- Only an operator can publish, ask `WHATIF`, or end someone else's group. A guide reports and sets
+  off only their own groups. Requests are run, and notices chosen, for the user whom sign-in
+  returned.
+- A guide's `GROUP`, `GO` and `DONE`, and an operator's updates, `WHATIF` and `DISMISS`, are always
+  tried.
 - A request succeeds only after the change that it asks for has been saved, and no other code can
   ask for a change.
 
@@ -152,24 +199,28 @@ The claims use the terms in src/skiing.stet and src/state_terms.stet.
 ## What's only tested
 
 - Parsing, wording and the joins between the parts. src/random_days.tests runs the whole server on
-  random maps, with two guides, updates, previews, moving groups, new days, clock changes, dates set
-  back, power failures, map edits and `--forget`. It compares what each client gets, and what a
-  refused start lists, with a model that shares no code with the program.
+  random maps, with two guides, updates, previews, moving groups, trips, new days, clock changes,
+  clocks set back, power failures, map edits and `--forget`. It compares what each client gets, and
+  what a refused start lists, with a model that shares no code with the program.
+- That a trip keeps its way while that works, that a new way is the quickest, and that a longer wait
+  doesn't delay a queuing group that still has its way. All are compared with that model.
 - That a replaced connection is sent `BYE replaced` even when sign-ins race, that it's closed even
   if it has stopped reading, and that one that has ended doesn't count. In test/sign_ins.stet, a
   guide signs in 400 times with room for 160 connections, and an operator can still close a lift.
 - That the planner always finishes with an answer, and that a new route is the quickest from its
   start. Both are compared with models that try every way.
-- That notices go at once, even when requests race or a client stops reading, and that `GROUP` has
-  its group's notice sent again.
+- That notices go at once, even when requests race or a client stops reading, and that `GROUP` and
+  `GO` have their group's notice sent again.
 - That a guide is sent the very same bytes whether or not another guide has groups.
 - That the clock arithmetic agrees with the time zone, for each minute of days with a change in six
   zones.
-- Signing in, and that a confirmed closure, wait, last departure or position survives a crash, a
-  power failure and a bad disk.
+- Signing in, and that a confirmed closure, wait, last departure, position, `GO` or change to a trip
+  survives a crash, a power failure and a bad disk.
 - Size. test/run.stet puts 10,000 groups on a map of 3,000 legs. On a four-core machine, an update
   that changed nobody's plan took about 60 ms, one that rerouted 9,500 groups took about 0.4 s, and
-  the server used about 50 MB.
+  the server used about 50 MB. With all of them on their way, giving 9,500 a new trip took about
+  0.9 s, and it used about 75 MB. The store refuses a change of over 64 MiB, and an update saves
+  every trip that it changes, which came to about 4 MB there.
 
 The limit on wrong tokens is the library's, and isn't tested here. It doesn't apply to guesses of
 16 bytes or more, or to local or private addresses such as a proxy's. So only the tokens' randomness
