@@ -5,7 +5,7 @@
   while it's overdue or on another day, so one may have closed its way by the time that the clock is
   put right. Rules 1 and 12 then come first: the group stays overdue until the next update or
   restart revises its trip, or it's reported. A cut-off group likewise waits until then for a way
-  that opened on the wrong date, which is the one exception to rule 13.
+  that opened on the wrong date, which is an exception to rule 13.
 
 ## Rules that must always hold
 1. My route never uses a closed lift or slope, or a slope that's too hard for my group.

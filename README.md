@@ -131,8 +131,8 @@ code calls a trip a journey.
   counts from the next update.
 - No update or restart changes where and when it set off, or what it has boarded by then. Nor does
   one change any of a trip that's more than 10 minutes past its time home, or is from another day.
-- A group that isn't cut off is overdue in those two cases. It's otherwise overdue only if it
-  missed an update in one of them, and the clock was then set back.
+- A group that isn't cut off is overdue in those two cases. It's otherwise overdue only if there
+  was an update in one of them, and the clock then came back to its trip.
 
 **What's stored** (src/state.stet):
 
@@ -192,6 +192,8 @@ code calls a trip a journey.
   of names matches its places, and that no lift shares a name with a slope, is checked on loading.
 - They take the day, the minute and the day's clock change as src/minutes.stet gives them, and a
   notice's words as the code spells them, including the time on the clocks.
+- If the clock is set back within a trip's day, they judge the trip from the minute of its `GO` or
+  of the last update that touched it, while that's later.
 - They don't follow the few lines that join the parts: that `main` checks the map and plans before
   it serves, that `save` hands its change to `State.apply`, that all of them get the same map and
   the current time, and that a connection wakes up and sends its notices and its reply.
