@@ -1,11 +1,9 @@
 # Notes
 
 ## Open questions
-- **What should a trip do if the server's clock goes back into it?** Updates don't affect a group
-  while it's overdue or on another day, so one may have closed its way by the time that the clock is
-  put right. Rules 1 and 12 then come first: the group stays overdue until the next update or
-  restart revises its trip, or it's reported. A cut-off group likewise waits until then for a way
-  that opened on the wrong date, which is an exception to rule 13.
+- **Should a guide's `WHO` list other guides' groups?** The ticket lets either role ask, and gives a
+  line for each boarding, but it doesn't lift rule 7. So a guide's list has only their own groups,
+  and an operator's has everyone's. A guide's bare `OK` doesn't mean that nobody else is coming.
 
 ## Rules that must always hold
 1. My route never uses a closed lift or slope, or a slope that's too hard for my group.
@@ -25,7 +23,11 @@
 12. Until I report or end a group that has set off, it has a trip that works from where its times
     put it, or the operators are told that it's cut off or overdue.
 13. On the day that it set off, it's only called cut off if no way home is left from its position.
+    README.md gives the one exception, for a way that opened while the server's date was wrong.
 14. What it has already boarded never changes, even in a crash.
+15. When I'm about to stop a lift, no group that's counting on it is missing from my `WHO` list.
+16. Each line of that list agrees with that group's current notice.
+17. Asking `WHO` changes nothing, and causes no notice.
 
 ## Other rules
 - Slopes have a last departure and may have a wait, as lifts do. Any group may ride any lift.
@@ -55,7 +57,9 @@
   in that minute doesn't delay it.
 - A trip that ends after midnight gives the next day's times, and is overdue from midnight.
 - If the clock is set back, a trip doesn't go back before the minute of its `GO`, or of the last
-  update that touched one of its legs.
+  update that touched one of its legs. So `WHO` doesn't list what it had boarded by then.
+- `WHO` puts boardings in the order in which they happen, so in an hour that the clocks repeat,
+  02:50 may come before 02:10.
 - A refused start lists all that matches nothing, including what `--forget` named, since none of it
   was dropped. `--forget` does nothing for a name that has nothing to drop.
 - A change takes effect once it's saved. A closure that can't be saved is refused, and guides aren't

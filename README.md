@@ -105,6 +105,10 @@ After each update or restart:
 home. More than 10 minutes after its time home it's overdue, and updates no longer affect it. On any
 other day than that of its `GO`, a group stays cut off if it was, and is otherwise overdue.
 
+If the server's clock goes back into a trip, the updates that it missed aren't applied at once. A
+group whose trip they would have changed stays overdue, and one for which they opened a way stays
+cut off, until the next update, restart or report.
+
 ## What's proved
 
 The claims use the terms in src/skiing.stet, src/journey_terms.stet and src/state_terms.stet. The
