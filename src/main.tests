@@ -289,6 +289,7 @@ fn heard_by_anna(folder: Str, rounds: Rounds, has_secrets: Bool) -> List<Text> {
     heard.push(send("anna", round.own.line()))
     _ = send("olga", operator_lines[round.operator_line])
     heard.push(receive("anna"))
+    for name in ["east-chair", "home-run", "gondola"] { heard.push(send("anna", "WHO {name}")) }
   }
 
   for line in ["STATUS east-chair", "WHATIF CLOSE gondola", "DISMISS beat reds"] {

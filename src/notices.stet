@@ -1,5 +1,6 @@
 // Decides what a connection has to be told. Nothing is queued: a connection remembers its last
 // notice about each group, and is sent those that now differ. So a slow client skips stale routes.
+import ./boardings { Boarding }
 import ./groups { Group, GroupKey }
 import ./journeys { Journey }
 import ./minutes { ClockChange, format_time, LocalMinute, time_on_clocks }
@@ -107,6 +108,20 @@ pub fn text_of(notices: [Notice]) -> Text { notices.map(notice => notice.line[..
 // Has the notice about one of this guide's groups sent again, even if it hasn't changed. The key
 // stays, so that GONE is sent if the subscription ends first.
 pub fn Subscriber.repeat(edit self, group: Name) { @told[(@name, group)] = "" }
+
+// Returns who is still coming to a lift or a slope. A guide is only told of their own groups.
+pub fn Subscriber.who_is_coming(
+  self,
+  map: Resort,
+  state: State,
+  name: Name,
+  now: LocalMinute,
+) -> List<Boarding> {
+  match @role {
+    :guide => state.coming(map, name, @name, now)
+    :operator => state.coming(map, name, none, now)
+  }
+}
 
 fn Subscriber.current_notices(
   self,

@@ -1,6 +1,7 @@
 // Reads a client's line as a request, and words the server's lines.
+import ./boardings { Boarding }
 import ./groups { Group }
-import ./minutes { format_time, Minute, Wait }
+import ./minutes { ClockChange, format_time, Minute, Wait }
 import ./rejection { Rejection }
 import ./resort { Leg, Level, Name, Resort }
 import ./state { Update }
@@ -9,6 +10,7 @@ import ./users { Role }
 pub type Request =
   | ping
   | status(name: Name)
+  | who(name: Name)
   | publish(name: Name, update: Update)
   | what_if(name: Name, update: Update)
   | report(name: Name, group: Group)
@@ -18,7 +20,7 @@ pub type Request =
 
 pub fn Request.is_allowed_for(self, role: Role) -> Bool {
   match self {
-    :ping | :status(_) => true
+    :ping | :status(_) | :who(_) => true
     :publish(_, _) | :what_if(_, _) | :dismiss(_, _) => role is :operator
     :report(_, _) | :go(_) | :done(_) => role is :guide
   }
@@ -40,6 +42,7 @@ fn parse_words(words: [Str]) -> Request {
   match words {
     ["PING"] => :ping
     ["STATUS", name] => :status(parse_name(name))
+    ["WHO", name] => :who(parse_name(name))
     ["CLOSE" | "OPEN" | "WAIT" | "LAST", ..] => {
       (name, update) = parse_update(words)
       :publish(name, update)
@@ -56,7 +59,8 @@ fn parse_words(words: [Str]) -> Request {
     ["GO", name] => :go(parse_name(name))
     ["DONE", name] => :done(parse_name(name))
     ["DISMISS", guide, name] => :dismiss(parse_name(guide), parse_name(name))
-    ["PING" | "STATUS" | "GROUP" | "GO" | "DONE" | "DISMISS", ..] => fail Rejection.bad_arguments
+    ["PING" | "STATUS" | "WHO" | "GROUP" | "GO" | "DONE" | "DISMISS", ..] =>
+      fail Rejection.bad_arguments
     else => fail Rejection.unknown_command
   }
 }
@@ -88,4 +92,9 @@ pub fn leg_line(map: Resort, leg: Leg) -> Text {
   ends = "{map.places[leg.from].name} {map.places[leg.to].name}"
   status = if leg.is_open { "open" } else { "closed" }
   "LEG {leg.name} {ends} {status} wait {leg.wait} last {format_time(leg.last)}\n"
+}
+
+pub fn coming_line(boarding: Boarding, clocks: ClockChange) -> Text {
+  (guide, group) = boarding.key
+  "COMING {guide} {group} {boarding.from} {format_time(clocks.time_shown(boarding.minute))} route\n"
 }

@@ -11,3 +11,5 @@ expect parse(each("WHATIF", "WHATIF PING", "WHATIF WHATIF CLOSE a")) fails :bad_
 expect parse("GO reds") == :go("reds")
 expect parse(each("GO", "GO reds now")) fails :bad_arguments
 expect parse("GO {"x".repeat(65)}") fails :bad_name
+expect parse("WHO chair") == :who("chair")
+expect parse("WHO {"x".repeat(65)}") fails :bad_name

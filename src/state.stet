@@ -5,6 +5,7 @@ import time
 import server/rules
 import server/saved_state
 import server/store
+import ./boardings { Boarding }
 import ./groups { DatedPlan, Group, GroupKey }
 import ./journeys { Conditions, Journey, stays_right }
 import ./minutes { clock_change, ClockChange, local_day, local_minute, LocalMinute, Minute, Wait }
@@ -586,6 +587,35 @@ pub fn State.would_cut_off(
   }
 
   newly
+}
+
+// Returns the boardings of that name that are still ahead, for one guide's groups or for all.
+pub fn State.coming(
+  self,
+  map: Resort,
+  name: Name,
+  only_guide: Name?,
+  now: LocalMinute,
+) -> List<Boarding> {
+  keys = match only_guide {
+    some(guide) => @reports.all().under(guide).keys()
+    none => @reports.all().keys()
+  }
+
+  legs = @legs_on(map, now.day)
+  keys.flat_map(key => @boardings_of(key, map, legs, name, now)).sorted()
+}
+
+fn State.boardings_of(
+  self,
+  key: GroupKey,
+  map: Resort,
+  legs: [Leg],
+  name: Name,
+  now: LocalMinute,
+) -> List<Boarding> {
+  some(:route(leave_by, route)) = @plans.get(key)?.advice(now) else return []
+  boardings.on_route(map, legs, name, key, route, leave_by)
 }
 
 fn State.plan_afresh(edit self, map: Resort) {

@@ -3,7 +3,7 @@ import error
 import net
 import tasks
 import server/listener
-import ./minutes { local_day, local_minute, start_of_next_minute }
+import ./minutes { clock_change, local_day, local_minute, LocalMinute, start_of_next_minute }
 import ./notices { Subscriber }
 import ./protocol { Request }
 import ./rejection { Rejection }
@@ -60,6 +60,10 @@ fn hang_up_replaced(socket: net.Conn) {
   Net.close(socket)
 }
 
+// The answer to WHO is only worked out as it's sent, from the same state and minute as the notices
+// that go before it. Otherwise a minute could end between the two, and they'd disagree.
+type Reply = ready(Text) | coming(name: Name)
+
 fn converse(
   edit connection: listener.Connection,
   user: User,
@@ -68,12 +72,11 @@ fn converse(
 ) {
   // A client may only listen. TCP keepalive drops a dead one.
   connection.idle_timeout = forever
-  var subscriber = Subscriber(user.name, user.role), reply = "OK {user.name}\n"
+  var subscriber = Subscriber(user.name, user.role), reply = Reply.ready("OK {user.name}\n")
   while may_go_on() {
-    // Notices go first, so a client that has its reply is up to date.
     now = Clock.now()
-    news = subscriber.take_news(map, database.state(), local_minute(map.zone, now))
-    connection.send(notices.text_of(news) + replace(edit reply, ""))
+    connection.send(news_and_reply(map, edit subscriber, reply, local_minute(map.zone, now)))
+    reply = :ready("")
 
     line = read_line_or_news(edit connection, map, subscriber, now) else continue
     if line.trim().is_empty() { continue }
@@ -81,9 +84,28 @@ fn converse(
       match e {
         // The client may be speaking another protocol, so its later lines mustn't run.
         Rejection(:unknown_command) => return connection.send(Rejection.unknown_command.line())
-        Rejection(reason) => reason.line()
-        error.Error(failure) => failure_line(failure)
+        Rejection(reason) => :ready(reason.line())
+        error.Error(failure) => :ready(failure_line(failure))
       }
+    }
+  }
+}
+
+// Notices go first, so a client that has its reply is up to date.
+fn news_and_reply(
+  map: Resort,
+  edit subscriber: Subscriber,
+  reply: Reply,
+  now: LocalMinute,
+) -> Text {
+  state = database.state()
+  news = notices.text_of(subscriber.take_news(map, state, now))
+  match reply {
+    :ready(text) => news + text
+    :coming(name) => {
+      clocks = clock_change(map.zone, now.day)
+      coming = subscriber.who_is_coming(map, state, name, now)
+      news + coming.map(boarding => protocol.coming_line(boarding, clocks)).join("") + "OK\n"
     }
   }
 }
@@ -118,7 +140,7 @@ fn sign_in(users: Users, socket: net.Conn, line: [u8]) -> User {
 
 spec fn change_asked_for(user: User, request: Request) -> Change? {
   match request {
-    :ping | :status(_) | :what_if(_, _) => none
+    :ping | :status(_) | :who(_) | :what_if(_, _) => none
     :publish(name, update) => Change.publish(name, update)
     :report(name, group) => Change.report((user.name, name), group)
     :go(name) => Change.go((user.name, name))
@@ -127,7 +149,7 @@ spec fn change_asked_for(user: User, request: Request) -> Change? {
   }
 }
 
-fn run(map: Resort, user: User, edit subscriber: Subscriber, request: Request) -> Text {
+fn run(map: Resort, user: User, edit subscriber: Subscriber, request: Request) -> Reply {
   // Only an operator can publish, or ask about or end a group that isn't their own.
   claim before save(_, change) {
     match change {
@@ -160,8 +182,9 @@ fn run(map: Resort, user: User, edit subscriber: Subscriber, request: Request) -
   if not request.is_allowed_for(user.role) { fail Rejection.not_allowed }
   match request {
     :ping => {}
-    :status(name) => return status(map, name)
-    :what_if(name, update) => return what_if(map, name, update)
+    :status(name) => return :ready(status(map, name))
+    :who(name) => return who(map, name)
+    :what_if(name, update) => return :ready(what_if(map, name, update))
     :publish(name, update) => save(map, :publish(name, update))
     :report(name, group) => {
       save(map, :report((user.name, name), group))
@@ -175,7 +198,7 @@ fn run(map: Resort, user: User, edit subscriber: Subscriber, request: Request) -
     :dismiss(guide, name) => save(map, :remove((guide, name)))
   }
 
-  "OK\n"
+  :ready("OK\n")
 }
 
 fn status(map: Resort, name: Name) -> Text {
@@ -183,6 +206,11 @@ fn status(map: Resort, name: Name) -> Text {
   legs = database.state().legs_on(map, today).filter(leg => leg.name == name)
   if legs.is_empty() { fail Rejection.no_such_lift_or_slope }
   legs.map(leg => protocol.leg_line(map, leg)).join("") + "OK\n"
+}
+
+fn who(map: Resort, name: Name) -> Reply {
+  if not map.legs.any(leg => leg.name == name) { fail Rejection.no_such_lift_or_slope }
+  :coming(name)
 }
 
 fn what_if(map: Resort, name: Name, update: Update) -> Text {
