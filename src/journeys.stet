@@ -34,6 +34,11 @@ pub fn Journey.place_after(self, count: Size) -> Name {
   if count == 0 { @start } else { @rides[count - 1].to }
 }
 
+// How many rides the group has boarded when that minute begins.
+pub fn Journey.count_boarded(self, minute: Elapsed) -> Size {
+  @rides.find_where(ride => ride.boards >= minute) else @rides.size
+}
+
 // When the group gets to the end of its first `count` rides.
 fn Journey.time_after(self, count: Size) -> Int {
   if count == 0 { @set_off } else { @rides[count - 1].ends }
@@ -141,7 +146,7 @@ fn Journey.revised(
   claim routes.legs == old routes.legs and result.as_of == minute
   claim @may_go_on_as(result, minute, on)
 
-  count = @rides.find_where(ride => ride.boards >= minute) else @rides.size
+  count = @count_boarded(minute)
   arrives = @time_after(count)
   position = Position {
     place: @place_after(count),

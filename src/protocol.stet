@@ -96,5 +96,7 @@ pub fn leg_line(map: Resort, leg: Leg) -> Text {
 
 pub fn coming_line(boarding: Boarding, clocks: ClockChange) -> Text {
   (guide, group) = boarding.key
-  "COMING {guide} {group} {boarding.from} {format_time(clocks.time_shown(boarding.minute))} route\n"
+  boards = format_time(clocks.time_shown(boarding.minute))
+  notice = if boarding.has_set_off { "trip" } else { "route" }
+  "COMING {guide} {group} {boarding.from} {boards} {notice}\n"
 }

@@ -614,6 +614,7 @@ fn State.boardings_of(
   name: Name,
   now: LocalMinute,
 ) -> List<Boarding> {
+  if @journeys.get(key) is some(journey) { return boardings.on_journey(name, key, journey, now) }
   some(:route(leave_by, route)) = @plans.get(key)?.advice(now) else return []
   boardings.on_route(map, legs, name, key, route, leave_by)
 }

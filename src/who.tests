@@ -1,6 +1,7 @@
 // Asks who is still coming, through the real main on a simulated network, disk and clock.
+import tasks
 import time
-import server/scenarios
+import server/scenarios { close, kill, set_disk_fault, start }
 import ./main
 import ./scene_steps { move_clock_to, receive, send, sign_in }
 
@@ -24,7 +25,7 @@ fn set_clock(moment: Str) {
 }
 
 // Goes to the start of that minute, on a day in February.
-fn at(minute: Str, day: Int = 10) { set_clock("2027-02-{day}T{minute}:00+01:00") }
+fn at(minute: Str, day: Int = 10) { set_clock("2027-02-{day.zero_pad(2)}T{minute}:00+01:00") }
 
 // Sends requests that have to succeed, and reads the notices that they bring.
 fn carry_out(user: Str, lines: [Str]) {
@@ -34,7 +35,8 @@ fn carry_out(user: Str, lines: [Str]) {
 
 fn sign_everyone_in() {
   for user in users {
-    expect sign_in(user, if user == "olga" { "operator" } else { "guide" }).ends_with("OK {user}")
+    role = if user == "olga" { "operator" } else { "guide" }
+    expect sign_in(user, role).ends_with("OK {user}")
   }
 }
 
@@ -121,5 +123,149 @@ test "WHO has the errors of STATUS, and the connection stays open" {
     }
 
     expect_coming("gondola", [], asker)
+  })
+}
+
+// ## Trips
+
+fn with_late_trip(scene: fn()) {
+  with_reds(() => {
+    at("16:00")
+    carry_out("anna", ["GO reds"])
+    scene()
+  })
+}
+
+test "trips and routes are listed together, and a trip's leg until it's boarded" {
+  with_reds(() => {
+    carry_out("beat", ["GROUP blues eastdorf westdorf blue"])
+    carry_out("anna", ["GROUP blacks eastdorf westdorf black"])
+    at("15:00")
+    carry_out("beat", ["GO blues"])
+    blues = "beat blues eastdorf 15:00 trip"
+    (blacks, reds) = ("anna blacks eastdorf 16:00 route", "anna reds eastdorf 16:00 route")
+    expect_coming("east-chair", [blues, blacks, reds])
+    expect_coming("east-chair", [blacks, reds], asker: "anna")
+    expect_coming("east-chair", [blues], asker: "beat")
+
+    at("15:01")
+    expect_coming("east-chair", [blacks, reds])
+    expect_coming("home-run", [
+      "beat blues saddle 15:12 trip",
+      "anna blacks saddle 16:12 route",
+      "anna reds saddle 16:12 route",
+    ])
+  })
+}
+
+test "a trip's boarding outlasts a crash, and is listed until its minute has ended" {
+  with_late_trip(() => {
+    at("16:05")
+    carry_out("olga", ["WAIT home-run 4"])
+    kill()
+    for user in users { close(user) }
+    move_clock_to(time.parse("2027-02-10T16:10:00+01:00") else panic("a bad time"))
+    start([])
+    sign_everyone_in()
+    for minute in ["16:10", "16:12", "16:16"] {
+      at(minute)
+      expect_coming("home-run", ["anna reds saddle 16:16 trip"])
+    }
+
+    at("16:17")
+    expect_coming("home-run", [])
+  })
+}
+
+test "a group that's cut off on its way isn't listed until a way opens" {
+  with_late_trip(() => {
+    at("16:05")
+    carry_out("olga", ["CLOSE home-run"])
+    expect_coming("home-run", [])
+    at("16:20")
+    carry_out("olga", ["OPEN home-run"])
+    expect_coming("home-run", ["anna reds saddle 16:20 trip"])
+  })
+}
+
+test "a queuing group is listed at its own minute, however long the queue has grown" {
+  with_late_trip(() => {
+    carry_out("olga", ["WAIT home-run 4"])
+    at("16:13")
+    carry_out("olga", ["WAIT home-run 30"])
+    expect_coming("home-run", ["anna reds saddle 16:16 trip"])
+  })
+}
+
+test "a group that's overdue on another day isn't listed" {
+  day = each(9, 11)
+  with_late_trip(() => {
+    at("16:05", day)
+    expect_coming("home-run", [])
+  })
+}
+
+// ## Clocks
+
+test "a clock that's set back doesn't list a group for a lift that closed behind it" {
+  with_late_trip(() => {
+    at("16:01")
+    carry_out("olga", ["CLOSE east-chair"])
+    at("16:00")
+    expect_coming("east-chair", [])
+    expect_coming("home-run", ["anna reds saddle 16:12 trip"])
+  })
+}
+
+test "a group that stays overdue when the clock comes back isn't listed" {
+  with_late_trip(() => {
+    at("16:43")
+    carry_out("olga", ["WAIT home-run 4"])
+    at("16:05")
+    expect_coming("home-run", [])
+    carry_out("olga", ["OPEN gondola"])
+    expect_coming("home-run", ["anna reds saddle 16:16 trip"])
+  })
+}
+
+test "in an hour that the clocks repeat, the earlier boarding comes first" {
+  with_reds(() => {
+    set_clock("2027-10-31T02:40:00+02:00")
+    carry_out("olga", ["CLOSE gondola"])
+    carry_out("beat", ["GROUP kids eastdorf westdorf blue", "GO kids"])
+    set_clock("2027-10-31T02:50:00+02:00")
+    carry_out("anna", ["GROUP reds eastdorf westdorf red", "GO reds"])
+    expect_coming("home-run", ["beat kids saddle 02:52 trip", "anna reds saddle 02:02 trip"])
+  })
+}
+
+// ## Races and failures
+
+test "when WHO races with GO and an update, its list agrees with the notices before it" {
+  with_reds(() => {
+    at("15:00")
+    var heard = send("radio", "LOGIN guide the-token-of-anna")
+    requests = [("radio", "WHO home-run"), ("anna", "GO reds"), ("olga", "CLOSE home-run")]
+    replies = simulate(only: [], () => tasks.map(requests, ((user, line)) => send(user, line)))
+    heard.add("\n{replies[0]}")
+    lines = heard.lines()
+    before_ok = lines[..lines.find("OK") else panic("WHO wasn't answered")]
+    notice = before_ok.last_where(line => line.words().get(1) == "reds") else panic("no notice")
+    listed = before_ok.filter(line => line.starts_with("COMING ")).join("\n")
+    expect listed == match notice {
+      "ROUTE reds 16:00 east-chair saddle home-run westdorf" =>
+        "COMING anna reds saddle 16:12 route"
+      "TRIP reds eastdorf 15:00 east-chair saddle 15:12 home-run westdorf 15:32" =>
+        "COMING anna reds saddle 15:12 trip"
+      "CUTOFF reds" => ""
+      else => panic("an unexpected notice")
+    }
+  })
+}
+
+test "WHO is answered on a full disk" {
+  with_late_trip(() => {
+    set_disk_fault(:full, optional: true)  // Asking writes nothing, so it never meets the fault.
+    expect_coming("home-run", ["anna reds saddle 16:12 trip"])
   })
 }
