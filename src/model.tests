@@ -310,3 +310,40 @@ pub fn Model.status(self, name: Str) -> List<Text> {
     "LEG {name} {leg.from} {leg.to} {state} wait {leg.wait} last {last}"
   })
 }
+
+// The boardings that are still ahead of a group: each leg's name, its start and when.
+fn Model.boardings_ahead(self, group: Group) -> List<(Text, Text, Moment)> {
+  var ahead = List<(Text, Text, Moment)>(), place = copy group.position
+  if place == group.home or @alarm(group) is not none { return [] }
+  if group.trips.first() is some(trip) {
+    for ride in trip.rides {
+      if ride.boards + 1m > max(@now, trip.touched) { ahead.push((ride.leg, place, ride.boards)) }
+      place = ride.to
+    }
+
+    return ahead
+  }
+
+  var clock = group.ways[0].leave_by
+  for id in group.ways[0].legs {
+    clock += 1m * @legs[id].wait
+    ahead.push((@legs[id].name, @legs[id].from, clock))
+    clock += 1m * @legs[id].travel
+  }
+
+  ahead
+}
+
+// The reply to WHO, for someone who may hear of those guides' groups.
+pub fn Model.who(self, name: Str, guides: [Text]) -> List<Text> {
+  var coming = List<(Moment, Text, Text, Text)>()
+  for group in @groups.filter(group => guides.has(group.guide)) {
+    kind = if group.trips.is_empty() { "route" } else { "trip" }
+    for (leg, from, boards) in @boardings_ahead(group) {
+      line = "COMING {group.guide} {group.name} {from} {@zone.format("%H:%M", boards)} {kind}"
+      if leg == name { coming.push((boards, group.guide, group.name, line)) }
+    }
+  }
+
+  coming.sorted().map(((_, _, _, line)) => line)
+}

@@ -144,6 +144,12 @@ fn Play.check_status(self, name: Str) {
   expect lines_before("OK", send("ann", "STATUS {name}")).sorted() == @model.status(name).sorted()
 }
 
+// Expects just the model's list, in its order, and no notice.
+fn Play.check_who(self, user: Text, name: Str) {
+  expected = @model.who(name, if user == operator { guides } else { [user] })
+  expect lines_before("OK", send(user, "WHO {name}")) == expected
+}
+
 // ## Steps
 
 fn Play.connect(edit self, user: Text) {
@@ -378,6 +384,9 @@ test "through random days, each client hears just what the model says" (seed: u3
   scenarios.run(main.main, autostart: false, settings: settings, () => {
     move_clock_to(play.began)
     play.start_server()
-    for _ in 0..100 { play.take_step() }
+    for step in 0..100 {
+      play.take_step()
+      for name in play.model.names() { play.check_who(users[step % users.size], name) }
+    }
   })
 }

@@ -90,6 +90,12 @@ fn expect_stranded(notices: [Text], word: Str) {
   expect_notices(notices, word, notices.size)
 }
 
+// Each group has a line for every valley that it has yet to cross, so some have 19.
+fn expect_coming(lines: [Text], at_least: Int, at_most: Int) {
+  if not (at_least <= lines.size <= at_most) { panic("the wrong groups are coming") }
+  expect_notices(lines, "COMING", lines.size)
+}
+
 fn start_server(port: net.Port, names: [Text], hour: Int) -> exec.Child {
   program = Env.get("PROGRAM") else panic("PROGRAM isn't set")
   io.save("large.map", large_map(hour))
@@ -125,6 +131,8 @@ fn main() {
   lap(edit since, "an update that changes no plan")
   expect_notices(ask(operator, "WHATIF CLOSE crossing"), "WOULD_CUTOFF", 9_500)
   lap(edit since, "asking who would be cut off")
+  expect_coming(ask(operator, "WHO crossing"), 95_000, 95_000)
+  lap(edit since, "listing 95,000 boardings on routes")
 
   expect_notices(ask(operator, "CLOSE crossing"), "CUTOFF", 9_500)
   for guide in guides { expect_notices(ask(guide, "PING"), "CUTOFF", 95) }
@@ -138,6 +146,8 @@ fn main() {
   lap(edit since, "setting 10,000 groups off")
   expect_notices(ask(operator, "WAIT up-p3-0 0"), "", 0)
   lap(edit since, "an update that changes no trip")
+  expect_coming(ask(operator, "WHO crossing"), 85_500, 95_000)  // Each may have boarded its first.
+  lap(edit since, "listing the boardings on trips")
 
   expect_stranded(ask(operator, "WHATIF CLOSE crossing"), "WOULD_CUTOFF")
   lap(edit since, "asking who would be cut off on the way")
