@@ -99,15 +99,20 @@ fn news_and_reply(
   now: LocalMinute,
 ) -> Text {
   state = database.state()
-  news = notices.text_of(subscriber.take_news(map, state, now))
+  var text = notices.text_of(subscriber.take_news(map, state, now))
   match reply {
-    :ready(text) => news + text
+    :ready(lines) => text.add(lines)
     :coming(name) => {
       clocks = clock_change(map.zone, now.day)
-      coming = subscriber.who_is_coming(map, state, name, now)
-      news + coming.map(boarding => protocol.coming_line(boarding, clocks)).join("") + "OK\n"
+      for boarding in subscriber.who_is_coming(map, state, name, now) {
+        text.add(protocol.coming_line(boarding, clocks))
+      }
+
+      text.add("OK\n")
     }
   }
+
+  text
 }
 
 // Returns none if the subscriber may have news before a whole line arrives, either from a change or
