@@ -1,13 +1,54 @@
 // Where and when a group is going to board a lift, or set off down a slope.
 import ./groups { GroupKey }
-import ./journeys { Journey }
+import ./journeys { Conditions, Journey }
 import ./minutes { Elapsed, LocalMinute }
-import ./resort { Leg, LegId, Name, Resort }
+import ./planner { Trip, works }
+import ./resort { Leg, LegId, Name, PlaceId, Resort }
+import ./skiing { gets_home, Goal, is_in_time }
 
 // These sort by their fields, so the earliest comes first, and ties go by the guide and the group.
 pub data Boarding { minute: Elapsed, key: GroupKey, from: Name, has_set_off: Bool }
 
 pub Boarding is Ordered
+
+// Whether it's the boarding of one of a route's legs, for a group that leaves in the minute
+// `start`.
+pub spec fn Boarding.is_on_route(
+  self,
+  map: Resort,
+  legs: [Leg],
+  name: Name,
+  route: [LegId],
+  start: Int,
+) -> Bool {
+  not @has_set_off and any step in 0..route.size {
+    legs.get(route[step]) is some(leg)
+      and leg.name == name
+      and map.places.get(leg.from)?.name == @from
+      and @minute == start + minutes_for(legs, route[..step]) + leg.wait
+  }
+}
+
+spec fn minutes_for(legs: [Leg], route: [LegId]) -> Int {
+  route.sum(id => if legs.get(id) is some(leg) { leg.wait + leg.travel } else { 0 })
+}
+
+// Whether the group's notice is TRIP, and it's one of the rides that the group hasn't boarded.
+pub spec fn Boarding.is_on_journey(self, name: Name, journey: Journey, now: LocalMinute) -> Bool {
+  not journey.is_cut_off
+    and not journey.is_overdue(now)
+    and any i in journey.boarded_by(journey.minute_at(now))..journey.rides.size {
+      @is_ride(name, journey, i)
+    }
+}
+
+spec fn Boarding.is_ride(self, name: Name, journey: Journey, i: Size) -> Bool {
+  journey.rides.get(i) is some(ride)
+    and ride.leg == name
+    and @has_set_off
+    and @from == journey.place_before(i)
+    and @minute == ride.boards
+}
 
 // Returns a route's boardings of that name, for a group that leaves in the minute `start`.
 pub fn on_route(
@@ -18,8 +59,19 @@ pub fn on_route(
   route: [LegId],
   start: Elapsed,
 ) -> List<Boarding> {
+  claim every boarding: Boarding {
+    result.has(boarding)
+      == (boarding.key == key and boarding.is_on_route(map, legs, name, route, start))
+  }
+
   var found = List<Boarding>(), joins: Int = start
-  for id in route {
+  for step, id in route {
+    invariant joins == start + minutes_for(legs, route[..step])
+    invariant every boarding: Boarding {
+      found.has(boarding)
+        == (boarding.key == key and boarding.is_on_route(map, legs, name, route[..step], start))
+    }
+
     leg = legs[id]
     if leg.name == name {
       from = map.places[leg.from].name
@@ -34,11 +86,21 @@ pub fn on_route(
 
 // Returns a journey's boardings of that name that are still ahead.
 pub fn on_journey(name: Name, key: GroupKey, journey: Journey, now: LocalMinute) -> List<Boarding> {
+  claim every boarding: Boarding {
+    result.has(boarding) == (boarding.key == key and boarding.is_on_journey(name, journey, now))
+  }
+
   if journey.is_cut_off or journey.is_overdue(now) { return [] }
 
   var found = List<Boarding>()
   boarded = journey.count_boarded(max(now.minute, journey.as_of))  // The clock may be set back.
   for i in boarded..journey.rides.size {
+    invariant every boarding: Boarding {
+      found.has(boarding)
+        == (boarding.key == key
+          and any done in boarded..i { boarding.is_ride(name, journey, done) })
+    }
+
     ride = journey.rides[i]
     if ride.leg == name {
       from = journey.place_after(i)
@@ -47,4 +109,109 @@ pub fn on_journey(name: Name, key: GroupKey, journey: Journey, now: LocalMinute)
   }
 
   found
+}
+
+// ## Lemmas
+// A group with no boarding of a name still gets home, whatever happens to the legs of that name.
+
+pub spec fn differ_only_in(name: Name, before: [Leg], after: [Leg]) -> Bool {
+  before.size == after.size and every id, leg in before { leg.name == name or after[id] == leg }
+}
+
+pub proof fn journey_does_without(
+  name: Name,
+  key: GroupKey,
+  journey: Journey,
+  now: LocalMinute,
+  on: Conditions,
+  after: [Leg],
+) {
+  spec minute = journey.minute_at(now)
+
+  require differ_only_in(name, on.legs, after), journey.works_in(minute, on)
+  require not journey.is_cut_off, not journey.is_overdue(now)
+  require every boarding: Boarding {
+    boarding.key != key or not boarding.is_on_journey(name, journey, now)
+  }
+
+  claim journey.works_in(minute, Conditions { ..on, legs: after })
+
+  prove every i in journey.boarded_by(minute)..journey.rides.size {
+    journey.rides[i].leg != name
+  } by {
+    boarding = Boarding {
+      minute: journey.rides[i].boards,
+      key,
+      from: journey.place_before(i),
+      has_set_off: true,
+    }
+
+    prove journey.rides[i].leg != name or boarding.is_ride(name, journey, i)
+    prove not boarding.is_on_journey(name, journey, now)
+  }
+}
+
+pub proof fn route_does_without(
+  name: Name,
+  key: GroupKey,
+  map: Resort,
+  legs: [Leg],
+  after: [Leg],
+  route: [LegId],
+  trip: Trip,
+  start: Elapsed,
+) {
+  require differ_only_in(name, legs, after), works(legs, trip, route, start)
+  require every leg in legs { leg.from < map.places.size }
+  require every boarding: Boarding {
+    boarding.key != key or not boarding.is_on_route(map, legs, name, route, start)
+  }
+
+  claim works(after, trip, route, start)
+
+  prove every step in 0..route.size { legs.get(route[step])?.name != name } by {
+    boards_in_time(legs, route, trip.from, trip.goal, start, step)
+    leg = legs[route[step]]
+    minute = start + minutes_for(legs, route[..step]) + leg.wait
+    boarding = Boarding { minute, key, from: map.places[leg.from].name, has_set_off: false }
+    prove not boarding.is_on_route(map, legs, name, route, start)
+  }
+
+  same_legs_get_home(legs, after, route, trip.from, trip.goal, start)
+}
+
+proof fn boards_in_time(
+  legs: [Leg],
+  route: [LegId],
+  from: PlaceId,
+  goal: Goal,
+  now: Int,
+  step: Size,
+) {
+  require gets_home(legs, route, from, goal, now), step < route.size
+  claim legs.get(route[step]) is some(leg)
+    and is_in_time(goal.clocks, now + minutes_for(legs, route[..step]) + leg.wait, leg.last)
+
+  if step > 0 {
+    leg = legs[route[0]]
+    boards_in_time(legs, route[1..], leg.to, goal, now + leg.wait + leg.travel, step - 1)
+    prove route[..step] == [route[0]] + route[1..][..step - 1]
+  }
+}
+
+proof fn same_legs_get_home(
+  legs: [Leg],
+  after: [Leg],
+  route: [LegId],
+  from: PlaceId,
+  goal: Goal,
+  now: Int,
+) {
+  require gets_home(legs, route, from, goal, now)
+  require every id in route { after.get(id) == legs.get(id) }
+  claim gets_home(after, route, from, goal, now)
+
+  if route.first() is some(id) and legs.get(id) is some(leg) {
+    same_legs_get_home(legs, after, route[1..], leg.to, goal, now + leg.wait + leg.travel)
+  }
 }

@@ -117,6 +117,13 @@ pub fn Subscriber.who_is_coming(
   name: Name,
   now: LocalMinute,
 ) -> List<Boarding> {
+  // An operator is told of every boarding, and a guide never hears of another guide's group.
+  claim every boarding: Boarding {
+    result.has(boarding)
+      == (state.is_coming(boarding, map, name, now)
+        and (@role is :operator or boarding.key.0 == @name))
+  }
+
   match @role {
     :guide => state.coming(map, name, @name, now)
     :operator => state.coming(map, name, none, now)

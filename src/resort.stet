@@ -39,6 +39,7 @@ pub data Leg {
 pub data Resort { zone: Zone, places: List<Place>, place_ids: Map<Name, PlaceId>, legs: List<Leg> }
   where (every id, place in places { place_ids.get(place.name) == id })
     and (every name, id in place_ids { places.get(id)?.name == name })
+    and (every leg in legs { leg.from < places.size })
     and not has_mixed_name(legs)
 
 // Operators publish by name, so an update for a lift would also reach a slope of the same name.

@@ -5,7 +5,7 @@ import time
 import server/rules
 import server/saved_state
 import server/store
-import ./boardings { Boarding }
+import ./boardings { Boarding, differ_only_in, journey_does_without, route_does_without }
 import ./groups { DatedPlan, Group, GroupKey }
 import ./journeys { Conditions, Journey, stays_right }
 import ./minutes { clock_change, ClockChange, local_day, local_minute, LocalMinute, Minute, Wait }
@@ -597,13 +597,39 @@ pub fn State.coming(
   only_guide: Name?,
   now: LocalMinute,
 ) -> List<Boarding> {
+  claim every boarding: Boarding {
+    result.has(boarding)
+      == ((only_guide is none or only_guide == boarding.key.0)
+        and @is_coming(boarding, map, name, now))
+  }
+
+  // The earliest comes first, and ties go by the guide's name and then the group's.
+  claim every i in 1..result.size {
+    (result[i - 1].minute, result[i - 1].key) <= (result[i].minute, result[i].key)
+  }
+
   keys = match only_guide {
     some(guide) => @reports.all().under(guide).keys()
     none => @reports.all().keys()
   }
 
   legs = @legs_on(map, now.day)
-  keys.flat_map(key => @boardings_of(key, map, legs, name, now)).sorted()
+  prove every key: GroupKey {
+    keys.has(key) == (@reports.row(key) is not none and (only_guide is none or only_guide == key.0))
+  }
+
+  var found = List<Boarding>()
+  for done, key in keys {
+    invariant every boarding: Boarding {
+      found.has(boarding)
+        == (keys[..done].has(boarding.key) and @is_ahead(boarding, map, name, now))
+    }
+
+    found.append(@boardings_of(key, map, legs, name, now))
+  }
+
+  found.sort()
+  found
 }
 
 fn State.boardings_of(
@@ -614,6 +640,12 @@ fn State.boardings_of(
   name: Name,
   now: LocalMinute,
 ) -> List<Boarding> {
+  claim if legs == @published_legs(map, now.day) {
+    every boarding: Boarding {
+      result.has(boarding) == (boarding.key == key and @is_ahead(boarding, map, name, now))
+    }
+  }
+
   if @journeys.get(key) is some(journey) { return boardings.on_journey(name, key, journey, now) }
   some(:route(leave_by, route)) = @plans.get(key)?.advice(now) else return []
   boardings.on_route(map, legs, name, key, route, leave_by)

@@ -290,3 +290,81 @@ pub proof fn advice_is_safe(state: State, map: Resort, key: GroupKey, now: Local
     earlier_works_too(legs, route, trip.from, trip.goal, leave_by, now.minute)
   }
 }
+
+// ## Who is coming
+
+// Whether the trip or the route in a group's notice has that boarding of that name still ahead.
+spec fn State.is_ahead(
+  self,
+  boarding: Boarding,
+  map: Resort,
+  name: Name,
+  now: LocalMinute,
+) -> Bool {
+  match (@journeys.row(boarding.key), @plans.row(boarding.key)?.advice(now)) {
+    (some(journey), _) => boarding.is_on_journey(name, journey, now)
+    (none, some(:route(leave_by, route))) =>
+      boarding.is_on_route(map, @published_legs(map, now.day), name, route, leave_by)
+    else => false
+  }
+}
+
+pub spec fn State.is_coming(
+  self,
+  boarding: Boarding,
+  map: Resort,
+  name: Name,
+  now: LocalMinute,
+) -> Bool {
+  @reports.row(boarding.key) is not none and @is_ahead(boarding, map, name, now)
+}
+
+// The harm that mustn't happen: an operator stops a lift, and a group that wasn't on the list can't
+// get home as it was told.
+pub proof fn nobody_is_missed(
+  state: State,
+  map: Resort,
+  name: Name,
+  key: GroupKey,
+  moment: Moment,
+) {
+  require state.is_planned(map), state.is_followed(map)
+  claim if local_minute(map.zone, moment) returns now
+      and clock_change(map.zone, now.day) returns clocks
+      and state.coming(map, name, none, now) returns listed
+      and (every boarding in listed { boarding.key != key })
+      and state.reports.row(key) is some(Report { group, .. }) {
+    legs = state.legs_after(map, name, :close, moment, now.day)
+    match (state.journeys.row(key), state.plans.row(key)?.advice(now)) {
+      (some(journey), _) => journey.is_cut_off
+        or journey.is_overdue(now)
+        or journey.works_in(journey.minute_at(now), Conditions { map, legs, clocks, group })
+      (none, some(:route(leave_by, route))) =>
+        group.trip_on(map, clocks) is some(trip) and works(legs, trip, route, leave_by)
+      else => true
+    }
+  }
+
+  if local_minute(map.zone, moment) returns now
+      and clock_change(map.zone, now.day) returns clocks
+      and state.coming(map, name, none, now) returns listed
+      and (every boarding in listed { boarding.key != key })
+      and state.reports.row(key) is some(Report { group, .. }) {
+    before = Conditions { map, legs: state.published_legs(map, now.day), clocks, group }
+    after = state.legs_after(map, name, :close, moment, now.day)
+    prove differ_only_in(name, before.legs, after)
+    prove every boarding: Boarding {
+      boarding.key != key or not state.is_ahead(boarding, map, name, now)
+    }
+
+    nobody_is_lost(state, map, key, now)
+    if state.journeys.row(key) is some(journey) {
+      if not journey.is_cut_off and not journey.is_overdue(now) {
+        journey_does_without(name, key, journey, now, before, after)
+      }
+    } else if state.plans.row(key)?.advice(now) is some(:route(leave_by, route))
+        and group.trip_on(map, clocks) is some(trip) {
+      route_does_without(name, key, map, before.legs, after, route, trip, leave_by)
+    }
+  }
+}

@@ -28,6 +28,10 @@ pub fn handle_connection(edit connection: listener.Connection, users: Users, map
     last sign_in returned user and subscriber.name == user.name and subscriber.role == user.role
   }
 
+  claim before Subscriber.who_is_coming(subscriber, _, _, _, _) {
+    last sign_in returned user and subscriber.name == user.name and subscriber.role == user.role
+  }
+
   connection.mark_idle()
   first_line = connection.read_line(max_line_size)
   user = sign_in(users, connection.socket, first_line) catch reason {
@@ -98,6 +102,13 @@ fn news_and_reply(
   reply: Reply,
   now: LocalMinute,
 ) -> Text {
+  // A list is for the same state and minute as the notices before it.
+  claim before Subscriber.who_is_coming(_, _, listed, _, minute) {
+    any Subscriber.take_news(_, _, noticed, told_at) returned _ {
+      identical(listed, noticed) and minute == told_at
+    }
+  }
+
   state = database.state()
   var text = notices.text_of(subscriber.take_news(map, state, now))
   match reply {
@@ -183,6 +194,13 @@ fn run(map: Resort, user: User, edit subscriber: Subscriber, request: Request) -
 
   claim before save(_, change) { change_asked_for(user, request) == change }
   claim subscriber.name == old subscriber.name and subscriber.role == old subscriber.role
+
+  // Anyone may ask WHO about a name on the map, and that has no notice sent again.
+  claim if request is :who(name) {
+    identical(subscriber, old subscriber)
+      and succeeds == (any leg in map.legs { leg.name == name })
+      and if succeeds { result == :coming(name) }
+  }
 
   if not request.is_allowed_for(user.role) { fail Rejection.not_allowed }
   match request {
