@@ -195,7 +195,6 @@ proof fn boards_in_time(
   if step > 0 {
     leg = legs[route[0]]
     boards_in_time(legs, route[1..], leg.to, goal, now + leg.wait + leg.travel, step - 1)
-    prove route[..step] == [route[0]] + route[1..][..step - 1]
   }
 }
 
