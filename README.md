@@ -4,7 +4,7 @@ A ski resort broker that turns lift and slope closures into notices for the grou
 or time to leave, has changed. Operators publish closures, queues and last departures over TCP.
 Guides say where their groups are, and are told the latest minute to leave and the way to go.
 A group that sets off is followed on its way home. Operators are told who is cut off or overdue, and
-can ask who would be cut off before they close something.
+can ask who is still coming to a lift, and who would be cut off, before they close it.
 
 ## Running it
 
@@ -57,6 +57,7 @@ and any notices that are due come before that. Times are `HH:MM` in the map's zo
 | anyone | `LOGIN guide TOKEN`, `LOGIN operator TOKEN` | Has to come first. Sends the current notices. |
 | both | `PING` | Checks the connection. |
 | both | `STATUS name` | Sends `LEG name from to open\|closed wait N last HH:MM` for each leg. |
+| both | `WHO name` | Sends `COMING guide group from HH:MM trip\|route` for each boarding that's still ahead on a leg of that name. A guide gets only their own groups. Changes nothing. |
 | guide | `GROUP group position home level` | Subscribes a group, or moves it and ends its trip, and sends its notice. The level is `green`, `blue`, `red` or `black`. |
 | guide | `GO group` | Sets a group off now, by a way that gets home soonest, and sends its notice. If it has set off already, only sends the notice. Otherwise it needs a `ROUTE`, or gets `ERR no_route`. |
 | guide | `DONE group` | Ends a subscription. |
@@ -79,6 +80,11 @@ and any notices that are due come before that. Times are `HH:MM` in the map's zo
 
 Closures and waits stand until they're changed. Only a new `LAST` renews a leg's late time, and
 `WHATIF LAST` previews one that's published today.
+
+In a `COMING` line, `from` is the leg's start, and the time is the minute of boarding, after the
+queue. A group with a `TRIP` is listed by its times, until that minute has ended. One with a `ROUTE`
+is listed as if it left at the stated minute, and one that's home, cut off or overdue isn't listed.
+The earliest comes first, and ties go by the guide's name and then the group's, in byte order.
 
 After `ERR not_saved` or `ERR unsure`, send the request again. The server
 hangs up after a failed `LOGIN`, after a line that isn't a command, and after `BYE reason`.
@@ -111,8 +117,8 @@ cut off, until the next update, restart or report.
 
 ## What's proved
 
-The claims use the terms in src/skiing.stet, src/journey_terms.stet and src/state_terms.stet. The
-code calls a trip a journey.
+The claims use the terms in src/skiing.stet, src/journey_terms.stet, src/boardings.stet and
+src/state_terms.stet. The code calls a trip a journey.
 
 **Plans** (src/planner.stet), on any day, including one on which the clocks change:
 
@@ -173,6 +179,16 @@ code calls a trip a journey.
 - A guide's notices are about their own groups alone. The reason for refusing a `GROUP`, a `GO`
   or a `DONE` says nothing of other guides' groups, except that the server is full.
 
+**Who is coming** (src/boardings.stet, src/state.stet and src/talk.stet):
+
+- An operator's `WHO` has every boarding of that name that's still ahead in a group's `TRIP` or
+  `ROUTE`, with its place and minute, and no other. A guide's has just those of their own groups.
+  They're in order of time, guide and group. That none is listed twice is only tested.
+- A group with a `TRIP` or a `ROUTE` that isn't on an operator's list would still get home by it, at
+  the same times, if that lift or slope were closed in that minute.
+- The list is for the same state and minute as the notices that are sent before it.
+- Either role may ask about any name on the map. Asking saves nothing, and has no notice sent again.
+
 **Who may do what** (src/talk.stet and src/main.stet):
 
 - Only an operator can publish, ask `WHATIF`, or end someone else's group. A guide reports and sets
@@ -193,9 +209,10 @@ code calls a trip a journey.
 
 - They cover calls that return, and trust the store's tables, index and log.
 - They begin at a request that has been parsed and a map that has been read. That the map's index
-  of names matches its places, and that no lift shares a name with a slope, is checked on loading.
+  of names matches its places, that each leg starts at one, and that no lift shares a name with a
+  slope, is checked on loading.
 - They take the day, the minute and the day's clock change as src/minutes.stet gives them, and a
-  notice's words as the code spells them, including the time on the clocks.
+  line's words as the code spells them, including the time on the clocks.
 - If the clock is set back within a trip's day, they judge the trip from the minute of its `GO` or
   of the last update that touched it, while that's later.
 - They don't follow the few lines that join the parts: that `main` checks the map and plans before
@@ -205,9 +222,9 @@ code calls a trip a journey.
 ## What's only tested
 
 - Parsing, wording and the joins between the parts. src/random_days.tests runs the whole server on
-  random maps, with two guides, updates, previews, moving groups, trips, new days, clock changes,
-  clocks set back, power failures, map edits and `--forget`. It compares what each client gets, and
-  what a refused start lists, with a model that shares no code with the program.
+  random maps, with two guides, updates, previews, `WHO`, moving groups, trips, new days, clock
+  changes, clocks set back, power failures, map edits and `--forget`. It compares what each client
+  gets, and what a refused start lists, with a model that shares no code with the program.
 - That a trip keeps its way while that works, that a new way is the quickest, and that a longer wait
   doesn't delay a queuing group that still has its way. All are compared with that model.
 - That a replaced connection is sent `BYE replaced` even when sign-ins race, that it's closed even
@@ -226,7 +243,11 @@ code calls a trip a journey.
   that changed nobody's plan took about 60 ms, one that rerouted 9,500 groups took about 0.4 s, and
   the server used about 50 MB. With all of them on their way, giving 9,500 a new trip took about
   0.9 s, and it used about 75 MB. The store refuses a change of over 64 MiB, and an update saves
-  every trip that it changes, which came to about 4 MB there.
+  every trip that it changes, which came to about 4 MB there. A `WHO` of 95,000 lines took about 0.1 s.
+
+A `WHO` reply is built whole, while other requests wait. Tried by hand with 64-byte names, a million
+lines took 2 s and 530 MB, and four million took 8 s and 2 GB. At ten million, which takes 10,000
+groups on one slope of 1,000 sections, the operator's connection was reset with no `OK`.
 
 The limit on wrong tokens is the library's, and isn't tested here. It doesn't apply to guesses of
 16 bytes or more, or to local or private addresses such as a proxy's. So only the tokens' randomness
