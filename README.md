@@ -243,7 +243,8 @@ src/state_terms.stet. The code calls a trip a journey.
   that changed nobody's plan took about 60 ms, one that rerouted 9,500 groups took about 0.4 s, and
   the server used about 50 MB. With all of them on their way, giving 9,500 a new trip took about
   0.9 s, and it used about 75 MB. The store refuses a change of over 64 MiB, and an update saves
-  every trip that it changes, which came to about 4 MB there. A `WHO` of 95,000 lines took about 0.1 s.
+  every trip that it changes, which came to about 4 MB there. A `WHO` of 95,000 lines took about
+  0.1 s.
 
 A `WHO` reply is built whole, while other requests wait. Tried by hand with 64-byte names, a million
 lines took 2 s and 530 MB, and four million took 8 s and 2 GB. At ten million, which takes 10,000
