@@ -127,7 +127,7 @@ src/state_terms.stet. The code calls a trip a journey.
   departure, and ends in its village.
 - No way home starts later, and the planner finds no route only if there's none at any minute of
   the day.
-- When it's given a group's earlier route, it keeps that route if it works from the latest start.
+- A group's earlier route is kept if it still works from the latest start.
 
 **Trips** (src/journeys.stet and src/state.stet):
 
@@ -137,12 +137,13 @@ src/state_terms.stet. The code calls a trip a journey.
   that it has yet to board is open and easy enough, its times agree with the published waits and
   last departures, and the last ends at home. An update or a restart lets it jump no queue.
 - On the day of its `GO`, it's cut off only if no way home is left from its position, even by
-  staying in its queue. The exception is a way that opened while the server's date was wrong, which
-  counts from the next update.
-- No update or restart changes where and when it set off, or what it has boarded by then. Nor does
-  one change any of a trip that's more than 10 minutes past its time home, or is from another day.
-- A group that isn't cut off is overdue in those two cases. It's otherwise overdue only if there
-  was an update in one of them, and the clock then came back to its trip.
+  staying in its queue. But a way that opened while the server's date was wrong isn't noticed until
+  the next update.
+- No update or restart changes where and when it set off, or what it has already boarded.
+- A group that isn't cut off is overdue once it's more than 10 minutes past its time home, and on
+  any other day than that of its `GO`. No update or restart changes its trip then.
+- It's overdue at no other time, unless it missed an update or a restart while it was overdue, and
+  the clock was then set back.
 
 **What's stored** (src/state.stet):
 
@@ -151,18 +152,19 @@ src/state_terms.stet. The code calls a trip a journey.
 - A last departure that's later than the map's applies only on the day that it was published. One
   that's earlier applies on every day, and no other update renews either.
 - A start succeeds only if every closure, wait above zero and published last departure then matches
-  the map. It drops nothing but what matches nothing and was named to forget. The check refuses it
-  only over something unmatched that wasn't named, and then changes nothing.
+  the map. It only drops what matches nothing and was named with `--forget`. This check refuses a
+  start only if something else matches nothing, and then nothing is changed.
 - A report is planned from its own position, village and level. Reporting, setting off or ending a
   group changes no other group, and nothing that's published.
-- Planning at startup gives each group that hasn't set off a plan that's right in the first three
-  senses under Plans, and every change keeps that true for what's then published. An update leaves
-  alone each plan that's still right.
+- After startup and after every change, each group that hasn't set off has a plan that's safe, in
+  time and as late as possible, by what's then published. An update leaves alone each plan for which
+  that's still true.
 - A valid change is accepted. An update is refused only if it names no leg, a report only if it's
   off the map or over a quota, `DONE` or `DISMISS` only if there's no such group, and `GO` only if
-  there's no such group with a route or a trip. The disk or memory may still fail it.
-- No change can add, replace or remove a report without its plan, exceed a quota with a new group,
-  or both publish and alter a subscription. These three are also checked as each change is saved.
+  there's no such group with a route or a trip. Saving it may still fail, for lack of disk or
+  memory, or because it's too large (see Size, below). That goes for a closure too.
+- A group's report and its plan come and go together, a new group never exceeds a quota, and no
+  change both publishes and alters a subscription. These are also checked as each change is saved.
 
 **Who is told what** (src/notices.stet and src/state.stet):
 
@@ -181,9 +183,10 @@ src/state_terms.stet. The code calls a trip a journey.
 
 **Who is coming** (src/boardings.stet, src/state.stet and src/talk.stet):
 
-- An operator's `WHO` has every boarding of that name that's still ahead in a group's `TRIP` or
-  `ROUTE`, with its place and minute, and no other. A guide's has just those of their own groups.
-  They're in order of time, guide and group. That none is listed twice is only tested.
+- The list for an operator's `WHO` has every boarding of that name that's still ahead on a group's
+  trip or route, with its place and minute, and no other. A guide's has just those of their own
+  groups. They're in order of time, guide and group. That the reply has exactly one line for each,
+  in that order, is only tested.
 - A group with a `TRIP` or a `ROUTE` that isn't on an operator's list would still get home by it, at
   the same times, if that lift or slope were closed in that minute.
 - The list is for the same state and minute as the notices that are sent before it.
@@ -192,10 +195,10 @@ src/state_terms.stet. The code calls a trip a journey.
 **Who may do what** (src/talk.stet and src/main.stet):
 
 - Only an operator can publish, ask `WHATIF`, or end someone else's group. A guide reports and sets
-  off only their own groups. Requests are run, and notices chosen, for the user whom sign-in
-  returned.
-- A guide's `GROUP`, `GO` and `DONE`, and an operator's updates, `WHATIF` and `DISMISS`, are always
-  tried.
+  off only their own groups. A connection's requests and notices are those of the user who signed
+  in on it.
+- A guide's `GROUP`, `GO` and `DONE`, and an operator's updates, `WHATIF` and `DISMISS`, are never
+  refused because of who is asking.
 - A request succeeds only after the change that it asks for has been saved, and no other code can
   ask for a change.
 
@@ -211,10 +214,13 @@ src/state_terms.stet. The code calls a trip a journey.
 - They begin at a request that has been parsed and a map that has been read. That the map's index
   of names matches its places, that each leg starts at one, and that no lift shares a name with a
   slope, is checked on loading.
-- They take the day, the minute and the day's clock change as src/minutes.stet gives them, and a
-  line's words as the code spells them, including the time on the clocks.
-- If the clock is set back within a trip's day, they judge the trip from the minute of its `GO` or
-  of the last update that touched it, while that's later.
+- They take the day, the minute and the day's clock change as src/minutes.stet gives them.
+- They don't cover what a line says. Its names and times are only tested, and so is whether the
+  guide of a group that has set off is sent `TRIP`, `CUTOFF` or `OVERDUE`.
+- Each trip records the minute in which it was last worked out. Whatever it boarded before then
+  counts as boarded, even if the clock is set back, so no update changes it and `WHO` doesn't list
+  it. The proofs trust that minute, and that it's recorded rightly is only tested. `GO` sets it,
+  and not every update moves it, so a clock that's set back can still undo a later boarding.
 - They don't follow the few lines that join the parts: that `main` checks the map and plans before
   it serves, that `save` hands its change to `State.apply`, that all of them get the same map and
   the current time, and that a connection wakes up and sends its notices and its reply.
