@@ -62,3 +62,71 @@ README.md or NOTES.md gives or implies each of these. I saw each one, and each c
 7. **Should lifts have opening times?** `GO reds` at 03:42 gave a trip on the gondola at 03:42.
 8. **Should a guide's `WHO` list other guides' groups?** Beat's `WHO home-run` gave just `OK` while
    six of anna's groups were coming. It's the open question in NOTES.md.
+
+## 2027-01-08, a second look
+
+Two small bugs, which both need a client that sends requests without waiting for each reply. I found
+no wrong route, trip or list, and no lost data. The code is as it was for the review above, so that
+one's bug and questions still stand.
+
+### What I tried
+
+- **Listeners that never ask:** four guides and two operators made 5,800 rounds of random, racing
+  requests. After each, six silent connections had just the notices that a new sign-in got.
+- **Connections over minutes:** silence, lines that come in pieces, a half-closed socket, and a
+  batch of requests that meets a typo, an endless line, SIGTERM or a ninth sign-in.
+- **Upgrades:** data from four earlier versions, going back to each, and a hand-over by
+  `STET_TAKE_OVER`. Also a kill after 5,800 rounds, and limits on memory.
+- **Settings:** odd tokens, and maps with a byte order mark, CR LF, Latin-1, a loop or no places.
+- **Clocks:** every minute of each day with a change in 2027, 2028, 2040 and 2041, in all 598 zones.
+
+### Bug 1: a connection's own queued requests hold back its `CUTOFF`
+
+**An operator, on the built server.** Take the map and the groups of test/run.stet, with the groups
+on their way. Add `place hut` and `lift hut-tow hut p0-0 5 16:00` to the map, and replace one group
+with `GROUP kids hut p0-0 green`. In one write, olga sends `CLOSE hut-tow` and then 200 lines such
+as `WAIT up-p0-0 0`, as a feed of queue times would.
+
+**A guide, in a scene** on example.map, with `set_disk_fault(:slow(200ms))`. Anna has sent
+`GROUP reds eastdorf westdorf red`, and the gondola is closed. In one write, she sends 99 lines such
+as `GROUP g1 saddle westdorf red`. Olga then sends `CLOSE east-chair`, and gets `OK`.
+
+**Right answer:** `CUTOFF` as soon as the closure is saved, or at worst after the one request that's
+then being saved. SPEC.md says that a group with no route is told immediately, rule 4 says so of the
+operators too, and README.md says that notices go at once, even when requests race.
+
+**What it did:** olga's `CUTOFF g0 kids hut p0-0 green` came after 8 s, where otto's came after
+0.05 s. Anna's `CUTOFF reds` came 20 s after olga's `OK`, though her other connection had it at
+once. Both were reading all along. The wait grows with the batch, and is slight on a small map with
+a fast disk.
+
+### Bug 2: a replaced connection isn't sent the replies to requests that were already saved
+
+On the built server with example.map, anna signs in 8 times. On her oldest connection, which is
+reading, she sends `GROUP a0 peak westdorf red` to `GROUP a99 peak westdorf red` in one write. Once
+another of her connections has had ten of those routes, she signs in a ninth time.
+
+**Right answer:** those ten routes, each with its `OK`, and then `BYE replaced`. NOTES.md only lets
+off the one request that's being saved, and says that later ones aren't run. So a client with no
+replies may take it that at most its first request was run.
+
+**What it did,** in four runs of four: it sent just `BYE replaced`, and 11 groups were subscribed.
+Nothing is lost, and her new connection lists them. After SIGTERM, such replies are sent.
+
+### More for the owner to decide
+
+README.md gives or implies each of these, and I saw each one.
+
+9. **Should a short token be refused?** With `OPERATORS=olga:7351`, the server starts, and only logs
+   a warning. Counting up from 0000 on the same machine, as through a proxy, signed in as olga in
+   0.35 s. That's enough to reopen any lift.
+10. **Should there be a way to withdraw a `LAST`?** Olga sent `LAST east-chair 15:00`, and put it
+    back with `LAST east-chair 16:00`, the map's time. When the map was then changed to 17:00, the
+    chair still ended at 16:00, even with `--forget east-chair`, and the log didn't mention it. So
+    each leg that has ever had a `LAST` needs a new one whenever the map's time gets later.
+11. **Should a `LAST` just after midnight be refused?** `LAST east-chair 00:30` at 10:00, meant for
+    a night's skiing, got `OK`. It took the chair off reds' route, and still applied the next day.
+12. **Should a closure that runs out of memory get an `ERR`?** With `STET_MEMORY=64M` and
+    test/run.stet's 10,000 trips, `CLOSE crossing` reset the operator's connection with no reply,
+    and again when it was resent. The lift stayed open. After a restart with all of them overdue, an
+    operator's `LOGIN` was reset too. With 80M, all of that worked.
