@@ -1,5 +1,5 @@
 // Steps that the scenes share.
-import server/scenarios { checkpoint, close, move_clock, write_bytes }
+import server/scenarios { checkpoint, close, move_clock, write_bytes, write_bytes_until }
 
 pub fn sign_in(user: Str, role: Str) -> Text { send(user, "LOGIN {role} the-token-of-{user}") }
 
@@ -19,3 +19,18 @@ pub fn receive(connection: Str) -> Text {
 }
 
 pub fn move_clock_to(moment: Moment) { move_clock(moment - Moment.from_ms(checkpoint().at)) }
+
+// Sends lines in one write, and reads until `is_enough` is true of all that has come back. Returns
+// that, and how long it took, with the 100 ms of silence that end a read.
+pub fn send_together(
+  connection: Str,
+  lines: [Text],
+  is_enough: fn(Str) -> Bool,
+) -> (Text, Duration) {
+  began = Clock.monotonic()
+  bytes = lines.map(line => "{line}\n").join("")
+  reply = write_bytes_until(connection, bytes, 60s, read => is_enough(read.bytes().utf8_lossy()))
+  heard = reply.bytes().utf8_lossy()
+  expect is_enough(heard)
+  (heard, Clock.monotonic() - began)
+}

@@ -1,0 +1,83 @@
+// Clients that send many requests in one write, to the real main on a simulated network and disk.
+import tasks
+import server/scenarios { set_disk_fault, wait }
+import ./main
+import ./scene_steps { receive, send, send_together, sign_in }
+
+with scenarios
+
+const example_map: [u8] = embed "../example.map"
+
+const settings: [Str] = [
+  "--listen=127.0.0.1:8090",
+  "--map=example.map",
+  "GUIDES=anna:the-token-of-anna",
+  "OPERATORS=olga:the-token-of-olga,otto:the-token-of-otto",
+]
+
+const one_save = 200ms
+const reds_cut_off = "CUTOFF anna reds eastdorf westdorf red"
+
+// Runs a scene in which anna, olga and otto have signed in.
+fn with_server(scene: fn()) {
+  scenarios.run(main.main, settings: settings, files: [("example.map", example_map)], () => {
+    expect sign_in("anna", "guide") == "OK anna"
+    for operator in ["olga", "otto"] { expect sign_in(operator, "operator") == "OK {operator}" }
+    scene()
+  })
+}
+
+// The same, with a slow disk, and with east-chair as the only way home for reds.
+fn with_reds_on_slow_disk(scene: fn()) {
+  with_server(() => {
+    expect send("olga", "CLOSE gondola") == "OK"
+    expect send("anna", "GROUP reds eastdorf westdorf red").starts_with("ROUTE reds 16:00 ")
+    set_disk_fault(:slow(one_save))
+    scene()
+  })
+}
+
+// ## Notices and replies
+
+test "an operator's queued updates hold back neither her alarm nor her replies" {
+  with_reds_on_slow_disk(() => {
+    waits: List<Text> = List.filled_by(100, i => "WAIT ridge {i % 2 + 1}")
+    ((heard, olga_waited), (_, otto_waited)) = tasks.all(
+      () => send_together("olga", ["CLOSE east-chair"] + waits, text => text.contains("OK\n")),
+      () => send_together("otto", [], text => text == "{reds_cut_off}\n"),
+    )
+    expect olga_waited <= otto_waited + one_save
+    expect heard == "{reds_cut_off}\nOK\n"
+
+    for _ in waits {
+      (reply, waited) = send_together("olga", [], text => text != "")
+      expect reply == "OK\n" and waited <= one_save
+    }
+  })
+}
+
+test "a guide's queued reports don't hold back her alarm" {
+  with_reds_on_slow_disk(() => {
+    reports = List.filled_by(99, i => "GROUP g{i + 1} saddle westdorf red")
+    ((first, anna_waited), olga_waited) = tasks.all(
+      () => send_together("anna", reports, text => text.contains("CUTOFF reds\n")),
+      () => {
+        _ = tasks.sleep(1s)
+        1s + send_together("olga", ["CLOSE east-chair"], text => text.ends_with("OK\n")).1
+      },
+    )
+    expect anna_waited <= olga_waited + one_save
+
+    wait(100 * one_save)
+    expect "{first}{receive("anna")}".replace("CUTOFF reds\n", "")
+      == List.filled_by(99, i => "ROUTE g{i + 1} 16:45 home-run westdorf\nOK").join("\n")
+  })
+}
+
+test "each queued request's notices come before its own reply" {
+  with_server(() => {
+    expect send("anna", "GROUP reds eastdorf westdorf red").starts_with("ROUTE reds 16:00 ")
+    expect send("olga", "CLOSE gondola\nCLOSE east-chair\nOPEN east-chair\nPING")
+      == "OK\n{reds_cut_off}\nOK\nCLEAR anna reds\nOK\nOK"
+  })
+}
