@@ -81,3 +81,39 @@ test "each queued request's notices come before its own reply" {
       == "OK\n{reds_cut_off}\nOK\nCLEAR anna reds\nOK\nOK"
   })
 }
+
+// ## A connection that's replaced
+
+const login_as_anna = "LOGIN guide the-token-of-anna"
+
+// Her first connection is the one of her own name.
+fn sign_anna_in(phones: [Int]) {
+  for phone in phones {
+    expect send("phone-{phone}", login_as_anna).ends_with("OK anna")
+  }
+}
+
+test "a replaced connection has the reply to each report that was run, but for the last" {
+  with_server(() => {
+    sign_anna_in([2, 3, 4, 5, 6, 7, 8])
+    set_disk_fault(:slow(one_save))
+    reports = List.filled_by(100, i => "GROUP a{i} peak westdorf red")
+    ((heard, _), _) = tasks.all(
+      () => send_together("anna", reports, text => text.ends_with("BYE replaced\n")),
+      () => {
+        _ = send_together("phone-2", [], text => text.count("ROUTE ") >= 10)
+        _ = send_together("phone-9", [login_as_anna], text => text.contains("OK anna\n"))
+      },
+    )
+
+    answered = heard.count("OK\n")
+    routes = List.filled_by(100, i => "ROUTE a{i} 16:30 ridge saddle home-run westdorf")
+    expect answered >= 10
+    expect heard == routes[..answered].map(route => "{route}\nOK\n").join("") + "BYE replaced\n"
+
+    wait(100 * one_save)
+    subscribed = send("later", login_as_anna).lines().filter(line => line != "OK anna")
+    expect subscribed.size == answered or subscribed.size == answered + 1
+    expect routes[..subscribed.size].all(route => subscribed.has(route))
+  })
+}
