@@ -32,6 +32,11 @@ pub fn handle_connection(edit connection: listener.Connection, users: Users, map
     last sign_in returned user and subscriber.name == user.name and subscriber.role == user.role
   }
 
+  // No notice or reply is still held back when the next request begins.
+  claim before run(_, _, _, _) {
+    after listener.Connection.send(_, _) returned _ { listener.Connection.flush returned _ }
+  }
+
   connection.mark_idle()
   first_line = connection.read_line(max_line_size)
   user = sign_in(users, connection.socket, first_line) catch reason {
