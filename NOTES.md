@@ -10,7 +10,8 @@
 2. If we leave at the stated minute, we catch every lift, queues included, by the published times.
 3. The stated minute is the latest that works, and we're only called cut off if no way home is left,
    or we haven't been reported today.
-4. If we have no way home, I'm told at once, and so are the operators.
+4. If we have no way home, I'm told at once, and so are the operators, however many requests we've
+   queued.
 5. I only get a notice when my own group's route, deadline or trip has changed, or it's overdue.
 6. Only an operator can close or open anything, and a confirmed closure, wait, last departure,
    position or `GO` isn't forgotten in a crash. Nor is any later change to a trip.
@@ -64,6 +65,8 @@
   was dropped. `--forget` does nothing for a name that has nothing to drop.
 - A change takes effect once it's saved. A closure that can't be saved is refused, and guides aren't
   told of it. The server doesn't start on a full disk.
+- A notice or a reply waits for at most one of its connection's requests, and never for those that
+  are queued behind that one.
 - A client that reads slowly skips to each group's latest notice. One that leaves a line unfinished
   for a minute gets `BYE idle`.
 - A guide's oldest connection is the one that signed in first. When it's replaced, a request that's

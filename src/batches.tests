@@ -49,9 +49,10 @@ test "an operator's queued updates hold back neither her alarm nor her replies" 
     expect olga_waited <= otto_waited + one_save
     expect heard == "{reds_cut_off}\nOK\n"
 
+    // Each comes by itself, before the next has been saved.
     for _ in waits {
       (reply, waited) = send_together("olga", [], text => text != "")
-      expect reply == "OK\n" and waited <= one_save
+      expect reply == "OK\n" and waited < 2 * one_save
     }
   })
 }

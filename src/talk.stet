@@ -85,6 +85,7 @@ fn converse(
   while may_go_on() {
     now = Clock.now()
     connection.send(news_and_reply(map, edit subscriber, reply, local_minute(map.zone, now)))
+    connection.flush()  // Otherwise it's held back for as long as more requests are queued.
     reply = :ready("")
 
     line = read_line_or_news(edit connection, map, subscriber, now) else continue
