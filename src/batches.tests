@@ -1,6 +1,6 @@
 // Clients that send many requests in one write, to the real main on a simulated network and disk.
 import tasks
-import server/scenarios { set_disk_fault, wait }
+import server/scenarios { set_disk_fault, wait, write_bytes }
 import ./main
 import ./scene_steps { receive, send, send_together, sign_in }
 
@@ -116,5 +116,38 @@ test "a replaced connection has the reply to each report that was run, but for t
     subscribed = send("later", login_as_anna).lines().filter(line => line != "OK anna")
     expect subscribed.size == answered or subscribed.size == answered + 1
     expect routes[..subscribed.size].all(route => subscribed.has(route))
+  })
+}
+
+// Gives anna 50 groups with long names, and returns the reply to her `WHO home-run`, of some 5 KB.
+// The simulated network holds 64 KB.
+fn subscribe_many() -> Text {
+  long = "x".repeat(60)
+  for i in 0..50 {
+    expect send("anna", "GROUP {long}{i} saddle westdorf red").ends_with("OK")
+  }
+
+  "{send("anna", "WHO home-run")}\n"
+}
+
+// Sends the lines without reading. They begin with a save, so that nothing comes back at once.
+fn queue_up(lines: [Text]) {
+  set_disk_fault(:slow(one_save))
+  bytes = "GROUP first westdorf westdorf red\n" + lines.map(line => "{line}\n").join("")
+  expect write_bytes("anna", bytes, 1ms).bytes().is_empty()
+}
+
+test "a replaced connection that's behind with its reading gets the rest of its replies" {
+  with_server(() => {
+    list = subscribe_many()
+    sign_anna_in([2, 3, 4, 5, 6, 7, 8])
+    queue_up(List.filled(100, "WHO home-run"))
+    wait(2 * one_save)
+    sign_anna_in([9])
+
+    reply = write_bytes("anna", "", 1s)
+    heard = reply.bytes().utf8_lossy()
+    expect reply.is_closed() and heard.ends_with("OK\nBYE replaced\n")
+    expect heard == "HOME first\nOK\n{list.repeat(heard.count("OK\n") - 1)}BYE replaced\n"
   })
 }
