@@ -119,7 +119,7 @@ test "a replaced connection has the reply to each report that was run, but for t
   })
 }
 
-// Gives anna 50 groups with long names, and returns the reply to her `WHO home-run`, of some 5 KB.
+// Gives anna ten groups with long names, and returns the reply to her `WHO home-run`, of some 1 KB.
 // The simulated network holds 64 KB.
 fn subscribe_many() -> Text {
   long = "x".repeat(60)
@@ -149,5 +149,56 @@ test "a replaced connection that's behind with its reading gets the rest of its 
     heard = reply.bytes().utf8_lossy()
     expect reply.is_closed() and heard.ends_with("OK\nBYE replaced\n")
     expect heard == "HOME first\nOK\n{list.repeat(heard.count("OK\n") - 1)}BYE replaced\n"
+  })
+}
+
+type Ask = report | ping | refused | who(times: Repeats)
+type Repeats = Int where 1 <= it <= 100
+type Batch = List<Ask> where it.size <= 8
+type Millis = Int where 0 <= it <= 800
+
+// Returns each line of a batch, and its reply.
+fn exchanges(batch: Batch, list: Text) -> List<(Text, Text)> {
+  var all = List<(Text, Text)>()
+  for i, ask in batch {
+    match ask {
+      :report => all.push(("GROUP g{i} westdorf westdorf red", "HOME g{i}\nOK\n"))
+      :ping => all.push(("PING", "OK\n"))
+      :refused => all.push(("DONE nobody", "ERR no_such_group that group isn't subscribed\n"))
+      :who(times) => all.grow_by(times, ("WHO home-run", list))
+    }
+  }
+
+  all
+}
+
+test "whatever is queued, and whenever it's replaced, a reader is told just what was run" (
+  batch: Batch,
+  replaced_after: Millis,
+  reads_after: Millis,
+) {
+  set_time_limit(120s)
+  with_server(() => {
+    queued = exchanges(batch, subscribe_many())
+    sign_anna_in([2, 3, 4, 5, 6, 7, 8])
+    queue_up(queued.map(((line, _)) => line))
+    ((heard, _), _) = tasks.all(
+      () => {
+        _ = tasks.sleep(1ms * reads_after)
+        send_together("anna", [], text => text.ends_with("BYE replaced\n"))
+      },
+      () => {
+        _ = tasks.sleep(1ms * replaced_after)
+        sign_anna_in([9])
+      },
+    )
+
+    replies: List<Text> = ["HOME first\nOK\n"] + queued.map(((_, reply)) => reply)
+    answered = heard.lines().count(line => line == "OK" or line.starts_with("ERR "))
+    expect heard == replies[..answered].join("") + "BYE replaced\n"
+
+    wait(10 * one_save)
+    saved = send("later", login_as_anna).count("HOME ")
+    expect saved == heard.count("HOME ") or saved == replies[..answered + 1].join("").count("HOME ")
   })
 }
