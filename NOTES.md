@@ -69,8 +69,11 @@
   are queued behind that one.
 - A client that reads slowly skips to each group's latest notice. One that leaves a line unfinished
   for a minute gets `BYE idle`.
-- A guide's oldest connection is the one that signed in first. When it's replaced, a request that's
-  being saved is finished but not answered, and later ones aren't run. If it's so far behind that
-  there's no room for `BYE replaced`, it's closed without it, perhaps in mid-line.
+- A guide's oldest connection is the one that signed in first. When it's replaced, it gets the reply
+  to each request that was run, and then `BYE replaced`. One that's being saved is finished but not
+  answered, and later ones aren't run.
+- A replaced connection that's behind with its reading stays open just to deliver those lines. It's
+  closed without them, perhaps in mid-line, once its system has taken nothing for a second. For
+  rule 11's sake, it isn't waited for at all if 8 more of that guide's are still being closed.
 - A name is one word of up to 64 bytes, and is compared exactly. Each guide names their own groups.
 - A guide may have 100 groups, and the server 10,000.

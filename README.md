@@ -50,7 +50,8 @@ Connect with `nc 127.0.0.1 9000`. Here is a guide on the left and an operator on
 ## The protocol
 
 A request is a line of words, up to 1,024 bytes. Its reply ends with `OK` or `ERR word explanation`,
-and any notices that are due come before that. Times are `HH:MM` in the map's zone.
+and any notices that are due come before that. A client may send many requests without waiting, and
+they don't hold back its notices or its earlier replies. Times are `HH:MM` in the map's zone.
 
 | Who | Request | What it does |
 |-|-|-|
@@ -89,8 +90,9 @@ The earliest comes first, and ties go by the guide's name and then the group's, 
 After `ERR not_saved` or `ERR unsure`, send the request again. The server
 hangs up after a failed `LOGIN`, after a line that isn't a command, and after `BYE reason`.
 A guide may have 8 signed-in connections. A ninth signs in as usual, and that guide's oldest is sent
-`BYE replaced` and closed. Subscriptions are untouched, and operators have no such limit.
-[NOTES.md](NOTES.md) has the finer rules.
+the replies to the requests that were run, then `BYE replaced`, and is closed. Only a request that
+was then being saved may go unanswered. Subscriptions are untouched, and operators have no such
+limit. [NOTES.md](NOTES.md) has the finer rules.
 
 ## On the way home
 
@@ -202,11 +204,13 @@ src/state_terms.stet. The code calls a trip a journey.
 - A request succeeds only after the change that it asks for has been saved, and no other code can
   ask for a change.
 
-**Connections** (src/seats.stet):
+**Connections** (src/seats.stet and src/talk.stet):
 
+- Whatever has been sent on a connection is handed to the network before its next request is run.
 - The list of a guide's connections never has more than 8. A sign-in adds the newest, and takes off
   just that guide's oldest, and only if there were 8. An ending takes off only that connection.
-  Keeping the real connections in step with the list is only tested.
+  The list of a guide's replaced connections that may finish sending never has more than 8 either.
+  Keeping the real connections in step with the lists is only tested.
 
 ### Where the proofs stop
 
@@ -233,13 +237,14 @@ src/state_terms.stet. The code calls a trip a journey.
   gets, and what a refused start lists, with a model that shares no code with the program.
 - That a trip keeps its way while that works, that a new way is the quickest, and that a longer wait
   doesn't delay a queuing group that still has its way. All are compared with that model.
-- That a replaced connection is sent `BYE replaced` even when sign-ins race, that it's closed even
-  if it has stopped reading, and that one that has ended doesn't count. In test/sign_ins.stet, a
-  guide signs in 400 times with room for 160 connections, and an operator can still close a lift.
+- That a replaced connection is sent its replies and `BYE replaced`, even when it's behind with its
+  reading or sign-ins race, that it's closed even if it has stopped reading, and that one that has
+  ended doesn't count. In test/sign_ins.stet, a guide signs in 400 times with room for 160
+  connections, and an operator can still close a lift.
 - That the planner always finishes with an answer, and that a new route is the quickest from its
   start. Both are compared with models that try every way.
-- That notices go at once, even when requests race or a client stops reading, and that `GROUP` and
-  `GO` have their group's notice sent again.
+- That notices go at once, even when requests race or are queued, or another client stops reading,
+  and that `GROUP` and `GO` have their group's notice sent again.
 - That a guide is sent the very same bytes whether or not another guide has groups.
 - That the clock arithmetic agrees with the time zone, for each minute of days with a change in six
   zones.

@@ -2,7 +2,7 @@
 import tasks
 import server/scenarios { set_disk_fault, wait, write_bytes }
 import ./main
-import ./scene_steps { receive, send, send_together, sign_in }
+import ./scene_steps { receive, reconnect, send, send_together, sign_in }
 
 with scenarios
 
@@ -87,7 +87,6 @@ test "each queued request's notices come before its own reply" {
 
 const login_as_anna = "LOGIN guide the-token-of-anna"
 
-// Her first connection is the one of her own name.
 fn sign_anna_in(phones: [Int]) {
   for phone in phones {
     expect send("phone-{phone}", login_as_anna).ends_with("OK anna")
@@ -140,6 +139,11 @@ fn queue_up(lines: [Text]) {
 test "a replaced connection that's behind with its reading gets the rest of its replies" {
   with_server(() => {
     list = subscribe_many()
+
+    // Those that were replaced earlier, and have gone, don't use up her room for lingering.
+    sign_anna_in(List.filled_by(16, i => 10 + i))
+    expect reconnect("anna", "guide").ends_with("OK anna")
+
     sign_anna_in([2, 3, 4, 5, 6, 7, 8])
     queue_up(List.filled(100, "WHO home-run"))
     wait(2 * one_save)

@@ -5,11 +5,15 @@ import ./resort { Name }
 const max_per_guide = 8
 const lost = tasks.Notify.new()
 
-pub shared port Seats = Seating { add, remove, has }
+pub shared port Seats = Seating { add, remove, has, is_leaving }
 
-// The tickets of each guide's signed-in connections, oldest first.
-pub type Seating { tickets: Map<Name, List<Int>> = Map(), last_ticket: Int = 0 }
+pub type Seating {
+  tickets: Map<Name, List<Int>> = Map(),  // each guide's signed-in connections, oldest first
+  leaving: Map<Name, List<Int>> = Map(),  // replaced ones that may wait for their clients to read
+  last_ticket: Int = 0,
+}
   claim every _, held in @tickets { held.size <= 8 }
+  claim every _, replaced in @leaving { replaced.size <= 8 }
 
 pub fn Seating.new() -> Seating { Seating {} }
 
@@ -24,7 +28,13 @@ fn Seating.add(edit self, guide: Name) -> Int {
 
   @last_ticket += 1
   edit held = @tickets.get_or_insert(guide, [])
-  if held.size == max_per_guide { lost.derive(held.remove(0)).wake_all() }
+  if held.size == max_per_guide {
+    oldest = held.remove(0)
+    edit replaced = @leaving.get_or_insert(guide, [])
+    if replaced.size < max_per_guide { replaced.push(oldest) }
+    lost.derive(oldest).wake_all()
+  }
+
   held.push(@last_ticket)
   @last_ticket
 }
@@ -36,10 +46,15 @@ fn Seating.remove(edit self, guide: Name, ticket: Int) {
   }
 
   if edit @tickets.get(guide) is some(held) { held.retain(other => other != ticket) }
+  if edit @leaving.get(guide) is some(replaced) { replaced.retain(other => other != ticket) }
 }
 
 fn Seating.has(self, guide: Name, ticket: Int) -> Bool {
   @tickets.get(guide) is some(held) and held.has(ticket)
+}
+
+fn Seating.is_leaving(self, guide: Name, ticket: Int) -> Bool {
+  @leaving.get(guide) is some(replaced) and replaced.has(ticket)
 }
 
 // However a connection ends, its seat is dropped, and then no longer counts.
@@ -48,6 +63,9 @@ pub unique type Seat { guide: Name, ticket: Int } cleanup Seats.remove(guide, ti
 pub fn Seat.new(guide: Name) -> Seat { Seat { guide, ticket: Seats.add(guide) } }
 
 pub fn Seat.is_held(self) -> Bool { Seats.has(@guide, @ticket) }
+
+// Whether a connection that has lost its seat may stay open to deliver its last replies.
+pub fn Seat.may_linger(self) -> Bool { Seats.is_leaving(@guide, @ticket) }
 
 // Also returns if the task is canceled.
 pub fn Seat.wait_until_lost(self) {

@@ -13,6 +13,8 @@ import ./state { Change, database, save, State, Update }
 import ./users { User, Users }
 
 const max_line_size = 1_024
+const max_discard_size = 64 << 10
+const max_stall = 1s  // A replaced client that takes nothing for this long has stopped reading.
 
 pub const options: listener.Options = listener.Options {
   files_per_connection: 0,
@@ -49,23 +51,42 @@ pub fn handle_connection(edit connection: listener.Connection, users: Users, map
   seat = Seat(user.name)
   socket = connection.socket
   tasks.cancel_when(
-    () => converse(edit connection, user, map, () => seat.is_held()),
+    () => {
+      converse(edit connection, user, map, () => seat.is_held())
+      if not seat.is_held() { _ = tasks.sleep(forever) }  // Returning would cancel the goodbye.
+    },
     () => {
       seat.wait_until_lost()
-      if not seat.is_held() { hang_up_replaced(socket) }
+      if not seat.is_held() { hang_up_replaced(socket, seat.may_linger()) }
     },
   )
 }
 
-// The listener's own way of closing would keep the slot for seconds if the client is still sending,
-// or is behind with its reading.
-fn hang_up_replaced(socket: net.Conn) {
-  // Nothing here waits, so no notice can follow the goodbye.
-  _ = Net.write_some(socket, "BYE replaced\n")
-
-  // Closing with input unread resets the connection, which could lose the goodbye.
+// Says goodbye after the replies that are on their way, and waits while the client is taking them.
+// The listener's own way of closing would let any number of replaced connections keep their slots.
+fn hang_up_replaced(socket: net.Conn, may_linger: Bool) {
+  var goodbye: [u8] = "BYE replaced\n".bytes, in_flight = 0, last_moved = Clock.monotonic()
   var unread = List<u8>()
-  _ = Net.read_some(socket, edit unread, 64 << 10)
+  unread.reserve(max_discard_size)
+  loop {
+    // write_some sends nothing while a reply is being written, and no reply can follow a shutdown.
+    if not goodbye.is_empty() {
+      :sent(count) = Net.write_some(socket, goodbye) else break
+      goodbye = goodbye[count..]
+      if goodbye.is_empty() { Net.shutdown(socket) }
+    }
+
+    // Closing with input unread resets the connection, which could lose what was sent.
+    unread.clear()
+    _ = Net.read_some(socket, edit unread, max_discard_size)
+
+    before = replace(edit in_flight, Net.unacked_bytes(socket))
+    if in_flight != before { last_moved = Clock.monotonic() }
+    is_done = goodbye.is_empty() and in_flight == 0 and unread.is_empty()
+    has_stalled = Clock.monotonic() - last_moved >= max_stall
+    if is_done or has_stalled or not may_linger or tasks.sleep(10ms) is not :woke { break }
+  }
+
   Net.close(socket)
 }
 
@@ -89,7 +110,7 @@ fn converse(
     reply = :ready("")
 
     line = read_line_or_news(edit connection, map, subscriber, now) else continue
-    if line.trim().is_empty() { continue }
+    if line.trim().is_empty() or not may_go_on() { continue }
     reply = run(map, user, edit subscriber, protocol.parse(line)) catch e {
       match e {
         // The client may be speaking another protocol, so its later lines mustn't run.
