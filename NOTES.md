@@ -29,6 +29,7 @@
 15. When I'm about to stop a lift, no group that's counting on it is missing from my `WHO` list.
 16. Each line of that list agrees with that group's current notice.
 17. Asking `WHO` changes nothing, and causes no notice.
+18. The server never serves with a token under 16 bytes.
 
 ## Other rules
 - Slopes have a last departure and may have a wait, as lifts do. Any group may ride any lift.

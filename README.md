@@ -12,8 +12,9 @@ can ask who is still coming to a lift, and who would be cut off, before they clo
     export GUIDES=anna:the-token-of-anna OPERATORS=olga:the-token-of-olga
     tmp/main --listen 127.0.0.1:9000 --map example.map
 
-`GUIDES` and `OPERATORS` hold `name:token` pairs, separated by commas. Make real tokens from 16
-random bytes, and put a TLS proxy in front if clients come over an open network.
+`GUIDES` and `OPERATORS` hold `name:token` pairs, separated by commas. With a token under 16 bytes,
+the server names the setting, changes nothing and exits with 2. Make real tokens from 16 random
+bytes, and put a TLS proxy in front if clients come over an open network.
 [example.map](example.map) shows how to describe a resort. A lift that runs both ways, or a slope
 with several sections, has a line for each such *leg*, all with one name. A lift and a slope
 can't share a name. What clients send is saved in the folder `data`, or the one that `--data` names.
@@ -248,6 +249,7 @@ src/state_terms.stet. The code calls a trip a journey.
 - That a guide is sent the very same bytes whether or not another guide has groups.
 - That the clock arithmetic agrees with the time zone, for each minute of days with a change in six
   zones.
+- That the server starts only if every token has 16 bytes.
 - Signing in, and that a confirmed closure, wait, last departure, position, `GO` or change to a trip
   survives a crash, a power failure and a bad disk.
 - Size. test/run.stet puts 10,000 groups on a map of 3,000 legs. On a four-core machine, an update

@@ -7,7 +7,7 @@ with scenarios
 
 const example_map: [u8] = embed "../example.map"
 
-const settings: [Str] = [
+const usual_settings: [Str] = [
   "--listen=127.0.0.1:8090",
   "--map=example.map",
   "GUIDES=anna:the-token-of-anna",
@@ -16,7 +16,7 @@ const settings: [Str] = [
 
 fn before_start(scene: fn()) {
   files: [(Str, [u8])] = [("example.map", example_map)]
-  scenarios.run(main.main, autostart: false, settings: settings, files: files, scene)
+  scenarios.run(main.main, autostart: false, settings: usual_settings, files: files, scene)
 }
 
 // Expects a start with that value to be refused, and the message to show none of `parts`.
