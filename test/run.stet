@@ -1,12 +1,10 @@
 // Runs the built server with as many groups as it allows, on a map of 1,000 places and 3,000 legs,
 // and prints how long each stage takes. It starts in an empty folder, with the server's path in
 // PROGRAM and a free port in PORT.
-import exec
-import io
 import net
 import settings
 import tasks
-import time
+import ./driver { ask, lap, sign_in, start_server, stop_server, token, zone_line }
 
 const valley_count = 20
 const valley_height = 50  // places in each valley, from its village up
@@ -16,10 +14,8 @@ const groups_per_guide = 100
 fn place(valley: Int, height: Int) -> Text { "p{valley % valley_count}-{height % valley_height}" }
 
 // The valleys form a ring, and every leg between two of them belongs to the lift named crossing.
-// Its zone is one in which it's now about that hour.
 fn large_map(hour: Int) -> Text {
-  hours_behind = (time.time_of_day(Clock.now()).hour + 36 - hour) % 24 - 12
-  var text = "zone Etc/GMT{if hours_behind < 0 { "-" } else { "+" }}{hours_behind.abs()}\n"
+  var text = zone_line(hour)
   var legs = ""
   for valley in 0..valley_count {
     for height in 0..valley_height {
@@ -35,33 +31,6 @@ fn large_map(hour: Int) -> Text {
   }
 
   text + legs
-}
-
-// Sends a line, and returns the lines that come before its OK.
-fn ask(client: net.Conn, line: Str) -> List<Text> {
-  client.add("{line}\n".bytes)
-  var received = ""
-  loop {
-    received.add((client.next() else panic("the server hung up")).utf8_lossy())
-    if not received.ends_with("\n") { continue }
-    lines = received.lines()
-    reply = lines[lines.size - 1]
-    if reply.starts_with("ERR") { panic("a request was refused") }
-    if reply.starts_with("OK") { return lines[..lines.size - 1].map(notice => copy notice) }
-  }
-}
-
-fn token(name: Str) -> Text { "the-test-token-of-{name}" }
-
-fn sign_in(port: net.Port, role: Str, name: Str) -> net.Conn {
-  client = net.connect("127.0.0.1", port)
-  _ = ask(client, "LOGIN {role} {token(name)}")
-  client
-}
-
-fn lap(edit since: MonotonicTime, stage: Str) {
-  Console.print("{stage}: {Clock.monotonic() - since}")
-  since = Clock.monotonic()
 }
 
 // One group in 20 is in its home valley.
@@ -96,30 +65,12 @@ fn expect_coming(lines: [Text], at_least: Int, at_most: Int) {
   expect_notices(lines, "COMING", lines.size)
 }
 
-fn start_server(port: net.Port, names: [Text], hour: Int) -> exec.Child {
-  program = Env.get("PROGRAM") else panic("PROGRAM isn't set")
-  io.save("large.map", large_map(hour))
-  command = exec.any_program("env", [
-    "GUIDES={names.map(name => "{name}:{token(name)}").join(",")}",
-    "OPERATORS=olga:{token("olga")}",
-    "{program}",
-    "--listen=127.0.0.1:{port}",
-    "--map=large.map",
-  ])
-  :started(server) = exec.start(command, exec.Start { output: :pipe, error: :inherit })
-    else panic("the server didn't start")
-  if Exec.stream(server, :output)?.next() is none { panic("the server didn't start") }
-  server
-}
-
-fn stop_server(take server: exec.Child) {
-  if exec.stop(server, :term, 10s) is not :exited(0) { panic("the server didn't stop cleanly") }
-}
-
 fn main() {
   port = settings.port("PORT") else panic("PORT isn't set")
   names = List.filled_by(guide_count, i => "guide-{i}")
-  server = start_server(port, names, hour: 6)  // so that no deadline passes during the run
+
+  // so that no deadline passes during the run
+  server = start_server(port, names, large_map(hour: 6))
 
   var since = Clock.monotonic()
   operator = sign_in(port, "operator", "olga")
@@ -158,7 +109,7 @@ fn main() {
   lap(edit since, "sending them all on again")
 
   stop_server(server)
-  night_server = start_server(port, names, hour: 22)
+  night_server = start_server(port, names, large_map(hour: 22))
   lap(edit since, "restarting at night")
   night_operator = net.connect("127.0.0.1", port)
   expect_notices(ask(night_operator, "LOGIN operator {token("olga")}"), "OVERDUE", 10_000)
