@@ -30,18 +30,26 @@ pub fn stop_server(take server: exec.Child) {
   if exec.stop(server, :term, 10s) is not :exited(0) { panic("the server didn't stop cleanly") }
 }
 
-// Sends a line, and returns the lines that come before its OK.
-pub fn ask(client: net.Conn, line: Str) -> List<Text> {
-  client.add("{line}\n".bytes)
+// Reads lines up to an OK or an ERR, which is the last that it returns.
+pub fn read_reply(client: net.Conn) -> List<Text> {
   var received = ""
   loop {
     received.add((client.next() else panic("the server hung up")).utf8_lossy())
-    if not received.ends_with("\n") { continue }
-    lines = received.lines()
-    reply = lines[lines.size - 1]
-    if reply.starts_with("ERR") { panic("a request was refused") }
-    if reply.starts_with("OK") { return lines[..lines.size - 1].map(notice => copy notice) }
+    lines = received.strip_suffix("\n") else continue
+    (before, last) = lines.cut_last('\n')
+    reply = last else before
+    if reply.starts_with("OK") or reply.starts_with("ERR") {
+      return lines.lines().map(line => copy line)
+    }
   }
+}
+
+// Sends a line, and returns the lines that come before its OK.
+pub fn ask(client: net.Conn, line: Str) -> List<Text> {
+  client.add("{line}\n".bytes)
+  var lines = read_reply(client)
+  if lines.pop()?.starts_with("OK") != true { panic("a request was refused") }
+  lines
 }
 
 pub fn token(name: Str) -> Text { "the-test-token-of-{name}" }
