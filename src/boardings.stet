@@ -50,6 +50,15 @@ spec fn Boarding.is_ride(self, name: Name, journey: Journey, i: Size) -> Bool {
     and @minute == ride.boards
 }
 
+pub spec fn count_on_route(legs: [Leg], name: Name, route: [LegId]) -> Int {
+  route.count(id => legs.get(id)?.name == name)
+}
+
+pub spec fn count_on_journey(name: Name, journey: Journey, now: LocalMinute) -> Int {
+  if journey.is_cut_off or journey.is_overdue(now) { return 0 }
+  journey.rides[journey.boarded_by(journey.minute_at(now))..].count(ride => ride.leg == name)
+}
+
 // Returns a route's boardings of that name, for a group that leaves in the minute `start`.
 pub fn on_route(
   map: Resort,

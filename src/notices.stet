@@ -118,10 +118,18 @@ pub fn Subscriber.who_is_coming(
   now: LocalMinute,
 ) -> List<Boarding> {
   // An operator is told of every boarding, and a guide never hears of another guide's group.
-  claim every boarding: Boarding {
-    result.has(boarding)
-      == (state.is_coming(boarding, map, name, now)
-        and (@role is :operator or boarding.key.0 == @name))
+  claim if succeeds {
+    every boarding: Boarding {
+      result.has(boarding)
+        == (state.is_coming(boarding, map, name, now)
+          and (@role is :operator or boarding.key.0 == @name))
+    }
+  }
+
+  // Only the lines that the asker would get count toward the limit.
+  claim match @role {
+    :guide => succeeds == (state.count_coming(map, name, @name, now) <= 200_000)
+    :operator => succeeds == (state.count_coming(map, name, none, now) <= 200_000)
   }
 
   match @role {

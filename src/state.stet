@@ -5,7 +5,10 @@ import time
 import server/rules
 import server/saved_state
 import server/store
-import ./boardings { Boarding, differ_only_in, journey_does_without, route_does_without }
+import ./boardings {
+  Boarding, count_on_journey, count_on_route, differ_only_in, journey_does_without,
+  route_does_without,
+}
 import ./groups { DatedPlan, Group, GroupKey }
 import ./journeys { Conditions, Journey, stays_right }
 import ./minutes { clock_change, ClockChange, local_day, local_minute, LocalMinute, Minute, Wait }
@@ -597,15 +600,22 @@ pub fn State.coming(
   only_guide: Name?,
   now: LocalMinute,
 ) -> List<Boarding> {
-  claim every boarding: Boarding {
-    result.has(boarding)
-      == ((only_guide is none or only_guide == boarding.key.0)
-        and @is_coming(boarding, map, name, now))
+  // A list is refused just when it would be too long, and is otherwise complete.
+  claim succeeds == (@count_coming(map, name, only_guide, now) <= 200_000)
+  claim if succeeds { result.size == @count_coming(map, name, only_guide, now) }
+  claim if succeeds {
+    every boarding: Boarding {
+      result.has(boarding)
+        == ((only_guide is none or only_guide == boarding.key.0)
+          and @is_coming(boarding, map, name, now))
+    }
   }
 
   // The earliest comes first, and ties go by the guide's name and then the group's.
-  claim every i in 1..result.size {
-    (result[i - 1].minute, result[i - 1].key) <= (result[i].minute, result[i].key)
+  claim if succeeds {
+    every i in 1..result.size {
+      (result[i - 1].minute, result[i - 1].key) <= (result[i].minute, result[i].key)
+    }
   }
 
   keys = match only_guide {

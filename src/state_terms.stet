@@ -319,6 +319,29 @@ pub spec fn State.is_coming(
   @reports.row(boarding.key) is not none and @is_ahead(boarding, map, name, now)
 }
 
+// How many boardings of that name the trip or the route in a group's notice still has ahead.
+spec fn State.count_ahead(self, key: GroupKey, map: Resort, name: Name, now: LocalMinute) -> Int {
+  match (@journeys.row(key), @plans.row(key)?.advice(now)) {
+    (some(journey), _) => count_on_journey(name, journey, now)
+    (none, some(:route(_, route))) => count_on_route(@published_legs(map, now.day), name, route)
+    else => 0
+  }
+}
+
+// How long the list is for one guide's groups, or for all.
+pub spec fn State.count_coming(
+  self,
+  map: Resort,
+  name: Name,
+  only_guide: Name?,
+  now: LocalMinute,
+) -> Int {
+  match only_guide {
+    some(guide) => @reports.all().under(guide).keys().sum(key => @count_ahead(key, map, name, now))
+    none => @reports.all().keys().sum(key => @count_ahead(key, map, name, now))
+  }
+}
+
 // The harm that mustn't happen: an operator stops a lift, and a group that wasn't on the list can't
 // get home as it was told.
 pub proof fn nobody_is_missed(

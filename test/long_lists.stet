@@ -62,7 +62,6 @@ fn main() {
   _ = ask(guide, "GROUP g0 p21 p0 green")
   expect_refusal(operator)
   expect_list(guide, 2_001)
-  for client in [operator, guide] { Net.close(client) }
   stop_server(server)
 
   io.rename("data", "earlier-data")
