@@ -30,6 +30,7 @@
 16. Each line of that list agrees with that group's current notice.
 17. Asking `WHO` changes nothing, and causes no notice.
 18. The server never serves with a token under 16 bytes.
+19. My `WHO` list is either complete or refused.
 
 ## Other rules
 - Slopes have a last departure and may have a wait, as lifts do. Any group may ride any lift.

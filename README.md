@@ -87,6 +87,8 @@ In a `COMING` line, `from` is the leg's start, and the time is the minute of boa
 queue. A group with a `TRIP` is listed by its times, until that minute has ended. One with a `ROUTE`
 is listed as if it left at the stated minute, and one that's home, cut off or overdue isn't listed.
 The earliest comes first, and ties go by the guide's name and then the group's, in byte order.
+A list of over 200,000 lines gets `ERR too_many_lines` and no `COMING` line, and the connection
+stays open. Only the lines that the asker would get count.
 
 After `ERR not_saved` or `ERR unsure`, send the request again. The server
 hangs up after a failed `LOGIN`, after a line that isn't a command, and after `BYE reason`.
@@ -186,10 +188,11 @@ src/state_terms.stet. The code calls a trip a journey.
 
 **Who is coming** (src/boardings.stet, src/state.stet and src/talk.stet):
 
-- The list for an operator's `WHO` has every boarding of that name that's still ahead on a group's
-  trip or route, with its place and minute, and no other. A guide's has just those of their own
-  groups. They're in order of time, guide and group. That the reply has exactly one line for each,
-  in that order, is only tested.
+- A list is refused just when it would have over 200,000 of the asker's boardings.
+- Otherwise, an operator's has every boarding of that name that's still ahead on a group's trip or
+  route, with its place and minute, and no other. A guide's has just those of their own groups.
+  They're in order of time, guide and group. That the reply has exactly one line for each, in that
+  order, or else just the `ERR`, is only tested.
 - A group with a `TRIP` or a `ROUTE` that isn't on an operator's list would still get home by it, at
   the same times, if that lift or slope were closed in that minute.
 - The list is for the same state and minute as the notices that are sent before it.
@@ -257,11 +260,11 @@ src/state_terms.stet. The code calls a trip a journey.
   the server used about 50 MB. With all of them on their way, giving 9,500 a new trip took about
   0.9 s, and it used about 75 MB. The store refuses a change of over 64 MiB, and an update saves
   every trip that it changes, which came to about 4 MB there. A `WHO` of 95,000 lines took about
-  0.1 s.
+  0.1 s. test/long_lists.stet asks for 200,000 lines and for one more, and checks that refusing ten
+  million takes no longer than answering with 200,000.
 
-A `WHO` reply is built whole, while other requests wait. Tried by hand with 64-byte names, a million
-lines took 2 s and 530 MB, and four million took 8 s and 2 GB. At ten million, which takes 10,000
-groups on one slope of 1,000 sections, the operator's connection was reset with no `OK`.
+A `WHO` reply is built whole, while other requests wait. Tried by hand with 64-byte names, the
+longest held them up for about 0.2 s and took 80 MB, and refusing ten million lines took 0.03 s.
 
 The limit on wrong tokens is the library's, and isn't tested here. It doesn't apply to guesses of
 16 bytes or more, or to local or private addresses such as a proxy's. So only the tokens' randomness

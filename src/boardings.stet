@@ -73,8 +73,11 @@ pub fn on_route(
       == (boarding.key == key and boarding.is_on_route(map, legs, name, route, start))
   }
 
+  claim result.size == count_on_route(legs, name, route)
+
   var found = List<Boarding>(), joins: Int = start
   for step, id in route {
+    invariant found.size == count_on_route(legs, name, route[..step])
     invariant joins == start + minutes_for(legs, route[..step])
     invariant every boarding: Boarding {
       found.has(boarding)
@@ -99,11 +102,14 @@ pub fn on_journey(name: Name, key: GroupKey, journey: Journey, now: LocalMinute)
     result.has(boarding) == (boarding.key == key and boarding.is_on_journey(name, journey, now))
   }
 
+  claim result.size == count_on_journey(name, journey, now)
+
   if journey.is_cut_off or journey.is_overdue(now) { return [] }
 
   var found = List<Boarding>()
   boarded = journey.count_boarded(max(now.minute, journey.as_of))  // The clock may be set back.
   for i in boarded..journey.rides.size {
+    invariant found.size == journey.rides[boarded..i].count(ride => ride.leg == name)
     invariant every boarding: Boarding {
       found.has(boarding)
         == (boarding.key == key

@@ -17,6 +17,7 @@ pub table Rejection     | explanation: Str {
   no_such_group         | "that group isn't subscribed"
   no_route              | "that group has no route to set off on"
   too_many_groups       | "there's no room for another group"
+  too_many_lines        | "that list would have more than 200,000 lines"
 }
 
 pub fn Rejection.line(self) -> Text { "ERR {@name} {@explanation}\n" }

@@ -19,6 +19,7 @@ import ./skiing { earlier_works_too, every_leg_is_usable, may_use }
 
 const max_groups = 10_000
 const max_groups_per_guide = 100
+const max_boardings_listed = 200_000
 
 data Closure {}
 
@@ -635,7 +636,11 @@ pub fn State.coming(
         == (keys[..done].has(boarding.key) and @is_ahead(boarding, map, name, now))
     }
 
+    invariant found.size == keys[..done].sum(listed => @count_ahead(listed, map, name, now))
+    invariant found.size <= max_boardings_listed
+
     found.append(@boardings_of(key, map, legs, name, now))
+    if found.size > max_boardings_listed { fail Rejection.too_many_lines }
   }
 
   found.sort()
@@ -654,6 +659,10 @@ fn State.boardings_of(
     every boarding: Boarding {
       result.has(boarding) == (boarding.key == key and @is_ahead(boarding, map, name, now))
     }
+  }
+
+  claim if legs == @published_legs(map, now.day) {
+    result.size == @count_ahead(key, map, name, now)
   }
 
   if @journeys.get(key) is some(journey) { return boardings.on_journey(name, key, journey, now) }

@@ -141,11 +141,12 @@ fn news_and_reply(
   match reply {
     :ready(lines) => text.add(lines)
     :coming(name) => {
-      clocks = clock_change(map.zone, now.day)
-      for boarding in subscriber.who_is_coming(map, state, name, now) {
-        text.add(protocol.coming_line(boarding, clocks))
+      coming = subscriber.who_is_coming(map, state, name, now) catch Rejection(reason) {
+        return text + reason.line()
       }
 
+      clocks = clock_change(map.zone, now.day)
+      for boarding in coming { text.add(protocol.coming_line(boarding, clocks)) }
       text.add("OK\n")
     }
   }
