@@ -1,5 +1,6 @@
 // Asks the built server for the longest WHO list that it sends, for one more line, and for ten
-// million. It starts in an empty folder, with the server's path in PROGRAM and a free port in PORT.
+// million, and replaces connections in the middle of long lists. It starts in an empty folder, with
+// the server's path in PROGRAM and a free port in PORT.
 import io
 import net
 import settings
@@ -39,6 +40,32 @@ fn expect_refusal(client: net.Conn) {
   if not ask(client, "PING").is_empty() { panic("more lines followed the refusal") }
 }
 
+// Replaces a guide's connections one by one, while each is reading lists of about 1.5 MB. The real
+// network takes one of those in several writes, with room between them for a goodbye.
+fn replace_readers(port: net.Port, name: Str) {
+  guide = sign_in(port, "guide", name)
+  for group in 40..100 { _ = ask(guide, "DONE g{group}") }
+  var phones = List.filled_by(8, _ => sign_in(port, "guide", name))
+  for round in 0..60 {
+    oldest = phones.remove(0)
+    oldest.add("WHO long\n".repeat(1_000).bytes)
+    var received = List<u8>()
+    (_, newest) = tasks.all(
+      () => {
+        while oldest.next() is some(bytes) { received.extend(bytes) }
+      },
+      () => {
+        _ = tasks.sleep(2ms * round)
+        sign_in(port, "guide", name)
+      },
+    )
+
+    phones.push(newest)
+    lists = received.utf8_lossy().strip_suffix("BYE replaced\n") else panic("there was no goodbye")
+    if lists.lines().size != lists.count("OK\n") * (40 * 999 + 1) { panic("a list was cut short") }
+  }
+}
+
 // The quickest of five tries, since other scripts run beside this one.
 fn time_of<E>(work: fn() fails E) -> Duration {
   var quickest = forever
@@ -72,5 +99,6 @@ fn main() {
   Console.print("listing 200,000 lines: {to_answer}\nrefusing 9,990,000: {to_refuse}")
   if to_refuse > to_answer { panic("refusing took longer than the longest answer") }
   expect_list(sign_in(port, "guide", guides[0]), 99_900)
+  replace_readers(port, guides[0])
   stop_server(longer_server)
 }
