@@ -5,11 +5,12 @@ import ./resort { Name }
 const max_per_guide = 8
 const lost = tasks.Notify.new()
 
-pub shared port Seats = Seating { add, remove, has, is_leaving }
+pub shared port Seats = Seating { add, remove, has, is_leaving, set_sending, is_sending }
 
 pub type Seating {
   tickets: Map<Name, List<Int>> = Map(),  // each guide's signed-in connections, oldest first
   leaving: Map<Name, List<Int>> = Map(),  // replaced ones that may wait for their clients to read
+  sending: Set<Int> = Set(),              // those that are in the middle of a reply or a notice
   last_ticket: Int = 0,
 }
   claim every _, held in @tickets { held.size <= 8 }
@@ -47,6 +48,7 @@ fn Seating.remove(edit self, guide: Name, ticket: Int) {
 
   if edit @tickets.get(guide) is some(held) { held.retain(other => other != ticket) }
   if edit @leaving.get(guide) is some(replaced) { replaced.retain(other => other != ticket) }
+  @sending.swap_remove(ticket)
 }
 
 fn Seating.has(self, guide: Name, ticket: Int) -> Bool {
@@ -57,6 +59,12 @@ fn Seating.is_leaving(self, guide: Name, ticket: Int) -> Bool {
   @leaving.get(guide) is some(replaced) and replaced.has(ticket)
 }
 
+fn Seating.set_sending(edit self, ticket: Int, is_sending: Bool) {
+  if is_sending { @sending.add(ticket) } else { @sending.swap_remove(ticket) }
+}
+
+fn Seating.is_sending(self, ticket: Int) -> Bool { @sending.has(ticket) }
+
 // However a connection ends, its seat is dropped, and then no longer counts.
 pub unique type Seat { guide: Name, ticket: Int } cleanup Seats.remove(guide, ticket)
 
@@ -66,6 +74,10 @@ pub fn Seat.is_held(self) -> Bool { Seats.has(@guide, @ticket) }
 
 // Whether a connection that has lost its seat may stay open to deliver its last replies.
 pub fn Seat.may_linger(self) -> Bool { Seats.is_leaving(@guide, @ticket) }
+
+pub fn Seat.set_sending(self, is_sending: Bool) { Seats.set_sending(@ticket, is_sending) }
+
+pub fn Seat.is_sending(self) -> Bool { Seats.is_sending(@ticket) }
 
 // Also returns if the task is canceled.
 pub fn Seat.wait_until_lost(self) {

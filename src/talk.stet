@@ -45,32 +45,33 @@ pub fn handle_connection(edit connection: listener.Connection, users: Users, map
     return connection.send(reason.line())
   }
 
-  if user.role is :operator { return converse(edit connection, user, map, () => true) }
+  if user.role is :operator {
+    return converse(edit connection, user, map, () => true, _ => {})
+  }
 
   // A second task ends a replaced connection, since this one may be stuck in a send or a save.
   seat = Seat(user.name)
   socket = connection.socket
   tasks.cancel_when(
     () => {
-      converse(edit connection, user, map, () => seat.is_held())
+      converse(edit connection, user, map, () => seat.is_held(), is_on => seat.set_sending(is_on))
       if not seat.is_held() { _ = tasks.sleep(forever) }  // Returning would cancel the goodbye.
     },
     () => {
       seat.wait_until_lost()
-      if not seat.is_held() { hang_up_replaced(socket, seat.may_linger()) }
+      if not seat.is_held() { hang_up_replaced(socket, seat) }
     },
   )
 }
 
 // Says goodbye after the replies that are on their way, and waits while the client is taking them.
 // The listener's own way of closing would let any number of replaced connections keep their slots.
-fn hang_up_replaced(socket: net.Conn, may_linger: Bool) {
-  var goodbye: [u8] = "BYE replaced\n".bytes, in_flight = 0, last_moved = Clock.monotonic()
-  var unread = List<u8>()
+fn hang_up_replaced(socket: net.Conn, seat: Seat) {
+  var goodbye: [u8] = "BYE replaced\n".bytes, unread = List<u8>()
+  var progress = (0, 0), last_moved = Clock.monotonic()
   unread.reserve(max_discard_size)
   loop {
-    // write_some sends nothing while a reply is being written, and no reply can follow a shutdown.
-    if not goodbye.is_empty() {
+    if not goodbye.is_empty() and not seat.is_sending() {
       :sent(count) = Net.write_some(socket, goodbye) else break
       goodbye = goodbye[count..]
       if goodbye.is_empty() { Net.shutdown(socket) }
@@ -80,11 +81,12 @@ fn hang_up_replaced(socket: net.Conn, may_linger: Bool) {
     unread.clear()
     _ = Net.read_some(socket, edit unread, max_discard_size)
 
-    before = replace(edit in_flight, Net.unacked_bytes(socket))
-    if in_flight != before { last_moved = Clock.monotonic() }
+    in_flight = Net.unacked_bytes(socket)
+    before = replace(edit progress, (Net.bytes_written(socket), in_flight))
+    if progress != before { last_moved = Clock.monotonic() }
     is_done = goodbye.is_empty() and in_flight == 0 and unread.is_empty()
     has_stalled = Clock.monotonic() - last_moved >= max_stall
-    if is_done or has_stalled or not may_linger or tasks.sleep(10ms) is not :woke { break }
+    if is_done or has_stalled or not seat.may_linger() or tasks.sleep(10ms) is not :woke { break }
   }
 
   Net.close(socket)
@@ -99,14 +101,17 @@ fn converse(
   user: User,
   map: Resort,
   may_go_on: fn() -> Bool,
+  set_sending: fn(Bool),
 ) {
   // A client may only listen. TCP keepalive drops a dead one.
   connection.idle_timeout = forever
   var subscriber = Subscriber(user.name, user.role), reply = Reply.ready("OK {user.name}\n")
   while may_go_on() {
     now = Clock.now()
+    set_sending(true)
     connection.send(news_and_reply(map, edit subscriber, reply, local_minute(map.zone, now)))
     connection.flush()  // Otherwise it's held back for as long as more requests are queued.
+    set_sending(false)
     reply = :ready("")
 
     line = read_line_or_news(edit connection, map, subscriber, now) else continue
