@@ -25,7 +25,9 @@
     put it, or the operators are told that it's cut off or overdue.
 13. On the day that it set off, it's only called cut off if no way home is left from its position.
     README.md gives the one exception, for a way that opened while the server's date was wrong.
-14. What it has already boarded never changes, even in a crash.
+14. What it has already boarded never changes, even in a crash. If the clock is set back, the only
+    promise is that a trip never goes back before its `GO`, or the last update that changed it.
+    Rules 12, 13 and 15 then go by where the server takes the group to be, which may be wrong.
 15. When I'm about to stop a lift, no group that's counting on it is missing from my `WHO` list.
 16. Each line of that list agrees with that group's current notice.
 17. Asking `WHO` changes nothing, and causes no notice.
@@ -59,8 +61,6 @@
 - A group is in a queue from the very minute in which it gets there, or sets off. So a longer `WAIT`
   in that minute doesn't delay it.
 - A trip that ends after midnight gives the next day's times, and is overdue from midnight.
-- If the clock is set back, a trip doesn't go back before the minute of its `GO`, or of the last
-  update that touched one of its legs. So `WHO` doesn't list what it had boarded by then.
 - `WHO` puts boardings in the order in which they happen, so in an hour that the clocks repeat,
   02:50 may come before 02:10.
 - A refused start lists all that matches nothing, including what `--forget` named, since none of it

@@ -116,6 +116,10 @@ After each update or restart:
 home. More than 10 minutes after its time home it's overdue, and updates no longer affect it. On any
 other day than that of its `GO`, a group stays cut off if it was, and is otherwise overdue.
 
+**After the server's clock is set back, `WHO` and the alarms can be wrong for a group on its way,
+until it's reported again.** The server can't know which time was right. A trip never goes back
+before its `GO`, or the last update that changed it, but a later boarding may be undone.
+
 If the server's clock goes back into a trip, the updates that it missed aren't applied at once. A
 group whose trip they would have changed stays overdue, and one for which they opened a way stays
 cut off, until the next update, restart or report.
@@ -144,7 +148,8 @@ src/state_terms.stet. The code calls a trip a journey.
 - On the day of its `GO`, it's cut off only if no way home is left from its position, even by
   staying in its queue. But a way that opened while the server's date was wrong isn't noticed until
   the next update.
-- No update or restart changes where and when it set off, or what it has already boarded.
+- No update or restart changes where and when it set off, or what it has already boarded. That goes
+  by the clock, but never by a minute before its `GO` or the last update that changed its trip.
 - A group that isn't cut off is overdue once it's more than 10 minutes past its time home, and on
   any other day than that of its `GO`. No update or restart changes its trip then.
 - It's overdue at no other time, unless it missed an update or a restart while it was overdue, and
@@ -225,10 +230,8 @@ src/state_terms.stet. The code calls a trip a journey.
 - They take the day, the minute and the day's clock change as src/minutes.stet gives them.
 - They don't cover what a line says. Its names and times are only tested, and so is whether the
   guide of a group that has set off is sent `TRIP`, `CUTOFF` or `OVERDUE`.
-- Each trip records the minute in which it was last worked out. Whatever it boarded before then
-  counts as boarded, even if the clock is set back, so no update changes it and `WHO` doesn't list
-  it. The proofs trust that minute, and that it's recorded rightly is only tested. `GO` sets it,
-  and not every update moves it, so a clock that's set back can still undo a later boarding.
+- They take a group to be where its times put it. After the clock is set back, it may really be
+  further on or further behind (see On the way home).
 - They don't follow the few lines that join the parts: that `main` checks the map and plans before
   it serves, that `save` hands its change to `State.apply`, that all of them get the same map and
   the current time, and that a connection wakes up and sends its notices and its reply.

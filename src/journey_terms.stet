@@ -149,7 +149,10 @@ spec fn Journey.may_go_on_as(self, after: Journey, minute: Elapsed, on: Conditio
 // What an update may do to a journey. One that's past is left as it was.
 pub spec fn Journey.may_become(self, after: Journey, now: LocalMinute, on: Conditions) -> Bool {
   if @is_past(now) { return after == Journey { ..self, is_stale: after.is_stale } }
+
+  // However the clock is then set, it doesn't go back before an update that changed it.
   @may_go_on_as(after, @minute_at(now), on)
+    and (after.as_of == @minute_at(now) or after == Journey { ..self, is_stale: false })
 }
 
 // ## Lemmas

@@ -71,7 +71,7 @@ pub fn Journey.begin(
 ) -> Journey {
   spec on = Conditions { map, legs: (old routes).legs, clocks, group }
   claim (result.day, result.start, result.set_off) == (now.day, group.position, now.minute)
-  claim result.is_right(on) and not result.is_stale
+  claim result.is_right(on) and not result.is_stale and result.as_of == now.minute
   claim if group.trip_on(map, clocks) is some(trip) {
     every way: List<LegId> {
       if works(on.legs, trip, way, now.minute) { not result.is_cut_off }

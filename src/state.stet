@@ -376,7 +376,7 @@ fn State.set_off(edit self, map: Resort, key: GroupKey, now: LocalMinute) {
   claim if succeeds {
     @journeys.row(key) is some(journey) and match (old @journeys).row(key) {
       some(was) => journey == was
-      none => (journey.day, journey.set_off) == (now.day, now.minute)
+      none => (journey.day, journey.set_off, journey.as_of) == (now.day, now.minute, now.minute)
         and @reports.row(key)?.group.position == journey.start
         and if (old self).is_planned(map) { not journey.is_cut_off and not journey.is_stale }
     }

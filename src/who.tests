@@ -217,6 +217,32 @@ test "a clock that's set back doesn't list a group for a lift that closed behind
   })
 }
 
+test "a clock that's set back takes a trip no further back than the update that changed it" {
+  with_reds(() => {
+    at("15:00")
+    carry_out("anna", ["GO reds"])
+    at("15:10")
+    carry_out("olga", ["WAIT home-run 3"])
+    at("15:00")
+    expect_coming("east-chair", [])
+    expect_coming("home-run", ["anna reds saddle 15:15 trip"])
+    carry_out("anna", ["GROUP reds eastdorf westdorf red"])
+    expect_coming("east-chair", ["anna reds eastdorf 16:00 route"])
+  })
+}
+
+test "a clock that's set back undoes a boarding, after an update that didn't change the trip" {
+  with_reds(() => {
+    at("15:00")
+    carry_out("anna", ["GO reds"])
+    at("15:20")
+    carry_out("olga", ["LAST home-run 16:44"])
+    expect_coming("home-run", [])
+    at("15:05")
+    expect_coming("home-run", ["anna reds saddle 15:12 trip"])
+  })
+}
+
 test "a group that stays overdue when the clock comes back isn't listed" {
   with_late_trip(() => {
     at("16:43")
