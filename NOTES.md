@@ -1,9 +1,7 @@
 # Notes
 
 ## Open questions
-- **Should a guide's `WHO` list other guides' groups?** The ticket lets either role ask, and gives a
-  line for each boarding, but it doesn't lift rule 7. So a guide's list has only their own groups,
-  and an operator's has everyone's. A guide's bare `OK` doesn't mean that nobody else is coming.
+None.
 
 ## Rules that must always hold
 1. My route never uses a closed lift or slope, or a slope that's too hard for my group.
@@ -60,6 +58,7 @@
   Those legs take the new map's minutes.
 - A group is in a queue from the very minute in which it gets there, or sets off. So a longer `WAIT`
   in that minute doesn't delay it.
+- A group that's cut off loses its place in the queue, even if the lift reopens a minute later.
 - A trip that ends after midnight gives the next day's times, and is overdue from midnight.
 - `WHO` puts boardings in the order in which they happen, so in an hour that the clocks repeat,
   02:50 may come before 02:10.

@@ -19,6 +19,10 @@ bytes, and put a TLS proxy in front if clients come over an open network.
 with several sections, has a line for each such *leg*, all with one name. A lift and a slope
 can't share a name. What clients send is saved in the folder `data`, or the one that `--data` names.
 
+**A start with no data has every lift open,** and no groups, and only logs a warning. That happens
+if it's run from the wrong folder, or a disk isn't mounted. So after the first start, set
+`DATA_THERE=1`, and the server exits with 2 if its data is missing.
+
 To edit the map, restart the server. What operators have published goes by the name of a lift or a
 slope, and for a time also by the leg's start. If a closure, a wait above zero or a published last
 departure matches nothing on the new map, the server lists each one, changes nothing and exits
@@ -81,7 +85,8 @@ they don't hold back its notices or its earlier replies. Times are `HH:MM` in th
 | operator | `CLEAR guide group`, `GONE guide group` | A cut-off or overdue group has a route or a trip or is home, or its subscription has ended. |
 
 Closures and waits stand until they're changed. Only a new `LAST` renews a leg's late time, and
-`WHATIF LAST` previews one that's published today.
+`WHATIF LAST` previews one that's published today. **A `LAST` can be replaced but not withdrawn.**
+It still applies if the map's time for that leg gets later, so publish the new time too.
 
 In a `COMING` line, `from` is the leg's start, and the time is the minute of boarding, after the
 queue. A group with a `TRIP` is listed by its times, until that minute has ended. One with a `ROUTE`
@@ -90,8 +95,10 @@ The earliest comes first, and ties go by the guide's name and then the group's, 
 A list of over 200,000 lines gets `ERR too_many_lines` and no `COMING` line, and the connection
 stays open. Only the lines that the asker would get count.
 
-After `ERR not_saved` or `ERR unsure`, send the request again. The server
-hangs up after a failed `LOGIN`, after a line that isn't a command, and after `BYE reason`.
+After `ERR not_saved` or `ERR unsure`, send the request again. A change may also fail for its size,
+or for lack of memory, when the connection may be reset with no reply. The server hangs up after a
+failed `LOGIN`, after a line that isn't a command, and after `BYE reason`.
+
 A guide may have 8 signed-in connections. A ninth signs in as usual, and that guide's oldest is sent
 the replies to the requests that were run, then `BYE replaced`, and is closed. Only a request that
 was then being saved may go unanswered. Subscriptions are untouched, and operators have no such

@@ -1,5 +1,7 @@
 # Reviews
 
+The bugs and questions in both reviews below are closed. README.md and NOTES.md have today's rules.
+
 ## 2027-01-08, after `WHO` was added
 
 One small bug, which needs the server's clock to be set back. I found none with a steady clock.

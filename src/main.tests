@@ -87,6 +87,18 @@ test "a lift and a slope of one name stop the server from starting" {
   )
 }
 
+test "with DATA_THERE, a start without its data is refused" {
+  with_server(() => {
+    send_sigterm()
+    since = checkpoint()
+    start(["DATA_THERE=1", "--listen=127.0.0.1:8090", "--map=example.map", "--data=elsewhere"])
+    expect since.exit_codes() == [2] and since.was_logged("DATA_THERE")
+
+    start(["--listen=127.0.0.1:8090", "--map=example.map"])
+    expect reconnect("olga", "operator") == "OK olga"
+  })
+}
+
 test "a closure outlasts a power failure" {
   with_server(() => {
     expect send("olga", "CLOSE east-chair") == "OK"
