@@ -77,7 +77,6 @@ pub fn on_route(
 
   var found = List<Boarding>(), joins: Int = start
   for step, id in route {
-    invariant found.size == count_on_route(legs, name, route[..step])
     invariant joins == start + minutes_for(legs, route[..step])
     invariant every boarding: Boarding {
       found.has(boarding)

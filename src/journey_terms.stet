@@ -274,6 +274,7 @@ proof fn goes_on(
   claim before.may_go_on_as(after, minute, on)
 
   if ahead is some(rides) {
+    // Each new ride can be taken from where the one before it ends.
     prove every i in count..after.rides.size {
       after.position_before(i, minute).can_take(after.rides[i], on)
     }
