@@ -99,10 +99,10 @@ After `ERR not_saved` or `ERR unsure`, send the request again. A change may also
 or for lack of memory, when the connection may be reset with no reply. The server hangs up after a
 failed `LOGIN`, after a line that isn't a command, and after `BYE reason`.
 
-A guide may have 8 signed-in connections. A ninth signs in as usual, and that guide's oldest is sent
-the replies to the requests that were run, then `BYE replaced`, and is closed. Only a request that
-was then being saved may go unanswered. Subscriptions are untouched, and operators have no such
-limit. [NOTES.md](NOTES.md) has the finer rules.
+A guide may have 8 signed-in connections. A ninth signs in as usual, and that guide's oldest is
+closed. If it's reading, it first gets the reply to each request that was run, and `BYE replaced`.
+Only a request that was then being saved may go unanswered. Subscriptions are untouched, and
+operators have no such limit. [NOTES.md](NOTES.md) has the finer rules.
 
 ## On the way home
 
