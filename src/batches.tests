@@ -1,37 +1,21 @@
 // Clients that send many requests in one write, to the real main on a simulated network and disk.
 import tasks
 import server/scenarios { set_disk_fault, wait, write_bytes }
-import ./main
-import ./scene_steps { receive, reconnect, send, send_together, sign_in }
+import ./scene_steps {
+  login_as_anna, publish, receive, reconnect, reds_cut_off, send, send_together, sign_anna_in,
+  sign_in, subscribe_reds, with_server,
+}
 
 with scenarios
 
-const example_map: [u8] = embed "../example.map"
-
-const settings: [Str] = [
-  "--listen=127.0.0.1:8090",
-  "--map=example.map",
-  "GUIDES=anna:the-token-of-anna",
-  "OPERATORS=olga:the-token-of-olga,otto:the-token-of-otto",
-]
-
 const one_save = 200ms
-const reds_cut_off = "CUTOFF anna reds eastdorf westdorf red"
 
-// Runs a scene in which anna, olga and otto have signed in.
-fn with_server(scene: fn()) {
-  scenarios.run(main.main, settings: settings, files: [("example.map", example_map)], () => {
-    expect sign_in("anna", "guide") == "OK anna"
-    for operator in ["olga", "otto"] { expect sign_in(operator, "operator") == "OK {operator}" }
-    scene()
-  })
-}
-
-// The same, with a slow disk, and with east-chair as the only way home for reds.
+// Runs a scene with otto signed in too, a slow disk, and east-chair as the only way home for reds.
 fn with_reds_on_slow_disk(scene: fn()) {
   with_server(() => {
-    expect send("olga", "CLOSE gondola") == "OK"
-    expect send("anna", "GROUP reds eastdorf westdorf red").starts_with("ROUTE reds 16:00 ")
+    expect sign_in("otto", "operator") == "OK otto"
+    publish(["CLOSE gondola"])
+    subscribe_reds()
     set_disk_fault(:slow(one_save))
     scene()
   })
@@ -77,21 +61,13 @@ test "a guide's queued reports don't hold back her alarm" {
 
 test "each queued request's notices come before its own reply" {
   with_server(() => {
-    expect send("anna", "GROUP reds eastdorf westdorf red").starts_with("ROUTE reds 16:00 ")
+    subscribe_reds()
     expect send("olga", "CLOSE gondola\nCLOSE east-chair\nOPEN east-chair\nPING")
       == "OK\n{reds_cut_off}\nOK\nCLEAR anna reds\nOK\nOK"
   })
 }
 
 // ## A connection that's replaced
-
-const login_as_anna = "LOGIN guide the-token-of-anna"
-
-fn sign_anna_in(phones: [Int]) {
-  for phone in phones {
-    expect send("phone-{phone}", login_as_anna).ends_with("OK anna")
-  }
-}
 
 test "a replaced connection has the reply to each report that was run, but for the last" {
   with_server(() => {
@@ -118,7 +94,7 @@ test "a replaced connection has the reply to each report that was run, but for t
   })
 }
 
-// Gives anna ten groups with long names, and returns the reply to her `WHO home-run`, of some 1 KB.
+// Gives anna 50 groups with long names, and returns the reply to her `WHO home-run`, of some 5 KB.
 // The simulated network holds 64 KB.
 fn subscribe_many() -> Text {
   long = "x".repeat(60)

@@ -1,33 +1,14 @@
 // These tests run the real main on a simulated network, disk and clock.
-import time
 import server/scenarios {
   checkpoint, close, move_clock, power_loss, send_sigterm, set_disk_fault, start, wait, write_bytes,
   write_file,
 }
-import ./scene_steps { move_clock_to, receive, reconnect, send, sign_in }
+import ./scene_steps {
+  before_start, by_chair, by_gondola, example_map, login_as_anna, publish, receive, reconnect,
+  reds_cut_off, report_reds, send, set_clock, sign_anna_in, sign_in, subscribe_reds, with_server,
+}
 
 with scenarios
-
-const example_map: [u8] = embed "../example.map"
-
-const settings: [Str] = [
-  "--listen",
-  "127.0.0.1:8090",
-  "--map",
-  "example.map",
-  "GUIDES=anna:the-token-of-anna,beat:the-token-of-beat",
-  "OPERATORS=olga:the-token-of-olga,otto:the-token-of-otto",
-]
-
-// Runs a scene in which the guides anna and beat and the operator olga have signed in, each on a
-// connection of that name.
-fn with_server(scene: fn()) {
-  scenarios.run(main, settings: settings, files: [("example.map", example_map)], () => {
-    for guide in ["anna", "beat"] { expect sign_in(guide, "guide") == "OK {guide}" }
-    expect sign_in("olga", "operator") == "OK olga"
-    scene()
-  })
-}
 
 fn east_chair(status: Str) -> Text {
   "LEG east-chair eastdorf saddle {status} wait 0 last 16:00\nOK"
@@ -52,17 +33,11 @@ test "a misspelled closure isn't confirmed" {
 }
 
 test "a bad map stops the server from starting" {
-  scenarios.run(
-    main,
-    autostart: false,
-    settings: settings,
-    files: [("example.map", "lift")],
-    () => {
-      since = checkpoint()
-      start([])
-      expect since.exit_codes() == [2] and since.was_logged("line 1 of the map is wrong")
-    },
-  )
+  before_start("lift", () => {
+    since = checkpoint()
+    start([])
+    expect since.exit_codes() == [2] and since.was_logged("line 1 of the map is wrong")
+  })
 }
 
 // Otherwise an operator couldn't close or open one without the other.
@@ -74,17 +49,11 @@ test "a lift and a slope of one name stop the server from starting" {
     lift eagle town top 9 16:00
     slope eagle top town 9 16:30 green
     """
-  scenarios.run(
-    main,
-    autostart: false,
-    settings: settings,
-    files: [("example.map", map.bytes)],
-    () => {
-      since = checkpoint()
-      start([])
-      expect since.exit_codes() == [2] and since.was_logged("line 5 of the map is wrong")
-    },
-  )
+  before_start(map.bytes, () => {
+    since = checkpoint()
+    start([])
+    expect since.exit_codes() == [2] and since.was_logged("line 5 of the map is wrong")
+  })
 }
 
 test "with DATA_THERE, a start without its data is refused" {
@@ -206,15 +175,6 @@ test "publishing times doesn't reopen a lift" {
 }
 
 // ## Guides
-
-const by_chair = "ROUTE reds 16:00 east-chair saddle home-run westdorf"
-const by_gondola = "ROUTE reds 14:00 gondola westdorf"
-const reds_cut_off = "CUTOFF anna reds eastdorf westdorf red"
-
-// Puts anna's group in the wrong valley.
-fn subscribe_reds() {
-  expect send("anna", "GROUP reds eastdorf westdorf red") == "{by_chair}\nOK"
-}
 
 test "a group's advice depends on its position, its home and its level" {
   with_server(() => {
@@ -426,8 +386,6 @@ test "each of a guide's connections is told" {
 
 // ## Days on which the clocks change
 // Zurich's go from 02:00 to 03:00 on 28 March 2027, and from 03:00 to 02:00 on 31 October.
-
-fn set_clock(moment: Str) { move_clock_to(time.parse(moment) else panic("a bad time")) }
 
 test "an afternoon's deadline goes by the clocks after they've changed" {
   (day, before, after) =
@@ -697,16 +655,12 @@ test "a guide who stops reading holds nobody up" {
 
 // ## Editing the map
 
-// The ticket's cases begin at 11:00.
+// Runs a scene that begins at 11:00.
 fn at_eleven(scene: fn()) {
   with_server(() => {
     move_clock(1h)
     scene()
   })
-}
-
-fn publish(lines: [Str]) {
-  for line in lines { expect send("olga", line) == "OK" }
 }
 
 // Restarts on example.map with those texts replaced. Returns what's logged if the start is refused.
@@ -774,8 +728,6 @@ test "a lift that's open again and has no queue may be renamed" {
 // ## Last departures on other days
 
 fn reds_told(leave_by: Str) -> Text { by_chair.replace("16:00", leave_by) }
-
-const report_reds = "GROUP reds eastdorf westdorf red"
 
 test "a late last departure counts on its own day, and only LAST renews it" {
   at_eleven(() => {
@@ -845,20 +797,11 @@ test "a late last departure ends at midnight in the map's zone" {
 
 // ## A guide's connections
 
-const login_as_anna = "LOGIN guide the-token-of-anna"
-
 // Returns all that's left to read on a connection, which the server has to have closed.
 fn last_words(connection: Str) -> Text {
   reply = write_bytes(connection, "", 200ms)
   expect reply.is_closed()
   reply.bytes().utf8_lossy()
-}
-
-// Anna already has the connection of her own name, which is her first.
-fn sign_anna_in(phones: [Int]) {
-  for phone in phones {
-    expect send("phone-{phone}", login_as_anna).ends_with("OK anna")
-  }
 }
 
 test "a guide's ninth connection replaces her oldest, and no other" {

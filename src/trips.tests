@@ -1,55 +1,12 @@
 // Follows groups that have set off, through the real main on a simulated network, disk and clock.
 import tasks
-import time
 import server/scenarios { kill, power_loss, set_disk_fault, start, wait, write_file }
-import ./main
-import ./scene_steps { move_clock_to, receive, reconnect, send, sign_in }
+import ./scene_steps {
+  at, by_chair, example_map, go, late_trip, receive, reconnect, reds_cut_off, send, set_clock,
+  sign_in, with_late_trip, with_reds,
+}
 
 with scenarios
-
-const example_map: [u8] = embed "../example.map"
-
-const settings: [Str] = [
-  "--listen=127.0.0.1:8090",
-  "--map=example.map",
-  "GUIDES=anna:the-token-of-anna,beat:the-token-of-beat",
-  "OPERATORS=olga:the-token-of-olga,otto:the-token-of-otto",
-]
-
-const by_chair = "ROUTE reds 16:00 east-chair saddle home-run westdorf"
-const late_trip = "eastdorf 16:00 east-chair saddle 16:12 home-run westdorf 16:32"
-
-fn set_clock(moment: Str) { move_clock_to(time.parse(moment) else panic("a bad time")) }
-
-// Goes to the start of that minute, on a day in February.
-fn at(minute: Str, day: Int = 10) { set_clock("2027-02-{day.zero_pad(2)}T{minute}:00+01:00") }
-
-fn report_reds() {
-  expect send("anna", "GROUP reds eastdorf westdorf red") == "{by_chair}\nOK"
-}
-
-// Runs a scene in which anna, beat and olga have signed in, and reds were reported at 10:00.
-fn with_reds(scene: fn()) {
-  scenarios.run(main.main, settings: settings, files: [("example.map", example_map)], () => {
-    at("10:00")
-    for guide in ["anna", "beat"] { expect sign_in(guide, "guide") == "OK {guide}" }
-    expect sign_in("olga", "operator") == "OK olga"
-    report_reds()
-    scene()
-  })
-}
-
-fn go(group: Str, trip: Str) {
-  expect send("anna", "GO {group}") == "TRIP {group} {trip}\nOK"
-}
-
-fn with_late_trip(scene: fn()) {
-  with_reds(() => {
-    at("16:00")
-    go("reds", late_trip)
-    scene()
-  })
-}
 
 fn then_ok(notices: Str, ok: Str = "OK") -> Text { "{notices}\n{ok}".trim_start() }
 
@@ -66,8 +23,8 @@ fn hear_at_login(anna: Str, olga: Str = "") {
   expect reconnect("beat", "guide") == "OK beat"
 }
 
-// Publishes an update, and expects those to be all the notices that it brings.
-fn publish(line: Str, anna: Str = "", olga: Str = "") {
+// Has olga send a request, and expects those to be all the notices that it brings.
+fn olga_sends(line: Str, anna: Str = "", olga: Str = "") {
   expect send("olga", line) == then_ok(olga)
   expect receive("anna") == anna and receive("beat") == ""
 }
@@ -133,7 +90,10 @@ test "a trip's times go by the clocks, when they change and after midnight" {
   with_reds(() => {
     expect send("anna", "DONE reds") == "GONE reds\nOK"
     set_clock(now)
-    for line in ["CLOSE east-chair", "LAST gondola 23:59", "WAIT gondola {wait}"] { publish(line) }
+    for line in ["CLOSE east-chair", "LAST gondola 23:59", "WAIT gondola {wait}"] {
+      olga_sends(line)
+    }
+
     expect send("anna", "GROUP reds eastdorf westdorf red").starts_with("ROUTE reds 23:")
     go("reds", trip)
   })
@@ -142,14 +102,13 @@ test "a trip's times go by the clocks, when they change and after midnight" {
 // ## On the way
 
 const reds_overdue = "OVERDUE anna reds {late_trip}"
-const reds_at_eastdorf = "CUTOFF anna reds eastdorf westdorf red"
 const reds_at_saddle = "CUTOFF anna reds saddle westdorf red"
 
 test "a group on the last chair isn't cut off by its closing, and is overdue until it's reported" {
   with_late_trip(() => {
     at("16:01")
-    publish("WHATIF CLOSE east-chair")
-    publish("CLOSE east-chair")
+    olga_sends("WHATIF CLOSE east-chair")
+    olga_sends("CLOSE east-chair")
     for minute in ["16:12", "16:13", "16:32", "16:42"] {
       at(minute)
       hear()
@@ -166,13 +125,13 @@ test "a group on the last chair isn't cut off by its closing, and is overdue unt
 
 test "a group hasn't boarded until its minute has ended, and goes on once a way opens" {
   with_late_trip(() => {
-    publish("CLOSE east-chair", "CUTOFF reds", reds_at_eastdorf)
+    olga_sends("CLOSE east-chair", "CUTOFF reds", reds_cut_off)
     expect send("anna", "GO reds") == "CUTOFF reds\nOK"
     at("16:01")
-    publish("OPEN east-chair")
+    olga_sends("OPEN east-chair")
     at("16:05")
     trip = "TRIP reds eastdorf 16:00 east-chair saddle 16:17 home-run westdorf 16:37"
-    publish("LAST east-chair 16:30", trip, "CLEAR anna reds")
+    olga_sends("LAST east-chair 16:30", trip, "CLEAR anna reds")
   })
 }
 
@@ -180,12 +139,12 @@ test "a group that's riding is cut off at the end of its leg, and waits there" {
   with_late_trip(() => {
     at("16:05")
     expect send("olga", "WHATIF CLOSE home-run") == "WOULD_{reds_at_saddle}\nOK"
-    publish("CLOSE home-run", "CUTOFF reds", reds_at_saddle)
+    olga_sends("CLOSE home-run", "CUTOFF reds", reds_at_saddle)
     at("16:06")
-    for line in ["LAST home-run 16:10", "OPEN home-run"] { publish(line) }
+    for line in ["LAST home-run 16:10", "OPEN home-run"] { olga_sends(line) }
     at("16:20")
     trip = "eastdorf 16:00 east-chair saddle 16:12 home-run westdorf 16:40"
-    publish("LAST home-run 16:45", "TRIP reds {trip}", "CLEAR anna reds")
+    olga_sends("LAST home-run 16:45", "TRIP reds {trip}", "CLEAR anna reds")
     at("16:50")
     hear()
     at("16:51")
@@ -202,12 +161,12 @@ fn send_blacks_by_couloir() {
   expect send("anna", "GROUP blacks eastdorf westdorf black").starts_with("ROUTE blacks 16:00 ")
   go("blacks", "{to_saddle} home-run westdorf 15:32")
   at("15:05")
-  publish("WAIT home-run 5", "TRIP blacks {to_saddle} home-run westdorf 15:37")
+  olga_sends("WAIT home-run 5", "TRIP blacks {to_saddle} home-run westdorf 15:37")
   at("15:14")
-  publish("WAIT home-run 30")
+  olga_sends("WAIT home-run 30")
   at("15:15")
-  publish("CLOSE home-run", "TRIP blacks {by_couloir}")
-  publish("OPEN home-run")
+  olga_sends("CLOSE home-run", "TRIP blacks {by_couloir}")
+  olga_sends("OPEN home-run")
 }
 
 test "a group keeps its way while that works, even if another is quicker" {
@@ -222,18 +181,18 @@ test "a changed trip outlasts a crash, and time passes while the server is down"
     at("15:25")
     start([])
     hear_at_login("TRIP blacks {by_couloir}")
-    publish("CLOSE couloir")
+    olga_sends("CLOSE couloir")
     kill()
     at("15:47")
     start([])
     hear_at_login("OVERDUE blacks", "OVERDUE anna blacks {by_couloir}")
-    publish("DISMISS anna blacks", "GONE blacks", "GONE anna blacks")
+    olga_sends("DISMISS anna blacks", "GONE blacks", "GONE anna blacks")
   })
 }
 
 // Reds join the gondola's queue at 13:50, and are to board at 13:56.
 fn queue_for_gondola() {
-  publish("WAIT gondola 6")
+  olga_sends("WAIT gondola 6")
   at("13:50")
   go("reds", "eastdorf 13:50 gondola westdorf 14:21")
 }
@@ -242,10 +201,10 @@ test "a shorter wait brings a queuing group forward, and it leaves a queue that'
   with_reds(() => {
     queue_for_gondola()
     at("13:52")
-    publish("WAIT gondola 3", "TRIP reds eastdorf 13:50 gondola westdorf 14:20")
+    olga_sends("WAIT gondola 3", "TRIP reds eastdorf 13:50 gondola westdorf 14:20")
     at("13:53")
-    publish("LAST gondola 13:55")
-    publish(
+    olga_sends("LAST gondola 13:55")
+    olga_sends(
       "LAST gondola 13:54",
       "TRIP reds eastdorf 13:50 east-chair saddle 14:05 home-run westdorf 14:25",
     )
@@ -255,34 +214,41 @@ test "a shorter wait brings a queuing group forward, and it leaves a queue that'
 test "a group that's cut off loses its place in the queue, however long that has grown" {
   with_reds(() => {
     queue_for_gondola()
-    for line in ["CLOSE east-chair", "WAIT gondola 1439"] { publish(line) }
-    publish("CLOSE gondola", "CUTOFF reds", reds_at_eastdorf)
-    publish("OPEN gondola")
-    publish("WAIT gondola 9", "TRIP reds eastdorf 13:50 gondola westdorf 14:24", "CLEAR anna reds")
+    for line in ["CLOSE east-chair", "WAIT gondola 1439"] { olga_sends(line) }
+    olga_sends("CLOSE gondola", "CUTOFF reds", reds_cut_off)
+    olga_sends("OPEN gondola")
+    olga_sends(
+      "WAIT gondola 9",
+      "TRIP reds eastdorf 13:50 gondola westdorf 14:24",
+      "CLEAR anna reds",
+    )
   })
 }
 
 test "a group stays in its queue for a new way that nobody who joined now could take" {
   with_reds(() => {
     expect send("anna", "DONE reds") == "GONE reds\nOK"
-    publish("WAIT east-chair 5")
+    olga_sends("WAIT east-chair 5")
     at("15:50")
     expect send("anna", "GROUP blacks eastdorf westdorf black").starts_with("ROUTE blacks 15:55 ")
     on_chair = "eastdorf 15:50 east-chair saddle 16:07"
     go("blacks", "{on_chair} home-run westdorf 16:27")
-    for line in ["WAIT east-chair 30", "WHATIF CLOSE home-run"] { publish(line) }
-    publish("CLOSE home-run", "TRIP blacks {on_chair} peak-chair peak 16:13 couloir westdorf 16:28")
+    for line in ["WAIT east-chair 30", "WHATIF CLOSE home-run"] { olga_sends(line) }
+    olga_sends(
+      "CLOSE home-run",
+      "TRIP blacks {on_chair} peak-chair peak 16:13 couloir westdorf 16:28",
+    )
   })
 }
 
 test "a cut-off group is never overdue, and nothing that opens on another day moves it" {
   with_late_trip(() => {
     at("16:05")
-    publish("CLOSE home-run", "CUTOFF reds", reds_at_saddle)
+    olga_sends("CLOSE home-run", "CUTOFF reds", reds_at_saddle)
     at("23:00")
     hear()
     at("09:00", day: 11)
-    publish("OPEN home-run")
+    olga_sends("OPEN home-run")
     hear_at_login("CUTOFF reds", reds_at_saddle)
   })
 }
@@ -353,9 +319,9 @@ test "a group that's on its way is overdue on any other day" {
 test "a group isn't taken off a lift that closed behind it" {
   with_late_trip(() => {
     at("16:01")
-    publish("CLOSE east-chair")
+    olga_sends("CLOSE east-chair")
     at("16:00")
-    publish("CLOSE home-run", "CUTOFF reds", reds_at_saddle)
+    olga_sends("CLOSE home-run", "CUTOFF reds", reds_at_saddle)
   })
 }
 
@@ -364,28 +330,28 @@ test "an overdue group only gets its trip back if no update has broken it" {
   with_late_trip(() => {
     at(minute, day)
     hear("OVERDUE reds", reds_overdue)
-    publish("CLOSE couloir")
+    olga_sends("CLOSE couloir")
     at("16:05")
     hear("TRIP reds {late_trip}", "CLEAR anna reds")
 
     at(minute, day)
     hear("OVERDUE reds", reds_overdue)
-    publish("CLOSE home-run")
+    olga_sends("CLOSE home-run")
     at("16:05")
     hear_at_login("OVERDUE reds", reds_overdue)
-    publish("OPEN couloir", "CUTOFF reds", reds_at_saddle)
+    olga_sends("OPEN couloir", "CUTOFF reds", reds_at_saddle)
   })
 }
 
 test "a way that opened on the wrong date is taken at the next update" {
   with_late_trip(() => {
     at("16:05")
-    publish("CLOSE home-run", "CUTOFF reds", reds_at_saddle)
+    olga_sends("CLOSE home-run", "CUTOFF reds", reds_at_saddle)
     at("16:05", day: 9)
-    publish("OPEN home-run")
+    olga_sends("OPEN home-run")
     at("16:06")
     hear()
-    publish("CLOSE couloir", "TRIP reds {late_trip}", "CLEAR anna reds")
+    olga_sends("CLOSE couloir", "TRIP reds {late_trip}", "CLEAR anna reds")
   })
 }
 
@@ -393,9 +359,9 @@ test "a way that opened on the wrong date is taken at the next update" {
 // The server can't tell a jump of the clock from a request in another minute, so those are left
 // out.
 
-const at_eleven = "TRIP reds eastdorf 11:00"
-const by_gondola = "{at_eleven} gondola westdorf 11:25"
-const over_saddle = "{at_eleven} east-chair saddle 11:12 home-run westdorf 11:32"
+const sets_off = "TRIP reds eastdorf 11:00"
+const on_gondola = "{sets_off} gondola westdorf 11:25"
+const over_saddle = "{sets_off} east-chair saddle 11:12 home-run westdorf 11:32"
 
 test "when two phones send GO as a lift closes, both end up with the trip that avoids it" {
   with_reds(() => {
@@ -422,7 +388,7 @@ test "whatever fails, a confirmed GO is kept" {
 
     advice = send("later", "LOGIN guide the-token-of-anna")
     was_dropped = advice == "{by_chair}\nOK anna"
-    expect advice == "{by_gondola}\nOK anna" or (was_dropped and not reply.lines().has("OK"))
+    expect advice == "{on_gondola}\nOK anna" or (was_dropped and not reply.lines().has("OK"))
   })
 }
 
@@ -438,7 +404,7 @@ test "whatever fails, a closure and the change that it makes to a trip are kept 
 
     advice = send("later", "LOGIN guide the-token-of-anna")
     is_closed = send("later", "STATUS gondola").contains(" closed ")
-    expect advice == "{if is_closed { over_saddle } else { by_gondola }}\nOK anna"
+    expect advice == "{if is_closed { over_saddle } else { on_gondola }}\nOK anna"
     expect is_closed or reply != "OK"
   })
 }

@@ -1,23 +1,8 @@
 // Starts the real main with short and long tokens, on a simulated machine.
 import server/scenarios { checkpoint, program_is_running, start }
-import ./main
-import ./scene_steps { send }
+import ./scene_steps { before_start, send }
 
 with scenarios
-
-const example_map: [u8] = embed "../example.map"
-
-const usual_settings: [Str] = [
-  "--listen=127.0.0.1:8090",
-  "--map=example.map",
-  "GUIDES=anna:the-token-of-anna",
-  "OPERATORS=olga:the-token-of-olga",
-]
-
-fn before_start(scene: fn()) {
-  files: [(Str, [u8])] = [("example.map", example_map)]
-  scenarios.run(main.main, autostart: false, settings: usual_settings, files: files, scene)
-}
 
 // Expects a start with that value to be refused, and the message to show none of `parts`.
 fn expect_refused(setting: Str, value: Str, parts: [Text]) {

@@ -1,31 +1,21 @@
 // Asks who is still coming, through the real main on a simulated network, disk and clock.
 import tasks
-import time
 import server/scenarios { close, kill, set_disk_fault, start }
-import ./main
-import ./scene_steps { move_clock_to, receive, send, sign_in }
+import ./scene_steps { at, receive, send, set_clock, sign_in, with_late_trip, with_reds }
 
 with scenarios
 
-const example_map: [u8] = embed "../example.map"
-
-const settings: [Str] = [
-  "--listen=127.0.0.1:8090",
-  "--map=example.map",
-  "GUIDES=anna:the-token-of-anna,beat:the-token-of-beat",
-  "OPERATORS=olga:the-token-of-olga",
-]
-
 const users: List<Text> = ["anna", "beat", "olga"]
 
-// Sets the clock, and reads the notices that are then due.
-fn set_clock(moment: Str) {
-  move_clock_to(time.parse(moment) else panic("a bad time"))
+// Has everyone read the notices that are due. A PING wakes a connection to a new time.
+fn catch_up() {
   for user in users { expect send(user, "PING").ends_with("OK") }
 }
 
-// Goes to the start of that minute, on a day in February.
-fn at(minute: Str, day: Int = 10) { set_clock("2027-02-{day.zero_pad(2)}T{minute}:00+01:00") }
+fn catch_up_at(minute: Str, day: Int = 10) {
+  at(minute, day)
+  catch_up()
+}
 
 // Sends requests that have to succeed, and reads the notices that they bring.
 fn carry_out(user: Str, lines: [Str]) {
@@ -38,16 +28,6 @@ fn sign_everyone_in() {
     role = if user == "olga" { "operator" } else { "guide" }
     expect sign_in(user, role).ends_with("OK {user}")
   }
-}
-
-// Runs a scene in which anna, beat and olga have signed in, and reds were reported at 10:00.
-fn with_reds(scene: fn()) {
-  scenarios.run(main.main, settings: settings, files: [("example.map", example_map)], () => {
-    sign_everyone_in()
-    at("10:00")
-    carry_out("anna", ["GROUP reds eastdorf westdorf red"])
-    scene()
-  })
 }
 
 // Expects just those lines in the reply, and no notice to anyone.
@@ -80,11 +60,11 @@ test "a boarding comes after its queue, and follows the group's route" {
 
 test "a group that doesn't set off is listed until its last minute has ended" {
   with_reds(() => {
-    at("16:00")
+    catch_up_at("16:00")
     expect_coming("home-run", ["anna reds saddle 16:12 route"])
-    at("16:01")
+    catch_up_at("16:01")
     expect_coming("home-run", [])
-    at("10:00", day: 11)
+    catch_up_at("10:00", day: 11)
     expect_coming("home-run", [])
   })
 }
@@ -128,19 +108,11 @@ test "WHO has the errors of STATUS, and the connection stays open" {
 
 // ## Trips
 
-fn with_late_trip(scene: fn()) {
-  with_reds(() => {
-    at("16:00")
-    carry_out("anna", ["GO reds"])
-    scene()
-  })
-}
-
 test "trips and routes are listed together, and a trip's leg until it's boarded" {
   with_reds(() => {
     carry_out("beat", ["GROUP blues eastdorf westdorf blue"])
     carry_out("anna", ["GROUP blacks eastdorf westdorf black"])
-    at("15:00")
+    catch_up_at("15:00")
     carry_out("beat", ["GO blues"])
     blues = "beat blues eastdorf 15:00 trip"
     (blacks, reds) = ("anna blacks eastdorf 16:00 route", "anna reds eastdorf 16:00 route")
@@ -148,7 +120,7 @@ test "trips and routes are listed together, and a trip's leg until it's boarded"
     expect_coming("east-chair", [blacks, reds], asker: "anna")
     expect_coming("east-chair", [blues], asker: "beat")
 
-    at("15:01")
+    catch_up_at("15:01")
     expect_coming("east-chair", [blacks, reds])
     expect_coming("home-run", [
       "beat blues saddle 15:12 trip",
@@ -160,29 +132,29 @@ test "trips and routes are listed together, and a trip's leg until it's boarded"
 
 test "a trip's boarding outlasts a crash, and is listed until its minute has ended" {
   with_late_trip(() => {
-    at("16:05")
+    catch_up_at("16:05")
     carry_out("olga", ["WAIT home-run 4"])
     kill()
     for user in users { close(user) }
-    move_clock_to(time.parse("2027-02-10T16:10:00+01:00") else panic("a bad time"))
+    at("16:10")
     start([])
     sign_everyone_in()
     for minute in ["16:10", "16:12", "16:16"] {
-      at(minute)
+      catch_up_at(minute)
       expect_coming("home-run", ["anna reds saddle 16:16 trip"])
     }
 
-    at("16:17")
+    catch_up_at("16:17")
     expect_coming("home-run", [])
   })
 }
 
 test "a group that's cut off on its way isn't listed until a way opens" {
   with_late_trip(() => {
-    at("16:05")
+    catch_up_at("16:05")
     carry_out("olga", ["CLOSE home-run"])
     expect_coming("home-run", [])
-    at("16:20")
+    catch_up_at("16:20")
     carry_out("olga", ["OPEN home-run"])
     expect_coming("home-run", ["anna reds saddle 16:20 trip"])
   })
@@ -191,7 +163,7 @@ test "a group that's cut off on its way isn't listed until a way opens" {
 test "a queuing group is listed at its own minute, however long the queue has grown" {
   with_late_trip(() => {
     carry_out("olga", ["WAIT home-run 4"])
-    at("16:13")
+    catch_up_at("16:13")
     carry_out("olga", ["WAIT home-run 30"])
     expect_coming("home-run", ["anna reds saddle 16:16 trip"])
   })
@@ -200,7 +172,7 @@ test "a queuing group is listed at its own minute, however long the queue has gr
 test "a group that's overdue on another day isn't listed" {
   day = each(9, 11)
   with_late_trip(() => {
-    at("16:05", day)
+    catch_up_at("16:05", day)
     expect_coming("home-run", [])
   })
 }
@@ -209,9 +181,9 @@ test "a group that's overdue on another day isn't listed" {
 
 test "a clock that's set back doesn't list a group for a lift that closed behind it" {
   with_late_trip(() => {
-    at("16:01")
+    catch_up_at("16:01")
     carry_out("olga", ["CLOSE east-chair"])
-    at("16:00")
+    catch_up_at("16:00")
     expect_coming("east-chair", [])
     expect_coming("home-run", ["anna reds saddle 16:12 trip"])
   })
@@ -219,11 +191,11 @@ test "a clock that's set back doesn't list a group for a lift that closed behind
 
 test "a clock that's set back takes a trip no further back than the update that changed it" {
   with_reds(() => {
-    at("15:00")
+    catch_up_at("15:00")
     carry_out("anna", ["GO reds"])
-    at("15:10")
+    catch_up_at("15:10")
     carry_out("olga", ["WAIT home-run 3"])
-    at("15:00")
+    catch_up_at("15:00")
     expect_coming("east-chair", [])
     expect_coming("home-run", ["anna reds saddle 15:15 trip"])
     carry_out("anna", ["GROUP reds eastdorf westdorf red"])
@@ -233,21 +205,21 @@ test "a clock that's set back takes a trip no further back than the update that 
 
 test "a clock that's set back undoes a boarding, after an update that didn't change the trip" {
   with_reds(() => {
-    at("15:00")
+    catch_up_at("15:00")
     carry_out("anna", ["GO reds"])
-    at("15:20")
+    catch_up_at("15:20")
     carry_out("olga", ["LAST home-run 16:44"])
     expect_coming("home-run", [])
-    at("15:05")
+    catch_up_at("15:05")
     expect_coming("home-run", ["anna reds saddle 15:12 trip"])
   })
 }
 
 test "a group that stays overdue when the clock comes back isn't listed" {
   with_late_trip(() => {
-    at("16:43")
+    catch_up_at("16:43")
     carry_out("olga", ["WAIT home-run 4"])
-    at("16:05")
+    catch_up_at("16:05")
     expect_coming("home-run", [])
     carry_out("olga", ["OPEN gondola"])
     expect_coming("home-run", ["anna reds saddle 16:16 trip"])
@@ -257,9 +229,11 @@ test "a group that stays overdue when the clock comes back isn't listed" {
 test "in an hour that the clocks repeat, the earlier boarding comes first" {
   with_reds(() => {
     set_clock("2027-10-31T02:40:00+02:00")
+    catch_up()
     carry_out("olga", ["CLOSE gondola"])
     carry_out("beat", ["GROUP kids eastdorf westdorf blue", "GO kids"])
     set_clock("2027-10-31T02:50:00+02:00")
+    catch_up()
     carry_out("anna", ["GROUP reds eastdorf westdorf red", "GO reds"])
     expect_coming("home-run", ["beat kids saddle 02:52 trip", "anna reds saddle 02:02 trip"])
   })
@@ -269,7 +243,7 @@ test "in an hour that the clocks repeat, the earlier boarding comes first" {
 
 test "when WHO races with GO and an update, its list agrees with the notices before it" {
   with_reds(() => {
-    at("15:00")
+    catch_up_at("15:00")
     var heard = send("radio", "LOGIN guide the-token-of-anna")
     requests = [("radio", "WHO home-run"), ("anna", "GO reds"), ("olga", "CLOSE home-run")]
     replies = simulate(only: [], () => tasks.map(requests, ((user, line)) => send(user, line)))
