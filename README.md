@@ -245,7 +245,7 @@ src/state_terms.stet. The code calls a trip a journey.
 
 ## What's only tested
 
-- Parsing, wording and the joins between the parts. src/random_days.tests runs the whole server on
+- Parsing, wording and the joins between the parts. src/scenes/random_days.tests runs the whole server on
   random maps, with two guides, updates, previews, `WHO`, moving groups, trips, new days, clock
   changes, clocks set back, power failures, map edits and `--forget`. It compares what each client
   gets, and what a refused start lists, with a model that shares no code with the program.

@@ -35,7 +35,7 @@ fn random_update(edit rng: random.Rng) -> Update {
 data Expected { name: Name, group: Group, plan: Plan? = none, advice: Plan? = none }
 
 // This trusts the planner and the wording, and checks that `has_news` agrees with `take_news`, so
-// no connection sleeps through news or spins. src/random_days.tests trusts neither.
+// no connection sleeps through news or spins. src/scenes/random_days.tests trusts neither.
 test "through a windy afternoon, exactly the changes are announced" (seed: u32) {
   map = map_file.parse(example_map.utf8_lossy())
   var rng = random.new(seed), state = State.new(), legs = copy map.legs, groups = List<Expected>()

@@ -1,6 +1,6 @@
-// Starts the real main with short and long tokens, on a simulated machine.
-import server/scenarios { checkpoint, program_is_running, start }
-import ./scene_steps { before_start, send }
+// The tokens with which the server will start.
+import server/scenarios { checkpoint, program_is_running, send_sigterm, start }
+import ./scene_steps { before_start, send, with_server }
 
 with scenarios
 
@@ -28,6 +28,15 @@ test "a token under 16 bytes stops the server from starting" {
 test "an operator's token can't be a few digits, or empty" {
   value = each("olga:7351", `{"7351":"olga"}`, "olga:")
   before_start(() => expect_refused("OPERATORS", value, ["olga", "7351"]))
+}
+
+test "a token that would make a guide an operator stops the server from starting" {
+  with_server(() => {
+    send_sigterm()
+    since = checkpoint()
+    start(["OPERATORS=olga:the-token-of-anna"])
+    expect since.exit_codes() == [2] and since.was_logged("in both GUIDES and OPERATORS")
+  })
 }
 
 // A token is a digit of its own, and then characters that a parser might miscount.

@@ -1,11 +1,11 @@
 // Plays random days on random maps against the real main, and holds every line that each client
-// gets to src/model.tests.
+// gets to model.tests.
 import io
 import random
 import time
 import tzdata
 import server/scenarios { checkpoint, close, power_loss, start }
-import ./main
+import ../main
 import ./model { clock_text, colors, Group, Leg, Model, Ride, Update }
 import ./scene_steps { move_clock_to, receive, send, sign_in }
 

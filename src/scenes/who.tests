@@ -1,4 +1,4 @@
-// Asks who is still coming, through the real main on a simulated network, disk and clock.
+// Asking who is still coming to a lift or a slope.
 import tasks
 import server/scenarios { close, kill, set_disk_fault, start }
 import ./scene_steps { at, receive, send, set_clock, sign_in, with_late_trip, with_reds }

@@ -1,10 +1,12 @@
 // Steps that the scenes share. A scene runs the real main on a simulated network, disk and clock,
 // and begins at 10:00 in the resort. A user's first connection has their own name.
 import time
-import server/scenarios { checkpoint, close, move_clock, write_bytes, write_bytes_until }
-import ./main
+import server/scenarios {
+  checkpoint, close, move_clock, send_sigterm, start, write_bytes, write_bytes_until, write_file,
+}
+import ../main
 
-pub const example_map: [u8] = embed "../example.map"
+pub const example_map: [u8] = embed "../../example.map"
 
 const settings: [Str] = [
   "--listen=127.0.0.1:8090",
@@ -12,6 +14,8 @@ const settings: [Str] = [
   "GUIDES=anna:the-token-of-anna,beat:the-token-of-beat",
   "OPERATORS=olga:the-token-of-olga,otto:the-token-of-otto",
 ]
+
+pub const one_save = 200ms  // on a disk that a scene has made slow
 
 // ## Beginning a scene
 
@@ -35,7 +39,15 @@ pub fn with_server(map: [u8] = example_map, scene: fn()) {
   })
 }
 
-// The same, on 10 February, with reds reported.
+// The same, at 11:00.
+pub fn at_eleven(scene: fn()) {
+  with_server(() => {
+    move_clock(1h)
+    scene()
+  })
+}
+
+// The same, at 10:00 on 10 February, with reds reported.
 pub fn with_reds(scene: fn()) {
   with_server(() => {
     at("10:00")
@@ -51,6 +63,22 @@ pub fn with_late_trip(scene: fn()) {
     go("reds", late_trip)
     scene()
   })
+}
+
+// Restarts on example.map with those texts replaced. Returns what's logged if the start is refused.
+pub fn restart(edits: [(Str, Str)] = [], forget: [Str] = []) -> Text? {
+  if scenarios.program_is_running() { send_sigterm() }
+  var map = example_map.utf8_lossy()
+  for (before, after) in edits { map = map.replace(before, after) }
+  write_file("edited.map", map.bytes)
+
+  since = checkpoint()
+  var args: List<Text> = ["--listen=127.0.0.1:8090", "--map=edited.map"]
+  for name in forget { args += ["--forget", name] }
+  start(args)
+  if since.exit_codes().is_empty() { return none }
+  expect since.exit_codes() == [2]
+  since.log_lines().join("\n")
 }
 
 // ## Connections
@@ -114,6 +142,11 @@ pub const by_chair = "ROUTE reds 16:00 east-chair saddle home-run westdorf"
 pub const by_gondola = "ROUTE reds 14:00 gondola westdorf"
 pub const late_trip = "eastdorf 16:00 east-chair saddle 16:12 home-run westdorf 16:32"
 pub const reds_cut_off = "CUTOFF anna reds eastdorf westdorf red"
+
+// The reply to `STATUS east-chair`, with the map's times.
+pub fn east_chair(status: Str) -> Text {
+  "LEG east-chair eastdorf saddle {status} wait 0 last 16:00\nOK"
+}
 
 pub fn subscribe_reds() { expect send("anna", report_reds) == "{by_chair}\nOK" }
 

@@ -1,4 +1,4 @@
-// Follows groups that have set off, through the real main on a simulated network, disk and clock.
+// Groups that have set off, and how they are followed on their way home.
 import tasks
 import server/scenarios { kill, power_loss, set_disk_fault, start, wait, write_file }
 import ./scene_steps {
