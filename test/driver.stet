@@ -1,4 +1,4 @@
-// Steps that the scripts share, to run the built server at full size and talk to it.
+// Steps that the scripts share, to run the built server and talk to it.
 import exec
 import io
 import net
@@ -10,16 +10,25 @@ pub fn zone_line(hour: Int) -> Text {
   "zone Etc/GMT{if hours_behind < 0 { "-" } else { "+" }}{hours_behind.abs()}\n"
 }
 
-pub fn start_server(port: net.Port, names: [Text], map: Str) -> exec.Child {
+// Starts the server on that map, with those guides and the operator olga.
+pub fn start_server(
+  port: net.Port,
+  guides: [Text],
+  map: Str,
+  max_files: Int? = none,
+) -> exec.Child {
   program = Env.get("PROGRAM") else panic("PROGRAM isn't set")
-  io.save("large.map", map)
-  command = exec.any_program("env", [
-    "GUIDES={names.map(name => "{name}:{token(name)}").join(",")}",
+  io.save("resort.map", map)
+  var words: List<Text> = [
+    "GUIDES={guides.map(name => "{name}:{token(name)}").join(",")}",
     "OPERATORS=olga:{token("olga")}",
-    "{program}",
-    "--listen=127.0.0.1:{port}",
-    "--map=large.map",
-  ])
+  ]
+  if max_files is some(limit) {
+    words += ["sh", "-c", `ulimit -n "$0" && exec "$@"`, "{limit}"]
+  }
+
+  words += ["{program}", "--listen=127.0.0.1:{port}", "--map=resort.map"]
+  command = exec.any_program("env", words)
   :started(server) = exec.start(command, exec.Start { output: :pipe, error: :inherit })
     else panic("the server didn't start")
   if Exec.stream(server, :output)?.next() is none { panic("the server didn't start") }
@@ -52,11 +61,19 @@ pub fn ask(client: net.Conn, line: Str) -> List<Text> {
   lines
 }
 
-pub fn token(name: Str) -> Text { "the-test-token-of-{name}" }
+fn token(name: Str) -> Text { "the-test-token-of-{name}" }
+
+// Returns a new connection, and the notices that it was sent on signing in.
+pub fn sign_in_for_notices(port: net.Port, role: Str, name: Str) -> (net.Conn, List<Text>) {
+  client = net.connect("127.0.0.1", port)
+  client.add("LOGIN {role} {token(name)}\n".bytes)
+  var lines = read_reply(client)
+  if lines.pop() != "OK {name}" { panic("a sign-in was refused") }
+  (client, lines)
+}
 
 pub fn sign_in(port: net.Port, role: Str, name: Str) -> net.Conn {
-  client = net.connect("127.0.0.1", port)
-  _ = ask(client, "LOGIN {role} {token(name)}")
+  (client, _) = sign_in_for_notices(port, role, name)
   client
 }
 

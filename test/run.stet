@@ -4,7 +4,7 @@
 import net
 import settings
 import tasks
-import ./driver { ask, lap, sign_in, start_server, stop_server, token, zone_line }
+import ./driver { ask, lap, sign_in, sign_in_for_notices, start_server, stop_server, zone_line }
 
 const valley_count = 20
 const valley_height = 50  // places in each valley, from its village up
@@ -111,8 +111,8 @@ fn main() {
   stop_server(server)
   night_server = start_server(port, names, large_map(hour: 22))
   lap(edit since, "restarting at night")
-  night_operator = net.connect("127.0.0.1", port)
-  expect_notices(ask(night_operator, "LOGIN operator {token("olga")}"), "OVERDUE", 10_000)
+  (night_operator, alarms) = sign_in_for_notices(port, "operator", "olga")
+  expect_notices(alarms, "OVERDUE", 10_000)
   lap(edit since, "listing 10,000 overdue groups")
   expect_notices(ask(night_operator, "CLOSE crossing"), "", 0)
   lap(edit since, "a closure that would have stopped them")

@@ -1,10 +1,9 @@
 // Runs the built server with 256 file descriptors, which is room for 160 connections. One guide
 // signs in 400 times and closes nothing, and an operator must still be able to close a lift. It
 // starts in an empty folder, with the server's path in PROGRAM and a free port in PORT.
-import exec
-import io
 import net
 import settings
+import ./driver { sign_in_for_notices, start_server, stop_server }
 
 const map = """
   zone UTC
@@ -25,34 +24,19 @@ fn expect_line(client: net.Conn, line: Str) {
   }
 }
 
-fn sign_in(port: net.Port, role: Str, name: Str) -> net.Conn {
-  client = net.connect("127.0.0.1", port)
-  client.add("LOGIN {role} the-test-token-of-{name}\n".bytes)
-  expect_line(client, "OK {name}")
+fn sign_in_quietly(port: net.Port, role: Str, name: Str) -> net.Conn {
+  (client, notices) = sign_in_for_notices(port, role, name)
+  if not notices.is_empty() { panic("there are no groups to hear of") }
   client
 }
 
 fn main() {
-  program = Env.get("PROGRAM") else panic("PROGRAM isn't set")
   port = settings.port("PORT") else panic("PORT isn't set")
-  io.save("small.map", map)
-  command = exec.any_program("env", [
-    "GUIDES=anna:the-test-token-of-anna",
-    "OPERATORS=olga:the-test-token-of-olga",
-    "sh",
-    "-c",
-    `ulimit -n 256 && exec "$0" "$@"`,
-    "{program}",
-    "--listen=127.0.0.1:{port}",
-    "--map=small.map",
-  ])
-  :started(server) = exec.start(command, exec.Start { output: :pipe, error: :inherit })
-    else panic("the server didn't start")
-  if Exec.stream(server, :output)?.next() is none { panic("the server didn't start") }
+  server = start_server(port, ["anna"], map, max_files: 256)
 
   var phones = List<net.Conn>()
-  for _ in 0..400 { phones.push(sign_in(port, "guide", "anna")) }
-  operator = sign_in(port, "operator", "olga")
+  for _ in 0..400 { phones.push(sign_in_quietly(port, "guide", "anna")) }
+  operator = sign_in_quietly(port, "operator", "olga")
   operator.add("CLOSE east-chair\n".bytes)
   expect_line(operator, "OK")
 
@@ -69,10 +53,10 @@ fn main() {
   // Nor does a replaced connection keep its slot by going on sending.
   phones.clear()
   for _ in 0..400 {
-    phones.push(sign_in(port, "guide", "anna"))
+    phones.push(sign_in_quietly(port, "guide", "anna"))
     for phone in phones { _ = Net.write(phone, "PING\n") }
   }
 
-  _ = sign_in(port, "operator", "olga")
-  if exec.stop(server, :term, 10s) is not :exited(0) { panic("the server didn't stop cleanly") }
+  _ = sign_in_quietly(port, "operator", "olga")
+  stop_server(server)
 }
