@@ -1,5 +1,5 @@
 // What a client has to send to be heard, and who may do what.
-import server/scenarios { send_sigterm, start, write_bytes }
+import server/scenarios { send_sigterm, start, wait, write_bytes }
 import ./scene_steps {
   by_chair, by_gondola, east_chair, go, receive, reconnect, send, set_clock, subscribe_reds,
   with_server,
@@ -38,7 +38,52 @@ test "an endless line ends the connection" {
   })
 }
 
+test "a line may have 1,024 bytes, and no more, before its ending" {
+  ending = each("\n", "\r\n")
+  with_server(() => {
+    expect write_bytes("anna", "PING".pad_end(1_024) + ending, 1s).bytes() == "OK\n"
+    reply = write_bytes("anna", "PING".pad_end(1_025) + ending, 1s)
+    expect reply.bytes() == "BYE too_long\n" and reply.is_closed()
+  })
+}
+
+test "half a line may wait for a minute, and silence for longer" {
+  with_server(() => {
+    expect write_bytes("anna", "PI", 59s).bytes().is_empty()
+    reply = write_bytes("anna", "", 2s)
+    expect reply.bytes() == "BYE idle\n" and reply.is_closed()
+    wait(1m)
+    expect send("beat", "PING") == "OK"
+  })
+}
+
+test "a request with two things wrong is refused for the first that's checked" {
+  with_server(() => {
+    for (user, line, reply) in [
+      ("anna", "WAIT east-chair soon", "bad_minutes a wait is 0 to 1439 minutes"),
+      ("anna", "CLOSE nowhere", "not_allowed your role can't do that"),
+      ("anna", "GROUP reds moon mars red", "no_such_place the map has no place of that name"),
+      (
+        "olga",
+        "WAIT saddle 5 peak",
+        "no_such_lift_or_slope the map has no lift or slope of that name",
+      ),
+    ] {
+      expect send(user, line) == "ERR {reply}"
+    }
+
+    for user in ["anna", "olga"] { expect send(user, "PING") == "OK" }
+  })
+}
+
 // ## Roles
+
+test "a second LOGIN isn't a command" {
+  with_server(() => {
+    reply = write_bytes("anna", "LOGIN operator the-token-of-olga\n", 1s)
+    expect reply.bytes() == "ERR unknown_command that isn't a command\n" and reply.is_closed()
+  })
+}
 
 test "nothing is run for a client who hasn't signed in" {
   (line, word) = each(

@@ -2,7 +2,7 @@
 // to 02:00 on 31 October.
 import server/scenarios { wait }
 import ./scene_steps {
-  by_chair, receive, reds_cut_off, send, set_clock, subscribe_reds, with_server,
+  by_chair, go, receive, reds_cut_off, send, set_clock, subscribe_reds, with_server,
 }
 
 with scenarios
@@ -57,5 +57,22 @@ test "a last departure that has gone doesn't come back with the clocks" {
     expect send("anna", "PING") == "CUTOFF reds\nOK"
     set_clock("2027-10-31T02:00:00+01:00")
     expect send("anna", "PING") == "OK"
+  })
+}
+
+test "a trip that ends on the next day goes by that day's clocks, and is overdue from midnight" {
+  map = "zone Europe/Zurich\nvillage town\nplace top\nslope long top town 180 23:59 green\n"
+  trip = "top 23:30 long town 03:30"
+  with_server(map.bytes, () => {
+    set_clock("2027-03-27T23:30:00+01:00")
+    expect send("anna", "GROUP owls top town green") == "ROUTE owls 23:59 long town\nOK"
+    go("owls", trip)
+    expect send("olga", "WHO long") == "COMING anna owls top 23:30 trip\nOK"
+
+    set_clock("2027-03-27T23:59:58+01:00")
+    for user in ["anna", "olga"] { expect send(user, "PING") == "OK" }
+    expect receive("anna") == "" and receive("olga") == ""
+    wait(2s)
+    expect receive("anna") == "OVERDUE owls" and receive("olga") == "OVERDUE anna owls {trip}"
   })
 }

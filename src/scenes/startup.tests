@@ -1,7 +1,7 @@
 // Starting and stopping the server.
 import server/scenarios { checkpoint, power_loss, send_sigterm, set_disk_fault, start }
 import ./scene_steps {
-  before_start, by_gondola, receive, reconnect, send, subscribe_reds, with_server,
+  before_start, by_gondola, publish, receive, reconnect, send, subscribe_reds, with_server,
 }
 
 with scenarios
@@ -56,6 +56,16 @@ test "on a full disk the server doesn't start, and nothing is lost" {
     set_disk_fault(:ok)
     start([])
     expect reconnect("anna", "guide") == "{by_gondola}\nOK anna"
+  })
+}
+
+test "a second server can't take the first one's data or its port" {
+  (options, exit_code) =
+    each(("--listen=127.0.0.1:8091", 3), ("--listen=127.0.0.1:8090 --data=elsewhere", 1))
+  with_server(() => {
+    second = scenarios.run_command("--map=example.map {options}")
+    expect second.exit_code == exit_code and not second.stdout.contains("listening")
+    publish(["CLOSE gondola"])
   })
 }
 

@@ -3,7 +3,7 @@ import tasks
 import server/scenarios { kill, power_loss, set_disk_fault, start, wait, write_file }
 import ./scene_steps {
   at, by_chair, example_map, go, late_trip, receive, reconnect, reds_cut_off, send, set_clock,
-  sign_in, with_late_trip, with_reds,
+  sign_in, with_late_trip, with_reds, with_server,
 }
 
 with scenarios
@@ -78,6 +78,45 @@ test "a trip outlasts a refused report and a power failure, and ends with its gr
     expect send("anna", "DONE reds") == "GONE reds\nOK"
     expect send("anna", "GO reds").starts_with("ERR no_such_group ")
     hear_at_login("")
+  })
+}
+
+test "on signing in, a guide hears of groups that haven't set off, by name, and then of trips" {
+  with_server(() => {
+    at("10:00")
+    for line in [
+      "GROUP zoo eastdorf westdorf red",
+      "GROUP aces saddle westdorf red",
+      "GO aces",
+      "GROUP kids peak westdorf green",
+      "GROUP done westdorf westdorf red",
+    ] {
+      expect send("anna", line).ends_with("OK")
+    }
+
+    expect reconnect("anna", "guide") == """
+      HOME done
+      CUTOFF kids
+      ROUTE zoo 16:00 east-chair saddle home-run westdorf
+      TRIP aces saddle 10:00 home-run westdorf 10:20
+      OK anna
+      """
+  })
+}
+
+test "a group that has set off counts toward its guide's quota, until it's ended" {
+  extra = "GROUP extra saddle westdorf red"
+  with_server(() => {
+    at("09:55")
+    for i in 1..=100 {
+      expect send("anna", "GROUP g{i} saddle westdorf red").ends_with("OK")
+    }
+
+    at("10:00")
+    go("g1", "saddle 10:00 home-run westdorf 10:20")
+    expect send("anna", extra) == "ERR too_many_groups there's no room for another group"
+    expect send("anna", "DONE g1") == "GONE g1\nOK"
+    expect send("anna", extra) == "ROUTE extra 16:45 home-run westdorf\nOK"
   })
 }
 
