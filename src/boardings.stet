@@ -2,7 +2,7 @@
 import ./groups { GroupKey }
 import ./journeys { Conditions, Journey }
 import ./minutes { Elapsed, LocalMinute }
-import ./planner { Trip, works }
+import ./planner { Query, works }
 import ./resort { Leg, LegId, Name, PlaceId, Resort }
 import ./skiing { gets_home, Goal, is_in_time }
 
@@ -172,26 +172,26 @@ pub proof fn route_does_without(
   legs: [Leg],
   after: [Leg],
   route: [LegId],
-  trip: Trip,
+  query: Query,
   start: Elapsed,
 ) {
-  require differ_only_in(name, legs, after), works(legs, trip, route, start)
+  require differ_only_in(name, legs, after), works(legs, query, route, start)
   require every leg in legs { leg.from < map.places.size }
   require every boarding: Boarding {
     boarding.key != key or not boarding.is_on_route(map, legs, name, route, start)
   }
 
-  claim works(after, trip, route, start)
+  claim works(after, query, route, start)
 
   prove every step in 0..route.size { legs.get(route[step])?.name != name } by {
-    boards_in_time(legs, route, trip.from, trip.goal, start, step)
+    boards_in_time(legs, route, query.from, query.goal, start, step)
     leg = legs[route[step]]
     minute = start + minutes_for(legs, route[..step]) + leg.wait
     boarding = Boarding { minute, key, from: map.places[leg.from].name, has_set_off: false }
     prove not boarding.is_on_route(map, legs, name, route, start)
   }
 
-  same_legs_get_home(legs, after, route, trip.from, trip.goal, start)
+  same_legs_get_home(legs, after, route, query.from, query.goal, start)
 }
 
 proof fn boards_in_time(

@@ -1,7 +1,7 @@
 // A guide's group, and what it's advised to do.
 import time
 import ./minutes { ClockChange, LocalMinute }
-import ./planner { Plan, Trip }
+import ./planner { Plan, Query }
 import ./rejection { Rejection }
 import ./resort { Level, Name, Resort }
 import ./skiing { Goal }
@@ -12,20 +12,21 @@ pub type GroupKey = (Name, Name)
 // What a guide reports about a group.
 pub data Group { position: Name, home: Name, level: Level }
 
-// The trip that a report describes, or none if the map lacks its position or its village.
-pub spec fn Group.trip_on(self, map: Resort, clocks: ClockChange) -> Trip? {
+// What the planner is to be asked for a report, or none if the map lacks its position or its
+// village.
+pub spec fn Group.spec_query(self, map: Resort, clocks: ClockChange) -> Query? {
   from = try map.places.find_where(place => place.name == @position)
   home = try map.places.find_where(place => place.name == @home and place.is_village)
-  Trip { from, goal: Goal { home, level: @level, clocks } }
+  Query { from, goal: Goal { home, level: @level, clocks } }
 }
 
-pub fn Group.trip(self, map: Resort, clocks: ClockChange) -> Trip {
-  claim if succeeds { @trip_on(map, clocks) == result } else { @trip_on(map, clocks) is none }
+pub fn Group.query(self, map: Resort, clocks: ClockChange) -> Query {
+  claim if succeeds { @spec_query(map, clocks) == result } else { @spec_query(map, clocks) is none }
 
   from = map.place_ids.get(@position) else fail Rejection.no_such_place
   home = map.place_ids.get(@home) else fail Rejection.no_such_village
   if not map.places[home].is_village { fail Rejection.no_such_village }
-  Trip { from, goal: Goal { home, level: @level, clocks } }
+  Query { from, goal: Goal { home, level: @level, clocks } }
 }
 
 // A plan is for the day on which its group was last reported. Otherwise a stranded group would

@@ -88,16 +88,16 @@ spec fn Position.gets_home_by(self, rides: [Ride], on: Conditions) -> Bool {
     }
 }
 
-spec fn Position.can_follow(self, legs: [Leg], trip: Trip, way: [LegId]) -> Bool {
-  id = way.first() else return trip.from == trip.goal.home
+spec fn Position.can_follow(self, legs: [Leg], query: Query, way: [LegId]) -> Bool {
+  id = way.first() else return query.from == query.goal.home
   leg = legs.get(id) else return false
-  works(legs, trip, way, @boarding(leg) - leg.wait)
+  works(legs, query, way, @boarding(leg) - leg.wait)
 }
 
 spec fn Position.has_way_home(self, on: Conditions) -> Bool {
   if @place == on.group.home { return true }
-  trip = Group { ..on.group, position: @place }.trip_on(on.map, on.clocks) else return false
-  any way: List<LegId> { @can_follow(on.legs, trip, way) }
+  query = Group { ..on.group, position: @place }.spec_query(on.map, on.clocks) else return false
+  any way: List<LegId> { @can_follow(on.legs, query, way) }
 }
 
 // Whether the group has no way home left from its position, by staying in its queue or leaving it.
@@ -166,11 +166,11 @@ pub proof fn stays_right(journey: Journey, minute: Elapsed, later: Elapsed, on: 
     count = journey.rides.size
     (first, second) =
       (journey.position_before(count, minute), journey.position_before(count, later))
-    if Group { ..on.group, position: first.place }.trip_on(on.map, on.clocks) is some(trip) {
+    if Group { ..on.group, position: first.place }.spec_query(on.map, on.clocks) is some(query) {
       prove every way: List<LegId> {
-        if second.can_follow(on.legs, trip, way) { first.can_follow(on.legs, trip, way) }
+        if second.can_follow(on.legs, query, way) { first.can_follow(on.legs, query, way) }
       } by {
-        earlier_works_too(on.legs, way, trip.from, trip.goal, second.ready, first.ready)
+        earlier_works_too(on.legs, way, query.from, query.goal, second.ready, first.ready)
       }
     }
   }
@@ -182,29 +182,29 @@ proof fn rest_works(
   map: Resort,
   legs: [Leg],
   route: [LegId],
-  trip: Trip,
+  query: Query,
   start: Int,
   done: Size,
 ) {
-  require works(legs, trip, route, start), is_timetable(rides, map, legs, route, start)
+  require works(legs, query, route, start), is_timetable(rides, map, legs, route, start)
   require done <= route.size
   claim if done > 0 {
     rides[done - 1].ends > rides[0].boards
-      and gets_home(legs, route[done..], legs[route[done - 1]].to, trip.goal, rides[done - 1].ends)
+      and gets_home(legs, route[done..], legs[route[done - 1]].to, query.goal, rides[done - 1].ends)
   }
 
-  if done > 1 { rest_works(rides, map, legs, route, trip, start, done - 1) }
+  if done > 1 { rest_works(rides, map, legs, route, query, start, done - 1) }
 }
 
 proof fn timetable_gets_home(
   position: Position,
   rides: [Ride],
   route: [LegId],
-  trip: Trip,
+  query: Query,
   on: Conditions,
 ) {
-  require position.has_not_boarded(), position.can_follow(on.legs, trip, route)
-  require Group { ..on.group, position: position.place }.trip_on(on.map, on.clocks) == trip
+  require position.has_not_boarded(), position.can_follow(on.legs, query, route)
+  require Group { ..on.group, position: position.place }.spec_query(on.map, on.clocks) == query
   require if route.first() is some(id) {
     is_timetable(rides, on.map, on.legs, route, position.boarding(on.legs[id]) - on.legs[id].wait)
   } else {
@@ -215,7 +215,7 @@ proof fn timetable_gets_home(
 
   if route.first() is some(id) {
     start = position.boarding(on.legs[id]) - on.legs[id].wait
-    rest_works(rides, on.map, on.legs, route, trip, start, route.size)
+    rest_works(rides, on.map, on.legs, route, query, start, route.size)
     prove every i in 1..rides.size {
       rides[i - 1].ends > position.ready
         and Position { place: rides[i - 1].to, ready: rides[i - 1].ends, queuing_for: none }.takes(
@@ -224,7 +224,7 @@ proof fn timetable_gets_home(
           on,
         )
     } by {
-      rest_works(rides, on.map, on.legs, route, trip, start, i)
+      rest_works(rides, on.map, on.legs, route, query, start, i)
     }
   }
 }
@@ -234,16 +234,16 @@ proof fn leaving_is_no_better(position: Position, on: Conditions) {
   spec outside = Position { ..position, queuing_for: none }
   claim if outside.has_way_home(on) { position.has_way_home(on) }
 
-  if Group { ..on.group, position: position.place }.trip_on(on.map, on.clocks) is some(trip) {
+  if Group { ..on.group, position: position.place }.spec_query(on.map, on.clocks) is some(query) {
     prove every way: List<LegId> {
-      if outside.can_follow(on.legs, trip, way) { position.can_follow(on.legs, trip, way) }
+      if outside.can_follow(on.legs, query, way) { position.can_follow(on.legs, query, way) }
     } by {
       if way.first() is some(id) and on.legs.get(id) is some(leg) {
         earlier_works_too(
           on.legs,
           way,
-          trip.from,
-          trip.goal,
+          query.from,
+          query.goal,
           outside.ready,
           position.boarding(leg) - leg.wait,
         )

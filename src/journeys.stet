@@ -4,7 +4,7 @@ part journey_terms
 import time
 import ./groups { Group }
 import ./minutes { ClockChange, Elapsed, LocalMinute, minutes_per_day }
-import ./planner { can_board, Planner, still_works, Trip, works }
+import ./planner { can_board, Planner, still_works, Query, works }
 import ./rejection { Rejection }
 import ./resort { Leg, LegId, Name, PlaceId, Resort }
 import ./skiing { earlier_works_too, gets_home, is_in_time, may_use }
@@ -72,9 +72,9 @@ pub fn Journey.begin(
   spec on = Conditions { map, legs: (old routes).legs, clocks, group }
   claim (result.day, result.start, result.set_off) == (now.day, group.position, now.minute)
   claim result.is_right(on) and not result.is_stale and result.as_of == now.minute
-  claim if group.trip_on(map, clocks) is some(trip) {
+  claim if group.spec_query(map, clocks) is some(query) {
     every way: List<LegId> {
-      if works(on.legs, trip, way, now.minute) { not result.is_cut_off }
+      if works(on.legs, query, way, now.minute) { not result.is_cut_off }
     }
   }
 
@@ -200,16 +200,16 @@ fn Position.rides_home(
 
   // No way is known for a group whose position or village has been taken off the map.
   here = Group { ..group, position: @place }
-  trip = here.trip(map, clocks) catch Rejection(_) { return none }
-  route = if route_of(map, routes, trip.from, told) is some(kept)
-      and still_works(routes.legs, trip, kept, @start_of(routes.legs, kept)) {
+  query = here.query(map, clocks) catch Rejection(_) { return none }
+  route = if route_of(map, routes, query.from, told) is some(kept)
+      and still_works(routes.legs, query, kept, @start_of(routes.legs, kept)) {
     kept
   } else {
-    try @quickest(edit routes, trip)
+    try @quickest(edit routes, query)
   }
 
   rides = timetable(map, routes.legs, route, @start_of(routes.legs, route))
-  proof timetable_gets_home(self, rides, route, trip, on)
+  proof timetable_gets_home(self, rides, route, query, on)
   rides
 }
 
@@ -227,38 +227,38 @@ fn route_of(map: Resort, routes: Planner, from: PlaceId, rides: [Ride]) -> List<
 }
 
 // The planner has a group join every queue at its end, so staying in one is tried separately.
-fn Position.quickest(self, edit routes: Planner, trip: Trip) -> List<LegId>? {
+fn Position.quickest(self, edit routes: Planner, query: Query) -> List<LegId>? {
   claim routes.legs == old routes.legs
   claim match result {
-    some(route) => @can_follow(routes.legs, trip, route)
-    none => every way: List<LegId> { not @can_follow(routes.legs, trip, way) }
+    some(route) => @can_follow(routes.legs, query, route)
+    none => every way: List<LegId> { not @can_follow(routes.legs, query, way) }
   }
 
   var ways = List<List<LegId>>()
-  exits = copy routes.exits[trip.from]
+  exits = copy routes.exits[query.from]
   for done, id in exits {
-    invariant every way in ways { @can_follow(routes.legs, trip, way) }
+    invariant every way in ways { @can_follow(routes.legs, query, way) }
     invariant every way: List<LegId> {
       if way.first() is some(first)
           and exits[..done].has(first)
-          and @can_follow(routes.legs, trip, way) {
-        not ways.is_empty() or works(routes.legs, trip, way, @ready)
+          and @can_follow(routes.legs, query, way) {
+        not ways.is_empty() or works(routes.legs, query, way, @ready)
       }
     }
 
     leg = routes.legs[id]
     joined = @start_of(routes.legs, [id])
-    if joined == @ready or not can_board(leg, trip.goal, joined + leg.wait) { continue }
-    onward = routes.quickest(Trip { ..trip, from: leg.to }, joined + leg.wait + leg.travel)
+    if joined == @ready or not can_board(leg, query.goal, joined + leg.wait) { continue }
+    onward = routes.quickest(Query { ..query, from: leg.to }, joined + leg.wait + leg.travel)
     if onward is some(rest) { ways.push([id] + rest) }
   }
 
-  if routes.quickest(trip, @ready) is some(way) {
+  if routes.quickest(query, @ready) is some(way) {
     proof earlier_works_too(
       routes.legs,
       way,
-      trip.from,
-      trip.goal,
+      query.from,
+      query.goal,
       @ready,
       @start_of(routes.legs, way),
     )

@@ -54,7 +54,7 @@ test "through a windy afternoon, exactly the changes are announced" (seed: u32) 
   for minute in 840..1020 by 6 {
     var planner = Planner(map.places.size, legs), to_guide = "", cleared = "", cut_off = ""
     for edit it in groups {
-      plan = planner.plan(it.group.trip(map, ClockChange {}), it.plan)
+      plan = planner.plan(it.group.query(map, ClockChange {}), it.plan)
       advice = if plan is :route(leave_by, _) and leave_by < minute { Plan.no_route } else { plan }
       if it.advice != advice {
         to_guide.add(advice_line(map, it.name, advice, ClockChange {}))

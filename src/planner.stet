@@ -4,30 +4,31 @@ import ./minutes { Elapsed, minutes_per_day }
 import ./resort { Leg, LegId, PlaceId }
 import ./skiing { earlier_works_too, every_leg_is_usable, gets_home, Goal, is_in_time, may_use }
 
-pub data Trip { from: PlaceId, goal: Goal }
+// What the planner is asked: how a group gets from a place to its goal.
+pub data Query { from: PlaceId, goal: Goal }
 
-pub spec fn works(legs: [Leg], trip: Trip, route: [LegId], start: Int) -> Bool {
-  gets_home(legs, route, trip.from, trip.goal, start)
+pub spec fn works(legs: [Leg], query: Query, route: [LegId], start: Int) -> Bool {
+  gets_home(legs, route, query.from, query.goal, start)
 }
 
 // A plan doesn't depend on the time of day, so its `leave_by` may have passed.
 pub type Plan = at_home | route(leave_by: Elapsed, legs: List<LegId>) | no_route
 
 // All that `Planner.plan` claims of a plan, for others to keep true.
-pub spec fn Plan.is_right_for(self, legs: [Leg], trip: Trip) -> Bool {
-  if trip.from == trip.goal.home { return self is :at_home }
+pub spec fn Plan.is_right_for(self, legs: [Leg], query: Query) -> Bool {
+  if query.from == query.goal.home { return self is :at_home }
   match self {
     :at_home => false
     :route(leave_by, route) =>
-      works(legs, trip, route, leave_by) and not has_way_home(legs, trip, leave_by + 1)
-    :no_route => not has_way_home(legs, trip, 0)
+      works(legs, query, route, leave_by) and not has_way_home(legs, query, leave_by + 1)
+    :no_route => not has_way_home(legs, query, 0)
   }
 }
 
 // Whether any route works from that minute, or from a later one.
-pub spec fn has_way_home(legs: [Leg], trip: Trip, earliest: Int) -> Bool {
+pub spec fn has_way_home(legs: [Leg], query: Query, earliest: Int) -> Bool {
   any way: List<LegId> {
-    any start: Elapsed { start >= earliest and works(legs, trip, way, start) }
+    any start: Elapsed { start >= earliest and works(legs, query, way, start) }
   }
 }
 
@@ -37,8 +38,8 @@ type Deadline = Int where hopeless <= it <= any_time
 const hopeless = -1
 const any_time = 3 * minutes_per_day  // later than any leg can end
 
-// Plans trips for one state of the lifts and slopes. Those with the same goal share one backward
-// search.
+// Answers queries for one state of the lifts and slopes. Those with the same goal share one
+// backward search.
 pub type Planner {
   place_count: Size,
   pub readonly legs: List<Leg>,
@@ -60,79 +61,79 @@ pub fn Planner.new(place_count: Size, take legs: List<Leg>) -> Planner {
 }
 
 // A group keeps the route that it was `told` for as long as no other lets it leave later.
-pub fn Planner.plan(edit self, trip: Trip, told: Plan? = none) -> Plan {
+pub fn Planner.plan(edit self, query: Query, told: Plan? = none) -> Plan {
   claim @legs == old @legs
-  claim result.is_right_for(@legs, trip)
-  claim (result is :at_home) == (trip.from == trip.goal.home)
+  claim result.is_right_for(@legs, query)
+  claim (result is :at_home) == (query.from == query.goal.home)
 
   // A route never uses anything that's closed or too hard.
   claim if result is :route(_, route) {
-    every id in route { id < @legs.size and may_use(@legs[id], trip.goal.level) }
+    every id in route { id < @legs.size and may_use(@legs[id], query.goal.level) }
   }
 
   // Leaving at the stated minute catches every lift, and ends at home.
-  claim if result is :route(leave_by, route) { works(@legs, trip, route, leave_by) }
+  claim if result is :route(leave_by, route) { works(@legs, query, route, leave_by) }
 
   // If there's any way home, the group gets a route, and isn't sent off sooner than it has to be.
   claim every way: List<LegId> {
     every start: Elapsed {
-      if trip.from != trip.goal.home and works(@legs, trip, way, start) {
+      if query.from != query.goal.home and works(@legs, query, way, start) {
         result is :route(leave_by, _) and leave_by >= start
       }
     }
   }
 
   // A route isn't changed without need.
-  claim if told is some(before) and before.is_right_for(@legs, trip) { result == before }
+  claim if told is some(before) and before.is_right_for(@legs, query) { result == before }
   claim if told is some(:route(_, before)) and result is :route(leave_by, route) {
-    route == before or not works(@legs, trip, before, leave_by)
+    route == before or not works(@legs, query, before, leave_by)
   }
 
-  if trip.from == trip.goal.home { return :at_home }
-  @search_once(trip.goal)
-  deadlines = @searches.get(trip.goal) else panic("it was just added")
-  leave_by = deadlines[trip.from]
+  if query.from == query.goal.home { return :at_home }
+  @search_once(query.goal)
+  deadlines = @searches.get(query.goal) else panic("it was just added")
+  leave_by = deadlines[query.from]
   prove every way: List<LegId> {
     every start: Elapsed {
-      if works(@legs, trip, way, start) { start <= leave_by }
+      if works(@legs, query, way, start) { start <= leave_by }
     }
   } by {
-    none_is_later(@legs, deadlines, way, trip.from, trip.goal, start)
+    none_is_later(@legs, deadlines, way, query.from, query.goal, start)
   }
 
   if leave_by == hopeless { return :no_route }
 
-  route = if told is some(:route(_, before)) and still_works(@legs, trip, before, leave_by) {
+  route = if told is some(:route(_, before)) and still_works(@legs, query, before, leave_by) {
     before
   } else {
-    quickest_route(@legs, @exits, deadlines, trip, leave_by)
+    quickest_route(@legs, @exits, deadlines, query, leave_by)
   }
 
-  proof every_leg_is_usable(@legs, route, trip.from, trip.goal, leave_by)
+  proof every_leg_is_usable(@legs, route, query.from, query.goal, leave_by)
   :route(leave_by, route)
 }
 
 // Returns a way that gets home soonest for a group that sets off in that minute.
-pub fn Planner.quickest(edit self, trip: Trip, start: Int) -> List<LegId>? {
+pub fn Planner.quickest(edit self, query: Query, start: Int) -> List<LegId>? {
   claim @legs == old @legs and @exits == old @exits
   claim match result {
-    some(route) => works(@legs, trip, route, start)
-    none => every way: List<LegId> { not works(@legs, trip, way, start) }
+    some(route) => works(@legs, query, route, start)
+    none => every way: List<LegId> { not works(@legs, query, way, start) }
   }
 
-  if trip.from == trip.goal.home { return List<LegId>() }
-  @search_once(trip.goal)
-  deadlines = @searches.get(trip.goal) else panic("it was just added")
+  if query.from == query.goal.home { return List<LegId>() }
+  @search_once(query.goal)
+  deadlines = @searches.get(query.goal) else panic("it was just added")
   prove every way: List<LegId> {
-    if works(@legs, trip, way, start) { start <= deadlines[trip.from] }
+    if works(@legs, query, way, start) { start <= deadlines[query.from] }
   } by {
     if start <= any_time {
-      none_is_later(@legs, deadlines, way, trip.from, trip.goal, start)
+      none_is_later(@legs, deadlines, way, query.from, query.goal, start)
     }
   }
 
-  if start > deadlines[trip.from] { return none }
-  quickest_route(@legs, @exits, deadlines, trip, start)
+  if start > deadlines[query.from] { return none }
+  quickest_route(@legs, @exits, deadlines, query, start)
 }
 
 // ## Backward from closing times
@@ -209,22 +210,22 @@ pub fn can_board(leg: Leg, goal: Goal, minute: Int) -> Bool {
   is_usable(leg, goal) and minute <= goal.clocks.minute_of(leg.last)
 }
 
-pub fn still_works(legs: [Leg], trip: Trip, route: [LegId], start: Int) -> Bool {
-  claim result == works(legs, trip, route, start)
+pub fn still_works(legs: [Leg], query: Query, route: [LegId], start: Int) -> Bool {
+  claim result == works(legs, query, route, start)
 
-  var place = trip.from, now = start
+  var place = query.from, now = start
   for step, id in route {
     // The legs so far could all be taken, so it's down to the rest.
-    invariant works(legs, trip, route, start)
-      == gets_home(legs, route[step..], place, trip.goal, now)
+    invariant works(legs, query, route, start)
+      == gets_home(legs, route[step..], place, query.goal, now)
 
     leg = legs[id]
-    if leg.from != place or not can_board(leg, trip.goal, now + leg.wait) { return false }
+    if leg.from != place or not can_board(leg, query.goal, now + leg.wait) { return false }
     place = leg.to
     now += leg.wait + leg.travel
   }
 
-  place == trip.goal.home
+  place == query.goal.home
 }
 
 // The soonest that a group is known to reach a place, and the leg that takes it there.
@@ -248,23 +249,23 @@ fn quickest_route(
   legs: [Leg],
   exits: [List<LegId>],
   deadlines: [Deadline],
-  trip: Trip,
+  query: Query,
   start: Elapsed,
 ) -> List<LegId> {
-  require trip.goal.home < deadlines.size
-  claim works(legs, trip, result, start)
+  require query.goal.home < deadlines.size
+  claim works(legs, query, result, start)
 
-  arrivals = work_forward(legs, exits, deadlines, trip, start)
-  var route = List<LegId>(), place = trip.goal.home
-  while place != trip.from {
+  arrivals = work_forward(legs, exits, deadlines, query, start)
+  var route = List<LegId>(), place = query.goal.home
+  while place != query.from {
     // The route is built from its end, and the part so far works from where it begins.
     invariant place < arrivals.size
-      and gets_home(legs, route, place, trip.goal, arrivals[place].minute)
+      and gets_home(legs, route, place, query.goal, arrivals[place].minute)
 
     id = arrivals[place].leg else panic("a group that leaves by its deadline gets home")
     leg = legs[id]
     spec end = arrivals[leg.from].minute + leg.wait + leg.travel
-    proof earlier_works_too(legs, route, place, trip.goal, arrivals[place].minute, end)
+    proof earlier_works_too(legs, route, place, query.goal, arrivals[place].minute, end)
     route.insert(0, id)
     place = leg.from
   }
@@ -277,22 +278,22 @@ fn work_forward(
   legs: [Leg],
   exits: [List<LegId>],
   deadlines: [Deadline],
-  trip: Trip,
+  query: Query,
   start: Elapsed,
 ) -> List<Arrival> {
-  claim result.size == deadlines.size and result.get(trip.from)?.minute == start
-  claim are_connected(legs, result, trip.goal)
+  claim result.size == deadlines.size and result.get(query.from)?.minute == start
+  claim are_connected(legs, result, query.goal)
 
   var arrivals = List.filled(deadlines.size, Arrival {}), frontier = Heap<(Int, PlaceId)>()
-  arrivals[trip.from] = Arrival { minute: start }
-  frontier.push((start, trip.from), is_sooner)
-  while frontier.pop(is_sooner) is some((minute, place)) and place != trip.goal.home {
+  arrivals[query.from] = Arrival { minute: start }
+  frontier.push((start, query.from), is_sooner)
+  while frontier.pop(is_sooner) is some((minute, place)) and place != query.goal.home {
     if minute != arrivals[place].minute { continue }  // A quicker way here was found since.
     for id in exits[place] {
       leg = legs[id]
       entry = arrivals[leg.from].minute
       end = entry + leg.wait + leg.travel
-      if entry <= latest_entry(leg, trip.goal, deadlines[leg.to])
+      if entry <= latest_entry(leg, query.goal, deadlines[leg.to])
           and end < arrivals[leg.to].minute {
         arrivals[leg.to] = Arrival { minute: end, leg: id }
         frontier.push((end, leg.to), is_sooner)

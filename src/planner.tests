@@ -6,10 +6,10 @@ fn lift(from: PlaceId, to: PlaceId, travel: Travel, last: Minute, wait: Wait = 0
   Leg { name: "leg", kind: :lift, from, to, travel, last, wait }
 }
 
-// Plans a trip from place 0 to place 1.
+// Plans a route from place 0 to place 1.
 fn plan_on(legs: [Leg], level: Level = :black, told: Plan? = none) -> Plan {
   var planner = Planner(4, legs)
-  planner.plan(Trip { from: 0, goal: Goal { home: 1, level } }, told)
+  planner.plan(Query { from: 0, goal: Goal { home: 1, level } }, told)
 }
 
 test "the start allows for every ride and queue before the lift that closes first" {
@@ -23,10 +23,10 @@ test "a slower route wins if it can start later" {
 
 test "a group that leaves now takes the quickest way that it can still catch" {
   var planner = Planner(2, [lift(0, 1, 5, 900), lift(0, 1, 50, 901)])
-  trip = Trip { from: 0, goal: Goal { home: 1, level: :red } }
-  expect planner.quickest(trip, 900) == [0]
-  expect planner.quickest(trip, 901) == [1]
-  expect planner.quickest(trip, each(902, 5_000)) is none
+  query = Query { from: 0, goal: Goal { home: 1, level: :red } }
+  expect planner.quickest(query, 900) == [0]
+  expect planner.quickest(query, 901) == [1]
+  expect planner.quickest(query, each(902, 5_000)) is none
 }
 
 test "a group isn't sent on a late-running detour that it doesn't need" {
@@ -58,21 +58,21 @@ expect plan_on([lift(0, 0, 1, 900), lift(0, 2, 1, 900), lift(2, 0, 1, 900)]) == 
 
 // A slow model, which skis forward and tries every way of at most `max_legs` legs. It returns the
 // soonest that the group can be home.
-fn soonest_home(legs: [Leg], trip: Trip, now: Int, max_legs: Int) -> Int? {
-  if trip.from == trip.goal.home { return now }
+fn soonest_home(legs: [Leg], query: Query, now: Int, max_legs: Int) -> Int? {
+  if query.from == query.goal.home { return now }
   if max_legs == 0 { return none }
   legs
     .filter_map(leg => {
-      end = try ski(leg, trip, now)
-      soonest_home(legs, Trip { ..trip, from: leg.to }, end, max_legs - 1)
+      end = try ski(leg, query, now)
+      soonest_home(legs, Query { ..query, from: leg.to }, end, max_legs - 1)
     })
     .min()
 }
 
-fn ski(leg: Leg, trip: Trip, now: Int) -> Int? {
-  if leg.from != trip.from or not leg.is_open { return none }
-  if has_gone(leg.last, trip.goal.clocks, now + leg.wait) { return none }
-  if leg.kind is :slope(grade) and Int(grade) > Int(trip.goal.level) { return none }
+fn ski(leg: Leg, query: Query, now: Int) -> Int? {
+  if leg.from != query.from or not leg.is_open { return none }
+  if has_gone(leg.last, query.goal.clocks, now + leg.wait) { return none }
+  if leg.kind is :slope(grade) and Int(grade) > Int(query.goal.level) { return none }
   now + leg.wait + leg.travel
 }
 
@@ -88,9 +88,9 @@ fn has_gone(last: Minute, clocks: ClockChange, now: Int) -> Bool {
   false
 }
 
-fn ski_route(legs: [Leg], trip: Trip, route: [LegId], now: Int) -> Int? {
-  id = route.first() else return if trip.from == trip.goal.home { now } else { none }
-  ski_route(legs, Trip { ..trip, from: legs[id].to }, route[1..], try ski(legs[id], trip, now))
+fn ski_route(legs: [Leg], query: Query, route: [LegId], now: Int) -> Int? {
+  id = route.first() else return if query.from == query.goal.home { now } else { none }
+  ski_route(legs, Query { ..query, from: legs[id].to }, route[1..], try ski(legs[id], query, now))
 }
 
 const place_count = 6
@@ -122,21 +122,21 @@ test "plans match a model that tries every way forward" (seed: u32) {
       clocks: days[i % 3],
     }
 
-    trip = Trip { from: rng.below(place_count), goal }
+    query = Query { from: rng.below(place_count), goal }
     start = rng.below(25)
-    soonest = soonest_home(legs, trip, start, place_count)
-    match planner.quickest(trip, start) {
-      some(route) => expect soonest is not none and ski_route(legs, trip, route, start) == soonest
+    soonest = soonest_home(legs, query, start, place_count)
+    match planner.quickest(query, start) {
+      some(route) => expect soonest is not none and ski_route(legs, query, route, start) == soonest
       none => expect soonest is none
     }
 
-    match planner.plan(trip) {
-      :at_home => expect trip.from == trip.goal.home
-      :no_route => expect soonest_home(legs, trip, 0, place_count) is none
+    match planner.plan(query) {
+      :at_home => expect query.from == query.goal.home
+      :no_route => expect soonest_home(legs, query, 0, place_count) is none
       :route(leave_by, route) => {
-        expect ski_route(legs, trip, route, leave_by) is some(end)
-          and soonest_home(legs, trip, leave_by, place_count) == end
-        expect soonest_home(legs, trip, leave_by + 1, place_count) is none
+        expect ski_route(legs, query, route, leave_by) is some(end)
+          and soonest_home(legs, query, leave_by, place_count) == end
+        expect soonest_home(legs, query, leave_by + 1, place_count) is none
       }
     }
   }

@@ -177,7 +177,7 @@ fn State.apply(edit self, map: Resort, change: Change, now: Moment) {
   }
 
   claim if change is :report(key, group) {
-    succeeds == (group.trip_on(map, ClockChange {}) is not none and (old self).has_room_for(key))
+    succeeds == (group.spec_query(map, ClockChange {}) is not none and (old self).has_room_for(key))
   }
 
   claim if change is :go(key) {
@@ -338,11 +338,15 @@ fn State.unmatched(self, map: Resort) -> Unmatched {
 pub fn State.report(edit self, map: Resort, key: GroupKey, group: Group, today: time.Date) {
   // A report is refused only if it's off the map, or is for a new group when there's no room.
   claim succeeds
-    == (group.trip_on(map, ClockChange {}) is not none and (old self).has_room_for(key))
+    == (group.spec_query(map, ClockChange {}) is not none and (old self).has_room_for(key))
 
   // The reason says nothing of other groups, except that the server is full.
   claim if fails {
-    if group.trip(map, ClockChange {}) fails reason { fails reason } else { fails :too_many_groups }
+    if group.query(map, ClockChange {}) fails reason {
+      fails reason
+    } else {
+      fails :too_many_groups
+    }
   }
 
   claim if succeeds {
@@ -354,13 +358,13 @@ pub fn State.report(edit self, map: Resort, key: GroupKey, group: Group, today: 
   claim if (old self).is_followed(map) { @is_followed(map) }
 
   clocks = clock_change(map.zone, today)
-  trip = group.trip(map, clocks)
+  query = group.query(map, clocks)
   is_full = @reports.size() >= max_groups or @reports.count_under(key.0) >= max_groups_per_guide
   if is_full and not @reports.has(key) { fail Rejection.too_many_groups }
 
   var routes = @planner(map, today)
   @reports.put(key, Report { group, day: today })
-  @plans.put(key, DatedPlan { day: today, clocks, plan: routes.plan(trip) })
+  @plans.put(key, DatedPlan { day: today, clocks, plan: routes.plan(query) })
   @journeys.remove(key)
 }
 
@@ -716,7 +720,7 @@ fn State.replan(edit self, map: Resort) {
     edit routes = planners.get_or_insert_by(if_listed(day, late_days), () => @planner(map, day))
 
     // No way is known for a group whose position or village has been taken off the map.
-    plan = routes.plan(group.trip(map, clocks), told) catch Rejection(_) { Plan.no_route }
+    plan = routes.plan(group.query(map, clocks), told) catch Rejection(_) { Plan.no_route }
     if told != plan { @plans.put(key, DatedPlan { day, clocks, plan }) }
   }
 }

@@ -134,8 +134,8 @@ pub spec fn State.plan_of(self, key: GroupKey) -> DatedPlan? { @plans.row(key) }
 spec fn is_right(dated: DatedPlan, report: Report, map: Resort, legs: [Leg]) -> Bool {
   dated.day == report.day
     and dated.clocks == clock_change(map.zone, report.day)
-    and match report.group.trip_on(map, dated.clocks) {
-      some(trip) => dated.plan.is_right_for(legs, trip)
+    and match report.group.spec_query(map, dated.clocks) {
+      some(query) => dated.plan.is_right_for(legs, query)
       none => dated.plan is :no_route
     }
 }
@@ -235,9 +235,9 @@ pub proof fn nobody_is_lost(state: State, map: Resort, key: GroupKey, now: Local
 // Whether a group that's out has no way home left on those legs, or wasn't reported today. No plan
 // is read.
 spec fn is_stranded(report: Report, map: Resort, legs: [Leg], now: LocalMinute) -> Bool {
-  trip = report.group.trip_on(map, clock_change(map.zone, report.day)) else return true
-  if trip.from == trip.goal.home { return false }
-  now.day != report.day or not has_way_home(legs, trip, now.minute)
+  query = report.group.spec_query(map, clock_change(map.zone, report.day)) else return true
+  if query.from == query.goal.home { return false }
+  now.day != report.day or not has_way_home(legs, query, now.minute)
 }
 
 spec fn State.strands(self, key: GroupKey, map: Resort, legs: [Leg], now: LocalMinute) -> Bool {
@@ -278,16 +278,16 @@ pub proof fn advice_is_safe(state: State, map: Resort, key: GroupKey, now: Local
           and state.closures.row(leg.name) is none
           and may_use(Leg { ..leg, is_open: true }, group.level)
       })
-      and group.trip_on(map, clock_change(map.zone, now.day)) is some(trip)
-      and works(state.published_legs(map, now.day), trip, route, now.minute)
+      and group.spec_query(map, clock_change(map.zone, now.day)) is some(query)
+      and works(state.published_legs(map, now.day), query, route, now.minute)
   }
 
   legs = state.published_legs(map, now.day)
   if state.plans.row(key) is some(dated)
       and dated.advice(now) is :route(leave_by, route)
-      and state.reports.row(key)?.group.trip_on(map, dated.clocks) is some(trip) {
-    every_leg_is_usable(legs, route, trip.from, trip.goal, leave_by)
-    earlier_works_too(legs, route, trip.from, trip.goal, leave_by, now.minute)
+      and state.reports.row(key)?.group.spec_query(map, dated.clocks) is some(query) {
+    every_leg_is_usable(legs, route, query.from, query.goal, leave_by)
+    earlier_works_too(legs, route, query.from, query.goal, leave_by, now.minute)
   }
 }
 
@@ -363,7 +363,7 @@ pub proof fn nobody_is_missed(
         or journey.is_overdue(now)
         or journey.works_in(journey.minute_at(now), Conditions { map, legs, clocks, group })
       (none, some(:route(leave_by, route))) =>
-        group.trip_on(map, clocks) is some(trip) and works(legs, trip, route, leave_by)
+        group.spec_query(map, clocks) is some(query) and works(legs, query, route, leave_by)
       else => true
     }
   }
@@ -386,8 +386,8 @@ pub proof fn nobody_is_missed(
         journey_does_without(name, key, journey, now, before, after)
       }
     } else if state.plans.row(key)?.advice(now) is some(:route(leave_by, route))
-        and group.trip_on(map, clocks) is some(trip) {
-      route_does_without(name, key, map, before.legs, after, route, trip, leave_by)
+        and group.spec_query(map, clocks) is some(query) {
+      route_does_without(name, key, map, before.legs, after, route, query, leave_by)
     }
   }
 }
