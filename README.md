@@ -133,8 +133,8 @@ cut off, until the next update, restart or report.
 
 ## What's proved
 
-The claims use the terms in src/skiing.stet, src/journey_terms.stet, src/boardings.stet and
-src/state_terms.stet. The code calls a trip a journey.
+The claims use the terms in src/skiing.stet, src/trip_terms.stet, src/boardings.stet and
+src/state_terms.stet.
 
 **Plans** (src/planner.stet), on any day, including one on which the clocks change:
 
@@ -145,7 +145,7 @@ src/state_terms.stet. The code calls a trip a journey.
   the day.
 - A group's earlier route is kept if it still works from the latest start.
 
-**Trips** (src/journeys.stet and src/state.stet):
+**Trips** (src/trips.stet and src/state.stet):
 
 - `GO` begins a trip at the group's reported position, in that minute, and never a cut-off one.
   A second `GO` leaves it as it is, and a report or an ending removes it.

@@ -1,6 +1,6 @@
 // Where and when a group is going to board a lift, or set off down a slope.
 import ./groups { GroupKey }
-import ./journeys { Conditions, Journey }
+import ./trips { Conditions, Trip }
 import ./minutes { Elapsed, LocalMinute }
 import ./planner { Query, works }
 import ./resort { Leg, LegId, Name, PlaceId, Resort }
@@ -34,19 +34,17 @@ spec fn minutes_for(legs: [Leg], route: [LegId]) -> Int {
 }
 
 // Whether the group's notice is TRIP, and it's one of the rides that the group hasn't boarded.
-pub spec fn Boarding.is_on_journey(self, name: Name, journey: Journey, now: LocalMinute) -> Bool {
-  not journey.is_cut_off
-    and not journey.is_overdue(now)
-    and any i in journey.boarded_by(journey.minute_at(now))..journey.rides.size {
-      @is_ride(name, journey, i)
-    }
+pub spec fn Boarding.is_on_trip(self, name: Name, trip: Trip, now: LocalMinute) -> Bool {
+  not trip.is_cut_off
+    and not trip.is_overdue(now)
+    and any i in trip.boarded_by(trip.minute_at(now))..trip.rides.size { @is_ride(name, trip, i) }
 }
 
-spec fn Boarding.is_ride(self, name: Name, journey: Journey, i: Size) -> Bool {
-  journey.rides.get(i) is some(ride)
+spec fn Boarding.is_ride(self, name: Name, trip: Trip, i: Size) -> Bool {
+  trip.rides.get(i) is some(ride)
     and ride.leg == name
     and @has_set_off
-    and @from == journey.place_before(i)
+    and @from == trip.place_before(i)
     and @minute == ride.boards
 }
 
@@ -54,9 +52,9 @@ pub spec fn count_on_route(legs: [Leg], name: Name, route: [LegId]) -> Int {
   route.count(id => legs.get(id)?.name == name)
 }
 
-pub spec fn count_on_journey(name: Name, journey: Journey, now: LocalMinute) -> Int {
-  if journey.is_cut_off or journey.is_overdue(now) { return 0 }
-  journey.rides[journey.boarded_by(journey.minute_at(now))..].count(ride => ride.leg == name)
+pub spec fn count_on_trip(name: Name, trip: Trip, now: LocalMinute) -> Int {
+  if trip.is_cut_off or trip.is_overdue(now) { return 0 }
+  trip.rides[trip.boarded_by(trip.minute_at(now))..].count(ride => ride.leg == name)
 }
 
 // Returns a route's boardings of that name, for a group that leaves in the minute `start`.
@@ -95,29 +93,28 @@ pub fn on_route(
   found
 }
 
-// Returns a journey's boardings of that name that are still ahead.
-pub fn on_journey(name: Name, key: GroupKey, journey: Journey, now: LocalMinute) -> List<Boarding> {
+// Returns a trip's boardings of that name that are still ahead.
+pub fn on_trip(name: Name, key: GroupKey, trip: Trip, now: LocalMinute) -> List<Boarding> {
   claim every boarding: Boarding {
-    result.has(boarding) == (boarding.key == key and boarding.is_on_journey(name, journey, now))
+    result.has(boarding) == (boarding.key == key and boarding.is_on_trip(name, trip, now))
   }
 
-  claim result.size == count_on_journey(name, journey, now)
+  claim result.size == count_on_trip(name, trip, now)
 
-  if journey.is_cut_off or journey.is_overdue(now) { return [] }
+  if trip.is_cut_off or trip.is_overdue(now) { return [] }
 
   var found = List<Boarding>()
-  boarded = journey.count_boarded(max(now.minute, journey.as_of))  // The clock may be set back.
-  for i in boarded..journey.rides.size {
-    invariant found.size == journey.rides[boarded..i].count(ride => ride.leg == name)
+  boarded = trip.count_boarded(max(now.minute, trip.as_of))  // The clock may be set back.
+  for i in boarded..trip.rides.size {
+    invariant found.size == trip.rides[boarded..i].count(ride => ride.leg == name)
     invariant every boarding: Boarding {
       found.has(boarding)
-        == (boarding.key == key
-          and any done in boarded..i { boarding.is_ride(name, journey, done) })
+        == (boarding.key == key and any done in boarded..i { boarding.is_ride(name, trip, done) })
     }
 
-    ride = journey.rides[i]
+    ride = trip.rides[i]
     if ride.leg == name {
-      from = journey.place_after(i)
+      from = trip.place_after(i)
       found.push(Boarding { minute: ride.boards, key, from, has_set_off: true })
     }
   }
@@ -132,36 +129,34 @@ pub spec fn differ_only_in(name: Name, before: [Leg], after: [Leg]) -> Bool {
   before.size == after.size and every id, leg in before { leg.name == name or after[id] == leg }
 }
 
-pub proof fn journey_does_without(
+pub proof fn trip_does_without(
   name: Name,
   key: GroupKey,
-  journey: Journey,
+  trip: Trip,
   now: LocalMinute,
   on: Conditions,
   after: [Leg],
 ) {
-  spec minute = journey.minute_at(now)
+  spec minute = trip.minute_at(now)
 
-  require differ_only_in(name, on.legs, after), journey.works_in(minute, on)
-  require not journey.is_cut_off, not journey.is_overdue(now)
+  require differ_only_in(name, on.legs, after), trip.works_in(minute, on)
+  require not trip.is_cut_off, not trip.is_overdue(now)
   require every boarding: Boarding {
-    boarding.key != key or not boarding.is_on_journey(name, journey, now)
+    boarding.key != key or not boarding.is_on_trip(name, trip, now)
   }
 
-  claim journey.works_in(minute, Conditions { ..on, legs: after })
+  claim trip.works_in(minute, Conditions { ..on, legs: after })
 
-  prove every i in journey.boarded_by(minute)..journey.rides.size {
-    journey.rides[i].leg != name
-  } by {
+  prove every i in trip.boarded_by(minute)..trip.rides.size { trip.rides[i].leg != name } by {
     boarding = Boarding {
-      minute: journey.rides[i].boards,
+      minute: trip.rides[i].boards,
       key,
-      from: journey.place_before(i),
+      from: trip.place_before(i),
       has_set_off: true,
     }
 
-    prove journey.rides[i].leg != name or boarding.is_ride(name, journey, i)
-    prove not boarding.is_on_journey(name, journey, now)
+    prove trip.rides[i].leg != name or boarding.is_ride(name, trip, i)
+    prove not boarding.is_on_trip(name, trip, now)
   }
 }
 

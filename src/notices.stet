@@ -2,7 +2,7 @@
 // notice about each group, and is sent those that now differ. So a slow client skips stale routes.
 import ./boardings { Boarding }
 import ./groups { Group, GroupKey }
-import ./journeys { Journey }
+import ./trips { Trip }
 import ./minutes { ClockChange, format_time, LocalMinute, time_on_clocks }
 import ./planner { Plan }
 import ./resort { Name, Resort }
@@ -35,15 +35,15 @@ spec fn Subscriber.are_current(
   now: LocalMinute,
 ) -> Bool {
   every key: GroupKey {
-    match (@role, state.plan_of(key), state.journey_of(key)) {
-      (:guide, _, some(journey)) if key.0 == @name =>
-        notices.get(key) == journey_line(map, key.1, journey, now)
+    match (@role, state.plan_of(key), state.trip_of(key)) {
+      (:guide, _, some(trip)) if key.0 == @name =>
+        notices.get(key) == trip_line(map, key.1, trip, now)
       (:guide, some(dated), _) if key.0 == @name =>
         notices.get(key) == advice_line(map, key.1, dated.advice(now), dated.clocks)
-      (:operator, _, some(journey)) if journey.is_overdue(now) =>
-        notices.get(key) == overdue_line(map, key, journey)
-      (:operator, dated, journey) =>
-        notices.has(key) == (dated?.advice(now) is some(:no_route) or journey?.is_cut_off == true)
+      (:operator, _, some(trip)) if trip.is_overdue(now) =>
+        notices.get(key) == overdue_line(map, key, trip)
+      (:operator, dated, trip) =>
+        notices.has(key) == (dated?.advice(now) is some(:no_route) or trip?.is_cut_off == true)
       else => not notices.has(key)
     }
   }
@@ -152,14 +152,11 @@ fn Subscriber.current_notices(
         state.plans_of(@name),
         ((key, plan)) => (key, advice_line(map, key.1, plan.advice(now), plan.clocks)),
       ),
-      Map.of(
-        state.journeys_of(@name),
-        ((key, journey)) => (key, journey_line(map, key.1, journey, now)),
-      ),
+      Map.of(state.trips_of(@name), ((key, trip)) => (key, trip_line(map, key.1, trip, now))),
     )
     :operator => overlaid(
       Map.of(state.cut_off(now), ((key, group)) => (key, "CUTOFF {describe(key, group)}\n")),
-      Map.of(state.overdue(now), ((key, journey)) => (key, overdue_line(map, key, journey))),
+      Map.of(state.overdue(now), ((key, trip)) => (key, overdue_line(map, key, trip))),
     )
   }
 }
@@ -197,22 +194,22 @@ fn advice_line(map: Resort, group: Name, advice: Plan, clocks: ClockChange) -> T
   }
 }
 
-fn journey_line(map: Resort, group: Name, journey: Journey, now: LocalMinute) -> Text {
-  if journey.is_cut_off { return "CUTOFF {group}\n" }
-  if journey.is_overdue(now) { return "OVERDUE {group}\n" }
-  "TRIP {group} {describe_journey(map, journey)}\n"
+fn trip_line(map: Resort, group: Name, trip: Trip, now: LocalMinute) -> Text {
+  if trip.is_cut_off { return "CUTOFF {group}\n" }
+  if trip.is_overdue(now) { return "OVERDUE {group}\n" }
+  "TRIP {group} {describe_trip(map, trip)}\n"
 }
 
-fn overdue_line(map: Resort, key: GroupKey, journey: Journey) -> Text {
+fn overdue_line(map: Resort, key: GroupKey, trip: Trip) -> Text {
   (guide, name) = key
-  "OVERDUE {guide} {name} {describe_journey(map, journey)}\n"
+  "OVERDUE {guide} {name} {describe_trip(map, trip)}\n"
 }
 
-fn describe_journey(map: Resort, journey: Journey) -> Text {
-  midnight = map.zone.start_of_day(journey.day)
-  set_off = time_on_clocks(map.zone, midnight + 1m * journey.set_off)
-  var words = "{journey.start} {format_time(set_off)}"
-  for ride in journey.rides {
+fn describe_trip(map: Resort, trip: Trip) -> Text {
+  midnight = map.zone.start_of_day(trip.day)
+  set_off = time_on_clocks(map.zone, midnight + 1m * trip.set_off)
+  var words = "{trip.start} {format_time(set_off)}"
+  for ride in trip.rides {
     ends = time_on_clocks(map.zone, midnight + 1m * ride.ends)
     words.add(" {ride.leg} {ride.to} {format_time(ends)}")
   }

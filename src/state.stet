@@ -6,11 +6,10 @@ import server/rules
 import server/saved_state
 import server/store
 import ./boardings {
-  Boarding, count_on_journey, count_on_route, differ_only_in, journey_does_without,
-  route_does_without,
+  Boarding, count_on_trip, count_on_route, differ_only_in, trip_does_without, route_does_without,
 }
 import ./groups { DatedPlan, Group, GroupKey }
-import ./journeys { Conditions, Journey, stays_right }
+import ./trips { Conditions, Trip, stays_right }
 import ./minutes { clock_change, ClockChange, local_day, local_minute, LocalMinute, Minute, Wait }
 import ./planner { has_way_home, Plan, Planner, works }
 import ./rejection { Rejection }
@@ -48,13 +47,13 @@ PlanIndexes is store.Indexes<GroupKey, DatedPlan> {
   }
 }
 
-data JourneyIndexes { deadline: store.Index<Int>, cut_off_on: store.Index<time.Date> }
+data TripIndexes { deadline: store.Index<Int>, cut_off_on: store.Index<time.Date> }
 
-JourneyIndexes is store.Indexes<GroupKey, Journey> {
-  fn add_keys(edit self, _key: GroupKey, journey: Journey) {
-    match journey.deadline() {
+TripIndexes is store.Indexes<GroupKey, Trip> {
+  fn add_keys(edit self, _key: GroupKey, trip: Trip) {
+    match trip.deadline() {
       some(deadline) => @deadline.add(deadline)
-      none => @cut_off_on.add(journey.day)
+      none => @cut_off_on.add(trip.day)
     }
   }
 }
@@ -65,25 +64,26 @@ pub type State {
   times: store.Table<(Name, Name), Times> = store.Table(),  // by a leg's name and its start
   reports: store.Table<GroupKey, Report> = store.Table(),
 
-  // A group that has set off has a journey, and any other has a plan. Each is updated in the same
+  // A group that has set off has a trip, and any other has a plan. Each is updated in the same
   // change as whatever affects it.
-  journeys: store.Table<GroupKey, Journey, store.InMemory, JourneyIndexes> = store.Table(),
+  trips: store.Table<GroupKey, Trip, store.InMemory, TripIndexes> = store.Table(),
 
   // Plans hold positions in the map, so they aren't saved, and each run plans afresh.
   plans: store.Table<GroupKey, DatedPlan, store.Unsaved, PlanIndexes> = store.Table(),
 }
 
-pub State is store.Tables
+// The table of trips is saved under the name that it first had.
+pub State is store.Tables { trips as "journeys" }
 
 pub State is saved_state.Stored {
   // A change that breaks one of these is refused, and it's proved that none can. They don't have
   // the map, so the rule that each plan is right is on `State.apply`.
   fn rules(before: State, after: State, edit tx: saved_state.Tx) {
-    State { closures, times, reports, journeys, plans } = after
+    State { closures, times, reports, trips, plans } = after
 
-    // A group that has been reported again, or has ended, is no longer on its journey.
+    // A group that has been reported again, or has ended, is no longer on its trip.
     have_plans = reports.all_changes(before.reports, (key, _, report) => {
-      plans.get(key)?.day == report?.day and not journeys.has(key)
+      plans.get(key)?.day == report?.day and not trips.has(key)
     })
 
     kept_have_plans = tx.keeps_rule("a report and its plan come and go together", have_plans)
@@ -153,7 +153,7 @@ fn State.begin_run(edit self, map: Resort, forget: [Name], now: Moment) {
   for name in unmatched.closures { @closures.remove(name) }
   for key in unmatched.times { @times.remove(key) }
   @plan_afresh(map)
-  @follow_journeys(map, local_minute(map.zone, now))
+  @follow_trips(map, local_minute(map.zone, now))
 }
 
 pub type Change =
@@ -197,11 +197,11 @@ fn State.apply(edit self, map: Resort, change: Change, now: Moment) {
         }
       :report(key, group) => @changes_only_group(old self, key)
         and @reports.row(key) == Report { group, day: local_day(map.zone, now) }
-        and @journeys.row(key) is none
+        and @trips.row(key) is none
       :go(key) => @changes_only_group(old self, key)
         and identical(@reports, old @reports)
-        and @journeys.row(key) is some(journey)
-        and if (old @journeys).row(key) is some(was) { journey == was }
+        and @trips.row(key) is some(trip)
+        and if (old @trips).row(key) is some(was) { trip == was }
       :remove(key) => @changes_only_group(old self, key) and @reports.row(key) is none
     }
   }
@@ -252,7 +252,7 @@ pub fn State.publish(edit self, map: Resort, name: Name, update: Update, now: Mo
   }
 
   @replan(map)
-  @follow_journeys(map, local_minute(map.zone, now))
+  @follow_trips(map, local_minute(map.zone, now))
 }
 
 // Changes the times that are given, and keeps the other.
@@ -265,7 +265,7 @@ fn State.put_times(
   given_at: Moment? = none,
 ) {
   claim @has_put_times(old self, name, starts, wait, last, given_at)
-  claim identical(@plans, old @plans) and identical(@journeys, old @journeys)
+  claim identical(@plans, old @plans) and identical(@trips, old @trips)
 
   for done, start in starts {
     invariant @has_put_times(old self, name, starts[..done], wait, last, given_at)
@@ -350,7 +350,7 @@ pub fn State.report(edit self, map: Resort, key: GroupKey, group: Group, today: 
   }
 
   claim if succeeds {
-    @reports.row(key) == Report { group, day: today } and @journeys.row(key) is none
+    @reports.row(key) == Report { group, day: today } and @trips.row(key) is none
   }
 
   claim @changes_only_group(old self, key)
@@ -365,24 +365,24 @@ pub fn State.report(edit self, map: Resort, key: GroupKey, group: Group, today: 
   var routes = @planner(map, today)
   @reports.put(key, Report { group, day: today })
   @plans.put(key, DatedPlan { day: today, clocks, plan: routes.plan(query) })
-  @journeys.remove(key)
+  @trips.remove(key)
 }
 
 // Sets a group off from its reported position, unless it has set off already.
 fn State.set_off(edit self, map: Resort, key: GroupKey, now: LocalMinute) {
-  // It's refused only if there's no such group, or it has neither a route nor a journey.
+  // It's refused only if there's no such group, or it has neither a route nor a trip.
   claim succeeds == (old self).may_go(key, now)
   claim if fails {
     if @reports.row(key) is none { fails :no_such_group } else { fails :no_route }
   }
 
-  // A new journey begins here and now, and gets home.
+  // A new trip begins here and now, and gets home.
   claim if succeeds {
-    @journeys.row(key) is some(journey) and match (old @journeys).row(key) {
-      some(was) => journey == was
-      none => (journey.day, journey.set_off, journey.as_of) == (now.day, now.minute, now.minute)
-        and @reports.row(key)?.group.position == journey.start
-        and if (old self).is_planned(map) { not journey.is_cut_off and not journey.is_stale }
+    @trips.row(key) is some(trip) and match (old @trips).row(key) {
+      some(was) => trip == was
+      none => (trip.day, trip.set_off, trip.as_of) == (now.day, now.minute, now.minute)
+        and @reports.row(key)?.group.position == trip.start
+        and if (old self).is_planned(map) { not trip.is_cut_off and not trip.is_stale }
     }
   }
 
@@ -391,21 +391,21 @@ fn State.set_off(edit self, map: Resort, key: GroupKey, now: LocalMinute) {
   claim if (old self).is_followed(map) { @is_followed(map) }
 
   report = @reports.get(key) else fail Rejection.no_such_group
-  if @journeys.has(key) { return }
-  dated = @plans.get(key) else panic("a group without a journey has a plan")
+  if @trips.has(key) { return }
+  dated = @plans.get(key) else panic("a group without a trip has a plan")
   if dated.advice(now) is not :route(_, _) { fail Rejection.no_route }
 
   proof if @is_planned(map) { advice_is_safe(self, map, key, now) }
   var routes = @planner(map, now.day)
   clocks = clock_change(map.zone, now.day)
-  @journeys.put(key, Journey.begin(map, edit routes, report.group, clocks, now))
+  @trips.put(key, Trip.begin(map, edit routes, report.group, clocks, now))
   @plans.remove(key)
 }
 
 pub fn State.remove_group(edit self, key: GroupKey) {
   claim succeeds == ((old @reports).row(key) is not none)
   claim if fails { fails :no_such_group }  // whether or not another guide has one of that name
-  claim @reports.row(key) is none and if succeeds { @journeys.row(key) is none }
+  claim @reports.row(key) is none and if succeeds { @trips.row(key) is none }
   claim @changes_only_group(old self, key)
   claim every map: Resort {
     (if (old self).is_planned(map) { @is_planned(map) })
@@ -415,7 +415,7 @@ pub fn State.remove_group(edit self, key: GroupKey) {
   if not @reports.has(key) { fail Rejection.no_such_group }
   @reports.remove(key)
   @plans.remove(key)
-  @journeys.remove(key)
+  @trips.remove(key)
 }
 
 pub fn State.plans_of(self, guide: Name) -> List<(GroupKey, DatedPlan)> {
@@ -429,15 +429,15 @@ pub fn State.plans_of(self, guide: Name) -> List<(GroupKey, DatedPlan)> {
   @plans.all().under(guide).to_list()
 }
 
-pub fn State.journeys_of(self, guide: Name) -> List<(GroupKey, Journey)> {
-  claim every (key, journey) in result { key.0 == guide and @journey_of(key) == journey }
+pub fn State.trips_of(self, guide: Name) -> List<(GroupKey, Trip)> {
+  claim every (key, trip) in result { key.0 == guide and @trip_of(key) == trip }
   claim every key: GroupKey {
-    if key.0 == guide and @journey_of(key) is not none {
+    if key.0 == guide and @trip_of(key) is not none {
       any listed in result { listed.0 == key }
     }
   }
 
-  @journeys.all().under(guide).to_list()
+  @trips.all().under(guide).to_list()
 }
 
 pub fn State.has_group(self, key: GroupKey) -> Bool { @reports.has(key) }
@@ -446,14 +446,14 @@ pub fn State.has_group(self, key: GroupKey) -> Bool { @reports.has(key) }
 pub fn State.cut_off(self, now: LocalMinute) -> List<(GroupKey, Group)> {
   claim every key: GroupKey {
     names(result, key)
-      == (@plan_of(key)?.advice(now) is some(:no_route) or @journey_of(key)?.is_cut_off == true)
+      == (@plan_of(key)?.advice(now) is some(:no_route) or @trip_of(key)?.is_cut_off == true)
   }
 
   // That's true of the lifts and slopes themselves, and not only of the plans.
   claim every map: Resort {
     if @is_planned(map) {
       every key: GroupKey {
-        if @journey_of(key) is none {
+        if @trip_of(key) is none {
           names(result, key) == @strands(key, map, @published_legs(map, now.day), now)
         }
       }
@@ -462,16 +462,16 @@ pub fn State.cut_off(self, now: LocalMinute) -> List<(GroupKey, Group)> {
 
   claim every (key, group) in result { @located(key) == group }
 
-  stopped = @journeys.all_by(it => it.cut_off_on).keys()
+  stopped = @trips.all_by(it => it.cut_off_on).keys()
   keys = (@past_deadline(now) + @due_after_today(now) + stopped).sorted()
   keys.map(key => (key, @locate(key)))
 }
 
 // Returns a cut-off group as it was reported, but at the place where it's waiting.
 fn State.locate(self, key: GroupKey) -> Group {
-  group = @reports.get(key)?.group else panic("each plan and journey has a report")
-  journey = @journeys.get(key) else return group
-  Group { ..group, position: journey.place_after(journey.rides.size) }
+  group = @reports.get(key)?.group else panic("each plan and trip has a report")
+  trip = @trips.get(key) else return group
+  Group { ..group, position: trip.place_after(trip.rides.size) }
 }
 
 fn State.past_deadline(self, now: LocalMinute) -> List<GroupKey> {
@@ -491,34 +491,34 @@ fn State.due_after_today(self, now: LocalMinute) -> List<GroupKey> {
   @plans.all_by(it => it.deadline).from(now.rank_of_next_day()).keys()
 }
 
-// Returns the journeys of the groups that are overdue, in the order of their keys.
-pub fn State.overdue(self, now: LocalMinute) -> List<(GroupKey, Journey)> {
-  claim every (key, journey) in result { @journey_of(key) == journey and journey.is_overdue(now) }
+// Returns the trips of the groups that are overdue, in the order of their keys.
+pub fn State.overdue(self, now: LocalMinute) -> List<(GroupKey, Trip)> {
+  claim every (key, trip) in result { @trip_of(key) == trip and trip.is_overdue(now) }
   claim every key: GroupKey {
-    if @journey_of(key) is some(journey) and journey.is_overdue(now) {
+    if @trip_of(key) is some(trip) and trip.is_overdue(now) {
       any listed in result { listed.0 == key }
     }
   }
 
-  keys = (@journeys_past_deadline(now) + @journeys_after_today(now)).sorted()
-  keys.map(key => (key, @journeys.get(key) else panic("it's in the index")))
+  keys = (@trips_past_deadline(now) + @trips_after_today(now)).sorted()
+  keys.map(key => (key, @trips.get(key) else panic("it's in the index")))
 }
 
-fn State.journeys_past_deadline(self, now: LocalMinute) -> List<GroupKey> {
+fn State.trips_past_deadline(self, now: LocalMinute) -> List<GroupKey> {
   claim every key: GroupKey {
-    result.has(key) == (@journeys.row(key)?.deadline() is some(deadline) and deadline < now.rank())
+    result.has(key) == (@trips.row(key)?.deadline() is some(deadline) and deadline < now.rank())
   }
 
-  @journeys.all_by(it => it.deadline).before(now.rank()).keys()
+  @trips.all_by(it => it.deadline).before(now.rank()).keys()
 }
 
-fn State.journeys_after_today(self, now: LocalMinute) -> List<GroupKey> {
+fn State.trips_after_today(self, now: LocalMinute) -> List<GroupKey> {
   claim every key: GroupKey {
     result.has(key)
-      == (@journeys.row(key)?.deadline() is some(deadline) and deadline >= now.rank_of_next_day())
+      == (@trips.row(key)?.deadline() is some(deadline) and deadline >= now.rank_of_next_day())
   }
 
-  @journeys.all_by(it => it.deadline).from(now.rank_of_next_day()).keys()
+  @trips.all_by(it => it.deadline).from(now.rank_of_next_day()).keys()
 }
 
 // Returns the groups that have a way home now, and wouldn't if the update were published now.
@@ -533,7 +533,7 @@ pub fn State.would_cut_off(
   claim if succeeds and @is_planned(map) {
     now = local_minute(map.zone, moment)
     every key: GroupKey {
-      if @journey_of(key) is none {
+      if @trip_of(key) is none {
         names(result, key)
           == (not @strands(key, map, @published_legs(map, now.day), now)
             and @strands(key, map, @legs_after(map, name, update, moment, now.day), now))
@@ -545,13 +545,13 @@ pub fn State.would_cut_off(
   claim if succeeds and @is_planned(map) {
     now = local_minute(map.zone, moment)
     every key: GroupKey {
-      if @journey_of(key) is some(journey)
+      if @trip_of(key) is some(trip)
           and @reports.row(key) is some(report)
-          and clock_change(map.zone, journey.day) returns clocks {
-        legs = @legs_after(map, name, update, moment, journey.day)
-        any after: Journey {
-          journey.may_become(after, now, Conditions { map, legs, clocks, group: report.group })
-            and names(result, key) == (after.is_cut_off and not journey.is_cut_off)
+          and clock_change(map.zone, trip.day) returns clocks {
+        legs = @legs_after(map, name, update, moment, trip.day)
+        any after: Trip {
+          trip.may_become(after, now, Conditions { map, legs, clocks, group: report.group })
+            and names(result, key) == (after.is_cut_off and not trip.is_cut_off)
         }
       }
     }
@@ -561,9 +561,9 @@ pub fn State.would_cut_off(
   claim if succeeds and @is_planned(map) {
     now = local_minute(map.zone, moment)
     every (key, group) in result {
-      @reports.row(key) is some(report) and match @journey_of(key) {
+      @reports.row(key) is some(report) and match @trip_of(key) {
         none => group == report.group
-        some(journey) => group == Group { ..report.group, position: journey.place_at(now) }
+        some(trip) => group == Group { ..report.group, position: trip.place_at(now) }
       }
     }
   }
@@ -577,20 +577,20 @@ pub fn State.would_cut_off(
   newly = draft.cut_off(now).filter(((key, _)) => not already.has(key))
   prove if @is_planned(map) {
     every key: GroupKey {
-      if @journey_of(key) is some(journey) {
-        draft.journey_of(key) is some(after)
-          and names(newly, key) == (after.is_cut_off and not journey.is_cut_off)
+      if @trip_of(key) is some(trip) {
+        draft.trip_of(key) is some(after)
+          and names(newly, key) == (after.is_cut_off and not trip.is_cut_off)
       }
     }
   }
 
   prove every key: GroupKey {
-    if @journey_of(key) is some(journey)
+    if @trip_of(key) is some(trip)
         and @reports.row(key) is some(report)
-        and clock_change(map.zone, journey.day) returns clocks {
-      legs = @legs_after(map, name, update, moment, journey.day)
-      draft.journey_of(key) is some(after)
-        and journey.may_become(after, now, Conditions { map, legs, clocks, group: report.group })
+        and clock_change(map.zone, trip.day) returns clocks {
+      legs = @legs_after(map, name, update, moment, trip.day)
+      draft.trip_of(key) is some(after)
+        and trip.may_become(after, now, Conditions { map, legs, clocks, group: report.group })
     }
   }
 
@@ -669,14 +669,14 @@ fn State.boardings_of(
     result.size == @count_ahead(key, map, name, now)
   }
 
-  if @journeys.get(key) is some(journey) { return boardings.on_journey(name, key, journey, now) }
+  if @trips.get(key) is some(trip) { return boardings.on_trip(name, key, trip, now) }
   some(:route(leave_by, route)) = @plans.get(key)?.advice(now) else return []
   boardings.on_route(map, legs, name, key, route, leave_by)
 }
 
 fn State.plan_afresh(edit self, map: Resort) {
   claim @has_published_same_as(old self) and identical(@reports, old @reports)
-  claim identical(@journeys, old @journeys)
+  claim identical(@trips, old @trips)
   claim @is_planned(map)
 
   @plans.clear()
@@ -686,7 +686,7 @@ fn State.plan_afresh(edit self, map: Resort) {
 // Only the plans that change are written, so other groups' connections aren't woken.
 fn State.replan(edit self, map: Resort) {
   claim @has_published_same_as(old self) and identical(@reports, old @reports)
-  claim identical(@journeys, old @journeys)
+  claim identical(@trips, old @trips)
   claim if (old self).has_no_stray_plan(map) { @is_planned(map) }
   claim @keeps_right_plans(old self, map)
 
@@ -704,7 +704,7 @@ fn State.replan(edit self, map: Resort) {
     invariant if (old self).has_no_stray_plan(map) {
       every done: GroupKey {
         if @reports.row(done) is some(report)
-            and @journeys.row(done) is none
+            and @trips.row(done) is none
             and not _rest.rows_left().has(done) {
           @plans.row(done) is some(dated)
             and is_right(dated, report, map, @published_legs(map, report.day))
@@ -713,7 +713,7 @@ fn State.replan(edit self, map: Resort) {
     }
 
     key = row.key()
-    if @journeys.has(key) { continue }
+    if @trips.has(key) { continue }
     Report { group, day } = row.value()
     clocks = clock_change(map.zone, day)
     told = @plans.get(key)?.plan
@@ -725,14 +725,14 @@ fn State.replan(edit self, map: Resort) {
   }
 }
 
-// Only the journeys that change are written.
-fn State.follow_journeys(edit self, map: Resort, now: LocalMinute) {
-  claim identical(self, State { ..old self, journeys: @journeys })
+// Only the trips that change are written.
+fn State.follow_trips(edit self, map: Resort, now: LocalMinute) {
+  claim identical(self, State { ..old self, trips: @trips })
   claim @is_followed(map) and @has_followed(old self, map, now)
 
   late_days = @late_days(map)
   var planners = Map<time.Date?, Planner>()
-  before = copy @journeys
+  before = copy @trips
   for row in before.all() {
     invariant every day: time.Date {
       if planners.get(if_listed(day, late_days)) is some(routes) {
@@ -742,20 +742,20 @@ fn State.follow_journeys(edit self, map: Resort, now: LocalMinute) {
 
     invariant every done: GroupKey {
       match before.row(done) {
-        some(was) if not _rest.rows_left().has(done) => @journeys.row(done) is some(journey)
+        some(was) if not _rest.rows_left().has(done) => @trips.row(done) is some(trip)
           and @reports.row(done) is some(report)
-          and journey.is_right(@conditions_on(map, journey.day, report.group))
-          and was.may_become(journey, now, @conditions_on(map, was.day, report.group))
-        else => @journeys.row(done) == before.row(done)
+          and trip.is_right(@conditions_on(map, trip.day, report.group))
+          and was.may_become(trip, now, @conditions_on(map, was.day, report.group))
+        else => @trips.row(done) == before.row(done)
       }
     }
 
-    (key, journey) = (row.key(), row.value())
-    group = @reports.get(key)?.group else panic("each journey has a report")
-    day = journey.day
+    (key, trip) = (row.key(), row.value())
+    group = @reports.get(key)?.group else panic("each trip has a report")
+    day = trip.day
     edit routes = planners.get_or_insert_by(if_listed(day, late_days), () => @planner(map, day))
-    updated = journey.after_update(map, edit routes, group, clock_change(map.zone, day), now)
-    if updated != journey { @journeys.put(key, updated) }
+    updated = trip.after_update(map, edit routes, group, clock_change(map.zone, day), now)
+    if updated != trip { @trips.put(key, updated) }
   }
 }
 

@@ -67,7 +67,7 @@ test "the rules refuse a group without a plan, and a plan without a group" {
   expect broken_rule((state, _) => state.reports.put(("anna", "g0"), tomorrow)) == rule
 }
 
-test "the rules refuse a journey that outlasts its group" {
+test "the rules refuse a trip that outlasts its group" {
   broken = broken_rule((state, map) => {
     state.set_off(map, ("anna", "g0"), LocalMinute { day: today, minute: 720 })
     state.reports.remove(("anna", "g0"))

@@ -112,16 +112,16 @@ spec fn State.has_room_for(self, key: GroupKey) -> Bool {
 
 spec fn State.may_go(self, key: GroupKey, now: LocalMinute) -> Bool {
   @reports.row(key) is not none
-    and (@journeys.row(key) is not none or @plans.row(key)?.advice(now) is some(:route(_, _)))
+    and (@trips.row(key) is not none or @plans.row(key)?.advice(now) is some(:route(_, _)))
 }
 
-// Nothing that's published has changed, and nor has any other group's report, plan or journey.
+// Nothing that's published has changed, and nor has any other group's report, plan or trip.
 spec fn State.changes_only_group(self, before: State, key: GroupKey) -> Bool {
   @has_published_same_as(before) and every other: GroupKey {
     if other != key {
       @reports.row(other) == before.reports.row(other)
         and @plans.row(other) == before.plans.row(other)
-        and @journeys.row(other) == before.journeys.row(other)
+        and @trips.row(other) == before.trips.row(other)
     }
   }
 }
@@ -145,7 +145,7 @@ spec fn is_right(dated: DatedPlan, report: Report, map: Resort, legs: [Leg]) -> 
 spec fn State.is_planned(self, map: Resort) -> Bool {
   every key: GroupKey {
     match @reports.row(key) {
-      some(report) if @journeys.row(key) is none => @plans.row(key) is some(dated)
+      some(report) if @trips.row(key) is none => @plans.row(key) is some(dated)
         and is_right(dated, report, map, @published_legs(map, report.day))
       else => @plans.row(key) is none
     }
@@ -157,7 +157,7 @@ spec fn State.is_planned(self, map: Resort) -> Bool {
 spec fn State.has_no_stray_plan(self, map: Resort) -> Bool {
   every key: GroupKey {
     if @plans.row(key) is some(dated) {
-      @journeys.row(key) is none
+      @trips.row(key) is none
         and @reports.row(key)?.day == dated.day
         and dated.clocks == clock_change(map.zone, dated.day)
     }
@@ -175,16 +175,16 @@ spec fn State.keeps_right_plans(self, before: State, map: Resort) -> Bool {
   }
 }
 
-// ## Journeys
+// ## Trips
 
-pub spec fn State.journey_of(self, key: GroupKey) -> Journey? { @journeys.row(key) }
+pub spec fn State.trip_of(self, key: GroupKey) -> Trip? { @trips.row(key) }
 
-// Every journey is right for its group, and for what's now published as that applies on its day.
+// Every trip is right for its group, and for what's now published as that applies on its day.
 spec fn State.is_followed(self, map: Resort) -> Bool {
   every key: GroupKey {
-    if @journeys.row(key) is some(journey) {
+    if @trips.row(key) is some(trip) {
       @reports.row(key) is some(report)
-        and journey.is_right(@conditions_on(map, journey.day, report.group))
+        and trip.is_right(@conditions_on(map, trip.day, report.group))
     }
   }
 }
@@ -193,14 +193,14 @@ spec fn State.conditions_on(self, map: Resort, day: time.Date, group: Group) -> 
   Conditions { map, legs: @published_legs(map, day), clocks: clock_change(map.zone, day), group }
 }
 
-// The same groups have journeys as before, and each has only changed as an update may change it.
+// The same groups have trips as before, and each has only changed as an update may change it.
 spec fn State.has_followed(self, before: State, map: Resort, now: LocalMinute) -> Bool {
   every key: GroupKey {
-    match before.journeys.row(key) {
-      some(was) => @journeys.row(key) is some(journey)
+    match before.trips.row(key) {
+      some(was) => @trips.row(key) is some(trip)
         and @reports.row(key) is some(report)
-        and was.may_become(journey, now, @conditions_on(map, was.day, report.group))
-      none => @journeys.row(key) is none
+        and was.may_become(trip, now, @conditions_on(map, was.day, report.group))
+      none => @trips.row(key) is none
     }
   }
 }
@@ -209,24 +209,24 @@ spec fn State.has_followed(self, before: State, map: Resort, now: LocalMinute) -
 // operators don't know. This holds at any time, even one to which the clock has been set back.
 pub proof fn nobody_is_lost(state: State, map: Resort, key: GroupKey, now: LocalMinute) {
   require state.is_followed(map)
-  claim if state.journeys.row(key) is some(journey)
+  claim if state.trips.row(key) is some(trip)
       and state.reports.row(key) is some(report)
-      and clock_change(map.zone, journey.day) returns _ {
-    today = state.conditions_on(map, journey.day, report.group)
-    minute = journey.minute_at(now)
-    if journey.is_cut_off {
+      and clock_change(map.zone, trip.day) returns _ {
+    today = state.conditions_on(map, trip.day, report.group)
+    minute = trip.minute_at(now)
+    if trip.is_cut_off {
       // Nor is there a false alarm on its day, unless a way opened while the date was wrong.
-      journey.day != now.day or journey.is_stale or journey.is_stranded_in(minute, today)
+      trip.day != now.day or trip.is_stale or trip.is_stranded_in(minute, today)
     } else {
-      journey.is_overdue(now) or (journey.day == now.day and journey.works_in(minute, today))
+      trip.is_overdue(now) or (trip.day == now.day and trip.works_in(minute, today))
     }
   }
 
-  if state.journeys.row(key) is some(journey)
-      and not journey.is_stale
+  if state.trips.row(key) is some(trip)
+      and not trip.is_stale
       and state.reports.row(key) is some(report) {
-    on = state.conditions_on(map, journey.day, report.group)
-    stays_right(journey, journey.as_of, journey.minute_at(now), on)
+    on = state.conditions_on(map, trip.day, report.group)
+    stays_right(trip, trip.as_of, trip.minute_at(now), on)
   }
 }
 
@@ -244,11 +244,11 @@ spec fn State.strands(self, key: GroupKey, map: Resort, legs: [Leg], now: LocalM
   @reports.row(key) is some(report) and is_stranded(report, map, legs, now)
 }
 
-// A cut-off group as it was reported, but at the end of its journey if it has one.
+// A cut-off group as it was reported, but at the end of its trip if it has one.
 spec fn State.located(self, key: GroupKey) -> Group? {
   group = try @reports.row(key)?.group
-  journey = @journeys.row(key) else return group
-  Group { ..group, position: journey.place_before(journey.rides.size) }
+  trip = @trips.row(key) else return group
+  Group { ..group, position: trip.place_before(trip.rides.size) }
 }
 
 spec fn names(groups: [(GroupKey, Group)], key: GroupKey) -> Bool {
@@ -301,8 +301,8 @@ spec fn State.is_ahead(
   name: Name,
   now: LocalMinute,
 ) -> Bool {
-  match (@journeys.row(boarding.key), @plans.row(boarding.key)?.advice(now)) {
-    (some(journey), _) => boarding.is_on_journey(name, journey, now)
+  match (@trips.row(boarding.key), @plans.row(boarding.key)?.advice(now)) {
+    (some(trip), _) => boarding.is_on_trip(name, trip, now)
     (none, some(:route(leave_by, route))) =>
       boarding.is_on_route(map, @published_legs(map, now.day), name, route, leave_by)
     else => false
@@ -321,8 +321,8 @@ pub spec fn State.is_coming(
 
 // How many boardings of that name the trip or the route in a group's notice still has ahead.
 spec fn State.count_ahead(self, key: GroupKey, map: Resort, name: Name, now: LocalMinute) -> Int {
-  match (@journeys.row(key), @plans.row(key)?.advice(now)) {
-    (some(journey), _) => count_on_journey(name, journey, now)
+  match (@trips.row(key), @plans.row(key)?.advice(now)) {
+    (some(trip), _) => count_on_trip(name, trip, now)
     (none, some(:route(_, route))) => count_on_route(@published_legs(map, now.day), name, route)
     else => 0
   }
@@ -358,10 +358,10 @@ pub proof fn nobody_is_missed(
       and (every boarding in listed { boarding.key != key })
       and state.reports.row(key) is some(Report { group, .. }) {
     legs = state.legs_after(map, name, :close, moment, now.day)
-    match (state.journeys.row(key), state.plans.row(key)?.advice(now)) {
-      (some(journey), _) => journey.is_cut_off
-        or journey.is_overdue(now)
-        or journey.works_in(journey.minute_at(now), Conditions { map, legs, clocks, group })
+    match (state.trips.row(key), state.plans.row(key)?.advice(now)) {
+      (some(trip), _) => trip.is_cut_off
+        or trip.is_overdue(now)
+        or trip.works_in(trip.minute_at(now), Conditions { map, legs, clocks, group })
       (none, some(:route(leave_by, route))) =>
         group.spec_query(map, clocks) is some(query) and works(legs, query, route, leave_by)
       else => true
@@ -381,9 +381,9 @@ pub proof fn nobody_is_missed(
     }
 
     nobody_is_lost(state, map, key, now)
-    if state.journeys.row(key) is some(journey) {
-      if not journey.is_cut_off and not journey.is_overdue(now) {
-        journey_does_without(name, key, journey, now, before, after)
+    if state.trips.row(key) is some(trip) {
+      if not trip.is_cut_off and not trip.is_overdue(now) {
+        trip_does_without(name, key, trip, now, before, after)
       }
     } else if state.plans.row(key)?.advice(now) is some(:route(leave_by, route))
         and group.spec_query(map, clocks) is some(query) {

@@ -1,20 +1,20 @@
-// The terms in which the claims about journeys are stated. They share no code with the methods
+// The terms in which the claims about trips are stated. They share no code with the methods
 // that they judge.
-part of journeys
+part of trips
 
 // ## Where a group is
 
 // How many rides the group has boarded when that minute begins.
-pub spec fn Journey.boarded_by(self, minute: Int) -> Size {
+pub spec fn Trip.boarded_by(self, minute: Int) -> Size {
   @rides.find_where(ride => ride.boards >= minute) else @rides.size
 }
 
-pub spec fn Journey.place_before(self, ride: Size) -> Name { @rides.get(ride - 1)?.to else @start }
+pub spec fn Trip.place_before(self, ride: Size) -> Name { @rides.get(ride - 1)?.to else @start }
 
-spec fn Journey.arrival_before(self, ride: Size) -> Int { @rides.get(ride - 1)?.ends else @set_off }
+spec fn Trip.arrival_before(self, ride: Size) -> Int { @rides.get(ride - 1)?.ends else @set_off }
 
 // Where the group will be for one of its rides, as that looks in some minute.
-spec fn Journey.position_before(self, ride: Size, minute: Elapsed) -> Position {
+spec fn Trip.position_before(self, ride: Size, minute: Elapsed) -> Position {
   Position {
     place: @place_before(ride),
     ready: max(@arrival_before(ride), minute),
@@ -23,15 +23,15 @@ spec fn Journey.position_before(self, ride: Size, minute: Elapsed) -> Position {
 }
 
 // The minute that the group is followed from, which a clock that's set back can't make earlier.
-pub spec fn Journey.minute_at(self, now: LocalMinute) -> Elapsed { max(now.minute, @as_of) }
+pub spec fn Trip.minute_at(self, now: LocalMinute) -> Elapsed { max(now.minute, @as_of) }
 
 // The end of the leg that the group is riding, or else where it's standing.
-pub spec fn Journey.place_at(self, now: LocalMinute) -> Name {
+pub spec fn Trip.place_at(self, now: LocalMinute) -> Name {
   @place_before(@boarded_by(@minute_at(now)))
 }
 
 // It's another day, or the group is more than 10 minutes past its time home.
-pub spec fn Journey.is_past(self, now: LocalMinute) -> Bool {
+pub spec fn Trip.is_past(self, now: LocalMinute) -> Bool {
   now.day != @day or (not @is_cut_off and now.minute > @arrival_before(@rides.size) + 10)
 }
 
@@ -49,7 +49,7 @@ spec fn Position.has_not_boarded(self) -> Bool {
   if @queuing_for is some(ride) { ride.boards >= @ready }
 }
 
-// What a journey is judged by: the legs and the clocks on its day, and who is making it.
+// What a trip is judged by: the legs and the clocks on its day, and who is making it.
 pub spec data Conditions { map: Resort, legs: List<Leg>, clocks: ClockChange, group: Group }
 
 spec fn Position.takes(self, leg: Leg, ride: Ride, on: Conditions) -> Bool {
@@ -68,7 +68,7 @@ spec fn Position.can_take(self, ride: Ride, on: Conditions) -> Bool {
 
 // Whether every ride that's still to be boarded can be taken at its time, and the last ends at
 // home.
-pub spec fn Journey.works_in(self, minute: Elapsed, on: Conditions) -> Bool {
+pub spec fn Trip.works_in(self, minute: Elapsed, on: Conditions) -> Bool {
   @place_before(@rides.size) == on.group.home and every i in @boarded_by(minute)..@rides.size {
     @position_before(i, minute).can_take(@rides[i], on)
   }
@@ -101,7 +101,7 @@ spec fn Position.has_way_home(self, on: Conditions) -> Bool {
 }
 
 // Whether the group has no way home left from its position, by staying in its queue or leaving it.
-pub spec fn Journey.is_stranded_in(self, minute: Elapsed, on: Conditions) -> Bool {
+pub spec fn Trip.is_stranded_in(self, minute: Elapsed, on: Conditions) -> Bool {
   not @position_before(@boarded_by(minute), minute).has_way_home(on)
 }
 
@@ -116,18 +116,18 @@ spec fn is_timetable(rides: [Ride], map: Resort, legs: [Leg], route: [LegId], st
   }
 }
 
-// ## Journeys
+// ## Trips
 
-// A journey works from that minute on, or the group has boarded its last ride and is stranded.
-pub spec fn Journey.is_right_in(self, minute: Elapsed, on: Conditions) -> Bool {
+// A trip works from that minute on, or the group has boarded its last ride and is stranded.
+pub spec fn Trip.is_right_in(self, minute: Elapsed, on: Conditions) -> Bool {
   if not @is_cut_off { return @works_in(minute, on) }
   @boarded_by(minute) == @rides.size and @is_stranded_in(minute, on)
 }
 
-pub spec fn Journey.is_right(self, on: Conditions) -> Bool { @is_stale or @is_right_in(@as_of, on) }
+pub spec fn Trip.is_right(self, on: Conditions) -> Bool { @is_stale or @is_right_in(@as_of, on) }
 
 // Whether both have the same start, and the same rides boarded by that minute, at the same times.
-pub spec fn Journey.has_same_past(self, other: Journey, minute: Elapsed) -> Bool {
+pub spec fn Trip.has_same_past(self, other: Trip, minute: Elapsed) -> Bool {
   count = @boarded_by(minute)
   (@day, @start, @set_off) == (other.day, other.start, other.set_off)
     and other.boarded_by(minute) == count
@@ -135,7 +135,7 @@ pub spec fn Journey.has_same_past(self, other: Journey, minute: Elapsed) -> Bool
 }
 
 // A group is only cut off if it's stranded. Otherwise it goes on, and doesn't jump a queue.
-spec fn Journey.may_go_on_as(self, after: Journey, minute: Elapsed, on: Conditions) -> Bool {
+spec fn Trip.may_go_on_as(self, after: Trip, minute: Elapsed, on: Conditions) -> Bool {
   count = @boarded_by(minute)
   @has_same_past(after, minute)
     and after.is_right_in(minute, on)
@@ -146,26 +146,25 @@ spec fn Journey.may_go_on_as(self, after: Journey, minute: Elapsed, on: Conditio
     }
 }
 
-// What an update may do to a journey. One that's past is left as it was.
-pub spec fn Journey.may_become(self, after: Journey, now: LocalMinute, on: Conditions) -> Bool {
-  if @is_past(now) { return after == Journey { ..self, is_stale: after.is_stale } }
+// What an update may do to a trip. One that's past is left as it was.
+pub spec fn Trip.may_become(self, after: Trip, now: LocalMinute, on: Conditions) -> Bool {
+  if @is_past(now) { return after == Trip { ..self, is_stale: after.is_stale } }
 
   // However the clock is then set, it doesn't go back before an update that changed it.
   @may_go_on_as(after, @minute_at(now), on)
-    and (after.as_of == @minute_at(now) or after == Journey { ..self, is_stale: false })
+    and (after.as_of == @minute_at(now) or after == Trip { ..self, is_stale: false })
 }
 
 // ## Lemmas
 
-// Time passing doesn't spoil a journey, or open a way for a group that's cut off.
-pub proof fn stays_right(journey: Journey, minute: Elapsed, later: Elapsed, on: Conditions) {
-  require journey.is_right_in(minute, on), minute <= later
-  claim journey.is_right_in(later, on)
+// Time passing doesn't spoil a trip, or open a way for a group that's cut off.
+pub proof fn stays_right(trip: Trip, minute: Elapsed, later: Elapsed, on: Conditions) {
+  require trip.is_right_in(minute, on), minute <= later
+  claim trip.is_right_in(later, on)
 
-  if journey.is_cut_off {
-    count = journey.rides.size
-    (first, second) =
-      (journey.position_before(count, minute), journey.position_before(count, later))
+  if trip.is_cut_off {
+    count = trip.rides.size
+    (first, second) = (trip.position_before(count, minute), trip.position_before(count, later))
     if Group { ..on.group, position: first.place }.spec_query(on.map, on.clocks) is some(query) {
       prove every way: List<LegId> {
         if second.can_follow(on.legs, query, way) { first.can_follow(on.legs, query, way) }
@@ -252,14 +251,8 @@ proof fn leaving_is_no_better(position: Position, on: Conditions) {
   }
 }
 
-// A journey may go on by any rides that get home from the group's position.
-proof fn goes_on(
-  before: Journey,
-  after: Journey,
-  minute: Elapsed,
-  ahead: List<Ride>?,
-  on: Conditions,
-) {
+// A trip may go on by any rides that get home from the group's position.
+proof fn goes_on(before: Trip, after: Trip, minute: Elapsed, ahead: List<Ride>?, on: Conditions) {
   spec count = before.boarded_by(minute)
   spec position = before.position_before(count, minute)
 

@@ -1,5 +1,5 @@
 // A group's trip from GO onward. It's saved, so it goes by names, since the map may be edited.
-part journey_terms
+part trip_terms
 
 import time
 import ./groups { Group }
@@ -14,10 +14,10 @@ const grace_minutes = 10  // how long past its time home a group may be before i
 // Counts as Elapsed does, but a ride may end on the next day.
 type EndMinute = Int where 0 <= it < 3 * minutes_per_day
 
-// One leg of a journey. The group has boarded once the minute `boards` has ended.
+// One leg of a trip. The group has boarded once the minute `boards` has ended.
 pub data Ride { leg: Name, to: Name, boards: Elapsed, ends: EndMinute }
 
-pub data Journey {
+pub data Trip {
   day: time.Date,
   start: Name,
   set_off: Elapsed,
@@ -30,45 +30,45 @@ pub data Journey {
 }
 
 // Where the group is at the end of its first `count` rides.
-pub fn Journey.place_after(self, count: Size) -> Name {
+pub fn Trip.place_after(self, count: Size) -> Name {
   if count == 0 { @start } else { @rides[count - 1].to }
 }
 
 // How many rides the group has boarded when that minute begins.
-pub fn Journey.count_boarded(self, minute: Elapsed) -> Size {
+pub fn Trip.count_boarded(self, minute: Elapsed) -> Size {
   @rides.find_where(ride => ride.boards >= minute) else @rides.size
 }
 
 // When the group gets to the end of its first `count` rides.
-fn Journey.time_after(self, count: Size) -> Int {
+fn Trip.time_after(self, count: Size) -> Int {
   if count == 0 { @set_off } else { @rides[count - 1].ends }
 }
 
 // The last minute of its day in which a group that isn't cut off is still expected home.
-fn Journey.last_minute(self) -> Elapsed {
+fn Trip.last_minute(self) -> Elapsed {
   min(@time_after(@rides.size) + grace_minutes, 2 * minutes_per_day - 1)
 }
 
 // The rank of the last minute before the group is overdue. One that's cut off has none.
-pub fn Journey.deadline(self) -> Int? {
+pub fn Trip.deadline(self) -> Int? {
   if @is_cut_off { return none }
   if @is_stale { Int.min_value() } else { LocalMinute { day: @day, minute: @last_minute() }.rank() }
 }
 
-pub fn Journey.is_overdue(self, now: LocalMinute) -> Bool {
+pub fn Trip.is_overdue(self, now: LocalMinute) -> Bool {
   claim result == (not @is_cut_off and (@is_past(now) or @is_stale))
 
   @deadline() is some(deadline) and (now.day != @day or now.rank() > deadline)
 }
 
 // Sets a group off by a way that gets home soonest.
-pub fn Journey.begin(
+pub fn Trip.begin(
   map: Resort,
   edit routes: Planner,
   group: Group,
   clocks: ClockChange,
   now: LocalMinute,
-) -> Journey {
+) -> Trip {
   spec on = Conditions { map, legs: (old routes).legs, clocks, group }
   claim (result.day, result.start, result.set_off) == (now.day, group.position, now.minute)
   claim result.is_right(on) and not result.is_stale and result.as_of == now.minute
@@ -78,7 +78,7 @@ pub fn Journey.begin(
     }
   }
 
-  standing = Journey {
+  standing = Trip {
     day: now.day,
     start: group.position,
     set_off: now.minute,
@@ -108,40 +108,40 @@ fn timetable(map: Resort, legs: [Leg], route: [LegId], start: Int) -> List<Ride>
 
 // ## Following updates
 
-// Returns the journey after an update. The planner's legs and the clocks are those of its own day.
-pub fn Journey.after_update(
+// Returns the trip after an update. The planner's legs and the clocks are those of its own day.
+pub fn Trip.after_update(
   self,
   map: Resort,
   edit routes: Planner,
   group: Group,
   clocks: ClockChange,
   now: LocalMinute,
-) -> Journey {
+) -> Trip {
   spec on = Conditions { map, legs: (old routes).legs, clocks, group }
   claim routes.legs == old routes.legs
   claim result.is_right(on) and @may_become(result, now, on)
 
-  // A journey that would have been the same when it was last worked out needn't be saved again.
-  unchanged = Journey { ..self, is_stale: false }
+  // A trip that would have been the same when it was last worked out needn't be saved again.
+  unchanged = Trip { ..self, is_stale: false }
   if @revised(map, edit routes, group, clocks, @as_of) == unchanged {
     proof stays_right(unchanged, @as_of, @minute_at(now), on)
     return unchanged
   }
 
   is_over = now.day != @day or (not @is_cut_off and now.minute > @last_minute())
-  if is_over { return Journey { ..self, is_stale: true } }
+  if is_over { return Trip { ..self, is_stale: true } }
   @revised(map, edit routes, group, clocks, max(now.minute, @as_of))
 }
 
-// Returns the journey as it goes on from that minute.
-fn Journey.revised(
+// Returns the trip as it goes on from that minute.
+fn Trip.revised(
   self,
   map: Resort,
   edit routes: Planner,
   group: Group,
   clocks: ClockChange,
   minute: Elapsed,
-) -> Journey {
+) -> Trip {
   spec on = Conditions { map, legs: (old routes).legs, clocks, group }
   claim routes.legs == old routes.legs and result.as_of == minute
   claim @may_go_on_as(result, minute, on)
@@ -156,7 +156,7 @@ fn Journey.revised(
 
   ahead = position.rides_home(map, edit routes, group, clocks, @rides[count..])
   spec chosen = ahead
-  after = Journey {
+  after = Trip {
     ..self,
     is_cut_off: ahead is none,
     rides: @rides[..count] + (ahead else []),
