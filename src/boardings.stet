@@ -37,14 +37,16 @@ spec fn minutes_for(legs: [Leg], route: [LegId]) -> Int {
 pub spec fn Boarding.is_on_trip(self, name: Name, trip: Trip, now: LocalMinute) -> Bool {
   not trip.is_cut_off
     and not trip.is_overdue(now)
-    and any i in trip.boarded_by(trip.minute_at(now))..trip.rides.size { @is_ride(name, trip, i) }
+    and any i in trip.spec_count_boarded(trip.minute_at(now))..trip.rides.size {
+      @is_ride(name, trip, i)
+    }
 }
 
 spec fn Boarding.is_ride(self, name: Name, trip: Trip, i: Size) -> Bool {
   trip.rides.get(i) is some(ride)
     and ride.leg == name
     and @has_set_off
-    and @from == trip.place_before(i)
+    and @from == trip.spec_place_after(i)
     and @minute == ride.boards
 }
 
@@ -54,7 +56,7 @@ pub spec fn count_on_route(legs: [Leg], name: Name, route: [LegId]) -> Int {
 
 pub spec fn count_on_trip(name: Name, trip: Trip, now: LocalMinute) -> Int {
   if trip.is_cut_off or trip.is_overdue(now) { return 0 }
-  trip.rides[trip.boarded_by(trip.minute_at(now))..].count(ride => ride.leg == name)
+  trip.rides[trip.spec_count_boarded(trip.minute_at(now))..].count(ride => ride.leg == name)
 }
 
 // Returns a route's boardings of that name, for a group that leaves in the minute `start`.
@@ -147,11 +149,13 @@ pub proof fn trip_does_without(
 
   claim trip.works_in(minute, Conditions { ..on, legs: after })
 
-  prove every i in trip.boarded_by(minute)..trip.rides.size { trip.rides[i].leg != name } by {
+  prove every i in trip.spec_count_boarded(minute)..trip.rides.size {
+    trip.rides[i].leg != name
+  } by {
     boarding = Boarding {
       minute: trip.rides[i].boards,
       key,
-      from: trip.place_before(i),
+      from: trip.spec_place_after(i),
       has_set_off: true,
     }
 

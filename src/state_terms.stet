@@ -248,7 +248,7 @@ spec fn State.strands(self, key: GroupKey, map: Resort, legs: [Leg], now: LocalM
 spec fn State.located(self, key: GroupKey) -> Group? {
   group = try @reports.row(key)?.group
   trip = @trips.row(key) else return group
-  Group { ..group, position: trip.place_before(trip.rides.size) }
+  Group { ..group, position: trip.spec_place_after(trip.rides.size) }
 }
 
 spec fn names(groups: [(GroupKey, Group)], key: GroupKey) -> Bool {

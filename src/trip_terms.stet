@@ -1,24 +1,26 @@
-// The terms in which the claims about trips are stated. They share no code with the methods
-// that they judge.
+// The terms in which the claims about trips are stated. They share no code with the methods that
+// they judge. So a term that restates a method is written out again, with `spec_` before its name.
 part of trips
 
 // ## Where a group is
 
 // How many rides the group has boarded when that minute begins.
-pub spec fn Trip.boarded_by(self, minute: Int) -> Size {
+pub spec fn Trip.spec_count_boarded(self, minute: Int) -> Size {
   @rides.find_where(ride => ride.boards >= minute) else @rides.size
 }
 
-pub spec fn Trip.place_before(self, ride: Size) -> Name { @rides.get(ride - 1)?.to else @start }
+pub spec fn Trip.spec_place_after(self, count: Size) -> Name {
+  @rides.get(count - 1)?.to else @start
+}
 
-spec fn Trip.arrival_before(self, ride: Size) -> Int { @rides.get(ride - 1)?.ends else @set_off }
+spec fn Trip.spec_time_after(self, count: Size) -> Int { @rides.get(count - 1)?.ends else @set_off }
 
-// Where the group will be for one of its rides, as that looks in some minute.
-spec fn Trip.position_before(self, ride: Size, minute: Elapsed) -> Position {
+// Where the group will be after its first `count` rides, as that looks in some minute.
+spec fn Trip.position_after(self, count: Size, minute: Elapsed) -> Position {
   Position {
-    place: @place_before(ride),
-    ready: max(@arrival_before(ride), minute),
-    queuing_for: if @arrival_before(ride) > minute { none } else { @rides.get(ride) },
+    place: @spec_place_after(count),
+    ready: max(@spec_time_after(count), minute),
+    queuing_for: if @spec_time_after(count) > minute { none } else { @rides.get(count) },
   }
 }
 
@@ -27,12 +29,12 @@ pub spec fn Trip.minute_at(self, now: LocalMinute) -> Elapsed { max(now.minute, 
 
 // The end of the leg that the group is riding, or else where it's standing.
 pub spec fn Trip.place_at(self, now: LocalMinute) -> Name {
-  @place_before(@boarded_by(@minute_at(now)))
+  @spec_place_after(@spec_count_boarded(@minute_at(now)))
 }
 
 // It's another day, or the group is more than 10 minutes past its time home.
 pub spec fn Trip.is_past(self, now: LocalMinute) -> Bool {
-  now.day != @day or (not @is_cut_off and now.minute > @arrival_before(@rides.size) + 10)
+  now.day != @day or (not @is_cut_off and now.minute > @spec_time_after(@rides.size) + 10)
 }
 
 // ## Ways home
@@ -69,9 +71,10 @@ spec fn Position.can_take(self, ride: Ride, on: Conditions) -> Bool {
 // Whether every ride that's still to be boarded can be taken at its time, and the last ends at
 // home.
 pub spec fn Trip.works_in(self, minute: Elapsed, on: Conditions) -> Bool {
-  @place_before(@rides.size) == on.group.home and every i in @boarded_by(minute)..@rides.size {
-    @position_before(i, minute).can_take(@rides[i], on)
-  }
+  @spec_place_after(@rides.size) == on.group.home
+    and every i in @spec_count_boarded(minute)..@rides.size {
+      @position_after(i, minute).can_take(@rides[i], on)
+    }
 }
 
 // Whether a group can take those rides one after another, and is then at home.
@@ -102,7 +105,7 @@ spec fn Position.has_way_home(self, on: Conditions) -> Bool {
 
 // Whether the group has no way home left from its position, by staying in its queue or leaving it.
 pub spec fn Trip.is_stranded_in(self, minute: Elapsed, on: Conditions) -> Bool {
-  not @position_before(@boarded_by(minute), minute).has_way_home(on)
+  not @position_after(@spec_count_boarded(minute), minute).has_way_home(on)
 }
 
 // Whether those are a route's rides, for a group that joins its first queue at `start`.
@@ -121,28 +124,28 @@ spec fn is_timetable(rides: [Ride], map: Resort, legs: [Leg], route: [LegId], st
 // A trip works from that minute on, or the group has boarded its last ride and is stranded.
 pub spec fn Trip.is_right_in(self, minute: Elapsed, on: Conditions) -> Bool {
   if not @is_cut_off { return @works_in(minute, on) }
-  @boarded_by(minute) == @rides.size and @is_stranded_in(minute, on)
+  @spec_count_boarded(minute) == @rides.size and @is_stranded_in(minute, on)
 }
 
 pub spec fn Trip.is_right(self, on: Conditions) -> Bool { @is_stale or @is_right_in(@as_of, on) }
 
 // Whether both have the same start, and the same rides boarded by that minute, at the same times.
 pub spec fn Trip.has_same_past(self, other: Trip, minute: Elapsed) -> Bool {
-  count = @boarded_by(minute)
+  count = @spec_count_boarded(minute)
   (@day, @start, @set_off) == (other.day, other.start, other.set_off)
-    and other.boarded_by(minute) == count
+    and other.spec_count_boarded(minute) == count
     and every i in 0..count { other.rides.get(i) == @rides[i] }
 }
 
 // A group is only cut off if it's stranded. Otherwise it goes on, and doesn't jump a queue.
 spec fn Trip.may_go_on_as(self, after: Trip, minute: Elapsed, on: Conditions) -> Bool {
-  count = @boarded_by(minute)
+  count = @spec_count_boarded(minute)
   @has_same_past(after, minute)
     and after.is_right_in(minute, on)
     and not after.is_stale
     and (if after.is_cut_off { @is_stranded_in(minute, on) })
     and if after.rides.get(count) is some(next) {
-      @position_before(count, minute).can_take(next, on)
+      @position_after(count, minute).can_take(next, on)
     }
 }
 
@@ -164,7 +167,7 @@ pub proof fn stays_right(trip: Trip, minute: Elapsed, later: Elapsed, on: Condit
 
   if trip.is_cut_off {
     count = trip.rides.size
-    (first, second) = (trip.position_before(count, minute), trip.position_before(count, later))
+    (first, second) = (trip.position_after(count, minute), trip.position_after(count, later))
     if Group { ..on.group, position: first.place }.spec_query(on.map, on.clocks) is some(query) {
       prove every way: List<LegId> {
         if second.can_follow(on.legs, query, way) { first.can_follow(on.legs, query, way) }
@@ -253,8 +256,8 @@ proof fn leaving_is_no_better(position: Position, on: Conditions) {
 
 // A trip may go on by any rides that get home from the group's position.
 proof fn goes_on(before: Trip, after: Trip, minute: Elapsed, ahead: List<Ride>?, on: Conditions) {
-  spec count = before.boarded_by(minute)
-  spec position = before.position_before(count, minute)
+  spec count = before.spec_count_boarded(minute)
+  spec position = before.position_after(count, minute)
 
   require (after.day, after.start, after.set_off) == (before.day, before.start, before.set_off)
   require after.rides == before.rides[..count] + (ahead else []), not after.is_stale
@@ -269,7 +272,7 @@ proof fn goes_on(before: Trip, after: Trip, minute: Elapsed, ahead: List<Ride>?,
   if ahead is some(rides) {
     // Each new ride can be taken from where the one before it ends.
     prove every i in count..after.rides.size {
-      after.position_before(i, minute).can_take(after.rides[i], on)
+      after.position_after(i, minute).can_take(after.rides[i], on)
     }
   } else {
     prove after.is_stranded_in(minute, on) by { leaving_is_no_better(position, on) }
