@@ -134,7 +134,7 @@ cut off, until the next update, restart or report.
 ## What's proved
 
 The claims use the terms in src/skiing.stet, src/trip_terms.stet, src/boardings.stet and
-src/state_terms.stet.
+src/state/terms.stet.
 
 **Plans** (src/planner.stet), on any day, including one on which the clocks change:
 

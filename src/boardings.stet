@@ -1,10 +1,10 @@
 // Where and when a group is going to board a lift, or set off down a slope.
 import ./groups { GroupKey }
-import ./trips { Conditions, Trip }
 import ./minutes { Elapsed, LocalMinute }
 import ./planner { Query, works }
 import ./resort { Leg, LegId, Name, PlaceId, Resort }
 import ./skiing { gets_home, Goal, is_in_time }
+import ./trips { Conditions, Trip }
 
 // These sort by their fields, so the earliest comes first, and ties go by the guide and the group.
 pub data Boarding { minute: Elapsed, key: GroupKey, from: Name, has_set_off: Bool }

@@ -2,11 +2,11 @@
 // notice about each group, and is sent those that now differ. So a slow client skips stale routes.
 import ./boardings { Boarding }
 import ./groups { Group, GroupKey }
-import ./trips { Trip }
 import ./minutes { ClockChange, format_time, LocalMinute, time_on_clocks }
 import ./planner { Plan }
 import ./resort { Name, Resort }
 import ./state { State }
+import ./trips { Trip }
 import ./users { Role }
 
 pub data Notice { key: GroupKey, line: Text }

@@ -4,7 +4,7 @@ part trip_terms
 import time
 import ./groups { Group }
 import ./minutes { ClockChange, Elapsed, LocalMinute, minutes_per_day }
-import ./planner { can_board, Planner, still_works, Query, works }
+import ./planner { can_board, Planner, Query, still_works, works }
 import ./rejection { Rejection }
 import ./resort { Leg, LegId, Name, PlaceId, Resort }
 import ./skiing { earlier_works_too, gets_home, is_in_time, may_use }
