@@ -21,8 +21,18 @@ pub fn State.cut_off(self, now: LocalMinute) -> List<(GroupKey, Group)> {
 
   claim every (key, group) in result { @located(key) == group }
 
+  too_late = out_of_time(@plans.all_by(it => it.deadline), now)
+  prove every key: GroupKey {
+    too_late.has(key) == is_out_of_time(@plans.row(key)?.deadline(), now)
+  }
+
+  prove every key: GroupKey {
+    too_late.has(key) == (@plan_of(key)?.advice(now) is some(:no_route))
+  }
+
   stopped = @trips.all_by(it => it.cut_off_on).keys()
-  keys = (@past_deadline(now) + @due_after_today(now) + stopped).sorted()
+  prove every key: GroupKey { stopped.has(key) == (@trip_of(key)?.is_cut_off == true) }
+  keys = (too_late + stopped).sorted()
   keys.map(key => (key, @locate(key)))
 }
 
@@ -31,23 +41,6 @@ fn State.locate(self, key: GroupKey) -> Group {
   group = @reports.get(key)?.group else panic("each plan and trip has a report")
   trip = @trips.get(key) else return group
   Group { ..group, position: trip.place_after(trip.rides.size) }
-}
-
-fn State.past_deadline(self, now: LocalMinute) -> List<GroupKey> {
-  claim every key: GroupKey {
-    result.has(key) == (@plans.row(key)?.deadline() is some(deadline) and deadline < now.rank())
-  }
-
-  @plans.all_by(it => it.deadline).before(now.rank()).keys()
-}
-
-fn State.due_after_today(self, now: LocalMinute) -> List<GroupKey> {
-  claim every key: GroupKey {
-    result.has(key)
-      == (@plans.row(key)?.deadline() is some(deadline) and deadline >= now.rank_of_next_day())
-  }
-
-  @plans.all_by(it => it.deadline).from(now.rank_of_next_day()).keys()
 }
 
 // Returns the trips of the groups that are overdue, in the order of their keys.
@@ -59,25 +52,21 @@ pub fn State.overdue(self, now: LocalMinute) -> List<(GroupKey, Trip)> {
     }
   }
 
-  keys = (@trips_past_deadline(now) + @trips_after_today(now)).sorted()
-  keys.map(key => (key, @trips.get(key) else panic("it's in the index")))
-}
-
-fn State.trips_past_deadline(self, now: LocalMinute) -> List<GroupKey> {
-  claim every key: GroupKey {
-    result.has(key) == (@trips.row(key)?.deadline() is some(deadline) and deadline < now.rank())
+  keys = out_of_time(@trips.all_by(it => it.deadline), now)
+  prove every key: GroupKey {
+    keys.has(key) == is_out_of_time(@trips.row(key)?.deadline(), now)
   }
 
-  @trips.all_by(it => it.deadline).before(now.rank()).keys()
+  keys.sorted().map(key => (key, @trips.get(key) else panic("it's in the index")))
 }
 
-fn State.trips_after_today(self, now: LocalMinute) -> List<GroupKey> {
-  claim every key: GroupKey {
-    result.has(key)
-      == (@trips.row(key)?.deadline() is some(deadline) and deadline >= now.rank_of_next_day())
-  }
-
-  @trips.all_by(it => it.deadline).from(now.rank_of_next_day()).keys()
+// Returns the keys of the plans or the trips whose deadline has passed. One that's after today
+// counts too, since the server's date must have been set back.
+fn out_of_time<V: Copy + Owned>(
+  by_deadline: store.Iter<GroupKey, V, any store.Place<V>, store.ByIndex<Int>>,
+  now: LocalMinute,
+) -> List<GroupKey> {
+  by_deadline.before(now.rank()).keys() + by_deadline.from(now.rank_of_next_day()).keys()
 }
 
 // Returns the groups that have a way home now, and wouldn't if the update were published now.

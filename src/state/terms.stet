@@ -244,6 +244,10 @@ spec fn State.strands(self, key: GroupKey, map: Resort, legs: [Leg], now: LocalM
   @reports.row(key) is some(report) and is_stranded(report, map, legs, now)
 }
 
+spec fn is_out_of_time(deadline: Int?, now: LocalMinute) -> Bool {
+  deadline is some(rank) and (rank < now.rank() or rank >= now.rank_of_next_day())
+}
+
 // A cut-off group as it was reported, but at the end of its trip if it has one.
 spec fn State.located(self, key: GroupKey) -> Group? {
   group = try @reports.row(key)?.group
