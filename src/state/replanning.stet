@@ -17,16 +17,9 @@ fn State.replan(edit self, map: Resort) {
   claim if (old self).has_no_stray_plan(map) { @is_planned(map) }
   claim @keeps_right_plans(old self, map)
 
-  // The days on which nothing runs late have the same legs, so they share the planner under none.
-  late_days = @late_days(map)
-  var planners = Map<time.Date?, Planner>()
+  var planners = Planners { late_days: @late_days(map) }
   for row in @reports.all() {
-    invariant every day: time.Date {
-      if planners.get(if_listed(day, late_days)) is some(routes) {
-        routes.legs == @published_legs(map, day)
-      }
-    }
-
+    invariant planners.are_for(self, map)
     invariant if (old self).has_no_stray_plan(map) { @has_no_stray_plan(map) }
     invariant if (old self).has_no_stray_plan(map) {
       every done: GroupKey {
@@ -44,7 +37,7 @@ fn State.replan(edit self, map: Resort) {
     Report { group, day } = row.value()
     clocks = clock_change(map.zone, day)
     told = @plans.get(key)?.plan
-    edit routes = planners.get_or_insert_by(if_listed(day, late_days), () => @planner(map, day))
+    edit routes = planners.for_day(day, self, map)
 
     // No way is known for a group whose position or village has been taken off the map.
     plan = routes.plan(group.query(map, clocks), told) catch Rejection(_) { Plan.no_route }
@@ -57,16 +50,10 @@ fn State.follow_trips(edit self, map: Resort, now: LocalMinute) {
   claim identical(self, State { ..old self, trips: @trips })
   claim @is_followed(map) and @has_followed(old self, map, now)
 
-  late_days = @late_days(map)
-  var planners = Map<time.Date?, Planner>()
+  var planners = Planners { late_days: @late_days(map) }
   before = copy @trips
   for row in before.all() {
-    invariant every day: time.Date {
-      if planners.get(if_listed(day, late_days)) is some(routes) {
-        routes.legs == @published_legs(map, day)
-      }
-    }
-
+    invariant planners.are_for(self, map)
     invariant every done: GroupKey {
       match before.row(done) {
         some(was) if not _rest.rows_left().has(done) => @trips.row(done) is some(trip)
@@ -80,10 +67,25 @@ fn State.follow_trips(edit self, map: Resort, now: LocalMinute) {
     (key, trip) = (row.key(), row.value())
     group = @reports.get(key)?.group else panic("each trip has a report")
     day = trip.day
-    edit routes = planners.get_or_insert_by(if_listed(day, late_days), () => @planner(map, day))
+    edit routes = planners.for_day(day, self, map)
     updated = trip.after_update(map, edit routes, group, clock_change(map.zone, day), now)
     if updated != trip { @trips.put(key, updated) }
   }
+}
+
+// ## Planners
+
+// The planners that one pass over the groups has needed so far. The days on which nothing runs late
+// have the same legs, so they share the one that's under none.
+type Planners { late_days: Set<time.Date>, made: Map<time.Date?, Planner> = Map() }
+
+fn Planners.key_of(self, day: time.Date) -> time.Date? {
+  if @late_days.has(day) { day } else { none }
+}
+
+fn Planners.for_day(edit self, day: time.Date, state: State, map: Resort) -> edit Planner {
+  key = @key_of(day)
+  @made.get_or_insert_by(key, () => state.planner(map, day))
 }
 
 fn State.late_days(self, map: Resort) -> Set<time.Date> {
@@ -96,10 +98,6 @@ fn State.late_days(self, map: Resort) -> Set<time.Date> {
   }
 
   Set.of(map.legs.filter_map(leg => @leg_times(map, leg).late_day(map, leg)))
-}
-
-fn if_listed(day: time.Date, days: Set<time.Date>) -> time.Date? {
-  if days.has(day) { day } else { none }
 }
 
 fn State.planner(self, map: Resort, day: time.Date) -> Planner {

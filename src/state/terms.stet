@@ -175,6 +175,13 @@ spec fn State.keeps_right_plans(self, before: State, map: Resort) -> Bool {
   }
 }
 
+// Each planner has the legs of every day for which it would be used.
+spec fn Planners.are_for(self, state: State, map: Resort) -> Bool {
+  every day: time.Date {
+    if @made.get(@key_of(day)) is some(routes) { routes.legs == state.published_legs(map, day) }
+  }
+}
+
 // ## Trips
 
 pub spec fn State.trip_of(self, key: GroupKey) -> Trip? { @trips.row(key) }
