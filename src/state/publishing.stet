@@ -32,34 +32,28 @@ pub fn State.publish(edit self, map: Resort, name: Name, update: Update, now: Mo
   match update {
     :close => @closures.put(name, Closure {})
     :open => @closures.remove(name)
-    :wait(wait, from) => @put_times(name, chosen_starts(starts, from), wait: wait)
-    :last(last, from) => @put_times(name, chosen_starts(starts, from), last: last, given_at: now)
+    :wait(wait, from) => @put_time(name, chosen_starts(starts, from), :wait(wait))
+    :last(last, from) => @put_time(name, chosen_starts(starts, from), :last(last, now))
   }
 
   @replan(map)
   @follow_trips(map, local_minute(map.zone, now))
 }
 
-// Changes the times that are given, and keeps the other.
-fn State.put_times(
-  edit self,
-  name: Name,
-  starts: [Name],
-  wait: Wait? = none,
-  last: Minute? = none,
-  given_at: Moment? = none,
-) {
-  claim @has_put_times(old self, name, starts, wait, last, given_at)
+type NewTime = wait(Wait) | last(Minute, given_at: Moment)
+
+// Changes one of each leg's times, and keeps the other.
+fn State.put_time(edit self, name: Name, starts: [Name], new_time: NewTime) {
+  claim @has_put_time(old self, name, starts, new_time)
   claim identical(@plans, old @plans) and identical(@trips, old @trips)
 
   for done, start in starts {
-    invariant @has_put_times(old self, name, starts[..done], wait, last, given_at)
+    invariant @has_put_time(old self, name, starts[..done], new_time)
 
     before = @times_of(name, start)
-    @times.put((name, start), Times {
-      wait: wait else before.wait,
-      last: last else before.last,
-      last_given_at: given_at else before.last_given_at,
+    @times.put((name, start), match new_time {
+      :wait(wait) => Times { ..before, wait }
+      :last(last, given_at) => Times { ..before, last, last_given_at: given_at }
     })
   }
 }

@@ -51,29 +51,23 @@ spec fn State.legs_after(
   })
 }
 
-spec fn State.has_put_times(
+spec fn State.has_put_time(
   self,
   before: State,
   name: Name,
   starts: [Name],
-  wait: Wait?,
-  last: Minute?,
-  given_at: Moment?,
+  new_time: NewTime,
 ) -> Bool {
   identical(@closures, before.closures)
     and identical(@reports, before.reports)
     and every key: (Name, Name) {
       was = before.times.row(key)
-      @times.row(key)
-        == if key.0 == name and starts.has(key.1) {
-          some(Times {
-            wait: wait else was?.wait else 0,
-            last: last else was?.last,
-            last_given_at: given_at else was?.last_given_at,
-          })
-        } else {
-          was
-        }
+      @times.row(key) == match new_time {
+        _ if key.0 != name or not starts.has(key.1) => was
+        :wait(wait) => some(Times { wait, last: was?.last, last_given_at: was?.last_given_at })
+        :last(last, given_at) =>
+          some(Times { wait: was?.wait else 0, last, last_given_at: given_at })
+      }
     }
 }
 
