@@ -1,13 +1,12 @@
 // Decides what a connection has to be told. Nothing is queued: a connection remembers its last
 // notice about each group, and is sent those that now differ. So a slow client skips stale routes.
 import ./boardings { Boarding }
-import ./groups { Group, GroupKey }
-import ./minutes { ClockChange, format_time, LocalMinute, time_on_clocks }
-import ./planner { Plan }
+import ./groups { GroupKey }
+import ./minutes { LocalMinute }
 import ./resort { Name, Resort }
 import ./state { State }
-import ./trips { Trip }
 import ./users { Role }
+import ./wording { advice_line, cut_off_line, overdue_line, trip_line }
 
 pub data Notice { key: GroupKey, line: Text }
 
@@ -155,7 +154,7 @@ fn Subscriber.current_notices(
       Map.of(state.trips_of(@name), ((key, trip)) => (key, trip_line(map, key.1, trip, now))),
     )
     :operator => overlaid(
-      Map.of(state.cut_off(now), ((key, group)) => (key, "CUTOFF {describe(key, group)}\n")),
+      Map.of(state.cut_off(now), ((key, group)) => (key, cut_off_line(key, group))),
       Map.of(state.overdue(now), ((key, trip)) => (key, overdue_line(map, key, trip))),
     )
   }
@@ -172,47 +171,8 @@ fn overlaid(take lines: Map<GroupKey, Text>, more: Map<GroupKey, Text>) -> Map<G
 fn ending_line(state: State, role: Role, key: GroupKey) -> Text {
   (guide, name) = key
   match role {
-    :guide => "GONE {name}\n"
-    :operator if state.has_group(key) => "CLEAR {guide} {name}\n"
-    :operator => "GONE {guide} {name}\n"
+    :guide => wording.own_group_gone_line(name)
+    :operator if state.has_group(key) => wording.clear_line(guide, name)
+    :operator => wording.gone_line(guide, name)
   }
-}
-
-pub fn describe(key: GroupKey, group: Group) -> Text {
-  (guide, name) = key
-  "{guide} {name} {group.position} {group.home} {group.level.name}"
-}
-
-fn advice_line(map: Resort, group: Name, advice: Plan, clocks: ClockChange) -> Text {
-  match advice {
-    :at_home => "HOME {group}\n"
-    :no_route => "CUTOFF {group}\n"
-    :route(leave_by, legs) => {
-      steps = legs.map(id => "{map.legs[id].name} {map.places[map.legs[id].to].name}")
-      "ROUTE {group} {format_time(clocks.time_shown(leave_by))} {steps.join(" ")}\n"
-    }
-  }
-}
-
-fn trip_line(map: Resort, group: Name, trip: Trip, now: LocalMinute) -> Text {
-  if trip.is_cut_off { return "CUTOFF {group}\n" }
-  if trip.is_overdue(now) { return "OVERDUE {group}\n" }
-  "TRIP {group} {describe_trip(map, trip)}\n"
-}
-
-fn overdue_line(map: Resort, key: GroupKey, trip: Trip) -> Text {
-  (guide, name) = key
-  "OVERDUE {guide} {name} {describe_trip(map, trip)}\n"
-}
-
-fn describe_trip(map: Resort, trip: Trip) -> Text {
-  midnight = map.zone.start_of_day(trip.day)
-  set_off = time_on_clocks(map.zone, midnight + 1m * trip.set_off)
-  var words = "{trip.start} {format_time(set_off)}"
-  for ride in trip.rides {
-    ends = time_on_clocks(map.zone, midnight + 1m * ride.ends)
-    words.add(" {ride.leg} {ride.to} {format_time(ends)}")
-  }
-
-  words
 }

@@ -1,8 +1,9 @@
 import random
 import time
+import ./groups { Group }
 import ./map_file
-import ./minutes { Minute }
-import ./planner { Planner }
+import ./minutes { ClockChange, Minute }
+import ./planner { Plan, Planner }
 import ./resort { Leg, Level }
 import ./state { Update }
 
@@ -59,7 +60,8 @@ test "through a windy afternoon, exactly the changes are announced" (seed: u32) 
       if it.advice != advice {
         to_guide.add(advice_line(map, it.name, advice, ClockChange {}))
         if advice is :no_route {
-          cut_off.add("CUTOFF {describe(("anna", it.name), it.group)}\n")
+          Group { position, home, level } = it.group
+          cut_off.add("CUTOFF anna {it.name} {position} {home} {level.name}\n")
         }
 
         if it.advice is some(:no_route) { cleared.add("CLEAR anna {it.name}\n") }

@@ -1,9 +1,8 @@
-// Reads a client's line as a request, and words the server's lines.
-import ./boardings { Boarding }
+// Reads a client's line as a request.
 import ./groups { Group }
-import ./minutes { ClockChange, format_time, Minute, Wait }
+import ./minutes { Minute, Wait }
 import ./rejection { Rejection }
-import ./resort { Leg, Level, Name, Resort }
+import ./resort { Level, Name }
 import ./state { Update }
 import ./users { Role }
 
@@ -86,17 +85,4 @@ fn parse_time(word: Str) -> Minute { minutes.parse_time(word) else fail Rejectio
 fn parse_wait(word: Str) -> Wait {
   number = word.parse_digits(10) else fail Rejection.bad_minutes
   Wait.of(number) else fail Rejection.bad_minutes
-}
-
-pub fn leg_line(map: Resort, leg: Leg) -> Text {
-  ends = "{map.places[leg.from].name} {map.places[leg.to].name}"
-  status = if leg.is_open { "open" } else { "closed" }
-  "LEG {leg.name} {ends} {status} wait {leg.wait} last {format_time(leg.last)}\n"
-}
-
-pub fn coming_line(boarding: Boarding, clocks: ClockChange) -> Text {
-  (guide, group) = boarding.key
-  boards = format_time(clocks.time_shown(boarding.minute))
-  notice = if boarding.has_set_off { "trip" } else { "route" }
-  "COMING {guide} {group} {boarding.from} {boards} {notice}\n"
 }

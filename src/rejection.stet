@@ -19,5 +19,3 @@ pub table Rejection     | explanation: Str {
   too_many_groups       | "there's no room for another group"
   too_many_lines        | "that list would have more than 200,000 lines"
 }
-
-pub fn Rejection.line(self) -> Text { "ERR {@name} {@explanation}\n" }

@@ -11,6 +11,7 @@ import ./resort { Name, Resort }
 import ./seats { Seat }
 import ./state { Change, database, save, State, Update }
 import ./users { User, Users }
+import ./wording { Goodbye, ok_line, refusal_line }
 
 const max_line_size = 1_024
 const max_discard_size = 64 << 10
@@ -42,7 +43,7 @@ pub fn handle_connection(edit connection: listener.Connection, users: Users, map
   connection.mark_idle()
   first_line = connection.read_line(max_line_size)
   user = sign_in(users, connection.socket, first_line) catch reason {
-    return connection.send(reason.line())
+    return connection.send(refusal_line(reason))
   }
 
   if user.role is :operator {
@@ -67,7 +68,8 @@ pub fn handle_connection(edit connection: listener.Connection, users: Users, map
 // Says goodbye after the replies that are on their way, and waits while the client is taking them.
 // The listener's own way of closing would let any number of replaced connections keep their slots.
 fn hang_up_replaced(socket: net.Conn, seat: Seat) {
-  var goodbye: [u8] = "BYE replaced\n".bytes, unread = List<u8>()
+  line = wording.goodbye_line(:replaced)
+  var goodbye: [u8] = line.bytes, unread = List<u8>()
   var progress = (0, 0), last_moved = Clock.monotonic()
   unread.reserve(max_discard_size)
   loop {
@@ -105,7 +107,8 @@ fn converse(
 ) {
   // A client may only listen. TCP keepalive drops a dead one.
   connection.idle_timeout = forever
-  var subscriber = Subscriber(user.name, user.role), reply = Reply.ready("OK {user.name}\n")
+  var subscriber = Subscriber(user.name, user.role)
+  var reply = Reply.ready(wording.signed_in_line(user.name))
   while may_go_on() {
     now = Clock.now()
     set_sending(true)
@@ -119,9 +122,12 @@ fn converse(
     reply = run(map, user, edit subscriber, protocol.parse(line)) catch e {
       match e {
         // The client may be speaking another protocol, so its later lines mustn't run.
-        Rejection(:unknown_command) => return connection.send(Rejection.unknown_command.line())
-        Rejection(reason) => :ready(reason.line())
-        error.Error(failure) => :ready(failure_line(failure))
+        Rejection(:unknown_command) => return connection.send(refusal_line(:unknown_command))
+        Rejection(reason) => :ready(refusal_line(reason))
+        error.Error(failure) => {
+          Log.line("can't save a change: {failure}")
+          :ready(wording.failed_save_line(failure))
+        }
       }
     }
   }
@@ -147,12 +153,12 @@ fn news_and_reply(
     :ready(lines) => text.add(lines)
     :coming(name) => {
       coming = subscriber.who_is_coming(map, state, name, now) catch Rejection(reason) {
-        return text + reason.line()
+        return text + refusal_line(reason)
       }
 
       clocks = clock_change(map.zone, now.day)
-      for boarding in coming { text.add(protocol.coming_line(boarding, clocks)) }
-      text.add("OK\n")
+      for boarding in coming { text.add(wording.coming_line(boarding, clocks)) }
+      text.add(ok_line)
     }
   }
 
@@ -254,14 +260,14 @@ fn run(map: Resort, user: User, edit subscriber: Subscriber, request: Request) -
     :dismiss(guide, name) => save(map, :remove((guide, name)))
   }
 
-  :ready("OK\n")
+  :ready(ok_line)
 }
 
 fn status(map: Resort, name: Name) -> Text {
   today = local_day(map.zone, Clock.now())
   legs = database.state().legs_on(map, today).filter(leg => leg.name == name)
   if legs.is_empty() { fail Rejection.no_such_lift_or_slope }
-  legs.map(leg => protocol.leg_line(map, leg)).join("") + "OK\n"
+  legs.map(leg => wording.leg_line(map, leg)).join("") + ok_line
 }
 
 fn who(map: Resort, name: Name) -> Reply {
@@ -271,26 +277,17 @@ fn who(map: Resort, name: Name) -> Reply {
 
 fn what_if(map: Resort, name: Name, update: Update) -> Text {
   stranded = database.state().would_cut_off(map, name, update, Clock.now())
-  stranded.map(((key, group)) => "WOULD_CUTOFF {notices.describe(key, group)}\n").join("") + "OK\n"
-}
-
-fn failure_line(failure: error.Error) -> Text {
-  Log.line("can't save a change: {failure}")
-  if failure.had_no_effect() {
-    "ERR not_saved nothing was changed, so send it again\n"
-  } else {
-    "ERR unsure it may not have been saved, so send it again\n"
-  }
+  stranded.map(((key, group)) => wording.would_cut_off_line(key, group)).join("") + ok_line
 }
 
 pub fn send_goodbye(socket: net.Conn, reason: listener.EndReason) {
-  why = match reason {
-    :full => "full"
-    :idle => "idle"
-    :too_long => "too_long"
-    :draining => "shutdown"
+  why: Goodbye = match reason {
+    :full => :full
+    :idle => :idle
+    :too_long => :too_long
+    :draining => :shutdown
     :stopped(_) | :closed | :aborted => return
   }
 
-  _ = Net.write(socket, "BYE {why}\n")
+  _ = Net.write(socket, wording.goodbye_line(why))
 }
