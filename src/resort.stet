@@ -1,6 +1,7 @@
 // A resort's map: its places, and the lifts and slopes between them.
 import zone { Zone }
 import ./minutes { Minute, Travel, Wait }
+import ./rejection { Rejection }
 
 const max_name_size = 64
 
@@ -41,6 +42,11 @@ pub data Resort { zone: Zone, places: List<Place>, place_ids: Map<Name, PlaceId>
     and (every name, id in place_ids { places.get(id)?.name == name })
     and (every leg in legs { leg.from < places.size })
     and not has_mixed_name(legs)
+
+// Refuses a request that names no lift or slope on the map.
+pub fn Resort.check_leg_name(self, name: Name) {
+  if not @legs.any(leg => leg.name == name) { fail Rejection.no_such_lift_or_slope }
+}
 
 // Operators publish by name, so an update for a lift would also reach a slope of the same name.
 fn has_mixed_name(legs: [Leg]) -> Bool {

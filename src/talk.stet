@@ -245,7 +245,10 @@ fn run(map: Resort, user: User, edit subscriber: Subscriber, request: Request) -
   match request {
     :ping => {}
     :status(name) => return :ready(status(map, name))
-    :who(name) => return who(map, name)
+    :who(name) => {
+      map.check_leg_name(name)
+      return :coming(name)
+    }
     :what_if(name, update) => return :ready(what_if(map, name, update))
     :publish(name, update) => save(map, :publish(name, update))
     :report(name, group) => {
@@ -264,15 +267,10 @@ fn run(map: Resort, user: User, edit subscriber: Subscriber, request: Request) -
 }
 
 fn status(map: Resort, name: Name) -> Text {
+  map.check_leg_name(name)
   today = local_day(map.zone, Clock.now())
   legs = database.state().legs_on(map, today).filter(leg => leg.name == name)
-  if legs.is_empty() { fail Rejection.no_such_lift_or_slope }
   legs.map(leg => wording.leg_line(map, leg)).join("") + ok_line
-}
-
-fn who(map: Resort, name: Name) -> Reply {
-  if not map.legs.any(leg => leg.name == name) { fail Rejection.no_such_lift_or_slope }
-  :coming(name)
 }
 
 fn what_if(map: Resort, name: Name, update: Update) -> Text {

@@ -27,8 +27,8 @@ pub fn State.publish(edit self, map: Resort, name: Name, update: Update, now: Mo
     @is_followed(map) and @has_followed(old self, map, local_minute(map.zone, now))
   }
 
+  map.check_leg_name(name)
   starts = map.legs.filter(leg => leg.name == name).map(leg => map.places[leg.from].name)
-  if starts.is_empty() { fail Rejection.no_such_lift_or_slope }
   match update {
     :close => @closures.put(name, Closure {})
     :open => @closures.remove(name)
