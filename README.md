@@ -133,7 +133,7 @@ cut off, until the next update, restart or report.
 
 ## What's proved
 
-The claims use the terms in src/skiing.stet, src/trip_terms.stet, src/boardings.stet and
+The claims use the terms in src/skiing.stet, src/trip_terms.stet, src/boarding_terms.stet and
 src/state/terms.stet.
 
 **Plans** (src/planner.stet), on any day, including one on which the clocks change:
