@@ -55,12 +55,18 @@ pub fn handle_connection(edit connection: listener.Connection, users: Users, map
   socket = connection.socket
   tasks.cancel_when(
     () => {
-      converse(edit connection, user, map, () => seat.is_held(), is_on => seat.set_sending(is_on))
-      if not seat.is_held() { _ = tasks.sleep(forever) }  // Returning would cancel the goodbye.
+      converse(
+        edit connection,
+        user,
+        map,
+        () => not seat.is_replaced(),
+        is_on => seat.set_sending(is_on),
+      )
+      if seat.is_replaced() { _ = tasks.sleep(forever) }  // Returning would cancel the goodbye.
     },
     () => {
-      seat.wait_until_lost()
-      if not seat.is_held() { hang_up_replaced(socket, seat) }
+      seat.wait_until_replaced()
+      if seat.is_replaced() { hang_up_replaced(socket, seat) }
     },
   )
 }
@@ -88,7 +94,9 @@ fn hang_up_replaced(socket: net.Conn, seat: Seat) {
     if progress != before { last_moved = Clock.monotonic() }
     is_done = goodbye.is_empty() and in_flight == 0 and unread.is_empty()
     has_stalled = Clock.monotonic() - last_moved >= max_stall
-    if is_done or has_stalled or not seat.may_linger() or tasks.sleep(10ms) is not :woke { break }
+    if is_done or has_stalled or seat.standing() is :evicted or tasks.sleep(10ms) is not :woke {
+      break
+    }
   }
 
   Net.close(socket)
