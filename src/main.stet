@@ -10,6 +10,7 @@ import tasks
 import server/config
 import server/listener
 import server/saved_state
+import ./goodbyes
 import ./map_file
 import ./resort { Name, Resort }
 import ./seats { Seating, Seats }
@@ -54,7 +55,7 @@ fn serve(address: net.Address, users: Users, map: Resort) {
     talk.options,
     port => Console.line("listening on {address.line_with_port(port)}"),
     connection => talk.handle_connection(edit connection, users, map),
-    talk.send_goodbye,
+    goodbyes.send_goodbye,
   )
   if not has_listened { tasks.quit(1) }
 }

@@ -3,6 +3,7 @@ import error
 import net
 import tasks
 import server/listener
+import ./goodbyes
 import ./minutes { clock_change, local_day, local_minute, LocalMinute, start_of_next_minute }
 import ./notices { Subscriber }
 import ./protocol { Request }
@@ -11,11 +12,9 @@ import ./resort { Name, Resort }
 import ./seats { Seat }
 import ./state { Change, database, save, State, Update }
 import ./users { User, Users }
-import ./wording { Goodbye, ok_line, refusal_line }
+import ./wording { ok_line, refusal_line }
 
 const max_line_size = 1_024
-const max_discard_size = 64 << 10
-const max_stall = 1s  // A replaced client that takes nothing for this long has stopped reading.
 
 pub const options: listener.Options = listener.Options {
   files_per_connection: 0,
@@ -46,87 +45,48 @@ pub fn handle_connection(edit connection: listener.Connection, users: Users, map
     return connection.send(refusal_line(reason))
   }
 
-  if user.role is :operator {
-    return converse(edit connection, user, map, () => true, _ => {})
+  match user.role {
+    :operator => converse(edit connection, user, map, seat: none)
+    :guide => converse_until_replaced(edit connection, user, map)
   }
+}
 
-  // A second task ends a replaced connection, since this one may be stuck in a send or a save.
+// A second task ends a replaced connection, since the first may be stuck in a send or a save.
+fn converse_until_replaced(edit connection: listener.Connection, user: User, map: Resort) {
   seat = Seat(user.name)
   socket = connection.socket
   tasks.cancel_when(
     () => {
-      converse(
-        edit connection,
-        user,
-        map,
-        () => not seat.is_replaced(),
-        is_on => seat.set_sending(is_on),
-      )
+      converse(edit connection, user, map, seat)
       if seat.is_replaced() { _ = tasks.sleep(forever) }  // Returning would cancel the goodbye.
     },
     () => {
       seat.wait_until_replaced()
-      if seat.is_replaced() { hang_up_replaced(socket, seat) }
+      if seat.is_replaced() { goodbyes.hang_up_replaced(socket, seat) }
     },
   )
-}
-
-// Says goodbye after the replies that are on their way, and waits while the client is taking them.
-// The listener's own way of closing would let any number of replaced connections keep their slots.
-fn hang_up_replaced(socket: net.Conn, seat: Seat) {
-  line = wording.goodbye_line(:replaced)
-  var goodbye: [u8] = line.bytes, unread = List<u8>()
-  var progress = (0, 0), last_moved = Clock.monotonic()
-  unread.reserve(max_discard_size)
-  loop {
-    if not goodbye.is_empty() and not seat.is_sending() {
-      :sent(count) = Net.write_some(socket, goodbye) else break
-      goodbye = goodbye[count..]
-      if goodbye.is_empty() { Net.shutdown(socket) }
-    }
-
-    // Closing with input unread resets the connection, which could lose what was sent.
-    unread.clear()
-    _ = Net.read_some(socket, edit unread, max_discard_size)
-
-    in_flight = Net.unacked_bytes(socket)
-    before = replace(edit progress, (Net.bytes_written(socket), in_flight))
-    if progress != before { last_moved = Clock.monotonic() }
-    is_done = goodbye.is_empty() and in_flight == 0 and unread.is_empty()
-    has_stalled = Clock.monotonic() - last_moved >= max_stall
-    if is_done or has_stalled or seat.standing() is :evicted or tasks.sleep(10ms) is not :woke {
-      break
-    }
-  }
-
-  Net.close(socket)
 }
 
 // The answer to WHO is only worked out as it's sent, from the same state and minute as the notices
 // that go before it. Otherwise a minute could end between the two, and they'd disagree.
 type Reply = ready(Text) | coming(name: Name)
 
-fn converse(
-  edit connection: listener.Connection,
-  user: User,
-  map: Resort,
-  may_go_on: fn() -> Bool,
-  set_sending: fn(Bool),
-) {
+// An operator has no seat, and so is never replaced.
+fn converse(edit connection: listener.Connection, user: User, map: Resort, seat: read Seat?) {
   // A client may only listen. TCP keepalive drops a dead one.
   connection.idle_timeout = forever
   var subscriber = Subscriber(user.name, user.role)
   var reply = Reply.ready(wording.signed_in_line(user.name))
-  while may_go_on() {
+  while not is_replaced(seat) {
     now = Clock.now()
-    set_sending(true)
+    set_sending(seat, true)  // so that a goodbye can't land among these lines
     connection.send(news_and_reply(map, edit subscriber, reply, local_minute(map.zone, now)))
     connection.flush()  // Otherwise it's held back for as long as more requests are queued.
-    set_sending(false)
+    set_sending(seat, false)
     reply = :ready("")
 
     line = read_line_or_news(edit connection, map, subscriber, now) else continue
-    if line.trim().is_empty() or not may_go_on() { continue }
+    if line.trim().is_empty() or is_replaced(seat) { continue }
     reply = run(map, user, edit subscriber, protocol.parse(line)) catch e {
       match e {
         // The client may be speaking another protocol, so its later lines mustn't run.
@@ -139,6 +99,12 @@ fn converse(
       }
     }
   }
+}
+
+fn is_replaced(seat: read Seat?) -> Bool { seat is some(held) and held.is_replaced() }
+
+fn set_sending(seat: read Seat?, is_sending: Bool) {
+  if seat is some(held) { held.set_sending(is_sending) }
 }
 
 // Notices go first, so a client that has its reply is up to date.
@@ -284,16 +250,4 @@ fn status(map: Resort, name: Name) -> Text {
 fn what_if(map: Resort, name: Name, update: Update) -> Text {
   stranded = database.state().would_cut_off(map, name, update, Clock.now())
   stranded.map(((key, group)) => wording.would_cut_off_line(key, group)).join("") + ok_line
-}
-
-pub fn send_goodbye(socket: net.Conn, reason: listener.EndReason) {
-  why: Goodbye = match reason {
-    :full => :full
-    :idle => :idle
-    :too_long => :too_long
-    :draining => :shutdown
-    :stopped(_) | :closed | :aborted => return
-  }
-
-  _ = Net.write(socket, wording.goodbye_line(why))
 }
