@@ -12,6 +12,7 @@ import server/listener
 import server/saved_state
 import ./goodbyes
 import ./map_file
+import ./requests
 import ./resort { Name, Resort }
 import ./seats { Seating, Seats }
 import ./state { database, Unmatched }
@@ -22,7 +23,10 @@ import ./users { Users }
 claim never uses saved_state.Database.change except [state.start, state.save]
 
 // Only the function whose proofs say who may do what can ask for a change.
-claim never uses state.save except [talk.run]
+claim never uses state.save except [requests.run]
+
+// And only a connection that has signed in can call that.
+claim never uses requests.run except [talk.handle_connection]
 
 data Options {
   listen: net.Address,  // where guides and operators connect
