@@ -14,8 +14,6 @@ spec fn Seating.held_by(self, guide: Name) -> [Int] {
 proof fn tickets_join(first: [Occupant], second: [Occupant], standing: Standing) {
   claim tickets_of(first + second, standing)
     == tickets_of(first, standing) + tickets_of(second, standing)
-
-  filter_join(first, second, it => it.standing == standing)
 }
 
 // Replacing the oldest seated connection takes just its ticket off the seated ones.
@@ -32,13 +30,13 @@ proof fn oldest_is_replaced(
   claim tickets_of(after, :lingering).size
     == tickets_of(before, :lingering).size + if standing is :lingering { 1 } else { 0 }
 
+  // The two lists differ only in the oldest, so each is split around it.
   (older, newer) = (before[..oldest], before[oldest + 1..])
   prove before == older + [before[oldest]] + newer
   prove tickets_of(older, :seated) == []
   tickets_join(older + [before[oldest]], newer, :seated)
   tickets_join(older, [before[oldest]], :seated)
   tickets_join(older + [after[oldest]], newer, :seated)
-  tickets_join(older, [after[oldest]], :seated)
 }
 
 proof fn one_leaves(occupants: [Occupant], ticket: Int, standing: Standing) {

@@ -47,9 +47,7 @@ fn State.put_time(edit self, name: Name, starts: [Name], new_time: NewTime) {
   claim @has_put_time(old self, name, starts, new_time)
   claim identical(@plans, old @plans) and identical(@trips, old @trips)
 
-  for done, start in starts {
-    invariant @has_put_time(old self, name, starts[..done], new_time)
-
+  for start in starts {
     before = @times_of(name, start)
     @times.put((name, start), match new_time {
       :wait(wait) => Times { ..before, wait }
