@@ -1,27 +1,128 @@
 # Last Lift Home
 
-A ski resort broker that turns lift and slope closures into notices for the groups whose way home,
-or time to leave, has changed. Operators publish closures, queues and last departures over TCP.
-Guides say where their groups are, and are told the latest minute to leave and the way to go.
-A group that sets off is followed on its way home. Operators are told who is cut off or overdue, and
-can ask who is still coming to a lift, and who would be cut off, before they close it.
+Wind can close a lift and strand skiers in the wrong valley. Last Lift Home is a server that tells
+each ski guide the latest minute at which their group can leave for home, and which way to go.
 
-## Running it
+Lift operators publish closures, queues and last departures over TCP, and guides report where their
+groups are. A guide hears at once when a group's way or deadline changes, even after it has set off.
+Operators are told who is cut off or overdue. Before they close a lift, they can ask who is still
+coming to it, and who would be cut off.
+
+## Try it
+
+These commands start the server with no data, on a copy of [example.map](example.map). Its lifts
+stop in the afternoon, so the copy is given a time zone in which it's now between 10:00 and 11:00.
 
     stet build
+    offset=$(printf %+d $(( ($(date -u +%k) + 2) % 24 - 12 )))
+    sed "s|Europe/Zurich|Etc/GMT$offset|" example.map > tmp/demo.map
     export GUIDES=anna:the-token-of-anna OPERATORS=olga:the-token-of-olga
-    tmp/main --listen 127.0.0.1:9000 --map example.map
+    tmp/main --listen 127.0.0.1:9000 --map tmp/demo.map --data "$(mktemp -d)"
+
+Run `nc 127.0.0.1 9000` in two more terminals. The guide anna is on the left, the operator olga is
+on the right, and `>` marks what they type.
+
+    > LOGIN guide the-token-of-anna                       > LOGIN operator the-token-of-olga
+    OK anna                                               OK olga
+    > GROUP reds eastdorf westdorf red
+    ROUTE reds 16:00 east-chair saddle home-run westdorf
+    OK
+                                                          > WHO east-chair
+                                                          COMING anna reds eastdorf 16:00 route
+                                                          OK
+                                                          > CLOSE east-chair
+    ROUTE reds 14:00 gondola westdorf                     OK
+                                                          > WHATIF CLOSE gondola
+                                                          WOULD_CUTOFF anna reds eastdorf westdorf red
+                                                          OK
+    > GO reds
+    TRIP reds eastdorf 10:20 gondola westdorf 10:45
+    OK
+
+Anna's group, reds, is in eastdorf, lives in westdorf and can ski red slopes. It has to leave by
+16:00, on the chair to the saddle and then down the home run. Olga sees that it's counting on the
+chair. When she closes that, anna is told to take the gondola by 14:00 instead, and olga learns that
+closing the gondola too would strand the group. Then it sets off. The two times in `TRIP` are when
+it left and when it will be home, so those alone will follow your clock.
+
+## What's proved, and what's only tested
+
+The compiler proves these for every map and every day, including one on which the clocks change.
+[Where the proofs stop](#where-the-proofs-stop) gives their limits.
+
+- A route never uses anything that's closed or too hard for the group. Leaving at the stated minute,
+  or earlier, catches every lift by the published times, and no way home starts later. An update
+  leaves a route alone if it still works from the latest start.
+- A group that isn't home and hasn't set off is called cut off just when it has no way home left,
+  wasn't reported today, or has a position or a village that's off the map.
+- A group that has set off has a trip that works, or else operators have a notice that it's cut off
+  or overdue. On the day of its `GO`, it's cut off only if no way home is left. No update or restart
+  lets it jump a queue, or changes what it has already boarded.
+- Each time that a connection looks for news, it gets a notice about just the groups whose line has
+  changed. Whatever it's sent is handed to the network before its next request is run.
+- `WHATIF` names exactly the groups that an update would newly cut off. A `WHO` list has exactly the
+  boardings that are still ahead, in order, unless there are over 200,000. Closing that lift then
+  wouldn't spoil the route or the trip of any group that's missing from an operator's list.
+- Only an operator can publish, ask `WHATIF` or end someone else's group. A guide can only report,
+  set off or hear of their own groups, though a refusal may show that the server is full.
+- A valid change is accepted, and is confirmed only once it's saved. An update changes just what it
+  names, and a late last departure counts only on its own day. Nothing that's published is lost in
+  a map edit without `--forget`.
+- The server's list of a guide's connections never has more than 8, and a ninth takes off just the
+  oldest. Nor does it list more than 8 replaced ones that may finish sending.
+
+These are only tested, mostly by running the whole server on a simulated network, disk and clock.
+src/scenes/random_days.tests also compares it with a model that shares no code with the program.
+
+- Requests are parsed and lines are worded correctly. That includes every name and time, a `WHO`
+  reply's one line for each boarding, and whether a guide is sent `TRIP`, `CUTOFF` or `OVERDUE`.
+- Notices go out at once, even when requests race or are queued, or another client stops reading.
+  `GROUP` and `GO` have their group's notice sent again.
+- The planner always finishes with an answer, and a new route is the quickest from its start. A trip
+  keeps its way while that works, a new way is the quickest, and a longer wait doesn't delay a
+  queuing group that still has its way.
+- The real connections keep in step with the list. A replaced one gets its replies and
+  `BYE replaced`, and is closed even if it has stopped reading.
+- Signing in needs the right token, and the server starts only if every token has 16 bytes.
+- A guide is sent the very same bytes whether or not another guide has groups.
+- The clock arithmetic agrees with the time zone.
+- A confirmed closure, wait, last departure, position, `GO` or change to a trip survives a crash, a
+  power failure and a bad disk.
+
+## Running it for a resort
+
+    tmp/main --listen HOST:PORT --map FILE [--data DIR] [--forget NAME]...
 
 `GUIDES` and `OPERATORS` hold `name:token` pairs, separated by commas. With a token under 16 bytes,
 the server names the setting, changes nothing and exits with 2. Make real tokens from 16 random
-bytes, and put a TLS proxy in front if clients come over an open network.
-[example.map](example.map) shows how to describe a resort. A lift that runs both ways, or a slope
-with several sections, has a line for each such *leg*, all with one name. A lift and a slope
-can't share a name. What clients send is saved in the folder `data`, or the one that `--data` names.
+bytes, and put a TLS proxy in front if clients come over an open network. The limit on wrong tokens
+is the library's, and isn't tested here. It doesn't apply to guesses of 16 bytes or more, or to
+local or private addresses such as a proxy's. So only the tokens' randomness stops guessing.
 
-**A start with no data has every lift open,** and no groups, and only logs a warning. That happens
-if it's run from the wrong folder, or a disk isn't mounted. So after the first start, set
-`DATA_THERE=1`, and the server exits with 2 if its data is missing.
+What clients send is saved in the folder `data`, or the one that `--data` names. **A start with no
+data has every lift open,** and no groups, and only logs a warning. That happens if it's run from
+the wrong folder, or a disk isn't mounted. So after the first start, set `DATA_THERE=1`, and the
+server exits with 2 if its data is missing.
+
+### The map
+
+A map is a text file with one item on each line, and `#` begins a comment.
+
+    zone Europe/Zurich
+    village westdorf
+    place saddle
+    #     name        from      to        minutes  last   level
+    lift  west-chair  westdorf  saddle    10       16:30
+    slope home-run    saddle    westdorf  20       16:45  blue
+
+It has one time zone. A village is a place that can be a group's home, and each place has to be
+listed before it's used. Each lift or slope takes 1 to 1439 minutes and has a last departure, and a
+slope is `green`, `blue`, `red` or `black`. A lift that runs both ways, or a slope with several
+sections, has a line for each such *leg*, all with one name and each with its own start. A lift and
+a slope can't share a name.
+
+The timetable has two limits. Lifts don't run past midnight, so a last departure of 00:30 means that
+morning. And they have no opening times, so one that isn't running yet has to be closed.
 
 To edit the map, restart the server. What operators have published goes by the name of a lift or a
 slope, and for a time also by the leg's start. If a closure, a wait above zero or a published last
@@ -31,26 +132,6 @@ That drops for good what was published under that name and matches nothing, and 
 **A renamed lift is then open until it's closed again,** and has the map's times. The server can't
 notice a rename that leaves the old name on the map. If only one leg of a closed lift is renamed, or
 two lifts swap names, it starts as usual, and the renamed leg is open.
-
-The timetable has two limits. Lifts don't run past midnight, so a last departure of 00:30 means that
-morning. And they have no opening times, so one that isn't running yet has to be closed.
-
-Connect with `nc 127.0.0.1 9000`. Here is a guide on the left and an operator on the right, before
-14:00 in the resort. `>` marks what they type.
-
-    > LOGIN guide the-token-of-anna                         > LOGIN operator the-token-of-olga
-    OK anna                                                 OK olga
-    > GROUP reds eastdorf westdorf red
-    ROUTE reds 16:00 east-chair saddle home-run westdorf
-    OK
-                                                            > CLOSE east-chair
-    ROUTE reds 14:00 gondola westdorf                       OK
-                                                            > WHATIF CLOSE gondola
-                                                            WOULD_CUTOFF anna reds eastdorf westdorf red
-                                                            OK
-                                                            > CLOSE gondola
-    CUTOFF reds                                             CUTOFF anna reds eastdorf westdorf red
-                                                            OK
 
 ## The protocol
 
@@ -78,7 +159,7 @@ they don't hold back its notices or its earlier replies. Times are `HH:MM` in th
 | guide | `ROUTE group HH:MM leg place …` | Leave by that minute, and take each leg to the place after it. |
 | guide | `TRIP group place HH:MM leg place HH:MM …` | Where and when the group set off, and then each leg, its end and when it gets there. |
 | guide | `OVERDUE group` | The group should be home by now, and hasn't been reported. |
-| guide | `CUTOFF group` | There's no way home, or it's now too late for it. |
+| guide | `CUTOFF group` | There's no way home, or the route's last minute has ended. |
 | guide | `HOME group`, `GONE group` | The group is in its village, or its subscription has ended. |
 | operator | `CUTOFF guide group position home level` | That group has no way home. |
 | operator | `OVERDUE guide group place HH:MM leg place HH:MM …` | That group is overdue from that trip. |
@@ -131,151 +212,30 @@ If the server's clock goes back into a trip, the updates that it missed aren't a
 group whose trip they would have changed stays overdue, and one for which they opened a way stays
 cut off, until the next update, restart or report.
 
-## What's proved
+## Where the proofs stop
 
-The claims use the terms in src/skiing.stet, src/trip_terms.stet, src/boarding_terms.stet and
-src/state/terms.stet.
+The claims use the terms in src/skiing.stet, src/state/terms.stet and the files src/*_terms.stet.
 
-**Plans** (src/planner.stet), on any day, including one on which the clocks change:
-
-- A route never uses anything closed, or a slope above the group's level.
-- Leaving at the stated minute, or earlier, gets the group through every queue by that leg's last
-  departure, and ends in its village.
-- No way home starts later, and the planner finds no route only if there's none at any minute of
-  the day.
-- A group's earlier route is kept if it still works from the latest start.
-
-**Trips** (src/trips.stet and src/state.stet):
-
-- `GO` begins a trip at the group's reported position, in that minute, and never a cut-off one.
-  A second `GO` leaves it as it is, and a report or an ending removes it.
-- At any time, a group that has set off is cut off, is overdue, or has a trip that works: each leg
-  that it has yet to board is open and easy enough, its times agree with the published waits and
-  last departures, and the last ends at home. An update or a restart lets it jump no queue.
-- On the day of its `GO`, it's cut off only if no way home is left from its position, even by
-  staying in its queue. But a way that opened while the server's date was wrong isn't noticed until
-  the next update.
-- No update or restart changes where and when it set off, or what it has already boarded. That goes
-  by the clock, but never by a minute before its `GO` or the last update that changed its trip.
-- A group that isn't cut off is overdue once it's more than 10 minutes past its time home, and on
-  any other day than that of its `GO`. No update or restart changes its trip then.
-- It's overdue at no other time, unless it missed an update or a restart while it was overdue, and
-  the clock was then set back.
-
-**What's stored** (src/state.stet):
-
-- An update changes just what it names, on just the legs that it names, and the planner is given
-  the map's legs with exactly what has been published, as it applies on the day of the report.
-- A last departure that's later than the map's applies only on the day that it was published. One
-  that's earlier applies on every day, and no other update renews either.
-- A start succeeds only if every closure, wait above zero and published last departure then matches
-  the map. It only drops what matches nothing and was named with `--forget`. This check refuses a
-  start only if something else matches nothing, and then nothing is changed.
-- A report is planned from its own position, village and level. Reporting, setting off or ending a
-  group changes no other group, and nothing that's published.
-- After startup and after every change, each group that hasn't set off has a plan that's safe, in
-  time and as late as possible, by what's then published. An update leaves alone each plan for which
-  that's still true.
-- A valid change is accepted. An update is refused only if it names no leg, a report only if it's
-  off the map or over a quota, `DONE` or `DISMISS` only if there's no such group, and `GO` only if
-  there's no such group with a route or a trip. Saving it may still fail, for lack of disk or
-  memory, or because it's too large (see Size, below). That goes for a closure too.
-- A group's report and its plan come and go together, a new group never exceeds a quota, and no
-  change both publishes and alters a subscription. These are also checked as each change is saved.
-
-**Who is told what** (src/notices.stet and src/state.stet):
-
-- A route is advised on the day of its report, up to and including its last minute. It works if the
-  group sets off in any minute in which it's advised.
-- A group that isn't home and hasn't set off is called cut off, to its guide and to operators, just
-  when it has no way home left or its report isn't dated today. So is one whose position or village
-  is off the map.
-- Operators have a notice about a group that has set off just when it's cut off or overdue.
-- `WHATIF` names exactly the groups that aren't cut off now, and would be after that update, each
-  with its position.
-- Each time that a connection looks for news, it gets a notice about each group whose line has
-  changed, and about no other.
-- A guide's notices are about their own groups alone. The reason for refusing a `GROUP`, a `GO`
-  or a `DONE` says nothing of other guides' groups, except that the server is full.
-
-**Who is coming** (src/boardings.stet, src/state.stet and src/talk.stet):
-
-- A list is refused just when it would have over 200,000 of the asker's boardings.
-- Otherwise, an operator's has every boarding of that name that's still ahead on a group's trip or
-  route, with its place and minute, and no other. A guide's has just those of their own groups.
-  They're in order of time, guide and group. That the reply has exactly one line for each, in that
-  order, or else just the `ERR`, is only tested.
-- A group with a `TRIP` or a `ROUTE` that isn't on an operator's list would still get home by it, at
-  the same times, if that lift or slope were closed in that minute.
-- The list is for the same state and minute as the notices that are sent before it.
-- Either role may ask about any name on the map. Asking saves nothing, and has no notice sent again.
-
-**Who may do what** (src/talk.stet and src/main.stet):
-
-- Only an operator can publish, ask `WHATIF`, or end someone else's group. A guide reports and sets
-  off only their own groups. A connection's requests and notices are those of the user who signed
-  in on it.
-- A guide's `GROUP`, `GO` and `DONE`, and an operator's updates, `WHATIF` and `DISMISS`, are never
-  refused because of who is asking.
-- A request succeeds only after the change that it asks for has been saved, and no other code can
-  ask for a change.
-
-**Connections** (src/seats.stet and src/talk.stet):
-
-- Whatever has been sent on a connection is handed to the network before its next request is run.
-- The list of a guide's connections never has more than 8. A sign-in adds the newest, and takes off
-  just that guide's oldest, and only if there were 8. An ending takes off only that connection.
-  The list of a guide's replaced connections that may finish sending never has more than 8 either.
-  Keeping the real connections in step with the lists is only tested.
-
-### Where the proofs stop
-
-- They cover calls that return, and trust the store's tables, index and log.
-- They begin at a request that has been parsed and a map that has been read. That the map's index
-  of names matches its places, that each leg starts at one, and that no lift shares a name with a
-  slope, is checked on loading.
+- They cover calls that return, and trust the store's tables, index and log. Saving a valid change,
+  even a closure, may still fail for lack of disk or memory, or because it's too large.
+- They begin at a request that has been parsed and a map that has been read, and don't cover what a
+  line says. That the map's names and legs are consistent is checked on loading.
 - They take the day, the minute and the day's clock change as src/minutes.stet gives them.
-- They don't cover what a line says. Its names and times are only tested, and so is whether the
-  guide of a group that has set off is sent `TRIP`, `CUTOFF` or `OVERDUE`.
-- They take a group to be where its times put it. After the clock is set back, it may really be
-  further on or further behind (see On the way home).
+- They take a group to be where its times put it, and allow for all that's said above about a clock
+  that's set back. In particular, a way that opened while the server's date was wrong isn't noticed
+  until the next update.
 - They don't follow the few lines that join the parts: that `main` checks the map and plans before
   it serves, that `save` hands its change to `State.apply`, that all of them get the same map and
   the current time, and that a connection wakes up and sends its notices and its reply.
 
-## What's only tested
+## Size
 
-- Parsing, wording and the joins between the parts. src/scenes/random_days.tests runs the whole server on
-  random maps, with two guides, updates, previews, `WHO`, moving groups, trips, new days, clock
-  changes, clocks set back, power failures, map edits and `--forget`. It compares what each client
-  gets, and what a refused start lists, with a model that shares no code with the program.
-- That a trip keeps its way while that works, that a new way is the quickest, and that a longer wait
-  doesn't delay a queuing group that still has its way. All are compared with that model.
-- That a replaced connection is sent its replies and `BYE replaced`, even when it's behind with its
-  reading or sign-ins race, that it's closed even if it has stopped reading, and that one that has
-  ended doesn't count. In test/sign_ins.stet, a guide signs in 400 times with room for 160
-  connections, and an operator can still close a lift.
-- That the planner always finishes with an answer, and that a new route is the quickest from its
-  start. Both are compared with models that try every way.
-- That notices go at once, even when requests race or are queued, or another client stops reading,
-  and that `GROUP` and `GO` have their group's notice sent again.
-- That a guide is sent the very same bytes whether or not another guide has groups.
-- That the clock arithmetic agrees with the time zone, for each minute of days with a change in six
-  zones.
-- That the server starts only if every token has 16 bytes.
-- Signing in, and that a confirmed closure, wait, last departure, position, `GO` or change to a trip
-  survives a crash, a power failure and a bad disk.
-- Size. test/run.stet puts 10,000 groups on a map of 3,000 legs. On a four-core machine, an update
-  that changed nobody's plan took about 60 ms, one that rerouted 9,500 groups took about 0.4 s, and
-  the server used about 50 MB. With all of them on their way, giving 9,500 a new trip took about
-  0.9 s, and it used about 75 MB. The store refuses a change of over 64 MiB, and an update saves
-  every trip that it changes, which came to about 4 MB there. A `WHO` of 95,000 lines took about
-  0.1 s. test/long_lists.stet asks for 200,000 lines and for one more, and checks that refusing ten
-  million takes no longer than answering with 200,000.
+test/run.stet puts 10,000 groups on a map of 3,000 legs. On a four-core machine, an update that
+changed nobody's plan took about 60 ms, one that rerouted 9,500 groups took about 0.4 s, and the
+server used about 50 MB. With all of them on their way, giving 9,500 a new trip took about 0.9 s,
+and it used about 75 MB. The store refuses a change of over 64 MiB, and an update saves every trip
+that it changes, which came to about 4 MB there.
 
-A `WHO` reply is built whole, while other requests wait. Tried by hand with 64-byte names, the
-longest held them up for about 0.2 s and took 80 MB, and refusing ten million lines took 0.03 s.
-
-The limit on wrong tokens is the library's, and isn't tested here. It doesn't apply to guesses of
-16 bytes or more, or to local or private addresses such as a proxy's. So only the tokens' randomness
-stops guessing.
+A `WHO` reply is built whole, while other requests wait. One of 95,000 lines took about 0.1 s.
+Tried by hand with 64-byte names, the longest held them up for about 0.2 s and took 80 MB, and
+refusing ten million lines took 0.03 s.
