@@ -25,8 +25,8 @@ None.
 11. However often one guide signs in, they keep at most 8 connections, and their newest works.
 12. Until I report or end a group that has set off, it has a trip that works from where its times
     put it, or the operators are told that it's cut off or overdue.
-13. When I'm about to stop a lift, my `WHO` list is either refused or has every group that's counting
-    on it, and each line agrees with that group's current notice.
+13. When I'm about to stop a lift, my `WHO` list is either refused or has every group that's
+    counting on it, and each line agrees with that group's current notice.
 14. What a group has already boarded never changes, even in a crash. If the clock is set back, the
     only promise is that a trip never goes back before its `GO`, or the last update that changed it.
     Rules 3, 12 and 13 then go by where the server takes the group to be, which may be wrong.
@@ -62,6 +62,6 @@ None.
   being saved is finished, and later ones aren't run.
 - A replaced connection that's behind with its reading stays open just to deliver its last lines.
   It's closed without them, perhaps in mid-line, once its client has taken nothing for a second.
-  At most 8 of a guide's are waited for at once, for rule 11's sake, and a further one is just closed.
+  At most 8 of a guide's are waited for at once, for rule 11's sake. Any more are just closed.
 - A name is one word of up to 64 bytes, and is compared exactly. Each guide names their own groups.
 - A guide may have 100 groups, and the server 10,000.

@@ -63,8 +63,8 @@ The compiler proves these for every map and every day, including one on which th
 - `WHATIF` names exactly the groups that an update would newly cut off. A `WHO` list has exactly the
   boardings that are still ahead, in order, unless there are over 200,000. Closing that lift then
   wouldn't spoil the route or the trip of any group that's missing from an operator's list.
-- Only an operator can publish, ask `WHATIF` or end someone else's group. A guide can only report,
-  set off or hear of their own groups, though a refusal may show that the server is full.
+- Only an operator can publish, ask `WHATIF` or end someone else's group. A guide reports, sets
+  off and hears of only their own groups, though a refusal may show that the server is full.
 - A valid change is accepted, and is confirmed only once it's saved. An update changes just what it
   names, and a late last departure counts only on its own day. Nothing that's published is lost in
   a map edit without `--forget`.
